@@ -1,0 +1,13 @@
+# Notes
+
+## Open questions
+- **Does an outer pane take over if the pointer is nowhere near its edge?** SPEC.md only says "hands over to an outer pane at the end". Here the pointer has to be in the outer pane's edge zone too. Otherwise a list in the middle of a page would slide away just as someone tried to drop on its last row.
+- **Are fractions of a pixel needed?** Here positions are whole numbers, so that they add up exactly. A caller with fractions can use a finer unit throughout.
+
+## What must always hold
+1. If I pick something up near an edge, nothing scrolls until I move toward that edge.
+2. Nothing scrolls when I'm only passing through an edge zone.
+3. At most one pane scrolls on each axis at a time.
+4. No pane ever scrolls outside its range.
+5. What I drop lands where I'm pointing: content positions account for every pixel scrolled, in that pane and in those around it.
+6. If I keep pressing toward an edge, the pane gets to its end, and then an outer pane at that edge takes over.
