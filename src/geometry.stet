@@ -1,0 +1,54 @@
+// Points and rectangles in whole pixels. x grows to the right, and y grows downward.
+
+// The limit on a number that comes in, either side of 0. It leaves room to add up the offsets of
+// millions of nested panes.
+pub const max_coordinate = 1_000_000_000_000
+
+pub fn is_coordinate(number: Int) -> Bool { -max_coordinate <= number <= max_coordinate }
+
+pub type Axis = x | y
+
+// The start is the left or the top, and the end is the right or the bottom.
+pub table Edge | sign: Int {
+  start        | -1
+  end          | 1
+}
+
+pub data Point { x: Int, y: Int }
+
+pub fn Point.along(self, axis: Axis) -> Int {
+  match axis {
+    :x => @x
+    :y => @y
+  }
+}
+
+// The pixels from start up to, but not including, end.
+pub data Span { start: Int, end: Int }
+
+pub fn Span.size(self) -> Int { @end - @start }
+
+fn Span.has(self, position: Int) -> Bool { @start <= position < @end }
+
+fn Span.overlap(self, other: Span) -> Span {
+  start = max(@start, other.start)
+  Span { start, end: max(start, min(@end, other.end)) }
+}
+
+pub data Rect { left: Int, top: Int, width: Int, height: Int }
+
+pub fn Rect.along(self, axis: Axis) -> Span {
+  match axis {
+    :x => Span { start: @left, end: @left + @width }
+    :y => Span { start: @top, end: @top + @height }
+  }
+}
+
+pub fn Rect.has(self, point: Point) -> Bool { @along(:x).has(point.x) and @along(:y).has(point.y) }
+
+// The result has no width or no height if the two don't meet.
+pub fn Rect.overlap(self, other: Rect) -> Rect {
+  x = @along(:x).overlap(other.along(:x))
+  y = @along(:y).overlap(other.along(:y))
+  Rect { left: x.start, top: y.start, width: x.size(), height: y.size() }
+}

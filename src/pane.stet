@@ -1,0 +1,49 @@
+// A pane as the caller describes it, and what can be wrong with the description.
+import ./geometry { Axis, Rect, is_coordinate, max_coordinate }
+
+// How far a pane is scrolled on one axis, and how far it may be. The default doesn't scroll.
+pub data Range { offset: Int = 0, min: Int = 0, max: Int = 0 }
+
+pub fn Range.allows(self, offset: Int) -> Bool { @min <= offset <= @max }
+
+pub data Pane {
+  id: Text,
+  // The pane whose content this one is part of.
+  parent: Text? = none,
+  // Where the pane's viewport is on the screen, including any part that an outer pane cuts off.
+  rect: Rect,
+  x: Range = Range {},
+  y: Range = Range {},
+}
+
+pub fn Pane.range(self, axis: Axis) -> Range {
+  match axis {
+    :x => @x
+    :y => @y
+  }
+}
+
+pub type Fault = repeated_id | unknown_parent | negative_size | outside_range | too_large
+
+pub data BadPane { id: Text, fault: Fault }
+
+BadPane is Shown {
+  fn text(self) -> Text {
+    match @fault {
+      :repeated_id => "pane {@id} is listed twice"
+      :unknown_parent => "pane {@id} has a parent that isn't listed before it"
+      :negative_size => "pane {@id} has a negative width or height"
+      :outside_range => "pane {@id} has an offset outside its range"
+      :too_large => "pane {@id} has a number further than {max_coordinate} from 0"
+    }
+  }
+}
+
+// Returns what's wrong with this pane, whatever the other panes are.
+pub fn Pane.fault(self) -> Fault? {
+  numbers = [@rect.left, @rect.top, @rect.width, @rect.height, @x.min, @x.max, @y.min, @y.max]
+  if not numbers.all(is_coordinate) { return :too_large }
+  if @rect.width < 0 or @rect.height < 0 { return :negative_size }
+  if not @x.allows(@x.offset) or not @y.allows(@y.offset) { return :outside_range }
+  none
+}
