@@ -52,3 +52,10 @@ pub fn Rect.overlap(self, other: Rect) -> Rect {
   y = @along(:y).overlap(other.along(:y))
   Rect { left: x.start, top: y.start, width: x.size(), height: y.size() }
 }
+
+pub fn Rect.moved(self, axis: Axis, by: Int) -> Rect {
+  match axis {
+    :x => Rect { ..self, left: @left + by }
+    :y => Rect { ..self, top: @top + by }
+  }
+}

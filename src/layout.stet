@@ -1,5 +1,5 @@
 // The tree of panes, and where each one is now. A pane is known here by its index in the list.
-import ./geometry { Rect }
+import ./geometry { Axis, Rect }
 import ./pane { BadPane, Pane }
 
 pub type Layout {
@@ -50,4 +50,76 @@ pub fn Layout.visible_rects(self) -> List<Rect> {
   }
 
   visible
+}
+
+// Changes a pane's offset, which slides the panes inside it the other way across the screen.
+pub fn Layout.scroll(edit self, scrolled: Size, axis: Axis, by: Int) {
+  require scrolled < @panes.size
+  require @panes[scrolled].range(axis).allows(@panes[scrolled].range(axis).offset + by)
+
+  claim @parents == old @parents
+  claim every index, before in old @panes {
+    is_changed_by(
+      before,
+      @panes[index],
+      axis,
+      if index == scrolled { by } else { 0 },
+      if is_inside(@parents, index, scrolled) { by } else { 0 },
+    )
+  }
+
+  var has_slid = List<Bool>()
+  for index, parent in @parents {
+    invariant has_slid.size == index and @panes.size == @parents.size
+    invariant every done in 0..index { has_slid[done] == is_inside(@parents, done, scrolled) }
+    invariant every other, before in old @panes {
+      is_changed_by(
+        before,
+        @panes[other],
+        axis,
+        0,
+        if other < index and has_slid[other] { by } else { 0 },
+      )
+    }
+
+    slides = parent is some(outer) and (outer == scrolled or has_slid[outer])
+    if slides { @panes[index].rect = @panes[index].rect.moved(axis, -by) }
+    has_slid.push(slides)
+  }
+
+  match axis {
+    :x => @panes[scrolled].x.offset += by
+    :y => @panes[scrolled].y.offset += by
+  }
+}
+
+// Whether one pane is part of another's content, at any depth.
+pub spec fn is_inside(parents: [Size?], inner: Int, outer: Int) -> Bool {
+  decreases max(inner, 0)
+
+  if not (0 <= inner < parents.size) { return false }
+  parent = parents[inner] else return false
+  parent < inner and (parent == outer or is_inside(parents, parent, outer))
+}
+
+// Whether a pane has only scrolled and been carried along by these amounts, on one axis.
+pub spec fn is_changed_by(
+  before: Pane,
+  after: Pane,
+  axis: Axis,
+  scrolled: Int,
+  carried: Int,
+) -> Bool {
+  after.id == before.id
+    and after.parent == before.parent
+    and after.rect.width == before.rect.width
+    and after.rect.height == before.rect.height
+    and after.x.min == before.x.min
+    and after.x.max == before.x.max
+    and after.y.min == before.y.min
+    and after.y.max == before.y.max
+    and after.x.offset - before.x.offset == (if axis is :x { scrolled } else { 0 })
+    and after.y.offset - before.y.offset == (if axis is :y { scrolled } else { 0 })
+    and before.rect.left - after.rect.left == (if axis is :x { carried } else { 0 })
+    and before.rect.top - after.rect.top == (if axis is :y { carried } else { 0 })
 }

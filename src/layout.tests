@@ -1,4 +1,4 @@
-import ./geometry { max_coordinate }
+import ./geometry { Point, max_coordinate }
 import ./pane { Range }
 
 fn square(id: Str, parent: Str?, corner: Int, size: Int) -> Pane {
@@ -39,4 +39,21 @@ test "a pane with impossible numbers is refused" {
   expect Layout([
     square("page", none, each(max_coordinate + 1, Int.min_value()), 1),
   ]) fails BadPane { fault: :too_large, .. }
+}
+
+test "scrolling moves the content of a pane and of those inside it, and of no other" {
+  var layout = Layout([
+    square("page", none, 0, 100),
+    square("list", "page", 10, 50),
+    square("sibling", "page", 60, 30),
+    square("card", "list", 20, 20),
+    square("field", "card", 25, 10),
+  ])
+
+  layout.scroll(1, :y, 7)
+  layout.scroll(0, :x, 100)
+  points = layout.panes.map(pane => pane.content_at(Point { x: 30, y: 30 }))
+  expect points.map(point => point.x) == [130, 120, 70, 110, 105]
+  expect points.map(point => point.y) == [30, 27, -30, 17, 12]
+  expect layout.panes.map(pane => pane.y.offset) == [0, 7, 0, 0, 0]
 }

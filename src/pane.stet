@@ -1,5 +1,5 @@
 // A pane as the caller describes it, and what can be wrong with the description.
-import ./geometry { Axis, Rect, is_coordinate, max_coordinate }
+import ./geometry { Axis, Point, Rect, is_coordinate, max_coordinate }
 
 // How far a pane is scrolled on one axis, and how far it may be. The default doesn't scroll.
 pub data Range { offset: Int = 0, min: Int = 0, max: Int = 0 }
@@ -21,6 +21,11 @@ pub fn Pane.range(self, axis: Axis) -> Range {
     :x => @x
     :y => @y
   }
+}
+
+// Returns the point of this pane's content that's drawn at a point of the screen.
+pub fn Pane.content_at(self, point: Point) -> Point {
+  Point { x: point.x - @rect.left + @x.offset, y: point.y - @rect.top + @y.offset }
 }
 
 pub type Fault = repeated_id | unknown_parent | negative_size | outside_range | too_large
