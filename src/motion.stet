@@ -1,0 +1,44 @@
+// Turns depth and time into whole pixels. After scrolling for a time t, the speed is
+//
+//   min_speed + (max_speed - min_speed) * (depth / zone width)^2 * min(t / ramp, 1)
+//
+// A tick covers the area under that curve, so the distance doesn't depend on the frame rate.
+import ./settings { Period, Settings }
+import ./zone { Depth }
+
+// A speed in pixels per second, times microseconds, is in millionths of a pixel.
+const micropixels_per_pixel = 1_000_000
+
+type Fraction = Int where 0 <= it < micropixels_per_pixel
+
+// One pane's unbroken run of scrolling. Its age stops at the end of the ramp.
+pub type Motion { age: Period, leftover: Fraction }
+
+pub fn Motion.new() -> Motion { Motion { age: 0s, leftover: 0 } }
+
+// Returns the whole pixels covered in this time, and keeps the fraction for the next call.
+pub fn Motion.advance(edit self, elapsed: Period, depth: Depth, settings: Settings) -> Size {
+  age = @age + elapsed
+  boosted = boosted_micros(age, settings.ramp) - boosted_micros(@age, settings.ramp)
+  distance = @leftover + settings.min_speed * elapsed.micros() + boost(depth, settings) * boosted
+  @age = min(age, settings.ramp)
+  @leftover = distance % micropixels_per_pixel
+  distance / micropixels_per_pixel
+}
+
+// Returns the speed that this depth adds by the end of the ramp. Squaring the depth leaves most of
+// the zone for fine control.
+fn boost(depth: Depth, settings: Settings) -> Int {
+  linear = (settings.max_speed - settings.min_speed) * depth.pixels / depth.zone_width
+  linear * depth.pixels / depth.zone_width
+}
+
+// Returns the time at full boost that would cover as much as the rising boost has by this age.
+// Both branches round down, or the tick that crosses between them could pass the top speed.
+fn boosted_micros(age: Duration, ramp: Period) -> Int {
+  if age < ramp {
+    age.micros() * age.micros() / (2 * ramp.micros())
+  } else {
+    age.micros() - ramp.micros().ceil_div(2)
+  }
+}

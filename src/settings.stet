@@ -1,0 +1,14 @@
+// How edge scrolling feels. The upper limits are what keeps a speed times a time within an Int.
+
+pub type Pixels = Int where 0 <= it <= 1_000_000_000
+pub type PixelsPerSecond = Int where 1 <= it <= 1_000_000_000
+pub type Period = Duration where 0s <= it <= 10m
+
+pub data Settings {
+  // The width of an edge zone. In a small pane it's a third of what's visible.
+  zone: Pixels = 48,
+  // Scrolling starts at min_speed, and reaches max_speed after ramp if the pointer is at the edge.
+  min_speed: PixelsPerSecond = 60,
+  max_speed: PixelsPerSecond = 1500,
+  ramp: Period = 1s,
+} where min_speed <= max_speed
