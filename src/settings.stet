@@ -7,6 +7,8 @@ pub type Period = Duration where 0s <= it <= 10m
 pub data Settings {
   // The width of an edge zone. In a small pane it's a third of what's visible.
   zone: Pixels = 48,
+  // A move has to be longer than this to count as one toward an edge, or away from it.
+  jitter: Pixels = 4,
   // Scrolling starts at min_speed, and reaches max_speed after ramp if the pointer is at the edge.
   min_speed: PixelsPerSecond = 60,
   max_speed: PixelsPerSecond = 1500,
