@@ -16,6 +16,8 @@ pub table Edge | sign: Int {
 
 pub data Point { x: Int, y: Int }
 
+pub type Pointer = Point where is_coordinate(it.x) and is_coordinate(it.y)
+
 pub fn Point.along(self, axis: Axis) -> Int {
   match axis {
     :x => @x
@@ -37,7 +39,7 @@ fn Span.overlap(self, other: Span) -> Span {
 
 pub data Rect { left: Int, top: Int, width: Int, height: Int }
 
-pub fn Rect.along(self, axis: Axis) -> Span {
+internal fn Rect.along(self, axis: Axis) -> Span {
   match axis {
     :x => Span { start: @left, end: @left + @width }
     :y => Span { start: @top, end: @top + @height }
@@ -47,13 +49,13 @@ pub fn Rect.along(self, axis: Axis) -> Span {
 pub fn Rect.has(self, point: Point) -> Bool { @along(:x).has(point.x) and @along(:y).has(point.y) }
 
 // The result has no width or no height if the two don't meet.
-pub fn Rect.overlap(self, other: Rect) -> Rect {
+internal fn Rect.overlap(self, other: Rect) -> Rect {
   x = @along(:x).overlap(other.along(:x))
   y = @along(:y).overlap(other.along(:y))
   Rect { left: x.start, top: y.start, width: x.size(), height: y.size() }
 }
 
-pub fn Rect.moved(self, axis: Axis, by: Int) -> Rect {
+internal fn Rect.moved(self, axis: Axis, by: Int) -> Rect {
   match axis {
     :x => Rect { ..self, left: @left + by }
     :y => Rect { ..self, top: @top + by }

@@ -40,6 +40,17 @@ pub fn Layout.new(panes: [Pane]) -> Layout fails BadPane {
 
 pub fn Layout.find(self, id: Str) -> Size? { @indexes.get(id) }
 
+// Returns a pane and all those around it, from the inside out.
+pub fn Layout.outward_from(self, innermost: Size?) -> List<Size> {
+  var chain = List<Size>(), next = innermost
+  while next is some(index) {
+    chain.push(index)
+    next = @parents[index]
+  }
+
+  chain
+}
+
 // Returns the part of each pane that the panes around it don't cut off.
 pub fn Layout.visible_rects(self) -> List<Rect> {
   var visible = List<Rect>()

@@ -1,10 +1,17 @@
 // A pane as the caller describes it, and what can be wrong with the description.
-import ./geometry { Axis, Point, Rect, is_coordinate, max_coordinate }
+import ./geometry { Axis, Edge, Point, Rect, is_coordinate, max_coordinate }
 
 // How far a pane is scrolled on one axis, and how far it may be. The default doesn't scroll.
 pub data Range { offset: Int = 0, min: Int = 0, max: Int = 0 }
 
 pub fn Range.allows(self, offset: Int) -> Bool { @min <= offset <= @max }
+
+internal fn Range.room(self, edge: Edge) -> Int {
+  match edge {
+    :start => @offset - @min
+    :end => @max - @offset
+  }
+}
 
 pub data Pane {
   id: Text,
@@ -45,7 +52,7 @@ BadPane is Shown {
 }
 
 // Returns what's wrong with this pane, whatever the other panes are.
-pub fn Pane.fault(self) -> Fault? {
+internal fn Pane.fault(self) -> Fault? {
   numbers = [@rect.left, @rect.top, @rect.width, @rect.height, @x.min, @x.max, @y.min, @y.max]
   if not numbers.all(is_coordinate) { return :too_large }
   if @rect.width < 0 or @rect.height < 0 { return :negative_size }

@@ -13,4 +13,6 @@ pub data Settings {
   min_speed: PixelsPerSecond = 60,
   max_speed: PixelsPerSecond = 1500,
   ramp: Period = 1s,
+  // A longer tick counts as this long, so that a stalled frame doesn't throw the view.
+  max_tick: Period = 100ms,
 } where min_speed <= max_speed
