@@ -91,6 +91,14 @@ pub fn Drag.panes(self) -> [Pane] { @layout.panes }
 // Every change to the pointer or the panes ends with this.
 fn Drag.reconsider(edit self) {
   @hover = Hover(@layout, @pointer)
-  @x.reconsider(@hover.candidates(@layout, @pointer, :x, @settings.zone))
-  @y.reconsider(@hover.candidates(@layout, @pointer, :y, @settings.zone))
+  @x.reconsider(
+    @hover.candidates(@layout, @pointer, :x, @settings.zone),
+    @pointer,
+    @settings.wander,
+  )
+  @y.reconsider(
+    @hover.candidates(@layout, @pointer, :y, @settings.zone),
+    @pointer,
+    @settings.wander,
+  )
 }

@@ -25,6 +25,11 @@ pub fn Point.along(self, axis: Axis) -> Int {
   }
 }
 
+// The distance is measured on each axis separately.
+internal fn Point.is_within(self, distance: Int, other: Point) -> Bool {
+  (@x - other.x).abs() <= distance and (@y - other.y).abs() <= distance
+}
+
 // The pixels from start up to, but not including, end.
 pub data Span { start: Int, end: Int }
 

@@ -1,18 +1,18 @@
 // What the person is doing on one axis. It has at most one press, so at most one pane scrolls.
-import ./geometry { Axis }
+import ./geometry { Axis, Point }
 import ./heading { Heading }
 import ./hover { Candidate }
 import ./layout { Layout }
 import ./press { Press, judge }
-import ./settings { Period, Settings }
+import ./settings { Period, Pixels, Settings }
 
 pub data Gesture { heading: Heading, press: Press? = none }
 
 // A pane's offset has changed by an amount that isn't 0, and is now `offset`.
 pub data Scroll { pane: Text, by: Int, offset: Int }
 
-pub fn Gesture.reconsider(edit self, candidates: [Candidate]) {
-  @press = judge(@press, candidates, @heading.toward)
+pub fn Gesture.reconsider(edit self, candidates: [Candidate], pointer: Point, wander: Pixels) {
+  @press = judge(@press, candidates, @heading.toward, pointer, wander)
 }
 
 // Lets time pass, and scrolls the pane that's pressed as far as its range allows.

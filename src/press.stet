@@ -1,28 +1,69 @@
 // Judges, for one axis, whether the person is pressing toward an edge, and which pane's it is.
-import ./geometry { Edge }
+import ./geometry { Edge, Point }
 import ./hover { Candidate }
 import ./motion { Motion }
-import ./settings { Period, Settings }
+import ./settings { Period, Pixels, Settings }
 
-pub data Press { target: Candidate, motion: Motion }
+pub data Press { target: Candidate, stage: Stage }
+
+// A press is only believed once the pointer has stayed near one point for a while.
+pub type Stage = waiting(Wait) | scrolling(Motion)
+
+pub data Wait { near: Point, so_far: Period = 0s }
 
 // Returns the press that follows an earlier one, given the zones that the pointer is now in.
-pub fn judge(earlier: Press?, candidates: [Candidate], heading: Edge?) -> Press? {
-  // A scrolling pane keeps the axis. So easing off slows it without stopping it, and a pane that
-  // slides under the pointer doesn't trap the drag.
+pub fn judge(
+  earlier: Press?,
+  candidates: [Candidate],
+  heading: Edge?,
+  pointer: Point,
+  wander: Pixels,
+) -> Press? {
   if earlier is some(press)
-      and candidates.first_where(zone => is_same_zone(zone, press.target)) is some(target)
-      and target.room > 0 {
-    return Press { ..press, target }
+      and press.stage is :scrolling(_)
+      and press.carried_on(candidates) is some(next) {
+    return next
   }
 
   target = try candidates.first_where(zone => zone.edge == heading and zone.room > 0)
-  Press { target, motion: Motion() }
+  if earlier is some(press) and press.is_still_waiting(target, pointer, wander) {
+    return Press { ..press, target }
+  }
+
+  Press { target, stage: :waiting(Wait { near: pointer }) }
 }
 
-fn is_same_zone(a: Candidate, b: Candidate) -> Bool { a.pane == b.pane and a.edge == b.edge }
+// A scrolling pane keeps the axis while the pointer is in its zone. So easing off slows it without
+// stopping it, and a pane that slides under the pointer doesn't trap the drag.
+fn Press.carried_on(self, candidates: [Candidate]) -> Press? {
+  target = try candidates.first_where(zone => @is_in(zone))
+  if target.room > 0 { Press { ..self, target } } else { none }
+}
+
+fn Press.is_still_waiting(self, zone: Candidate, pointer: Point, wander: Pixels) -> Bool {
+  @is_in(zone) and @stage is :waiting(wait) and pointer.is_within(wander, wait.near)
+}
+
+fn Press.is_in(self, zone: Candidate) -> Bool {
+  zone.pane == @target.pane and zone.edge == @target.edge
+}
 
 // Lets time pass, and returns how many pixels that's worth, whatever room the pane has.
 pub fn Press.advance(edit self, elapsed: Period, settings: Settings) -> Size {
-  @motion.advance(elapsed, @target.depth, settings)
+  var unspent = elapsed
+  if edit @stage is :waiting(wait) {
+    waited = wait.so_far + elapsed
+    if waited < settings.dwell {
+      wait.so_far = waited
+    } else {
+      unspent = waited - settings.dwell
+      @stage = :scrolling(Motion())
+    }
+  }
+
+  if edit @stage is :scrolling(motion) {
+    motion.advance(unspent, @target.depth, settings)
+  } else {
+    0
+  }
 }

@@ -9,6 +9,9 @@ pub data Settings {
   zone: Pixels = 48,
   // A move has to be longer than this to count as one toward an edge, or away from it.
   jitter: Pixels = 4,
+  // The pointer is only passing until it has stayed within wander of one point in a zone for dwell.
+  wander: Pixels = 24,
+  dwell: Period = 150ms,
   // Scrolling starts at min_speed, and reaches max_speed after ramp if the pointer is at the edge.
   min_speed: PixelsPerSecond = 60,
   max_speed: PixelsPerSecond = 1500,

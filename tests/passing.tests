@@ -1,0 +1,77 @@
+import edgescroll { Drag, Pane, Range, Rect, Settings }
+import ./helpers { at, dragged_to, hold, list, page, y_offsets }
+
+test "a brief dip into a zone scrolls nothing, however often it's repeated" {
+  var drag = Drag([page()], at(200, 200))
+  for _ in 0..5 {
+    drag.move_to(at(200, 399))
+    hold(edit drag, 140ms)
+    drag.move_to(at(200, 340))
+  }
+
+  expect drag.panes() == [page()]
+}
+
+test "sweeping along an edge scrolls nothing until the pointer slows" {
+  var drag = Drag([page()], at(50, 200))
+  for x in 50..350 by 2 {
+    drag.move_to(at(x, 395))
+    hold(edit drag, 10ms)
+  }
+
+  expect drag.panes() == [page()]
+  hold(edit drag, 200ms)
+  expect y_offsets(drag)[0] > 0
+}
+
+test "crossing a pane from top to bottom doesn't scroll it" {
+  var drag = Drag([page(), Pane { ..list(100), y: Range { offset: 50, max: 100 } }], at(200, 50))
+  for y in 50..500 by 2 {
+    drag.move_to(at(200, y))
+    hold(edit drag, 10ms)
+  }
+
+  expect y_offsets(drag) == [0, 50]
+}
+
+test "coming in over an edge and resting just inside it doesn't scroll" {
+  var drag = Drag([page(), list(100)], at(200, 340))
+  drag.move_to(at(200, 290))
+  hold(edit drag, 2s)
+  expect y_offsets(drag) == [0, 0]
+}
+
+test "turning back during the wait calls it off" {
+  var drag = dragged_to([page()], 200, 395)
+  hold(edit drag, 100ms)
+  drag.move_to(at(200, 385))
+  hold(edit drag, 2s)
+  expect y_offsets(drag) == [0]
+}
+
+test "a shaky hand still presses" {
+  var drag = Drag([page()], at(200, 200))
+  for frame in 0..20 {
+    drag.move_to(at(200 + frame % 2 * 10, 390 + frame % 2 * 4))
+    hold(edit drag, 10ms)
+  }
+
+  expect y_offsets(drag)[0] > 0
+}
+
+test "a press goes as far at any frame rate" {
+  frames = each(12, 36, 75, 150, 1200)
+  var drag = dragged_to([page()], 200, 399)
+  for n in 0..frames {
+    _ = drag.tick(1200ms * (n + 1) / frames - 1200ms * n / frames)
+  }
+
+  // The wait takes 150 ms, the ramp covers 780 pixels, and the last 50 ms cover 75.
+  expect y_offsets(drag) == [855]
+}
+
+test "with no dwell, the first tick scrolls" {
+  var drag = Drag([page()], at(200, 200), Settings { dwell: 0s, ramp: 0s })
+  drag.move_to(at(200, 399))
+  expect drag.tick(10ms).y?.by == 15
+}
