@@ -25,7 +25,7 @@ pub fn judge(
     return next
   }
 
-  target = try candidates.first_where(zone => zone.edge == heading and zone.room > 0)
+  target = try first_with_room(candidates, try heading)
   if earlier is some(press) and press.is_still_waiting(target, pointer, wander) {
     return Press { ..press, target }
   }
@@ -37,7 +37,15 @@ pub fn judge(
 // stopping it, and a pane that slides under the pointer doesn't trap the drag.
 fn Press.carried_on(self, candidates: [Candidate]) -> Press? {
   target = try candidates.first_where(zone => @is_in(zone))
-  if target.room > 0 { Press { ..self, target } } else { none }
+  if target.room > 0 { return Press { ..self, target } }
+
+  // The press is already believed, so the next pane doesn't wait. It does start slowly, which gives
+  // someone who wanted the end of this pane time to stop.
+  Press { target: try first_with_room(candidates, target.edge), stage: :scrolling(Motion()) }
+}
+
+fn first_with_room(candidates: [Candidate], edge: Edge) -> Candidate? {
+  candidates.first_where(zone => zone.edge == edge and zone.room > 0)
 }
 
 fn Press.is_still_waiting(self, zone: Candidate, pointer: Point, wander: Pixels) -> Bool {

@@ -1,0 +1,44 @@
+import edgescroll { Pane, Range }
+import ./helpers { at, dragged_to, hold, list, page, y_offsets }
+
+test "three panes scroll in turn, from the inside out" {
+  card = Pane { ..list(250), id: "card", parent: "list" }
+  var drag = dragged_to([page(), list(220), card], 200, 399), turns = List<Text>()
+  for _ in 0..400 {
+    if drag.tick(10ms).y is some(scroll) { turns.push(scroll.pane) }
+  }
+
+  turns.dedup()
+  expect turns == ["card", "list", "page"]
+  expect y_offsets(drag) == [1000, 100, 100]
+  expect drag.content_point("card") == at(100, 149 + 1200)
+}
+
+test "the outer pane starts at once, but slowly" {
+  var drag = dragged_to([page(), Pane { ..list(200), y: Range { max: 3000 } }], 200, 399)
+  while y_offsets(drag)[1] < 3000 { _ = drag.tick(100ms) }
+  expect y_offsets(drag) == [0, 3000]
+  _ = drag.tick(100ms)
+  expect y_offsets(drag) == [13, 3000]
+}
+
+test "someone who has eased off is still handed over" {
+  var drag = dragged_to([page(), list(200)], 200, 399)
+  hold(edit drag, 200ms)
+  drag.move_to(at(200, 385))
+  hold(edit drag, 5s)
+  expect y_offsets(drag) == [1000, 100]
+}
+
+test "a pane that can't go that way is passed over" {
+  y = each(Range {}, Range { offset: 100, max: 100 })
+  var drag = dragged_to([page(), Pane { ..list(200), y }], 200, 399)
+  hold(edit drag, 3s)
+  expect y_offsets(drag) == [1000, y.offset]
+}
+
+test "a list in the middle of the page stays put at its end" {
+  var drag = dragged_to([page(), list(100)], 200, 295)
+  hold(edit drag, 3s)
+  expect y_offsets(drag) == [0, 100]
+}
