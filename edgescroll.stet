@@ -49,7 +49,7 @@ pub type Drag {
 pub fn Drag.new(panes: [Pane], pointer: Pointer, settings: Settings = Settings {}) -> Drag
     fails BadPane {
   layout = Layout(panes)
-  hover = Hover(layout, pointer)
+  hover = Hover(layout, pointer, none, settings.reach)
   x = Gesture { heading: Heading(pointer.x) }
   y = Gesture { heading: Heading(pointer.y) }
   Drag { settings, layout, pointer, hover, x, y }
@@ -60,7 +60,7 @@ pub fn Drag.move_to(edit self, pointer: Pointer) {
   @pointer = pointer
   @x.heading.follow(pointer.x, @settings.jitter)
   @y.heading.follow(pointer.y, @settings.jitter)
-  @reconsider()
+  @reconsider(@hover.overshot else @hover.front)
 }
 
 // Scrolls for the time since the last tick. A negative time, from a clock that was set back, counts
@@ -69,13 +69,15 @@ pub fn Drag.tick(edit self, elapsed: Duration) -> Step {
   counted = elapsed.clamp(0s, @settings.max_tick)
   x = @x.advance(edit @layout, :x, counted, @settings)
   y = @y.advance(edit @layout, :y, counted, @settings)
-  if x is not none or y is not none { @reconsider() }
+
+  // A pane that slides out from under the pointer hasn't been overshot.
+  if x is not none or y is not none { @reconsider(@hover.overshot) }
   Step { x, y, spot: @spot() }
 }
 
 // Returns where a drop would land, or none if the pointer is over no pane.
 pub fn Drag.spot(self) -> Spot? {
-  pane = @layout.panes[try @hover.front()]
+  pane = @layout.panes[try @hover.front]
   Spot { pane: pane.id, point: pane.content_at(@pointer) }
 }
 
@@ -89,8 +91,8 @@ pub fn Drag.content_point(self, id: Str) -> Point? {
 pub fn Drag.panes(self) -> [Pane] { @layout.panes }
 
 // Every change to the pointer or the panes ends with this.
-fn Drag.reconsider(edit self) {
-  @hover = Hover(@layout, @pointer)
+fn Drag.reconsider(edit self, came_from: Size?) {
+  @hover = Hover(@layout, @pointer, came_from, @settings.reach)
   @x.reconsider(
     @hover.candidates(@layout, @pointer, :x, @settings.zone),
     @pointer,

@@ -37,6 +37,10 @@ pub fn Span.size(self) -> Int { @end - @start }
 
 fn Span.has(self, position: Int) -> Bool { @start <= position < @end }
 
+fn Span.is_near(self, position: Int, distance: Int) -> Bool {
+  @start < @end and @start - distance <= position < @end + distance
+}
+
 fn Span.overlap(self, other: Span) -> Span {
   start = max(@start, other.start)
   Span { start, end: max(start, min(@end, other.end)) }
@@ -52,6 +56,11 @@ internal fn Rect.along(self, axis: Axis) -> Span {
 }
 
 pub fn Rect.has(self, point: Point) -> Bool { @along(:x).has(point.x) and @along(:y).has(point.y) }
+
+// Nothing is near a rectangle that has no pixels.
+internal fn Rect.is_near(self, point: Point, distance: Int) -> Bool {
+  @along(:x).is_near(point.x, distance) and @along(:y).is_near(point.y, distance)
+}
 
 // The result has no width or no height if the two don't meet.
 internal fn Rect.overlap(self, other: Rect) -> Rect {

@@ -5,22 +5,36 @@ import ./settings { Pixels }
 import ./zone { Depth, depth_in_zone }
 
 pub type Hover {
-  // The pane in front at the pointer, and then each pane around it.
-  under: List<Sighting>,
+  // The pane in front at the pointer.
+  pub readonly front: Size?,
+  // The innermost pane that the pointer has left, but is still within reach of.
+  pub readonly overshot: Size?,
+  // The panes under the pointer and then those that it has overshot, each from the inside out.
+  views: List<View>,
 }
 
-type Sighting { pane: Size, visible: Rect }
+type View { pane: Size, visible: Rect }
 
 // An edge zone that the pointer is in. The room is how far its pane can still scroll that way.
 pub data Candidate { pane: Size, edge: Edge, depth: Depth, room: Int }
 
-pub fn Hover.new(layout: Layout, pointer: Point) -> Hover {
+// Only came_from and the panes around it can be overshot.
+pub fn Hover.new(layout: Layout, pointer: Point, came_from: Size?, reach: Pixels) -> Hover {
   visible = layout.visible_rects()
   front = visible.find_last_where(rect => rect.has(pointer))
-  Hover { under: layout.outward_from(front).map(pane => Sighting { pane, visible: visible[pane] }) }
+  overshot =
+    panes_left(layout, came_from, front).filter(pane => visible[pane].is_near(pointer, reach))
+  views = (layout.outward_from(front) + overshot).map(pane => View { pane, visible: visible[pane] })
+  Hover { front, overshot: overshot.first(), views }
 }
 
-pub fn Hover.front(self) -> Size? { @under.first()?.pane }
+// Returns the panes that the pointer came out through. If it went on into some other pane, it was
+// meant to, and so there are none.
+fn panes_left(layout: Layout, came_from: Size?, front: Size?) -> List<Size> {
+  chain = layout.outward_from(came_from)
+  arrived_in = front else return chain
+  if chain.find(arrived_in) is some(levels) { chain[..levels] } else { [] }
+}
 
 // Returns the zones that the pointer is in on one axis, in order of preference.
 pub fn Hover.candidates(
@@ -31,7 +45,7 @@ pub fn Hover.candidates(
   zone: Pixels,
 ) -> List<Candidate> {
   var found = List<Candidate>()
-  for Sighting { pane, visible } in @under {
+  for View { pane, visible } in @views {
     for edge in Edge.all {
       depth = depth_in_zone(visible.along(axis), edge, pointer.along(axis), zone) else continue
       found.push(Candidate { pane, edge, depth, room: layout.panes[pane].range(axis).room(edge) })

@@ -7,6 +7,8 @@ pub type Period = Duration where 0s <= it <= 10m
 pub data Settings {
   // The width of an edge zone. In a small pane it's a third of what's visible.
   zone: Pixels = 48,
+  // How far the pointer may go out of a pane and still scroll it.
+  reach: Pixels = 64,
   // A move has to be longer than this to count as one toward an edge, or away from it.
   jitter: Pixels = 4,
   // The pointer is only passing until it has stayed within wander of one point in a zone for dwell.

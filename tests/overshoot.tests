@@ -1,0 +1,48 @@
+import edgescroll { Drag, Pane, Range }
+import ./helpers { at, dragged_to, hold, list, page, y_offsets }
+
+test "a pointer that's past an edge scrolls, as far out as the reach" {
+  (y, offset) = each((400, 1000), (463, 1000), (464, 0), (-64, -1000), (-65, 0))
+  var drag = dragged_to([page()], 200, y)
+  hold(edit drag, 3s)
+  expect y_offsets(drag) == [offset]
+  expect drag.spot() is none and drag.content_point("page") == at(200, y + offset)
+}
+
+test "an overshot list scrolls, though a drop would land on the page" {
+  var drag = dragged_to([page(), list(100)], 200, 310)
+  drag.move_to(at(200, 320))
+  hold(edit drag, 3s)
+  expect y_offsets(drag) == [0, 100] and drag.spot()?.pane == "page"
+}
+
+test "a pointer outside the window is handed over too" {
+  var drag = dragged_to([page(), list(200)], 200, 420)
+  hold(edit drag, 3s)
+  expect y_offsets(drag) == [1000, 100]
+}
+
+test "a pane that the pointer was never in isn't overshot" {
+  var drag = Drag([page(), list(100)], at(200, 305))
+  drag.move_to(at(200, 320))
+  hold(edit drag, 3s)
+  expect y_offsets(drag) == [0, 0]
+}
+
+test "going on into a neighbor lets go of a pane" {
+  var drag = dragged_to([page(), list(50), Pane { ..list(250), id: "neighbor" }], 200, 260)
+  hold(edit drag, 3s)
+  expect y_offsets(drag) == [0, 0, 0]
+}
+
+test "a zone that the pointer is in beats one that it has overshot" {
+  var drag = dragged_to([page(), list(170)], 200, 395)
+  hold(edit drag, 3s)
+  expect y_offsets(drag) == [1000, 0]
+}
+
+test "a pane that slides out from under the pointer isn't overshot" {
+  var drag = dragged_to([Pane { ..page(), y: Range { max: 220 } }, list(400)], 200, 390)
+  hold(edit drag, 3s)
+  expect y_offsets(drag) == [220, 0]
+}
