@@ -75,6 +75,25 @@ pub fn Drag.tick(edit self, elapsed: Duration) -> Step {
   Step { x, y, spot: @spot() }
 }
 
+// Records that something else, such as the wheel, has scrolled a pane.
+pub fn Drag.set_offset(edit self, id: Str, axis: Axis, offset: Int) fails BadPane {
+  index = @layout.find(id) else fail BadPane { id, fault: :unknown_id }
+  range = @layout.panes[index].range(axis)
+  if not range.allows(offset) { fail BadPane { id, fault: :outside_range } }
+  @layout.scroll(index, axis, offset - range.offset)
+  @reconsider(@hover.overshot)
+}
+
+// Replaces the panes, after some have moved, grown, come or gone. One that keeps its id keeps its
+// speed, so it's fine to measure them all and call this before every tick.
+pub fn Drag.set_panes(edit self, panes: [Pane]) fails BadPane {
+  before = replace(edit @layout, Layout(panes))
+  new_indexes = before.panes.map(pane => @layout.find(pane.id))
+  @x.renumber(new_indexes)
+  @y.renumber(new_indexes)
+  @reconsider(if @hover.overshot is some(index) { new_indexes[index] } else { none })
+}
+
 // Returns where a drop would land, or none if the pointer is over no pane.
 pub fn Drag.spot(self) -> Spot? {
   pane = @layout.panes[try @hover.front]

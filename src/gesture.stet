@@ -15,6 +15,16 @@ pub fn Gesture.reconsider(edit self, candidates: [Candidate], pointer: Point, wa
   @press = judge(@press, candidates, @heading.toward, pointer, wander)
 }
 
+// Follows the pressed pane to its place in a new list, or ends the press if it's gone.
+pub fn Gesture.renumber(edit self, new_indexes: [Size?]) {
+  edit press = @press else return
+  if new_indexes[press.target.pane] is some(index) {
+    press.target.pane = index
+  } else {
+    @press = none
+  }
+}
+
 // Lets time pass, and scrolls the pane that's pressed as far as its range allows.
 pub fn Gesture.advance(
   edit self,

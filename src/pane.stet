@@ -35,7 +35,13 @@ pub fn Pane.content_at(self, point: Point) -> Point {
   Point { x: point.x - @rect.left + @x.offset, y: point.y - @rect.top + @y.offset }
 }
 
-pub type Fault = repeated_id | unknown_parent | negative_size | outside_range | too_large
+pub type Fault =
+  | repeated_id
+  | unknown_id
+  | unknown_parent
+  | negative_size
+  | outside_range
+  | too_large
 
 pub data BadPane { id: Text, fault: Fault }
 
@@ -43,6 +49,7 @@ BadPane is Shown {
   fn text(self) -> Text {
     match @fault {
       :repeated_id => "pane {@id} is listed twice"
+      :unknown_id => "there is no pane {@id}"
       :unknown_parent => "pane {@id} has a parent that isn't listed before it"
       :negative_size => "pane {@id} has a negative width or height"
       :outside_range => "pane {@id} has an offset outside its range"
