@@ -6,7 +6,7 @@
 pub module
 
 import ./src/geometry
-import ./src/gesture { Gesture }
+import ./src/gesture { Gesture, content_shift, is_reported }
 import ./src/heading { Heading }
 import ./src/hover { Hover }
 import ./src/layout { Layout }
@@ -48,6 +48,8 @@ pub type Drag {
 // Begins a drag. List the panes from back to front, so that each comes after its parent.
 pub fn Drag.new(panes: [Pane], pointer: Pointer, settings: Settings = Settings {}) -> Drag
     fails BadPane {
+  claim if succeeds { result.panes() == panes }
+
   layout = Layout(panes)
   hover = Hover(layout, pointer, none, settings.reach)
   x = Gesture { heading: Heading(pointer.x) }
@@ -57,6 +59,8 @@ pub fn Drag.new(panes: [Pane], pointer: Pointer, settings: Settings = Settings {
 
 // Moves the pointer to a point of the screen. Only a tick scrolls.
 pub fn Drag.move_to(edit self, pointer: Pointer) {
+  claim @panes() == (old self).panes()
+
   @pointer = pointer
   @x.heading.follow(pointer.x, @settings.jitter)
   @y.heading.follow(pointer.y, @settings.jitter)
@@ -66,6 +70,23 @@ pub fn Drag.move_to(edit self, pointer: Pointer) {
 // Scrolls for the time since the last tick. A negative time, from a clock that was set back, counts
 // as none.
 pub fn Drag.tick(edit self, elapsed: Duration) -> Step {
+  // Each offset changes by just what the step says, so at most one does on each axis.
+  claim @panes().size == (old self).panes().size
+  claim every index, before in (old self).panes() {
+    is_reported(result.x, before.id, before.x, @panes()[index].x)
+      and is_reported(result.y, before.id, before.y, @panes()[index].y)
+  }
+
+  // The pointer moves through each pane's content by what that pane and those around it scrolled.
+  claim every index, pane in (old self).panes() {
+    (old self).content_point(pane.id) is some(before)
+      and @content_point(pane.id) is some(after)
+      and after.x == before.x + content_shift(old @layout, index, result.x)
+      and after.y == before.y + content_shift(old @layout, index, result.y)
+  }
+
+  claim if result.spot is some(spot) { @content_point(spot.pane) == spot.point }
+
   counted = elapsed.clamp(0s, @settings.max_tick)
   x = @x.advance(edit @layout, :x, counted, @settings)
   y = @y.advance(edit @layout, :y, counted, @settings)
@@ -77,6 +98,8 @@ pub fn Drag.tick(edit self, elapsed: Duration) -> Step {
 
 // Records that something else, such as the wheel, has scrolled a pane.
 pub fn Drag.set_offset(edit self, id: Str, axis: Axis, offset: Int) fails BadPane {
+  claim if fails { identical(self, old self) }
+
   index = @layout.find(id) else fail BadPane { id, fault: :unknown_id }
   range = @layout.panes[index].range(axis)
   if not range.allows(offset) { fail BadPane { id, fault: :outside_range } }
@@ -87,6 +110,8 @@ pub fn Drag.set_offset(edit self, id: Str, axis: Axis, offset: Int) fails BadPan
 // Replaces the panes, after some have moved, grown, come or gone. One that keeps its id keeps its
 // speed, so it's fine to measure them all and call this before every tick.
 pub fn Drag.set_panes(edit self, panes: [Pane]) fails BadPane {
+  claim if succeeds { @panes() == panes } else { identical(self, old self) }
+
   before = replace(edit @layout, Layout(panes))
   new_indexes = before.panes.map(pane => @layout.find(pane.id))
   @x.renumber(new_indexes)
@@ -111,6 +136,8 @@ pub fn Drag.panes(self) -> [Pane] { @layout.panes }
 
 // Every change to the pointer or the panes ends with this.
 fn Drag.reconsider(edit self, came_from: Size?) {
+  claim identical(@layout, old @layout) and @pointer == old @pointer
+
   @hover = Hover(@layout, @pointer, came_from, @settings.reach)
   @x.reconsider(
     @hover.candidates(@layout, @pointer, :x, @settings.zone),

@@ -2,7 +2,8 @@
 import ./geometry { Axis, Point }
 import ./heading { Heading }
 import ./hover { Candidate }
-import ./layout { Layout }
+import ./layout { Layout, is_inside }
+import ./pane { Pane, Range }
 import ./press { Press, judge }
 import ./settings { Period, Pixels, Settings }
 
@@ -33,6 +34,18 @@ pub fn Gesture.advance(
   elapsed: Period,
   settings: Settings,
 ) -> Scroll? {
+  claim layout.parents == old layout.parents
+  claim every id: Text { layout.find(id) == (old layout).find(id) }
+  claim every index, before in old layout.panes {
+    every along: Axis {
+      after = layout.panes[index]
+      scroll = if along == axis { result } else { none }
+      after.id == before.id
+        and is_reported(scroll, before.id, before.range(along), after.range(along))
+        and origin(after, along) == origin(before, along) - content_shift(old layout, index, scroll)
+    }
+  }
+
   edit press = try @press
   target = press.target
   range = layout.panes[target.pane].range(axis)
@@ -40,4 +53,32 @@ pub fn Gesture.advance(
   if by == 0 { return none }
   layout.scroll(target.pane, axis, by)
   Scroll { pane: layout.panes[target.pane].id, by, offset: range.offset + by }
+}
+
+// Whether a pane's range has changed as a step's scroll says, and in no other way.
+pub spec fn is_reported(scroll: Scroll?, id: Str, before: Range, after: Range) -> Bool {
+  if scroll is some(reported) and reported.pane == id {
+    after.min == before.min
+      and after.max == before.max
+      and reported.by != 0
+      and after.offset == before.offset + reported.by
+      and after.offset == reported.offset
+  } else {
+    after == before
+  }
+}
+
+// How far a step's scroll slides the content of the pane at this index.
+pub spec fn content_shift(layout: Layout, index: Int, scroll: Scroll?) -> Int {
+  reported = scroll else return 0
+  scrolled = layout.find(reported.pane) else return 0
+  if index == scrolled or is_inside(layout.parents, index, scrolled) { reported.by } else { 0 }
+}
+
+// Where on the screen a pane's content has its coordinate 0.
+spec fn origin(pane: Pane, axis: Axis) -> Int {
+  match axis {
+    :x => pane.rect.left - pane.x.offset
+    :y => pane.rect.top - pane.y.offset
+  }
 }

@@ -12,6 +12,14 @@ pub type Layout {
     if parent is some(outer) { outer < index }
   }
   claim every pane in @panes { is_in_range(pane) }
+  // The indexes and the parents say the same as the ids that the caller gave.
+  claim every index, pane in @panes { @indexes.get(pane.id) == index }
+  claim every id, index in @indexes { index < @panes.size and @panes[index].id == id }
+  claim every index, pane in @panes { names(@panes, pane.parent, @parents[index]) }
+
+spec fn names(panes: [Pane], id: Text?, index: Size?) -> Bool {
+  if index is some(at) { at < panes.size and id == panes[at].id } else { id is none }
+}
 
 pub spec fn is_in_range(pane: Pane) -> Bool {
   pane.x.min <= pane.x.offset <= pane.x.max and pane.y.min <= pane.y.offset <= pane.y.max
@@ -107,6 +115,7 @@ pub fn Layout.scroll(edit self, scrolled: Size, axis: Axis, by: Int) {
 // Whether one pane is part of another's content, at any depth.
 pub spec fn is_inside(parents: [Size?], inner: Int, outer: Int) -> Bool {
   decreases max(inner, 0)
+  claim if result { outer < inner }
 
   if not (0 <= inner < parents.size) { return false }
   parent = parents[inner] else return false
