@@ -37,13 +37,16 @@ pub data Spot { pane: Text, point: Point }
 pub data Step { x: Scroll?, y: Scroll?, spot: Spot? }
 
 pub type Drag {
-  settings: Settings,
+  pub readonly settings: Settings,
   layout: Layout,
   pointer: Pointer,
   hover: Hover,
   x: Gesture,
   y: Gesture,
 }
+  // Only a move of the pointer can lead to scrolling in a new direction.
+  claim every method except [move_to] { @x.adds_no_intent(old @x) and @y.adds_no_intent(old @y) }
+  claim every method { @settings == old @settings }
 
 // Begins a drag. List the panes from back to front, so that each comes after its parent.
 pub fn Drag.new(panes: [Pane], pointer: Pointer, settings: Settings = Settings {}) -> Drag
@@ -86,6 +89,7 @@ pub fn Drag.tick(edit self, elapsed: Duration) -> Step {
   }
 
   claim if result.spot is some(spot) { @content_point(spot.pane) == spot.point }
+  claim (old @x).explains(result.x) and (old @y).explains(result.y)
 
   counted = elapsed.clamp(0s, @settings.max_tick)
   x = @x.advance(edit @layout, :x, counted, @settings)
@@ -149,4 +153,9 @@ fn Drag.reconsider(edit self, came_from: Size?) {
     @pointer,
     @settings.wander,
   )
+}
+
+// This lets proved.stet say what stays true from one call to the next.
+internal spec fn Drag.gesture(self, axis: Axis) -> Gesture {
+  if axis is :x { @x } else { @y }
 }

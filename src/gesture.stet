@@ -1,5 +1,5 @@
 // What the person is doing on one axis. It has at most one press, so at most one pane scrolls.
-import ./geometry { Axis, Point }
+import ./geometry { Axis, Edge, Point }
 import ./heading { Heading }
 import ./hover { Candidate }
 import ./layout { Layout, is_inside }
@@ -13,6 +13,8 @@ pub data Gesture { heading: Heading, press: Press? = none }
 pub data Scroll { pane: Text, by: Int, offset: Int }
 
 pub fn Gesture.reconsider(edit self, candidates: [Candidate], pointer: Point, wander: Pixels) {
+  claim @adds_no_intent(old self)
+
   @press = judge(@press, candidates, @heading.toward, pointer, wander)
 }
 
@@ -34,6 +36,7 @@ pub fn Gesture.advance(
   elapsed: Period,
   settings: Settings,
 ) -> Scroll? {
+  claim @adds_no_intent(old self) and (old self).explains(result)
   claim layout.parents == old layout.parents
   claim every id: Text { layout.find(id) == (old layout).find(id) }
   claim every index, before in old layout.panes {
@@ -81,4 +84,20 @@ spec fn origin(pane: Pane, axis: Axis) -> Int {
     :x => pane.rect.left - pane.x.offset
     :y => pane.rect.top - pane.y.offset
   }
+}
+
+// Whether a pane could scroll toward this edge without the pointer moving again.
+pub spec fn Gesture.leans_toward(self, edge: Edge) -> Bool {
+  @heading.toward == edge or (@press is some(press) and press.target.edge == edge)
+}
+
+pub spec fn Gesture.adds_no_intent(self, before: Gesture) -> Bool {
+  identical(@heading, before.heading) and every edge: Edge {
+    if @leans_toward(edge) { before.leans_toward(edge) }
+  }
+}
+
+pub spec fn Gesture.explains(self, scroll: Scroll?) -> Bool {
+  reported = scroll else return true
+  @leans_toward(if reported.by > 0 { :end } else { :start })
 }
