@@ -1,0 +1,179 @@
+// Runs generated drags over generated panes, beside a plain model of the caller's screen. The model
+// only applies the amounts that ticks return, and works out every position afresh.
+import edgescroll { Axis, Drag, Pane, Point, Range, Rect, Spot }
+import random
+import ./helpers { at }
+
+// One axis of a pane. Its place is in its parent's content, so scrolling never changes it.
+data Track { place: Int, size: Int, range: Range }
+data Node { parent: Int?, tracks: [Track; 2] }
+data Screen { nodes: List<Node> }
+
+fn any_track(edit rng: random.Rng) -> Track {
+  range = if rng.below(4) == 0 {
+    Range {}
+  } else {
+    Range { min: -rng.below(90), max: rng.below(90) }
+  }
+
+  Track { place: rng.below(80) - 20, size: 60 + rng.below(200), range }
+}
+
+fn any_screen(edit rng: random.Rng) -> Screen {
+  var nodes = List<Node>()
+  for index in 0..=rng.below(6) {
+    parent: Int? = if index == 0 or rng.below(6) == 0 { none } else { rng.below(index) }
+    nodes.push(Node { parent, tracks: [any_track(edit rng), any_track(edit rng)] })
+  }
+
+  Screen { nodes }
+}
+
+fn any_point(edit rng: random.Rng) -> Point { at(rng.below(300) - 40, rng.below(300) - 40) }
+
+fn Screen.track(self, index: Int, axis: Axis) -> Track { @nodes[index].tracks[Int(axis)] }
+
+fn Screen.chain(self, index: Int?) -> List<Int> {
+  inner = index else return []
+  [inner] + @chain(@nodes[inner].parent)
+}
+
+fn Screen.content_origin(self, index: Int, axis: Axis) -> Int {
+  @chain(index).sum(outer => @track(outer, axis).place - @track(outer, axis).range.offset)
+}
+
+fn Screen.start(self, index: Int, axis: Axis) -> Int {
+  @content_origin(index, axis) + @track(index, axis).range.offset
+}
+
+fn Screen.content_point(self, index: Int, pointer: Point) -> Point {
+  at(pointer.x - @content_origin(index, :x), pointer.y - @content_origin(index, :y))
+}
+
+// Returns the first and last pixels of a pane that can be seen.
+fn Screen.visible(self, index: Int, axis: Axis) -> (Int, Int) {
+  var first = Int.min_value(), last = Int.max_value()
+  for outer in @chain(index) {
+    first = max(first, @start(outer, axis))
+    last = min(last, @start(outer, axis) + @track(outer, axis).size - 1)
+  }
+
+  (first, last)
+}
+
+fn Screen.is_near(self, index: Int, pointer: Point, reach: Int) -> Bool {
+  Axis.all.all(axis => {
+    (first, last) = @visible(index, axis)
+    first <= last and first - reach <= pointer.along(axis) <= last + reach
+  })
+}
+
+fn Screen.front(self, pointer: Point) -> Int? {
+  for index in reverse 0..@nodes.size {
+    if @is_near(index, pointer, 0) { return index }
+  }
+
+  none
+}
+
+fn Screen.is_at_edge(self, index: Int, pointer: Point, axis: Axis, direction: Int) -> Bool {
+  (first, last) = @visible(index, axis)
+  gap = if direction > 0 { last - pointer.along(axis) } else { pointer.along(axis) - first }
+  zone = min(48, (last - first + 1) / 3)
+  @is_near(index, pointer, 64) and zone > 0 and gap < zone
+}
+
+fn Screen.panes(self) -> List<Pane> {
+  List.filled_by(@nodes.size, index => {
+    [x, y] = @nodes[index].tracks
+    rect = Rect { left: @start(index, :x), top: @start(index, :y), width: x.size, height: y.size }
+    parent = @nodes[index].parent.map(outer => "{outer}")
+    Pane { id: "{index}", parent, rect, x: x.range, y: y.range }
+  })
+}
+
+// Applies a tick, checks it, and returns whether anything scrolled.
+fn Screen.tick(edit self, edit drag: Drag, pointer: Point, elapsed: Duration) -> Bool {
+  before = copy self
+  step = drag.tick(elapsed)
+  for (axis, reported) in [(Axis.x, step.x), (Axis.y, step.y)] {
+    scroll = reported else continue
+    index = scroll.pane.to_int() else panic("every id is a number")
+    expect before.is_at_edge(index, pointer, axis, scroll.by)
+    expect scroll.by.abs() <= (1500 * min(elapsed, 100ms).ms()).ceil_div(1000)
+    edit range = @nodes[index].tracks[Int(axis)].range
+    range.offset += scroll.by
+    expect range.min <= range.offset <= range.max and range.offset == scroll.offset
+  }
+
+  expect drag.panes() == @panes()
+  for index in 0..@nodes.size {
+    expect drag.content_point("{index}") == @content_point(index, pointer)
+  }
+
+  expect step.spot
+    == @front(pointer).map(index => Spot { pane: "{index}", point: @content_point(index, pointer) })
+  step.x is not none or step.y is not none
+}
+
+test "the drag and the screen agree, whatever happens" (seed: u64) {
+  var rng = random.new(seed)
+  var screen = any_screen(edit rng), pointer = any_point(edit rng)
+  var drag = Drag(screen.panes(), pointer)
+  for _ in 0..12 {
+    match rng.below(8) {
+      0 => {
+        screen = any_screen(edit rng)
+        drag.set_panes(screen.panes())
+      }
+      1 => {
+        index = rng.below(screen.nodes.size)
+        axis = Axis.all[rng.below(2)]
+        edit range = screen.nodes[index].tracks[Int(axis)].range
+        range.offset = range.min + rng.below(range.max - range.min + 1)
+        drag.set_offset("{index}", axis, range.offset)
+      }
+      else => {
+        pointer = any_point(edit rng)
+        drag.move_to(pointer)
+      }
+    }
+
+    for _ in 0..rng.below(10) { _ = screen.tick(edit drag, pointer, rng.below(130) * 1ms) }
+  }
+}
+
+test "a pointer that never lingers scrolls nothing" (seed: u64) {
+  var rng = random.new(seed)
+  var screen = any_screen(edit rng), pointer = any_point(edit rng)
+  var drag = Drag(screen.panes(), pointer)
+  for _ in 0..20 {
+    next = any_point(edit rng)
+    if max((next.x - pointer.x).abs(), (next.y - pointer.y).abs()) <= 24 { continue }
+    pointer = next
+    drag.move_to(pointer)
+    expect not screen.tick(edit drag, pointer, 100ms)
+    expect not screen.tick(edit drag, pointer, 49ms)
+  }
+}
+
+test "a press only comes to rest when every pane at that edge is at its end" (seed: u64) {
+  var rng = random.new(seed)
+  var screen = any_screen(edit rng)
+  pointer = any_point(edit rng)
+  direction = at(rng.below(2) * 2 - 1, rng.below(2) * 2 - 1)
+  var drag = Drag(screen.panes(), at(pointer.x - 5 * direction.x, pointer.y - 5 * direction.y))
+  drag.move_to(pointer)
+  var quiet_ticks = 0
+  while quiet_ticks < 2 {
+    quiet_ticks = if screen.tick(edit drag, pointer, 100ms) { 0 } else { quiet_ticks + 1 }
+  }
+
+  for index in screen.chain(screen.front(pointer)) {
+    for axis in Axis.all {
+      if not screen.is_at_edge(index, pointer, axis, direction.along(axis)) { continue }
+      range = screen.track(index, axis).range
+      expect range.offset == if direction.along(axis) > 0 { range.max } else { range.min }
+    }
+  }
+}
