@@ -11,3 +11,11 @@
 4. No pane ever scrolls outside its range.
 5. What I drop lands where I'm pointing: content positions account for every pixel scrolled, in that pane and in those around it.
 6. If I keep pressing toward an edge, the pane gets to its end, and then an outer pane at that edge takes over.
+
+## Other rules
+- A tick with a negative time scrolls nothing, and isn't an error, since clocks do get set back.
+- All of a tick's time counts at the pointer's latest position.
+- When a pane reaches its end partway through a tick, the rest of that tick is dropped.
+- A pane with fewer than three pixels visible on an axis has no edge zones on that axis.
+- If a pane has stopped at its end and its range then grows, it goes on after another `dwell`, provided that the pointer's last move was toward that edge.
+- An offset outside its range, as during a rubber-band bounce, is refused and not clamped.
