@@ -50,8 +50,12 @@ pub fn Layout.find(self, id: Str) -> Size? { @indexes.get(id) }
 
 // Returns a pane and all those around it, from the inside out.
 pub fn Layout.outward_from(self, innermost: Size?) -> List<Size> {
+  claim terminates
+
   var chain = List<Size>(), next = innermost
   while next is some(index) {
+    decreases (next else -1) + 1
+
     chain.push(index)
     next = @parents[index]
   }
