@@ -1,4 +1,4 @@
-import edgescroll { Drag, Pane, Point, Pointer, Range, Rect, Step }
+import edgescroll { Axis, Drag, Pane, Point, Pointer, Range, Rect, Scroll, Settings, Step }
 
 pub fn at(x: Int, y: Int) -> Pointer { Point { x, y } }
 
@@ -27,3 +27,35 @@ pub fn hold(edit drag: Drag, time: Duration) {
 }
 
 pub fn y_offsets(drag: Drag) -> List<Int> { drag.panes().map(pane => pane.y.offset) }
+
+// The rest let a test that's written for the y axis run on either one.
+
+pub fn on(axis: Axis, along: Int, across: Int = 200) -> Pointer {
+  if axis is :x { at(along, across) } else { at(across, along) }
+}
+
+// For the x axis, this swaps x and y in every pane.
+pub fn turned(axis: Axis, panes: [Pane]) -> List<Pane> {
+  if axis is :y { return panes }
+  panes.map(pane => {
+    Rect { left, top, width, height } = pane.rect
+    rect = Rect { left: top, top: left, width: height, height: width }
+    Pane { ..pane, rect, x: pane.y, y: pane.x }
+  })
+}
+
+// A drag that began in the middle of the page, and has moved along one axis.
+pub fn dragged_on(axis: Axis, panes: [Pane], to: Int, settings: Settings = Settings {}) -> Drag {
+  var drag = Drag(turned(axis, panes), at(200, 200), settings)
+  drag.move_to(on(axis, to))
+  drag
+}
+
+pub fn tick_on(axis: Axis, edit drag: Drag, elapsed: Duration) -> Scroll? {
+  step = drag.tick(elapsed)
+  if axis is :x { step.x } else { step.y }
+}
+
+pub fn offsets_on(axis: Axis, drag: Drag) -> List<Int> {
+  drag.panes().map(pane => pane.range(axis).offset)
+}
