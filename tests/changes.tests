@@ -1,5 +1,5 @@
-import edgescroll { BadPane, Pane, Range }
-import ./helpers { at, dragged_to, hold, list, page, y_offsets }
+import edgescroll { Axis, BadPane, Pane, Range, Scroll }
+import ./helpers { at, dragged_on, dragged_to, hold, list, offsets_on, page, tick_on, turned }
 
 test "content positions count what the wheel scrolled" {
   var drag = dragged_to([page(), list(300)], 200, 200)
@@ -10,7 +10,7 @@ test "content positions count what the wheel scrolled" {
 }
 
 test "measuring the panes again before every tick changes nothing" {
-  var plain = dragged_to([page(), list(200)], 200, each(390, 420))
+  var plain = dragged_on(each(Axis.all), [page(), list(200)], each(390, 420))
   var measured = copy plain
   for _ in 0..300 {
     measured.set_panes(plain.panes())
@@ -18,28 +18,77 @@ test "measuring the panes again before every tick changes nothing" {
   }
 }
 
+// A toolkit's scroll event doesn't say who scrolled, so a caller may well do this.
+test "echoing each scroll back as an offset changes nothing" {
+  axis = each(Axis.all)
+  var plain = dragged_on(axis, [page(), list(200)], each(390, 420))
+  var echoed = copy plain
+  for _ in 0..300 {
+    reported = tick_on(axis, edit plain, 7ms)
+    expect tick_on(axis, edit echoed, 7ms) == reported
+    if reported is some(scroll) { echoed.set_offset(scroll.pane, axis, scroll.offset) }
+  }
+
+  expect offsets_on(axis, echoed) == [1000, 100]
+}
+
+test "an overshot list keeps scrolling until the wheel takes it out of reach" {
+  axis = each(Axis.all)
+  (wheeled, offset) = each((53, 100), (54, 0))
+  var drag = dragged_on(axis, [page(), list(100)], 310)
+  drag.set_offset("page", axis, wheeled)
+  hold(edit drag, 1s)
+  expect offsets_on(axis, drag) == [wheeled, offset]
+}
+
+test "a list that's moved out from under the pointer isn't overshot" {
+  axis = each(Axis.all)
+  var drag = dragged_on(axis, [page(), list(100)], 290)
+  if each(true, false) {
+    drag.set_offset("page", axis, 20)
+  } else {
+    drag.set_panes(turned(axis, [page(), list(80)]))
+  }
+
+  hold(edit drag, 1s)
+  expect offsets_on(axis, drag)[1] == 0
+}
+
+test "a list that the wheel takes to its end hands over at once" {
+  axis = each(Axis.all)
+  var drag = dragged_on(axis, [page(), list(200)], each(399, 420))
+  hold(edit drag, 200ms)
+  drag.set_offset("list", axis, 100)
+  expect tick_on(axis, edit drag, 100ms) == Scroll { pane: "page", by: 13, offset: 13 }
+}
+
 test "a pane keeps its speed when its place in the list changes" {
-  var drag = dragged_to([Pane { ..page(), y: Range { max: 9000 } }], 200, each(399, 420))
+  axis = each(Axis.all)
+  var drag = dragged_on(axis, [Pane { ..page(), y: Range { max: 9000 } }], each(399, 420))
   hold(edit drag, 2s)
   drag.set_panes([Pane { ..page(), id: "behind" }, drag.panes()[0]])
-  step = drag.tick(100ms)
-  expect step.y?.pane == "page" and step.y?.by == 150
+  scroll = tick_on(axis, edit drag, 100ms)
+  expect scroll?.pane == "page" and scroll?.by == 150
 }
 
 test "when the scrolling pane goes, the one that takes its place has to be pressed anew" {
-  var drag = dragged_to([page(), list(200)], 200, 399)
+  axis = each(Axis.all)
+  var drag = dragged_on(axis, [page(), list(200)], 399)
   hold(edit drag, 200ms)
-  drag.set_panes([page(), Pane { ..list(200), id: "other" }])
-  expect drag.tick(100ms).y is none
-  expect drag.tick(100ms).y?.pane == "other"
+  drag.set_panes(turned(axis, [page(), Pane { ..list(200), id: "other" }]))
+  expect tick_on(axis, edit drag, 100ms) is none
+  expect tick_on(axis, edit drag, 100ms)?.pane == "other"
 }
 
 test "a list that loads more rows goes on without another move" {
-  var drag = dragged_to([page(), list(100)], 200, 295)
+  axis = each(Axis.all)
+  var drag = dragged_on(axis, [page(), list(100)], 295)
   hold(edit drag, 2s)
-  drag.set_panes([page(), Pane { ..list(100), y: Range { offset: 100, max: 300 } }])
-  hold(edit drag, 2s)
-  expect y_offsets(drag) == [0, 300]
+  drag.set_panes(turned(axis, [page(), Pane { ..list(100), y: Range { offset: 100, max: 300 } }]))
+  hold(edit drag, 150ms)
+  expect offsets_on(axis, drag) == [0, 100]
+  hold(edit drag, 1850ms)
+  expect offsets_on(axis, drag) == [0, 300]
 }
 
 test "a change that's refused leaves the drag as it was" {
