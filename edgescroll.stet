@@ -120,7 +120,8 @@ pub fn Drag.set_panes(edit self, panes: [Pane]) fails BadPane {
   new_indexes = before.panes.map(pane => @layout.find(pane.id))
   @x.renumber(new_indexes)
   @y.renumber(new_indexes)
-  @reconsider(if @hover.overshot is some(index) { new_indexes[index] } else { none })
+  pressed = [@x.pressed_pane(), @y.pressed_pane()]
+  @reconsider(@hover.still_overshot(before, @layout, pressed))
 }
 
 // Returns where a drop would land, or none if the pointer is over no pane.

@@ -36,6 +36,20 @@ fn panes_left(layout: Layout, came_from: Size?, front: Size?) -> List<Size> {
   if chain.find(arrived_in) is some(levels) { chain[..levels] } else { [] }
 }
 
+// Returns the innermost of the overshot panes that a new layout keeps, by its new index. One that
+// has gone, or has moved out of the others, mustn't take them with it. But if the one that moved is
+// being pressed, it's the one to follow.
+pub fn Hover.still_overshot(self, before: Layout, after: Layout, pressed: [Size?]) -> Size? {
+  var kept: Size? = none
+  for old_index in reverse panes_left(before, @overshot, @front) {
+    pane = after.find(before.panes[old_index].id) else continue
+    has_moved_out = kept is some(outer) and not after.contains(outer, pane)
+    if not has_moved_out or pressed.has(pane) { kept = pane }
+  }
+
+  kept
+}
+
 // Returns the zones that the pointer is in on one axis, in order of preference.
 pub fn Hover.candidates(
   self,

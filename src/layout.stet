@@ -63,6 +63,20 @@ pub fn Layout.outward_from(self, innermost: Size?) -> List<Size> {
   chain
 }
 
+// Whether one pane is another, or has it in its content at any depth.
+pub fn Layout.contains(self, outer: Size, inner: Size) -> Bool {
+  claim terminates
+
+  var index = inner
+  while index > outer {
+    decreases index
+
+    index = @parents[index] else return false
+  }
+
+  index == outer
+}
+
 // Returns the part of each pane that the panes around it don't cut off.
 pub fn Layout.visible_rects(self) -> List<Rect> {
   var visible = List<Rect>()

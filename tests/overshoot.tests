@@ -1,5 +1,7 @@
-import edgescroll { Drag, Pane, Range }
-import ./helpers { at, dragged_to, hold, list, page, y_offsets }
+import edgescroll { Axis, Drag, Pane, Range, Rect }
+import ./helpers {
+  at, dragged_on, dragged_to, hold, list, offsets_on, on, page, tick_on, turned, y_offsets,
+}
 
 test "a pointer that's past an edge scrolls, as far out as the reach" {
   (y, offset) = each((400, 1000), (463, 1000), (464, 0), (-64, -1000), (-65, 0))
@@ -45,4 +47,45 @@ test "a pane that slides out from under the pointer isn't overshot" {
   var drag = dragged_to([Pane { ..page(), y: Range { max: 220 } }, list(400)], 200, 390)
   hold(edit drag, 3s)
   expect y_offsets(drag) == [220, 0]
+}
+
+fn row() -> Pane {
+  Pane { id: "row", parent: "list", rect: Rect { left: 100, top: 250, width: 200, height: 200 } }
+}
+
+test "a list keeps scrolling when the row that the pointer left through goes elsewhere" {
+  axis = each(Axis.all)
+  beside = Rect { left: 240, top: 100, width: 100, height: 200 }
+  others = each(
+    List<Pane>(),
+    [Pane { ..row(), parent: "page", rect: beside }],
+    [Pane { ..list(100), id: "neighbor", rect: beside }, Pane { ..row(), parent: "neighbor" }],
+  )
+
+  var drag = dragged_on(axis, [page(), list(100), row()], 290)
+  drag.move_to(on(axis, 310))
+  hold(edit drag, 200ms)
+  var untouched = copy drag
+  drag.set_panes(drag.panes()[..2] + turned(axis, others))
+  scroll = tick_on(axis, edit drag, 100ms)
+  expect scroll?.pane == "list" and scroll == tick_on(axis, edit untouched, 100ms)
+}
+
+test "when an overshot list goes, the window that was overshot with it takes over" {
+  axis = each(Axis.all)
+  var drag = dragged_on(axis, [page(), list(200)], 420)
+  hold(edit drag, 200ms)
+  drag.set_panes([page()])
+  hold(edit drag, 3s)
+  expect offsets_on(axis, drag) == [1000]
+}
+
+test "an overshot list that's scrolling goes on when it's taken out of its parent" {
+  axis = each(Axis.all)
+  var drag = dragged_on(axis, [page(), list(200)], 420)
+  hold(edit drag, 200ms)
+  var untouched = copy drag
+  drag.set_panes([page(), Pane { ..drag.panes()[1], parent: none }])
+  scroll = tick_on(axis, edit drag, 100ms)
+  expect scroll?.pane == "list" and scroll == tick_on(axis, edit untouched, 100ms)
 }
