@@ -36,6 +36,10 @@ pub data Spot { pane: Text, point: Point }
 // What a tick scrolled on each axis, and what's under the pointer after that.
 pub data Step { x: Scroll?, y: Scroll?, spot: Spot? }
 
+internal fn Step.along(self, axis: Axis) -> Scroll? {
+  if axis is :x { @x } else { @y }
+}
+
 pub type Drag {
   pub readonly settings: Settings,
   layout: Layout,
@@ -46,12 +50,16 @@ pub type Drag {
 }
   // Only a move of the pointer can lead to scrolling in a new direction.
   claim every method except [move_to] { @x.adds_no_intent(old @x) and @y.adds_no_intent(old @y) }
+  claim every method except [move_to] { @pointer == old @pointer }
+  claim every method except [set_panes] { @layout.has_same_tree(old @layout) }
   claim every method { @settings == old @settings }
 
 // Begins a drag. List the panes from back to front, so that each comes after its parent.
 pub fn Drag.new(panes: [Pane], pointer: Pointer, settings: Settings = Settings {}) -> Drag
     fails BadPane {
-  claim if succeeds { result.panes() == panes }
+  claim if succeeds {
+    result.panes() == panes and result.pointer == pointer and result.settings == settings
+  }
 
   layout = Layout(panes)
   hover = Hover(layout, pointer, none, settings.reach)
@@ -63,6 +71,15 @@ pub fn Drag.new(panes: [Pane], pointer: Pointer, settings: Settings = Settings {
 // Moves the pointer to a point of the screen. Only a tick scrolls.
 pub fn Drag.move_to(edit self, pointer: Pointer) {
   claim @panes() == (old self).panes()
+  claim identical(@layout, old @layout) and @pointer == pointer
+
+  // The pointer moves through each pane's content just as it does across the screen.
+  claim every pane in @panes() {
+    (old self).content_point(pane.id) is some(before)
+      and @content_point(pane.id) is some(after)
+      and after.x - before.x == pointer.x - old @pointer.x
+      and after.y - before.y == pointer.y - old @pointer.y
+  }
 
   @pointer = pointer
   @x.heading.follow(pointer.x, @settings.jitter)
@@ -78,6 +95,12 @@ pub fn Drag.tick(edit self, elapsed: Duration) -> Step {
   claim every index, before in (old self).panes() {
     is_reported(result.x, before.id, before.x, @panes()[index].x)
       and is_reported(result.y, before.id, before.y, @panes()[index].y)
+  }
+
+  claim every axis: Axis {
+    if result.along(axis) is some(scroll) {
+      any pane in @panes() { pane.id == scroll.pane }
+    }
   }
 
   // The pointer moves through each pane's content by what that pane and those around it scrolled.
@@ -103,6 +126,32 @@ pub fn Drag.tick(edit self, elapsed: Duration) -> Step {
 // Records that something else, such as the wheel, has scrolled a pane.
 pub fn Drag.set_offset(edit self, id: Str, axis: Axis, offset: Int) fails BadPane {
   claim if fails { identical(self, old self) }
+  claim succeeds == any pane in (old self).panes() {
+    pane.id == id and pane.range(axis).min <= offset <= pane.range(axis).max
+  }
+
+  // That offset changes, and no other.
+  claim if succeeds {
+    every index, pane in (old self).panes() {
+      every along: Axis {
+        range = pane.range(along)
+        @panes()[index].range(along)
+          == if pane.id == id and along == axis { Range { ..range, offset } } else { range }
+      }
+    }
+  }
+
+  // The pointer moves by as much through the content of that pane, and of those inside it.
+  claim if succeeds and (old @layout).find(id) is some(scrolled) {
+    every index, pane in (old self).panes() {
+      by = offset - (old self).panes()[scrolled].range(axis).offset
+      shift = if (old @layout).encloses(scrolled, index) { by } else { 0 }
+      (old self).content_point(pane.id) is some(before)
+        and @content_point(pane.id) is some(after)
+        and after.x == before.x + (if axis is :x { shift } else { 0 })
+        and after.y == before.y + (if axis is :y { shift } else { 0 })
+    }
+  }
 
   index = @layout.find(id) else fail BadPane { id, fault: :unknown_id }
   range = @layout.panes[index].range(axis)
@@ -133,6 +182,15 @@ pub fn Drag.spot(self) -> Spot? {
 // Returns the pointer's place in any pane's content, even one that it's outside. It's none if no
 // pane has this id.
 pub fn Drag.content_point(self, id: Str) -> Point? {
+  claim (result is none) == every pane in @panes() { pane.id != id }
+  claim every pane in @panes() {
+    if pane.id == id {
+      result is some(point)
+        and pane.origin(:x) + point.x == @pointer.x
+        and pane.origin(:y) + point.y == @pointer.y
+    }
+  }
+
   @layout.panes[try @layout.find(id)].content_at(@pointer)
 }
 
@@ -156,7 +214,11 @@ fn Drag.reconsider(edit self, came_from: Size?) {
   )
 }
 
-// This lets proved.stet say what stays true from one call to the next.
+// These let proved.stet say what stays true from one call to the next.
 internal spec fn Drag.gesture(self, axis: Axis) -> Gesture {
   if axis is :x { @x } else { @y }
 }
+
+internal spec fn Drag.tree(self) -> Layout { @layout }
+
+internal spec fn Drag.position(self) -> Point { @pointer }

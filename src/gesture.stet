@@ -39,7 +39,8 @@ pub fn Gesture.advance(
   settings: Settings,
 ) -> Scroll? {
   claim @adds_no_intent(old self) and (old self).explains(result)
-  claim layout.parents == old layout.parents
+  claim layout.has_same_tree(old layout)
+  claim if result is some(scroll) { layout.find(scroll.pane) is not none }
   claim every id: Text { layout.find(id) == (old layout).find(id) }
   claim every index, before in old layout.panes {
     every along: Axis {
@@ -47,7 +48,7 @@ pub fn Gesture.advance(
       scroll = if along == axis { result } else { none }
       after.id == before.id
         and is_reported(scroll, before.id, before.range(along), after.range(along))
-        and origin(after, along) == origin(before, along) - content_shift(old layout, index, scroll)
+        and after.origin(along) == before.origin(along) - content_shift(old layout, index, scroll)
     }
   }
 
@@ -78,14 +79,6 @@ pub spec fn content_shift(layout: Layout, index: Int, scroll: Scroll?) -> Int {
   reported = scroll else return 0
   scrolled = layout.find(reported.pane) else return 0
   if index == scrolled or is_inside(layout.parents, index, scrolled) { reported.by } else { 0 }
-}
-
-// Where on the screen a pane's content has its coordinate 0.
-spec fn origin(pane: Pane, axis: Axis) -> Int {
-  match axis {
-    :x => pane.rect.left - pane.x.offset
-    :y => pane.rect.top - pane.y.offset
-  }
 }
 
 // Whether a pane could scroll toward this edge without the pointer moving again.

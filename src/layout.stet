@@ -65,10 +65,12 @@ pub fn Layout.outward_from(self, innermost: Size?) -> List<Size> {
 
 // Whether one pane is another, or has it in its content at any depth.
 pub fn Layout.contains(self, outer: Size, inner: Size) -> Bool {
+  claim result == @encloses(outer, inner)
   claim terminates
 
   var index = inner
   while index > outer {
+    invariant @encloses(outer, index) == @encloses(outer, inner)
     decreases index
 
     index = @parents[index] else return false
@@ -94,7 +96,7 @@ pub fn Layout.scroll(edit self, scrolled: Size, axis: Axis, by: Int) {
   require scrolled < @panes.size
   require @panes[scrolled].range(axis).allows(@panes[scrolled].range(axis).offset + by)
 
-  claim @parents == old @parents
+  claim @has_same_tree(old self)
   claim every index, before in old @panes {
     is_changed_by(
       before,
@@ -138,6 +140,15 @@ pub spec fn is_inside(parents: [Size?], inner: Int, outer: Int) -> Bool {
   if not (0 <= inner < parents.size) { return false }
   parent = parents[inner] else return false
   parent < inner and (parent == outer or is_inside(parents, parent, outer))
+}
+
+pub spec fn Layout.encloses(self, outer: Int, inner: Int) -> Bool {
+  outer == inner or is_inside(@parents, inner, outer)
+}
+
+// Whether two layouts have the same panes inside each other, wherever those are.
+pub spec fn Layout.has_same_tree(self, other: Layout) -> Bool {
+  @parents == other.parents and identical(@indexes, other.indexes)
 }
 
 // Whether a pane has only scrolled and been carried along by these amounts, on one axis.

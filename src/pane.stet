@@ -35,6 +35,14 @@ pub fn Pane.content_at(self, point: Point) -> Point {
   Point { x: point.x - @rect.left + @x.offset, y: point.y - @rect.top + @y.offset }
 }
 
+// Where on the screen a pane's content has its coordinate 0.
+pub spec fn Pane.origin(self, axis: Axis) -> Int {
+  match axis {
+    :x => @rect.left - @x.offset
+    :y => @rect.top - @y.offset
+  }
+}
+
 pub type Fault =
   | repeated_id
   | unknown_id
