@@ -53,6 +53,9 @@ pub type Drag {
   claim every method except [move_to] { @pointer == old @pointer }
   claim every method except [set_panes] { @layout.has_same_tree(old @layout) }
   claim every method { @settings == old @settings }
+  claim every pub method {
+    if (old self).is_settled() { @is_settled() }
+  }
 
 // Begins a drag. List the panes from back to front, so that each comes after its parent.
 pub fn Drag.new(panes: [Pane], pointer: Pointer, settings: Settings = Settings {}) -> Drag
@@ -60,6 +63,8 @@ pub fn Drag.new(panes: [Pane], pointer: Pointer, settings: Settings = Settings {
   claim if succeeds {
     result.panes() == panes and result.pointer == pointer and result.settings == settings
   }
+
+  claim if succeeds { result.is_settled() }
 
   layout = Layout(panes)
   hover = Hover(layout, pointer, none, settings.reach)
@@ -111,6 +116,7 @@ pub fn Drag.tick(edit self, elapsed: Duration) -> Step {
       and after.y == before.y + content_shift(old @layout, index, result.y)
   }
 
+  claim result.spot == @spot()
   claim if result.spot is some(spot) { @content_point(spot.pane) == spot.point }
   claim (old @x).explains(result.x) and (old @y).explains(result.y)
 
@@ -175,6 +181,11 @@ pub fn Drag.set_panes(edit self, panes: [Pane]) fails BadPane {
 
 // Returns where a drop would land, or none if the pointer is over no pane.
 pub fn Drag.spot(self) -> Spot? {
+  claim if result is some(spot) { @content_point(spot.pane) == spot.point }
+  claim if @is_settled() {
+    @layout.is_in_front(if result is some(spot) { @layout.find(spot.pane) } else { none }, @pointer)
+  }
+
   pane = @layout.panes[try @hover.front]
   Spot { pane: pane.id, point: pane.content_at(@pointer) }
 }
@@ -200,6 +211,7 @@ pub fn Drag.panes(self) -> [Pane] { @layout.panes }
 // Every change to the pointer or the panes ends with this.
 fn Drag.reconsider(edit self, came_from: Size?) {
   claim identical(@layout, old @layout) and @pointer == old @pointer
+  claim @is_settled()
 
   @hover = Hover(@layout, @pointer, came_from, @settings.reach)
   @x.reconsider(
@@ -213,6 +225,10 @@ fn Drag.reconsider(edit self, came_from: Size?) {
     @settings.wander,
   )
 }
+
+// Whether all that a drag has worked out is up to date with its pointer and its panes. That's so of
+// every drag that a caller can have, since `new` claims it and every public method keeps it.
+internal spec fn Drag.is_settled(self) -> Bool { @layout.is_in_front(@hover.front, @pointer) }
 
 // These let proved.stet say what stays true from one call to the next.
 internal spec fn Drag.gesture(self, axis: Axis) -> Gesture {

@@ -20,8 +20,15 @@ pub data Candidate { pane: Size, edge: Edge, depth: Depth, room: Int }
 
 // Only came_from and the panes around it can be overshot.
 pub fn Hover.new(layout: Layout, pointer: Point, came_from: Size?, reach: Pixels) -> Hover {
+  claim layout.is_in_front(result.front, pointer)
+
   visible = layout.visible_rects()
   front = visible.find_last_where(rect => rect.has(pointer))
+  prove every pane, _ in visible {
+    if pane > (front else -1) { not layout.is_near(pane, pointer, 0) }
+  }
+
+  prove layout.is_in_front(front, pointer)
   overshot =
     panes_left(layout, came_from, front).filter(pane => visible[pane].is_near(pointer, reach))
   views = (layout.outward_from(front) + overshot).map(pane => View { pane, visible: visible[pane] })

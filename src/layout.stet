@@ -1,5 +1,5 @@
 // The tree of panes, and where each one is now. A pane is known here by its index in the list.
-import ./geometry { Axis, Rect }
+import ./geometry { Axis, Point, Rect }
 import ./pane { BadPane, Pane }
 
 pub type Layout {
@@ -12,6 +12,7 @@ pub type Layout {
     if parent is some(outer) { outer < index }
   }
   claim every pane in @panes { is_in_range(pane) }
+  claim every pane in @panes { pane.rect.width >= 0 and pane.rect.height >= 0 }
   // The indexes and the parents say the same as the ids that the caller gave.
   claim every index, pane in @panes { @indexes.get(pane.id) == index }
   claim every id, index in @indexes { index < @panes.size and @panes[index].id == id }
@@ -81,8 +82,12 @@ pub fn Layout.contains(self, outer: Size, inner: Size) -> Bool {
 
 // Returns the part of each pane that the panes around it don't cut off.
 pub fn Layout.visible_rects(self) -> List<Rect> {
+  claim result.size == @panes.size and every index, rect in result { @shows(index, rect) }
+
   var visible = List<Rect>()
   for index, pane in @panes {
+    invariant visible.size == index and every done, rect in visible { @shows(done, rect) }
+
     visible.push(
       if @parents[index] is some(parent) { pane.rect.overlap(visible[parent]) } else { pane.rect }
     )
@@ -144,6 +149,47 @@ pub spec fn is_inside(parents: [Size?], inner: Int, outer: Int) -> Bool {
 
 pub spec fn Layout.encloses(self, outer: Int, inner: Int) -> Bool {
   outer == inner or is_inside(@parents, inner, outer)
+}
+
+// The pixels from start up to end. There are none if the end comes first.
+pub spec data Extent { start: Int, end: Int }
+
+// What a pane and all those around it have in common on one axis.
+pub spec fn Layout.visible(self, index: Int, axis: Axis) -> Extent {
+  decreases max(index, 0)
+
+  rect = @panes.get(index)?.rect else return Extent { start: 0, end: 0 }
+  start = if axis is :x { rect.left } else { rect.top }
+  end = start + if axis is :x { rect.width } else { rect.height }
+  parent = @parents[index] else return Extent { start, end }
+  outer = @visible(parent, axis)
+  Extent { start: max(start, outer.start), end: min(end, outer.end) }
+}
+
+// Whether a rectangle is just what's visible of a pane.
+pub spec fn Layout.shows(self, index: Int, rect: Rect) -> Bool {
+  x = @visible(index, :x)
+  y = @visible(index, :y)
+  rect.left == x.start
+    and rect.top == y.start
+    and rect.width == max(x.end - x.start, 0)
+    and rect.height == max(y.end - y.start, 0)
+}
+
+// Whether a point is within some distance of a visible pixel of a pane, on each axis.
+pub spec fn Layout.is_near(self, index: Int, point: Point, distance: Int) -> Bool {
+  x = @visible(index, :x)
+  y = @visible(index, :y)
+  x.start < x.end
+    and y.start < y.end
+    and x.start - distance <= point.x < x.end + distance
+    and y.start - distance <= point.y < y.end + distance
+}
+
+// Whether `front` is the last pane that's visible at a point, or is none because no pane is.
+pub spec fn Layout.is_in_front(self, front: Size?, point: Point) -> Bool {
+  (if front is some(index) { index < @panes.size and @is_near(index, point, 0) } else { true })
+    and every later in (front else -1) + 1..@panes.size { not @is_near(later, point, 0) }
 }
 
 // Whether two layouts have the same panes inside each other, wherever those are.
