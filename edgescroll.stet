@@ -9,7 +9,7 @@ import ./src/geometry
 import ./src/gesture { Gesture, content_shift, is_reported }
 import ./src/heading { Heading }
 import ./src/hover { Hover }
-import ./src/layout { Layout }
+import ./src/layout { Layout, make_sense }
 import ./src/pane as description
 import ./src/settings as tuning
 
@@ -60,6 +60,7 @@ pub type Drag {
 // Begins a drag. List the panes from back to front, so that each comes after its parent.
 pub fn Drag.new(panes: [Pane], pointer: Pointer, settings: Settings = Settings {}) -> Drag
     fails BadPane {
+  claim succeeds == make_sense(panes)
   claim if succeeds {
     result.panes() == panes and result.pointer == pointer and result.settings == settings
   }
@@ -169,6 +170,7 @@ pub fn Drag.set_offset(edit self, id: Str, axis: Axis, offset: Int) fails BadPan
 // Replaces the panes, after some have moved, grown, come or gone. One that keeps its id keeps its
 // speed, so it's fine to measure them all and call this before every tick.
 pub fn Drag.set_panes(edit self, panes: [Pane]) fails BadPane {
+  claim succeeds == make_sense(panes)
   claim if succeeds { @panes() == panes } else { identical(self, old self) }
 
   before = replace(edit @layout, Layout(panes))

@@ -26,8 +26,31 @@ pub spec fn is_in_range(pane: Pane) -> Bool {
   pane.x.min <= pane.x.offset <= pane.x.max and pane.y.min <= pane.y.offset <= pane.y.max
 }
 
+// Whether a caller may give these panes.
+pub spec fn make_sense(panes: [Pane]) -> Bool {
+  every index, pane in panes {
+    has_fair_numbers(pane)
+      and not is_listed_before(panes, index, pane.id)
+      and if pane.parent is some(parent) { is_listed_before(panes, index, parent) }
+  }
+}
+
+spec fn has_fair_numbers(pane: Pane) -> Bool {
+  limit = 1_000_000_000_000
+  is_in_range(pane)
+    and -limit <= min(min(pane.rect.left, pane.rect.top), min(pane.x.min, pane.y.min))
+    and max(max(pane.rect.left, pane.rect.top), max(pane.x.max, pane.y.max)) <= limit
+    and 0 <= pane.rect.width <= limit
+    and 0 <= pane.rect.height <= limit
+}
+
+spec fn is_listed_before(panes: [Pane], index: Int, id: Str) -> Bool {
+  any earlier, pane in panes { earlier < index and pane.id == id }
+}
+
 // The panes are listed from back to front, so each comes after its parent.
 pub fn Layout.new(panes: [Pane]) -> Layout fails BadPane {
+  claim succeeds == make_sense(panes)
   claim if succeeds { result.panes == panes }
 
   var parents = List<Size?>(), indexes = Map<Text, Size>()
