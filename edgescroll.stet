@@ -78,6 +78,7 @@ pub fn Drag.new(panes: [Pane], pointer: Pointer, settings: Settings = Settings {
 pub fn Drag.move_to(edit self, pointer: Pointer) {
   claim @panes() == (old self).panes()
   claim identical(@layout, old @layout) and @pointer == pointer
+  claim @overshoots_from(old @hover.overshot else old @hover.front)
 
   // The pointer moves through each pane's content just as it does across the screen.
   claim every pane in @panes() {
@@ -119,6 +120,12 @@ pub fn Drag.tick(edit self, elapsed: Duration) -> Step {
 
   claim result.spot == @spot()
   claim if result.spot is some(spot) { @content_point(spot.pane) == spot.point }
+  claim if result.x is none and result.y is none {
+    identical(@hover, old @hover)
+  } else {
+    @overshoots_from(old @hover.overshot)
+  }
+
   claim (old @x).explains(result.x) and (old @y).explains(result.y)
 
   counted = elapsed.clamp(0s, @settings.max_tick)
@@ -136,6 +143,8 @@ pub fn Drag.set_offset(edit self, id: Str, axis: Axis, offset: Int) fails BadPan
   claim succeeds == any pane in (old self).panes() {
     pane.id == id and pane.range(axis).min <= offset <= pane.range(axis).max
   }
+
+  claim if succeeds { @overshoots_from(old @hover.overshot) }
 
   // That offset changes, and no other.
   claim if succeeds {
@@ -213,7 +222,7 @@ pub fn Drag.panes(self) -> [Pane] { @layout.panes }
 // Every change to the pointer or the panes ends with this.
 fn Drag.reconsider(edit self, came_from: Size?) {
   claim identical(@layout, old @layout) and @pointer == old @pointer
-  claim @is_settled()
+  claim @is_settled() and @overshoots_from(came_from)
 
   @hover = Hover(@layout, @pointer, came_from, @settings.reach)
   @x.reconsider(
@@ -230,7 +239,11 @@ fn Drag.reconsider(edit self, came_from: Size?) {
 
 // Whether all that a drag has worked out is up to date with its pointer and its panes. That's so of
 // every drag that a caller can have, since `new` claims it and every public method keeps it.
-internal spec fn Drag.is_settled(self) -> Bool { @layout.is_in_front(@hover.front, @pointer) }
+internal spec fn Drag.is_settled(self) -> Bool { @hover.fits(@layout, @pointer, @settings.reach) }
+
+spec fn Drag.overshoots_from(self, came_from: Size?) -> Bool {
+  @hover.overshoots_from(came_from, @layout, @pointer, @settings.reach)
+}
 
 // These let proved.stet say what stays true from one call to the next.
 internal spec fn Drag.gesture(self, axis: Axis) -> Gesture {

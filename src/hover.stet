@@ -1,6 +1,6 @@
 // Which panes the pointer is in a position to scroll.
 import ./geometry { Axis, Edge, Point, Rect }
-import ./layout { Layout }
+import ./layout { Layout, runs_outward }
 import ./settings { Pixels }
 import ./zone { Depth, depth_in_zone }
 
@@ -20,7 +20,8 @@ pub data Candidate { pane: Size, edge: Edge, depth: Depth, room: Int }
 
 // Only came_from and the panes around it can be overshot.
 pub fn Hover.new(layout: Layout, pointer: Point, came_from: Size?, reach: Pixels) -> Hover {
-  claim layout.is_in_front(result.front, pointer)
+  claim result.fits(layout, pointer, reach)
+  claim result.overshoots_from(came_from, layout, pointer, reach)
 
   visible = layout.visible_rects()
   front = visible.find_last_where(rect => rect.has(pointer))
@@ -32,12 +33,26 @@ pub fn Hover.new(layout: Layout, pointer: Point, came_from: Size?, reach: Pixels
   overshot =
     panes_left(layout, came_from, front).filter(pane => visible[pane].is_near(pointer, reach))
   views = (layout.outward_from(front) + overshot).map(pane => View { pane, visible: visible[pane] })
+  prove runs_outward(overshot)
+  prove every pane: Size {
+    overshot.has(pane)
+      == (has_left(layout, pane, came_from, front) and layout.is_near(pane, pointer, reach))
+  }
+
+  prove every pane: Size {
+    overshot.has(pane)
+      == (layout.surrounds(pane, overshot.first()) and not layout.surrounds(pane, front))
+  }
+
   Hover { front, overshot: overshot.first(), views }
 }
 
 // Returns the panes that the pointer came out through. If it went on into some other pane, it was
 // meant to, and so there are none.
 fn panes_left(layout: Layout, came_from: Size?, front: Size?) -> List<Size> {
+  claim every pane: Size { result.has(pane) == has_left(layout, pane, came_from, front) }
+  claim runs_outward(result)
+
   chain = layout.outward_from(came_from)
   arrived_in = front else return chain
   if chain.find(arrived_in) is some(levels) { chain[..levels] } else { [] }
@@ -74,4 +89,55 @@ pub fn Hover.candidates(
   }
 
   found
+}
+
+// Whether a pointer that was in `came_from`, and is now over `front`, came out through a pane.
+spec fn has_left(layout: Layout, pane: Int, came_from: Size?, front: Size?) -> Bool {
+  layout.surrounds(pane, came_from)
+    and if front is some(outer) { outer < pane and layout.surrounds(outer, came_from) }
+}
+
+// Whether the overshot panes are those that the pointer has come out through and is still near.
+pub spec fn Hover.overshoots_from(
+  self,
+  came_from: Size?,
+  layout: Layout,
+  pointer: Point,
+  reach: Int,
+) -> Bool {
+  every pane: Size {
+    (layout.surrounds(pane, @overshot) and not layout.surrounds(pane, @front))
+      == (has_left(layout, pane, came_from, @front) and layout.is_near(pane, pointer, reach))
+  }
+}
+
+// Whether a pane is under the pointer or overshot.
+pub spec fn Hover.reaches(self, layout: Layout, pane: Int) -> Bool {
+  layout.surrounds(pane, @front) or layout.surrounds(pane, @overshot)
+}
+
+// The higher rank is preferred: a pane under the pointer, and then the one that's further in.
+pub spec fn Hover.rank(self, layout: Layout, pane: Int) -> Int {
+  if layout.surrounds(pane, @front) { layout.panes.size + pane } else { pane }
+}
+
+// Whether this is up to date with the panes and the pointer.
+pub spec fn Hover.fits(self, layout: Layout, pointer: Point, reach: Int) -> Bool {
+  layout.is_in_front(@front, pointer)
+    and every view in @views {
+      view.pane < layout.panes.size
+        and @reaches(layout, view.pane)
+        and layout.shows(view.pane, view.visible)
+        and layout.is_near(view.pane, pointer, reach)
+    }
+    and every pane: Size {
+      if @reaches(layout, pane) {
+        any view in @views { view.pane == pane }
+      }
+    }
+    and every first, view in @views {
+      every later in first + 1..@views.size {
+        @rank(layout, view.pane) > @rank(layout, @views[later].pane)
+      }
+    }
 }

@@ -74,10 +74,17 @@ pub fn Layout.find(self, id: Str) -> Size? { @indexes.get(id) }
 
 // Returns a pane and all those around it, from the inside out.
 pub fn Layout.outward_from(self, innermost: Size?) -> List<Size> {
+  claim every pane: Size { result.has(pane) == @surrounds(pane, innermost) }
+  claim runs_outward(result)
   claim terminates
 
   var chain = List<Size>(), next = innermost
   while next is some(index) {
+    invariant every pane: Size {
+      @surrounds(pane, innermost) == (chain.has(pane) or @surrounds(pane, next))
+    }
+
+    invariant runs_outward(chain) and every pane in chain { pane > (next else -1) }
     decreases (next else -1) + 1
 
     chain.push(index)
@@ -174,6 +181,27 @@ pub spec fn Layout.encloses(self, outer: Int, inner: Int) -> Bool {
   outer == inner or is_inside(@parents, inner, outer)
 }
 
+// Whether `inner` is a pane, and `outer` is that pane or one around it.
+pub spec fn Layout.surrounds(self, outer: Int, inner: Size?) -> Bool {
+  inner is some(index) and @encloses(outer, index)
+}
+
+// A pane comes after its parent, so the indexes fall on the way out.
+pub spec fn runs_outward(chain: [Size]) -> Bool {
+  every first in 0..chain.size {
+    every later in first + 1..chain.size { chain[first] > chain[later] }
+  }
+}
+
+// The panes around one pane are all inside each other.
+pub proof fn nested_in_order(layout: Layout, outer: Int, middle: Int, inner: Int) {
+  about layout.encloses(middle, inner), layout.encloses(outer, inner)
+
+  require layout.encloses(middle, inner)
+
+  claim layout.encloses(outer, middle) == (layout.encloses(outer, inner) and outer <= middle)
+}
+
 // The pixels from start up to end. There are none if the end comes first.
 pub spec data Extent { start: Int, end: Int }
 
@@ -207,6 +235,15 @@ pub spec fn Layout.is_near(self, index: Int, point: Point, distance: Int) -> Boo
     and y.start < y.end
     and x.start - distance <= point.x < x.end + distance
     and y.start - distance <= point.y < y.end + distance
+}
+
+// What's near a pane is near those around it.
+pub proof fn near_outward(layout: Layout, outer: Int, inner: Int, point: Point, distance: Int) {
+  about layout.encloses(outer, inner), layout.is_near(outer, point, distance)
+
+  require layout.encloses(outer, inner) and layout.is_near(inner, point, distance)
+
+  claim layout.is_near(outer, point, distance)
 }
 
 // Whether `front` is the last pane that's visible at a point, or is none because no pane is.
