@@ -6,11 +6,12 @@
 pub module
 
 import ./src/geometry
-import ./src/gesture { Gesture, content_shift, is_reported }
+import ./src/gesture { Gesture, content_shift, edge_of, is_reported }
 import ./src/heading { Heading }
 import ./src/hover { Hover }
 import ./src/layout { Layout, make_sense }
 import ./src/pane as description
+import ./src/scene { Scene }
 import ./src/settings as tuning
 
 pub type Axis = geometry.Axis
@@ -107,6 +108,15 @@ pub fn Drag.tick(edit self, elapsed: Duration) -> Step {
   claim every axis: Axis {
     if result.along(axis) is some(scroll) {
       any pane in @panes() { pane.id == scroll.pane }
+    }
+  }
+
+  // A pane only scrolls toward an edge whose zone the pointer is in, or is within reach of.
+  claim every axis: Axis {
+    if (old self).is_settled() and result.along(axis) is some(scroll) {
+      @layout.find(scroll.pane) is some(pane)
+        and (old self).scene(axis).is_in_zone(pane, edge_of(scroll))
+        and (old @layout).is_near(pane, @pointer, @settings.reach)
     }
   }
 
@@ -239,7 +249,9 @@ fn Drag.reconsider(edit self, came_from: Size?) {
 
 // Whether all that a drag has worked out is up to date with its pointer and its panes. That's so of
 // every drag that a caller can have, since `new` claims it and every public method keeps it.
-internal spec fn Drag.is_settled(self) -> Bool { @hover.fits(@layout, @pointer, @settings.reach) }
+internal spec fn Drag.is_settled(self) -> Bool {
+  @hover.fits(@layout, @pointer, @settings.reach) and @x.fits(@scene(:x)) and @y.fits(@scene(:y))
+}
 
 spec fn Drag.overshoots_from(self, came_from: Size?) -> Bool {
   @hover.overshoots_from(came_from, @layout, @pointer, @settings.reach)
@@ -253,3 +265,7 @@ internal spec fn Drag.gesture(self, axis: Axis) -> Gesture {
 internal spec fn Drag.tree(self) -> Layout { @layout }
 
 internal spec fn Drag.position(self) -> Point { @pointer }
+
+internal spec fn Drag.scene(self, axis: Axis) -> Scene {
+  Scene { layout: @layout, hover: @hover, pointer: @pointer, axis, zone: @settings.zone }
+}

@@ -5,6 +5,7 @@ import ./hover { Candidate }
 import ./layout { Layout, is_inside }
 import ./pane { Pane, Range }
 import ./press { Press, judge }
+import ./scene { Scene }
 import ./settings { Period, Pixels, Settings }
 
 pub data Gesture { heading: Heading, press: Press? = none }
@@ -14,6 +15,9 @@ pub data Scroll { pane: Text, by: Int, offset: Int }
 
 pub fn Gesture.reconsider(edit self, candidates: [Candidate], pointer: Point, wander: Pixels) {
   claim @adds_no_intent(old self)
+  claim every scene: Scene {
+    if scene.has_zones(candidates) { @fits(scene) }
+  }
 
   @press = judge(@press, candidates, @heading.toward, pointer, wander)
 }
@@ -40,7 +44,13 @@ pub fn Gesture.advance(
 ) -> Scroll? {
   claim @adds_no_intent(old self) and (old self).explains(result)
   claim layout.has_same_tree(old layout)
-  claim if result is some(scroll) { layout.find(scroll.pane) is not none }
+  claim @press?.target == old @press?.target and if (old self).is_scrolling() { @is_scrolling() }
+  claim if result is some(scroll) {
+    layout.find(scroll.pane) is some(pane) and @presses(pane, edge_of(scroll)) and @is_scrolling()
+  } else {
+    identical(layout, old layout)
+  }
+
   claim every id: Text { layout.find(id) == (old layout).find(id) }
   claim every index, before in old layout.panes {
     every along: Axis {
@@ -94,5 +104,26 @@ pub spec fn Gesture.adds_no_intent(self, before: Gesture) -> Bool {
 
 pub spec fn Gesture.explains(self, scroll: Scroll?) -> Bool {
   reported = scroll else return true
-  @leans_toward(if reported.by > 0 { :end } else { :start })
+  @leans_toward(edge_of(reported))
+}
+
+pub spec fn edge_of(scroll: Scroll) -> Edge {
+  if scroll.by > 0 { :end } else { :start }
+}
+
+pub spec fn Gesture.presses(self, pane: Int, edge: Edge) -> Bool {
+  @press is some(press) and press.target.pane == pane and press.target.edge == edge
+}
+
+pub spec fn Gesture.is_scrolling(self) -> Bool { @press?.stage is some(:scrolling(_)) }
+
+// Whether the press is one that the scene calls for, or there's none because it calls for none.
+pub spec fn Gesture.fits(self, scene: Scene) -> Bool {
+  if @press?.target is some(target) {
+    scene.can_scroll(target.pane, target.edge)
+      and (@is_scrolling()
+        or (@heading.toward == target.edge and scene.is_first_choice(target.pane, target.edge)))
+  } else {
+    not (@heading.toward is some(edge) and scene.can_scroll_any(edge))
+  }
 }

@@ -1,6 +1,7 @@
 // Which panes the pointer is in a position to scroll.
 import ./geometry { Axis, Edge, Point, Rect }
 import ./layout { Layout, runs_outward }
+import ./scene { Scene, lists }
 import ./settings { Pixels }
 import ./zone { Depth, depth_in_zone }
 
@@ -80,8 +81,24 @@ pub fn Hover.candidates(
   axis: Axis,
   zone: Pixels,
 ) -> List<Candidate> {
+  spec scene = Scene { layout, hover: self, pointer, axis, zone }
+
+  claim if @has_views_of(layout) { scene.has_zones(result) }
+
   var found = List<Candidate>()
-  for View { pane, visible } in @views {
+  for at, View { pane, visible } in @views {
+    invariant if @has_views_of(layout) {
+      scene.has_some_zones(found)
+        and every done in 0..at {
+          every edge: Edge {
+            if scene.is_in_zone(@views[done].pane, edge) { lists(found, @views[done].pane, edge) }
+          }
+        }
+        and if at < @views.size {
+          every earlier in found { @rank(layout, earlier.pane) > @rank(layout, @views[at].pane) }
+        }
+    }
+
     for edge in Edge.all {
       depth = depth_in_zone(visible.along(axis), edge, pointer.along(axis), zone) else continue
       found.push(Candidate { pane, edge, depth, room: layout.panes[pane].range(axis).room(edge) })
@@ -123,13 +140,18 @@ pub spec fn Hover.rank(self, layout: Layout, pane: Int) -> Int {
 
 // Whether this is up to date with the panes and the pointer.
 pub spec fn Hover.fits(self, layout: Layout, pointer: Point, reach: Int) -> Bool {
-  layout.is_in_front(@front, pointer)
-    and every view in @views {
-      view.pane < layout.panes.size
-        and @reaches(layout, view.pane)
-        and layout.shows(view.pane, view.visible)
-        and layout.is_near(view.pane, pointer, reach)
-    }
+  layout.is_in_front(@front, pointer) and @has_views_of(layout) and every pane: Size {
+    if @reaches(layout, pane) { layout.is_near(pane, pointer, reach) }
+  }
+}
+
+// Whether there's a true view of each pane that the pointer reaches, and of no other, by rank.
+pub spec fn Hover.has_views_of(self, layout: Layout) -> Bool {
+  every view in @views {
+    view.pane < layout.panes.size
+      and @reaches(layout, view.pane)
+      and layout.shows(view.pane, view.visible)
+  }
     and every pane: Size {
       if @reaches(layout, pane) {
         any view in @views { view.pane == pane }
