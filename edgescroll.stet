@@ -57,6 +57,10 @@ pub type Drag {
   claim every pub method {
     if (old self).is_settled() { @is_settled() }
   }
+  // Only time turns a wait into scrolling.
+  claim every pub method except [tick] {
+    if (old self).is_settled() { @gains_at_most(0s, old self) }
+  }
 
 // Begins a drag. List the panes from back to front, so that each comes after its parent.
 pub fn Drag.new(panes: [Pane], pointer: Pointer, settings: Settings = Settings {}) -> Drag
@@ -98,6 +102,8 @@ pub fn Drag.move_to(edit self, pointer: Pointer) {
 // Scrolls for the time since the last tick. A negative time, from a clock that was set back, counts
 // as none.
 pub fn Drag.tick(edit self, elapsed: Duration) -> Step {
+  spec time = tuning.counted_time(elapsed, old @settings)
+
   // Each offset changes by just what the step says, so at most one does on each axis.
   claim @panes().size == (old self).panes().size
   claim every index, before in (old self).panes() {
@@ -111,12 +117,14 @@ pub fn Drag.tick(edit self, elapsed: Duration) -> Step {
     }
   }
 
-  // A pane only scrolls toward an edge whose zone the pointer is in, or is within reach of.
+  // A pane only scrolls toward an edge whose zone the pointer is in, or is within reach of, and
+  // only once the wait is over.
   claim every axis: Axis {
     if (old self).is_settled() and result.along(axis) is some(scroll) {
       @layout.find(scroll.pane) is some(pane)
         and (old self).scene(axis).is_in_zone(pane, edge_of(scroll))
         and (old @layout).is_near(pane, @pointer, @settings.reach)
+        and (old self).gesture(axis).is_due(edge_of(scroll), time, @settings.dwell)
     }
   }
 
@@ -135,6 +143,8 @@ pub fn Drag.tick(edit self, elapsed: Duration) -> Step {
   } else {
     @overshoots_from(old @hover.overshot)
   }
+
+  claim if (old self).is_settled() { @gains_at_most(time, old self) }
 
   claim (old @x).explains(result.x) and (old @y).explains(result.y)
 
@@ -233,6 +243,7 @@ pub fn Drag.panes(self) -> [Pane] { @layout.panes }
 fn Drag.reconsider(edit self, came_from: Size?) {
   claim identical(@layout, old @layout) and @pointer == old @pointer
   claim @is_settled() and @overshoots_from(came_from)
+  claim @gains_at_most(0s, old self)
 
   @hover = Hover(@layout, @pointer, came_from, @settings.reach)
   @x.reconsider(
@@ -250,7 +261,14 @@ fn Drag.reconsider(edit self, came_from: Size?) {
 // Whether all that a drag has worked out is up to date with its pointer and its panes. That's so of
 // every drag that a caller can have, since `new` claims it and every public method keeps it.
 internal spec fn Drag.is_settled(self) -> Bool {
-  @hover.fits(@layout, @pointer, @settings.reach) and @x.fits(@scene(:x)) and @y.fits(@scene(:y))
+  @hover.fits(@layout, @pointer, @settings.reach) and every axis: Axis {
+    @gesture(axis).fits(@scene(axis)) and @gesture(axis).is_at(@pointer, @settings)
+  }
+}
+
+spec fn Drag.gains_at_most(self, time: Duration, before: Drag) -> Bool {
+  @x.gains_at_most(time, before.x, @pointer, @settings)
+    and @y.gains_at_most(time, before.y, @pointer, @settings)
 }
 
 spec fn Drag.overshoots_from(self, came_from: Size?) -> Bool {

@@ -1,8 +1,9 @@
 // Laws about whole drags. This file is only here for its proofs, and users can't import it.
-import ./edgescroll { Axis, Drag, Pane, Pointer, Settings }
-import ./src/geometry { Edge }
-import ./src/gesture { Gesture, content_shift }
+import ./edgescroll { Axis, Drag, Pane, Pointer, Scroll, Settings }
+import ./src/geometry { Edge, Point }
+import ./src/gesture { Gesture, content_shift, is_close }
 import ./src/layout { Layout }
+import ./src/settings { counted_time }
 
 pub type Call =
   | move_to(Pointer)
@@ -81,7 +82,13 @@ pub fn content_positions_add_up(
         pointer = next
       }
       :tick(elapsed) => {
+        spec before = drag
         step = drag.tick(elapsed)
+        prove if given.find(id) is some(index) {
+          drag.panes()[index].origin(axis)
+            == before.panes()[index].origin(axis) - content_shift(given, index, step.along(axis))
+        }
+
         spec scrolled += if step.along(axis) is some(scroll) and carries(given, scroll.pane, id) {
           scroll.by
         } else {
@@ -119,4 +126,124 @@ spec fn carries(layout: Layout, outer_id: Str, inner_id: Str) -> Bool {
 spec fn offset_of(layout: Layout, id: Str, axis: Axis) -> Int {
   index = layout.find(id) else return 0
   layout.panes[index].range(axis).offset
+}
+
+// Nothing scrolls toward an edge unless the pointer has lingered since it was last outside the
+// zones of all the panes that could scroll that way.
+pub fn passing_scrolls_nothing(
+  axis: Axis,
+  edge: Edge,
+  panes: [Pane],
+  start: Pointer,
+  settings: Settings,
+  calls: [Call],
+) -> ProofOnly<Bool> {
+  claim if succeeds { result }
+
+  var drag = Drag(panes, start, settings), pointer = start
+  spec var visit: List<Sighting> = [], now = 0, has_scrolled_in_passing = false
+  for call in calls {
+    invariant drag.is_settled() and drag.settings == settings and drag.position() == pointer
+    invariant not has_scrolled_in_passing
+    invariant is_earned(drag.gesture(axis), edge, visit, now, settings)
+
+    spec before = drag.gesture(axis)
+    var scroll: Scroll? = none
+    match call {
+      :move_to(next) => {
+        drag.move_to(next)
+        pointer = next
+      }
+      :tick(elapsed) => scroll = drag.tick(elapsed).along(axis)
+      :set_offset(id, along, offset) => drag.set_offset(id, along, offset) catch _ {}
+      :set_panes(others) => drag.set_panes(others) catch _ {}
+    }
+
+    spec time = if call is :tick(elapsed) { counted_time(elapsed, settings) } else { 0s }
+    proof stays_earned(before, drag.gesture(axis), edge, visit, now, time, pointer, settings)
+    spec now += time.micros()
+    spec visit = visit + [Sighting { pointer, micros: now }]
+    spec has_scrolled_in_passing = has_scrolled_in_passing
+      or (scroll is some(made) and edge.sign * made.by > 0 and not has_lingered(visit, settings))
+    spec visit = if drag.scene(axis).can_scroll_any(edge) { visit } else { [] }
+  }
+
+  proof_only(not has_scrolled_in_passing)
+}
+
+// Where the pointer was after a call, and how long that was after the drag began.
+spec data Sighting { pointer: Point, micros: Int }
+
+// Whether the pointer at some time stayed within `wander` of one point for `dwell`.
+spec fn has_lingered(visit: [Sighting], settings: Settings) -> Bool {
+  any first in 0..visit.size {
+    any last in first..visit.size {
+      visit[last].micros - visit[first].micros >= settings.dwell.micros()
+        and stays(visit, first, last, settings.wander)
+    }
+  }
+}
+
+spec fn stays(visit: [Sighting], first: Int, last: Int, wander: Int) -> Bool {
+  0 <= first <= last < visit.size
+    and every at in first..=last { is_close(visit[at].pointer, visit[first].pointer, wander) }
+}
+
+// Whether the pointer was at a point by some time, and has stayed near it ever since.
+spec fn has_stayed(visit: [Sighting], point: Point, since: Int, wander: Int) -> Bool {
+  any first in 0..visit.size {
+    visit[first].pointer == point
+      and visit[first].micros <= since
+      and stays(visit, first, visit.size - 1, wander)
+  }
+}
+
+// Whether a press toward an edge is no further along than the pointer's path has earned.
+spec fn is_earned(
+  gesture: Gesture,
+  edge: Edge,
+  visit: [Sighting],
+  now: Int,
+  settings: Settings,
+) -> Bool {
+  if gesture.press?.target.edge != edge { return true }
+  wait = gesture.wait() else return has_lingered(visit, settings)
+  has_stayed(visit, wait.near, now - wait.so_far.micros(), settings.wander)
+}
+
+proof fn stays_earned(
+  before: Gesture,
+  after: Gesture,
+  edge: Edge,
+  visit: [Sighting],
+  now: Int,
+  time: Duration,
+  pointer: Point,
+  settings: Settings,
+) {
+  require is_earned(before, edge, visit, now, settings)
+  require after.gains_at_most(time, before, pointer, settings)
+
+  spec longer = visit + [Sighting { pointer, micros: now + time.micros() }]
+
+  claim is_earned(after, edge, longer, now + time.micros(), settings)
+  claim if before.is_due(edge, time, settings.dwell) and before.is_at(pointer, settings) {
+    has_lingered(longer, settings)
+  }
+
+  prove every first in 0..visit.size {
+    every last in first..visit.size {
+      if stays(visit, first, last, settings.wander) { stays(longer, first, last, settings.wander) }
+    }
+  }
+
+  prove if has_lingered(visit, settings) { has_lingered(longer, settings) }
+  prove stays(longer, visit.size, visit.size, settings.wander)
+  prove has_stayed(longer, pointer, now + time.micros(), settings.wander)
+  prove every first in 0..visit.size {
+    if stays(visit, first, visit.size - 1, settings.wander)
+        and is_close(pointer, visit[first].pointer, settings.wander) {
+      stays(longer, first, visit.size, settings.wander)
+    }
+  }
 }

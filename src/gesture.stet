@@ -4,7 +4,7 @@ import ./heading { Heading }
 import ./hover { Candidate }
 import ./layout { Layout, is_inside }
 import ./pane { Pane, Range }
-import ./press { Press, judge }
+import ./press { Press, Wait, judge }
 import ./scene { Scene }
 import ./settings { Period, Pixels, Settings }
 
@@ -15,6 +15,10 @@ pub data Scroll { pane: Text, by: Int, offset: Int }
 
 pub fn Gesture.reconsider(edit self, candidates: [Candidate], pointer: Point, wander: Pixels) {
   claim @adds_no_intent(old self)
+  claim every settings: Settings {
+    if settings.wander == wander { @gains_at_most(0s, old self, pointer, settings) }
+  }
+
   claim every scene: Scene {
     if scene.has_zones(candidates) { @fits(scene) }
   }
@@ -43,6 +47,7 @@ pub fn Gesture.advance(
   settings: Settings,
 ) -> Scroll? {
   claim @adds_no_intent(old self) and (old self).explains(result)
+  claim @has_spent(elapsed, old self, settings.dwell)
   claim layout.has_same_tree(old layout)
   claim @press?.target == old @press?.target and if (old self).is_scrolling() { @is_scrolling() }
   claim if result is some(scroll) {
@@ -126,4 +131,49 @@ pub spec fn Gesture.fits(self, scene: Scene) -> Bool {
   } else {
     not (@heading.toward is some(edge) and scene.can_scroll_any(edge))
   }
+}
+
+// Whether a press is no further along than this much time allows. A wait only carries over if the
+// pointer is still near where it began.
+pub spec fn Gesture.gains_at_most(
+  self,
+  time: Duration,
+  before: Gesture,
+  pointer: Point,
+  settings: Settings,
+) -> Bool {
+  press = @press else return true
+  if @wait() is some(fresh) and fresh.near == pointer and fresh.so_far == 0s { return true }
+  if before.press?.target.edge != press.target.edge { return false }
+  earlier = before.wait() else return @is_scrolling()
+  is_close(pointer, earlier.near, settings.wander)
+    and if @wait() is some(wait) {
+      wait.near == earlier.near and wait.so_far <= earlier.so_far + time
+    } else {
+      settings.dwell <= earlier.so_far + time
+    }
+}
+
+// Whether there's a press toward an edge whose wait is over, or will be after this much time.
+pub spec fn Gesture.is_due(self, edge: Edge, time: Duration, dwell: Duration) -> Bool {
+  @press?.target.edge == edge and if @wait() is some(wait) { wait.so_far + time >= dwell }
+}
+
+pub spec fn Gesture.is_at(self, pointer: Point, settings: Settings) -> Bool {
+  if @wait() is some(wait) { is_close(pointer, wait.near, settings.wander) }
+}
+
+// Whether a wait has grown by this time, or has ended because that makes it as long as the dwell.
+pub spec fn Gesture.has_spent(self, time: Duration, before: Gesture, dwell: Duration) -> Bool {
+  wait = before.wait() else return true
+  if wait.so_far + time >= dwell { return @is_scrolling() }
+  @wait() is some(longer) and longer.near == wait.near and longer.so_far == wait.so_far + time
+}
+
+pub spec fn Gesture.wait(self) -> Wait? {
+  if @press?.stage is some(:waiting(wait)) { wait } else { none }
+}
+
+pub spec fn is_close(a: Point, b: Point, distance: Int) -> Bool {
+  -distance <= a.x - b.x <= distance and -distance <= a.y - b.y <= distance
 }

@@ -21,3 +21,8 @@ pub data Settings {
   // A longer tick counts as this long, so that a stalled frame doesn't throw the view.
   max_tick: Period = 100ms,
 } where min_speed <= max_speed
+
+// How much of a tick's time counts.
+pub spec fn counted_time(elapsed: Duration, settings: Settings) -> Duration {
+  max(0s, min(elapsed, settings.max_tick))
+}
