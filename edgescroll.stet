@@ -83,7 +83,7 @@ pub fn Drag.new(panes: [Pane], pointer: Pointer, settings: Settings = Settings {
 pub fn Drag.move_to(edit self, pointer: Pointer) {
   claim @panes() == (old self).panes()
   claim identical(@layout, old @layout) and @pointer == pointer
-  claim @overshoots_from(old @hover.overshot else old @hover.front)
+  claim @overshoots_from(old @hover.overshot else old @hover.front) and @follows(old self)
 
   // The pointer moves through each pane's content just as it does across the screen.
   claim every pane in @panes() {
@@ -164,7 +164,7 @@ pub fn Drag.set_offset(edit self, id: Str, axis: Axis, offset: Int) fails BadPan
     pane.id == id and pane.range(axis).min <= offset <= pane.range(axis).max
   }
 
-  claim if succeeds { @overshoots_from(old @hover.overshot) }
+  claim if succeeds { @overshoots_from(old @hover.overshot) and @follows(old self) }
 
   // That offset changes, and no other.
   claim if succeeds {
@@ -201,6 +201,13 @@ pub fn Drag.set_offset(edit self, id: Str, axis: Axis, offset: Int) fails BadPan
 pub fn Drag.set_panes(edit self, panes: [Pane]) fails BadPane {
   claim succeeds == make_sense(panes)
   claim if succeeds { @panes() == panes } else { identical(self, old self) }
+
+  // A press follows its pane by id, wherever that now is in the list.
+  claim if succeeds {
+    every axis: Axis {
+      @gesture(axis).follows((old self).gesture(axis).by_id(old @layout, @layout), @scene(axis))
+    }
+  }
 
   before = replace(edit @layout, Layout(panes))
   new_indexes = before.panes.map(pane => @layout.find(pane.id))
@@ -243,7 +250,7 @@ pub fn Drag.panes(self) -> [Pane] { @layout.panes }
 fn Drag.reconsider(edit self, came_from: Size?) {
   claim identical(@layout, old @layout) and @pointer == old @pointer
   claim @is_settled() and @overshoots_from(came_from)
-  claim @gains_at_most(0s, old self)
+  claim @gains_at_most(0s, old self) and @follows(old self)
 
   @hover = Hover(@layout, @pointer, came_from, @settings.reach)
   @x.reconsider(
@@ -264,6 +271,10 @@ internal spec fn Drag.is_settled(self) -> Bool {
   @hover.fits(@layout, @pointer, @settings.reach) and every axis: Axis {
     @gesture(axis).fits(@scene(axis)) and @gesture(axis).is_at(@pointer, @settings)
   }
+}
+
+spec fn Drag.follows(self, before: Drag) -> Bool {
+  @x.follows(before.x, @scene(:x)) and @y.follows(before.y, @scene(:y))
 }
 
 spec fn Drag.gains_at_most(self, time: Duration, before: Drag) -> Bool {

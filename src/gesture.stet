@@ -3,6 +3,7 @@ import ./geometry { Axis, Edge, Point }
 import ./heading { Heading }
 import ./hover { Candidate }
 import ./layout { Layout, is_inside }
+import ./motion { Motion }
 import ./pane { Pane, Range }
 import ./press { Press, Wait, judge }
 import ./scene { Scene }
@@ -20,7 +21,7 @@ pub fn Gesture.reconsider(edit self, candidates: [Candidate], pointer: Point, wa
   }
 
   claim every scene: Scene {
-    if scene.has_zones(candidates) { @fits(scene) }
+    if scene.has_zones(candidates) { @fits(scene) and @follows(old self, scene) }
   }
 
   @press = judge(@press, candidates, @heading.toward, pointer, wander)
@@ -133,6 +134,29 @@ pub spec fn Gesture.fits(self, scene: Scene) -> Bool {
   }
 }
 
+// Whether a pane that was scrolling goes on as it was while the pointer is in its zone, and hands
+// over at its end, and nothing has begun to scroll in any other way.
+pub spec fn Gesture.follows(self, before: Gesture, scene: Scene) -> Bool {
+  earlier = before.press else return not @is_scrolling()
+  Candidate { pane, edge, .. } = earlier.target
+  if not (before.is_scrolling() and scene.is_in_zone(pane, edge)) { return not @is_scrolling() }
+  if scene.room(pane, edge) > 0 {
+    return @presses(pane, edge) and identical(@press?.stage, some(earlier.stage))
+  }
+
+  @has_handed_over(scene, edge)
+}
+
+// Whether the next pane that can scroll toward an edge is doing so, from the lowest speed.
+pub spec fn Gesture.has_handed_over(self, scene: Scene, edge: Edge) -> Bool {
+  if not scene.can_scroll_any(edge) { return not @is_scrolling() }
+  @press is some(press)
+    and press.target.edge == edge
+    and scene.is_first_choice(press.target.pane, edge)
+    and press.stage is :scrolling(motion)
+    and identical(motion, Motion())
+}
+
 // Whether a press is no further along than this much time allows. A wait only carries over if the
 // pointer is still near where it began.
 pub spec fn Gesture.gains_at_most(
@@ -176,4 +200,15 @@ pub spec fn Gesture.wait(self) -> Wait? {
 
 pub spec fn is_close(a: Point, b: Point, distance: Int) -> Bool {
   -distance <= a.x - b.x <= distance and -distance <= a.y - b.y <= distance
+}
+
+// This gesture, with its press on the pane of another layout that has the same id.
+pub spec fn Gesture.by_id(self, before: Layout, after: Layout) -> Gesture {
+  if @press is some(press)
+      and before.panes.get(press.target.pane) is some(pressed)
+      and after.find(pressed.id) is some(pane) {
+    Gesture { ..self, press: Press { ..press, target: Candidate { ..press.target, pane } } }
+  } else {
+    Gesture { ..self, press: none }
+  }
 }
