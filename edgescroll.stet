@@ -49,6 +49,7 @@ pub type Drag {
   x: Gesture,
   y: Gesture,
 }
+  claim @x.waited() <= @settings.dwell and @y.waited() <= @settings.dwell
   // Only a move of the pointer can lead to scrolling in a new direction.
   claim every method except [move_to] { @x.adds_no_intent(old @x) and @y.adds_no_intent(old @y) }
   claim every method except [move_to] { @pointer == old @pointer }
@@ -117,14 +118,15 @@ pub fn Drag.tick(edit self, elapsed: Duration) -> Step {
     }
   }
 
-  // A pane only scrolls toward an edge whose zone the pointer is in, or is within reach of, and
-  // only once the wait is over.
+  // A pane only scrolls toward an edge whose zone the pointer is in, or is within reach of, once
+  // the wait is over, and at no more than the top speed.
   claim every axis: Axis {
     if (old self).is_settled() and result.along(axis) is some(scroll) {
       @layout.find(scroll.pane) is some(pane)
         and (old self).scene(axis).is_in_zone(pane, edge_of(scroll))
         and (old @layout).is_near(pane, @pointer, @settings.reach)
         and (old self).gesture(axis).is_due(edge_of(scroll), time, @settings.dwell)
+        and tuning.is_within_top_speed(scroll.by.abs(), time, @settings)
     }
   }
 

@@ -7,7 +7,7 @@ import ./motion { Motion }
 import ./pane { Pane, Range }
 import ./press { Press, Wait, judge }
 import ./scene { Scene }
-import ./settings { Period, Pixels, Settings }
+import ./settings { Period, Pixels, Settings, is_within_top_speed }
 
 pub data Gesture { heading: Heading, press: Press? = none }
 
@@ -49,6 +49,10 @@ pub fn Gesture.advance(
 ) -> Scroll? {
   claim @adds_no_intent(old self) and (old self).explains(result)
   claim @has_spent(elapsed, old self, settings.dwell)
+  claim if result is some(scroll) and (old self).waited() <= settings.dwell {
+    is_within_top_speed(scroll.by.abs(), elapsed, settings)
+  }
+
   claim layout.has_same_tree(old layout)
   claim @press?.target == old @press?.target and if (old self).is_scrolling() { @is_scrolling() }
   claim if result is some(scroll) {
@@ -183,6 +187,7 @@ pub spec fn Gesture.is_due(self, edge: Edge, time: Duration, dwell: Duration) ->
   @press?.target.edge == edge and if @wait() is some(wait) { wait.so_far + time >= dwell }
 }
 
+// Whether any wait began near the pointer.
 pub spec fn Gesture.is_at(self, pointer: Point, settings: Settings) -> Bool {
   if @wait() is some(wait) { is_close(pointer, wait.near, settings.wander) }
 }
@@ -197,6 +202,8 @@ pub spec fn Gesture.has_spent(self, time: Duration, before: Gesture, dwell: Dura
 pub spec fn Gesture.wait(self) -> Wait? {
   if @press?.stage is some(:waiting(wait)) { wait } else { none }
 }
+
+pub spec fn Gesture.waited(self) -> Duration { @wait()?.so_far else 0s }
 
 pub spec fn is_close(a: Point, b: Point, distance: Int) -> Bool {
   -distance <= a.x - b.x <= distance and -distance <= a.y - b.y <= distance

@@ -12,13 +12,19 @@ const micropixels_per_pixel = 1_000_000
 type Fraction = Int where 0 <= it < micropixels_per_pixel
 
 // One pane's unbroken run of scrolling. Its age stops at the end of the ramp.
-pub type Motion { age: Period, leftover: Fraction }
+pub type Motion { age: Period, pub readonly leftover: Fraction }
 
 pub fn Motion.new() -> Motion { Motion { age: 0s, leftover: 0 } }
 
 // Returns the whole pixels covered in this time, and keeps the fraction for the next call.
 pub fn Motion.advance(edit self, elapsed: Period, depth: Depth, settings: Settings) -> Size {
+  // The speed stays between its limits, and no fraction of a pixel is lost.
+  claim settings.min_speed * elapsed.micros()
+    <= result * 1_000_000 + @leftover - old @leftover
+    <= settings.max_speed * elapsed.micros()
+
   age = @age + elapsed
+  proof boost_is_gradual(@age, age, settings.ramp)
   boosted = boosted_micros(age, settings.ramp) - boosted_micros(@age, settings.ramp)
   distance = @leftover + settings.min_speed * elapsed.micros() + boost(depth, settings) * boosted
   @age = min(age, settings.ramp)
@@ -29,6 +35,8 @@ pub fn Motion.advance(edit self, elapsed: Period, depth: Depth, settings: Settin
 // Returns the speed that this depth adds by the end of the ramp. Squaring the depth leaves most of
 // the zone for fine control.
 fn boost(depth: Depth, settings: Settings) -> Int {
+  claim 0 <= result <= settings.max_speed - settings.min_speed
+
   linear = (settings.max_speed - settings.min_speed) * depth.pixels / depth.zone_width
   linear * depth.pixels / depth.zone_width
 }
@@ -41,4 +49,12 @@ fn boosted_micros(age: Duration, ramp: Period) -> Int {
   } else {
     age.micros() - ramp.micros().ceil_div(2)
   }
+}
+
+proof fn boost_is_gradual(younger: Duration, older: Duration, ramp: Period) {
+  require 0s <= younger <= older
+
+  claim 0
+    <= boosted_micros(older, ramp) - boosted_micros(younger, ramp)
+    <= older.micros() - younger.micros()
 }

@@ -2,7 +2,7 @@
 import ./geometry { Edge, Point }
 import ./hover { Candidate }
 import ./motion { Motion }
-import ./settings { Period, Pixels, Settings }
+import ./settings { Period, Pixels, Settings, is_within_top_speed }
 
 pub data Press { target: Candidate, stage: Stage }
 
@@ -58,6 +58,12 @@ fn Press.is_in(self, zone: Candidate) -> Bool {
 
 // Lets time pass, and returns how many pixels that's worth, whatever room the pane has.
 pub fn Press.advance(edit self, elapsed: Period, settings: Settings) -> Size {
+  claim result * 1_000_000 + @credit(settings)
+    >= (old self).credit(settings) + settings.min_speed * elapsed.micros()
+  claim if not (old @stage is :waiting(wait) and wait.so_far > settings.dwell) {
+    is_within_top_speed(result, elapsed, settings)
+  }
+
   var unspent = elapsed
   if edit @stage is :waiting(wait) {
     waited = wait.so_far + elapsed
@@ -73,5 +79,14 @@ pub fn Press.advance(edit self, elapsed: Period, settings: Settings) -> Size {
     motion.advance(unspent, @target.depth, settings)
   } else {
     0
+  }
+}
+
+// The millionths of a pixel that a press has earned and not yet scrolled. During the wait it's a
+// debt, of what the lowest speed would cover in the time that's left.
+pub spec fn Press.credit(self, settings: Settings) -> Int {
+  match @stage {
+    :scrolling(motion) => motion.leftover
+    :waiting(wait) => -settings.min_speed * max(settings.dwell.micros() - wait.so_far.micros(), 0)
   }
 }

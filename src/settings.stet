@@ -26,3 +26,8 @@ pub data Settings {
 pub spec fn counted_time(elapsed: Duration, settings: Settings) -> Duration {
   max(0s, min(elapsed, settings.max_tick))
 }
+
+// Whether the top speed covers this many pixels in this time, counting a part of one as a whole.
+pub spec fn is_within_top_speed(pixels: Int, time: Duration, settings: Settings) -> Bool {
+  (pixels - 1) * 1_000_000 < settings.max_speed * time.micros()
+}
