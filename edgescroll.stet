@@ -8,7 +8,7 @@ pub module
 import ./src/geometry
 import ./src/gesture { Gesture, content_shift, edge_of, is_reported }
 import ./src/heading { Heading }
-import ./src/hover { Hover }
+import ./src/hover { Candidate, Hover }
 import ./src/layout { Layout, make_sense }
 import ./src/pane as description
 import ./src/scene { Scene }
@@ -50,6 +50,8 @@ pub type Drag {
   y: Gesture,
 }
   claim @x.waited() <= @settings.dwell and @y.waited() <= @settings.dwell
+  claim (@pointer.x - @x.heading.furthest).abs() <= @settings.jitter
+  claim (@pointer.y - @y.heading.furthest).abs() <= @settings.jitter
   // Only a move of the pointer can lead to scrolling in a new direction.
   claim every method except [move_to] { @x.adds_no_intent(old @x) and @y.adds_no_intent(old @y) }
   claim every method except [move_to] { @pointer == old @pointer }
@@ -85,6 +87,15 @@ pub fn Drag.move_to(edit self, pointer: Pointer) {
   claim @panes() == (old self).panes()
   claim identical(@layout, old @layout) and @pointer == pointer
   claim @overshoots_from(old @hover.overshot else old @hover.front) and @follows(old self)
+
+  // A clear move toward an edge always counts.
+  claim every axis: Axis {
+    every edge: geometry.Edge {
+      if edge.sign * (pointer.along(axis) - (old @pointer).along(axis)) > 2 * @settings.jitter {
+        @gesture(axis).heading.toward == edge
+      }
+    }
+  }
 
   // The pointer moves through each pane's content just as it does across the screen.
   claim every pane in @panes() {
@@ -125,6 +136,7 @@ pub fn Drag.tick(edit self, elapsed: Duration) -> Step {
       @layout.find(scroll.pane) is some(pane)
         and (old self).scene(axis).is_in_zone(pane, edge_of(scroll))
         and (old @layout).is_near(pane, @pointer, @settings.reach)
+        and (old self).gesture(axis).presses(pane, edge_of(scroll))
         and (old self).gesture(axis).is_due(edge_of(scroll), time, @settings.dwell)
         and tuning.is_within_top_speed(scroll.by.abs(), time, @settings)
     }
@@ -149,6 +161,10 @@ pub fn Drag.tick(edit self, elapsed: Duration) -> Step {
   claim if (old self).is_settled() { @gains_at_most(time, old self) }
 
   claim (old @x).explains(result.x) and (old @y).explains(result.y)
+
+  claim every axis: Axis {
+    if (old self).is_settled() { @presses_on(axis, time, old self) }
+  }
 
   counted = elapsed.clamp(0s, @settings.max_tick)
   x = @x.advance(edit @layout, :x, counted, @settings)
@@ -253,6 +269,9 @@ fn Drag.reconsider(edit self, came_from: Size?) {
   claim identical(@layout, old @layout) and @pointer == old @pointer
   claim @is_settled() and @overshoots_from(came_from)
   claim @gains_at_most(0s, old self) and @follows(old self)
+  claim every axis: Axis {
+    @gesture(axis).keeps_wait((old self).gesture(axis), @scene(axis), @settings.wander)
+  }
 
   @hover = Hover(@layout, @pointer, came_from, @settings.reach)
   @x.reconsider(
@@ -277,6 +296,24 @@ internal spec fn Drag.is_settled(self) -> Bool {
 
 spec fn Drag.follows(self, before: Drag) -> Bool {
   @x.follows(before.x, @scene(:x)) and @y.follows(before.y, @scene(:y))
+}
+
+// Whether a press has gone on through a tick. Its pane keeps at least the lowest speed, unless the
+// pointer is no longer in its zone or another has come before it during the wait.
+internal spec fn Drag.presses_on(self, axis: Axis, time: Duration, before: Drag) -> Bool {
+  gesture = @gesture(axis)
+  scene = @scene(axis)
+  earlier = before.gesture(axis)
+  Candidate { pane, edge, .. } = earlier.press?.target else return true
+  is_due = earlier.is_due(edge, time, @settings.dwell)
+  if not scene.is_in_zone(pane, edge) { return true }
+  if scene.room(pane, edge) == 0 { return gesture.has_handed_over(scene, edge) }
+  if not is_due and not scene.is_first_choice(pane, edge) { return true }
+  moved = before.scene(axis).room(pane, edge) - scene.room(pane, edge)
+  gesture.presses(pane, edge)
+    and gesture.is_scrolling() == is_due
+    and gesture.has_spent(time, earlier, @settings.dwell)
+    and gesture.keeps_pace(moved, time, earlier, @settings)
 }
 
 spec fn Drag.gains_at_most(self, time: Duration, before: Drag) -> Bool {

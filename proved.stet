@@ -1,5 +1,5 @@
 // Laws about whole drags. This file is only here for its proofs, and users can't import it.
-import ./edgescroll { Axis, Drag, Pane, Pointer, Scroll, Settings }
+import ./edgescroll { Axis, Drag, Pane, Period, Pointer, Scroll, Settings }
 import ./src/geometry { Edge, Point }
 import ./src/gesture { Gesture, content_shift, is_close }
 import ./src/layout { Layout }
@@ -246,4 +246,110 @@ proof fn stays_earned(
       stays(longer, first, visit.size, settings.wander)
     }
   }
+}
+
+// At any point of a drag when no pane is scrolling on an axis, move toward an edge and hold still.
+// After the dwell, the first choice of pane makes for its end at `min_speed` or more.
+pub fn a_press_gets_to_the_end(
+  take drag: Drag,
+  axis: Axis,
+  edge: Edge,
+  pointer: Pointer,
+  pane: Size,
+  frames: [Duration],
+) -> ProofOnly<Bool> {
+  proved require drag.is_settled() and not drag.gesture(axis).is_scrolling()
+
+  // The pointer may have drifted back by the jitter without that counting as a move.
+  proved require edge.sign * (pointer.along(axis) - drag.position().along(axis))
+    > 2 * drag.settings.jitter
+
+  claim result
+
+  drag.move_to(pointer)
+  prove drag.gesture(axis).heading.toward == edge and not drag.gesture(axis).is_scrolling()
+  prove drag.gesture(axis).fits(drag.scene(axis))
+  spec is_chosen = drag.scene(axis).is_first_choice(pane, edge)
+  prove if is_chosen { drag.gesture(axis).presses(pane, edge) }
+  dwell = drag.settings.dwell
+  has_kept_pace = keeps_pace(drag, axis, edge, pane, dwell, frames)
+  proof_only(if is_chosen { has_kept_pace })
+}
+
+// When a tick takes a pane to its end with the pointer still in its zone, the next choice of pane
+// makes for its own end, with no wait.
+pub fn the_next_pane_takes_over(
+  take drag: Drag,
+  axis: Axis,
+  elapsed: Duration,
+  next: Size,
+  frames: [Duration],
+) -> ProofOnly<Bool> {
+  proved require drag.is_settled()
+
+  claim result
+
+  scroll = drag.tick(elapsed).along(axis) else return proof_only(true)
+  edge: Edge = if scroll.by > 0 { :end } else { :start }
+  spec scene = drag.scene(axis)
+  spec is_its_turn = drag.tree().find(scroll.pane) is some(ended)
+    and scene.room(ended, edge) == 0
+    and scene.is_in_zone(ended, edge)
+    and scene.is_first_choice(next, edge)
+  prove if is_its_turn {
+    drag.gesture(axis).presses(next, edge) and drag.gesture(axis).is_scrolling()
+  }
+
+  has_kept_pace = keeps_pace(drag, axis, edge, next, 0s, frames)
+  proof_only(if is_its_turn { has_kept_pace })
+}
+
+// Ticks with the pointer still, and returns whether a pane always covered the whole pixels that
+// `min_speed` would have since the delay. That's asked of it until it's at its end, or until
+// scrolling takes its zone from under the pointer, or brings a better choice during the delay.
+fn keeps_pace(
+  take drag: Drag,
+  axis: Axis,
+  edge: Edge,
+  pane: Size,
+  delay: Period,
+  frames: [Duration],
+) -> ProofOnly<Bool> {
+  spec settings = old drag.settings
+  spec is_pressed = (old drag).is_settled()
+    and (old drag).gesture(axis).presses(pane, edge)
+    and (delay == settings.dwell or (old drag).gesture(axis).is_scrolling())
+
+  claim if is_pressed { result }
+
+  spec room = drag.scene(axis).room(pane, edge)
+  spec var micros = -delay.micros(), is_asked = true, has_lagged = false
+  for elapsed in frames {
+    invariant drag.settings == settings and if is_pressed { drag.is_settled() and not has_lagged }
+    invariant if is_pressed and is_asked {
+      gesture = drag.gesture(axis)
+      gesture.presses(pane, edge)
+        and (room - drag.scene(axis).room(pane, edge)) * 1_000_000 + gesture.credit(settings)
+          >= settings.min_speed * micros
+        and if gesture.wait() is some(wait) {
+          micros <= wait.so_far.micros() - settings.dwell.micros()
+        }
+    }
+
+    spec before = drag
+    _ = drag.tick(elapsed)
+    prove if is_pressed {
+      drag.presses_on(axis, counted_time(elapsed, settings), before)
+    }
+
+    spec micros += counted_time(elapsed, settings).micros()
+    spec scene = drag.scene(axis)
+    spec is_asked = is_asked
+      and if micros < 0 { scene.is_first_choice(pane, edge) } else { scene.can_scroll(pane, edge) }
+    spec covered = room - scene.room(pane, edge)
+    spec has_lagged =
+      has_lagged or (is_asked and (covered + 1) * 1_000_000 <= settings.min_speed * micros)
+  }
+
+  proof_only(not has_lagged)
 }

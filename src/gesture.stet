@@ -24,6 +24,12 @@ pub fn Gesture.reconsider(edit self, candidates: [Candidate], pointer: Point, wa
     if scene.has_zones(candidates) { @fits(scene) and @follows(old self, scene) }
   }
 
+  claim every scene: Scene {
+    if scene.has_zones(candidates) and scene.pointer == pointer {
+      @keeps_wait(old self, scene, wander)
+    }
+  }
+
   @press = judge(@press, candidates, @heading.toward, pointer, wander)
 }
 
@@ -51,6 +57,12 @@ pub fn Gesture.advance(
   claim @has_spent(elapsed, old self, settings.dwell)
   claim if result is some(scroll) and (old self).waited() <= settings.dwell {
     is_within_top_speed(scroll.by.abs(), elapsed, settings)
+  }
+
+  claim if old @press?.target is some(target) {
+    room = layout.panes[target.pane].range(axis).room(target.edge)
+    moved = (old layout).panes[target.pane].range(axis).room(target.edge) - room
+    room == 0 or @keeps_pace(moved, elapsed, old self, settings)
   }
 
   claim layout.has_same_tree(old layout)
@@ -131,8 +143,7 @@ pub spec fn Gesture.is_scrolling(self) -> Bool { @press?.stage is some(:scrollin
 pub spec fn Gesture.fits(self, scene: Scene) -> Bool {
   if @press?.target is some(target) {
     scene.can_scroll(target.pane, target.edge)
-      and (@is_scrolling()
-        or (@heading.toward == target.edge and scene.is_first_choice(target.pane, target.edge)))
+      and (@is_scrolling() or @waits_for_first_choice(scene))
   } else {
     not (@heading.toward is some(edge) and scene.can_scroll_any(edge))
   }
@@ -217,5 +228,36 @@ pub spec fn Gesture.by_id(self, before: Layout, after: Layout) -> Gesture {
     Gesture { ..self, press: Press { ..press, target: Candidate { ..press.target, pane } } }
   } else {
     Gesture { ..self, press: none }
+  }
+}
+
+spec fn Gesture.waits_for_first_choice(self, scene: Scene) -> Bool {
+  @press?.target is some(target)
+    and @heading.toward == target.edge
+    and scene.is_first_choice(target.pane, target.edge)
+}
+
+pub spec fn Gesture.credit(self, settings: Settings) -> Int {
+  if @press is some(press) { press.credit(settings) } else { 0 }
+}
+
+// Whether the pixels moved and the credit gained are worth this time at the lowest speed.
+pub spec fn Gesture.keeps_pace(
+  self,
+  moved: Int,
+  time: Duration,
+  before: Gesture,
+  settings: Settings,
+) -> Bool {
+  moved * 1_000_000 + @credit(settings) - before.credit(settings)
+    >= settings.min_speed * time.micros()
+}
+
+// Whether a wait goes on, if its pane is still the first choice and the pointer hasn't wandered.
+pub spec fn Gesture.keeps_wait(self, before: Gesture, scene: Scene, wander: Int) -> Bool {
+  target = before.press?.target else return true
+  wait = before.wait() else return true
+  if before.waits_for_first_choice(scene) and is_close(scene.pointer, wait.near, wander) {
+    @presses(target.pane, target.edge) and @wait() == wait
   }
 }
