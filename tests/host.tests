@@ -1,8 +1,8 @@
 // Runs generated drags over generated panes, beside a plain model of the caller's screen. The model
 // only applies the amounts that ticks return, and works out every position afresh.
-import edgescroll { Axis, Drag, Pane, Point, Range, Rect, Spot }
+import edgescroll { Axis, Drag, Pane, Point, Range, Rect, Settings, Spot }
 import random
-import ./helpers { at }
+import ./helpers { at, turned }
 
 // One axis of a pane. Its place is in its parent's content, so scrolling never changes it.
 data Track { place: Int, size: Int, range: Range }
@@ -30,6 +30,23 @@ fn any_screen(edit rng: random.Rng) -> Screen {
 }
 
 fn any_point(edit rng: random.Rng) -> Point { at(rng.below(300) - 40, rng.below(300) - 40) }
+
+// A test runs with the defaults, and again with settings on either side of them.
+fn any_settings(edit rng: random.Rng) -> Settings {
+  if each(true, false) { return Settings {} }
+  min_speed = 20 + rng.below(200)
+  Settings {
+    zone: rng.below(100),
+    reach: rng.below(130),
+    jitter: rng.below(12),
+    wander: rng.below(50),
+    dwell: (1 + rng.below(300)) * 1ms,
+    min_speed,
+    max_speed: min_speed + rng.below(3000),
+    ramp: rng.below(2000) * 1ms,
+    max_tick: (20 + rng.below(150)) * 1ms,
+  }
+}
 
 fn Screen.track(self, index: Int, axis: Axis) -> Track { @nodes[index].tracks[Int(axis)] }
 
@@ -76,11 +93,18 @@ fn Screen.front(self, pointer: Point) -> Int? {
   none
 }
 
-fn Screen.is_at_edge(self, index: Int, pointer: Point, axis: Axis, direction: Int) -> Bool {
+fn Screen.is_at_edge(
+  self,
+  index: Int,
+  pointer: Point,
+  axis: Axis,
+  direction: Int,
+  settings: Settings,
+) -> Bool {
   (first, last) = @visible(index, axis)
   gap = if direction > 0 { last - pointer.along(axis) } else { pointer.along(axis) - first }
-  zone = min(48, (last - first + 1) / 3)
-  @is_near(index, pointer, 64) and zone > 0 and gap < zone
+  zone = min(settings.zone, (last - first + 1) / 3)
+  @is_near(index, pointer, settings.reach) and zone > 0 and gap < zone
 }
 
 fn Screen.panes(self) -> List<Pane> {
@@ -95,12 +119,14 @@ fn Screen.panes(self) -> List<Pane> {
 // Applies a tick, checks it, and returns whether anything scrolled.
 fn Screen.tick(edit self, edit drag: Drag, pointer: Point, elapsed: Duration) -> Bool {
   before = copy self
+  settings = drag.settings
   step = drag.tick(elapsed)
   for (axis, reported) in [(Axis.x, step.x), (Axis.y, step.y)] {
     scroll = reported else continue
     index = scroll.pane.to_int() else panic("every id is a number")
-    expect before.is_at_edge(index, pointer, axis, scroll.by)
-    expect scroll.by.abs() <= (1500 * min(elapsed, 100ms).ms()).ceil_div(1000)
+    expect before.is_at_edge(index, pointer, axis, scroll.by, settings)
+    expect scroll.by.abs()
+      <= (settings.max_speed * min(elapsed, settings.max_tick).ms()).ceil_div(1000)
     edit range = @nodes[index].tracks[Int(axis)].range
     range.offset += scroll.by
     expect range.min <= range.offset <= range.max and range.offset == scroll.offset
@@ -118,8 +144,9 @@ fn Screen.tick(edit self, edit drag: Drag, pointer: Point, elapsed: Duration) ->
 
 test "the drag and the screen agree, whatever happens" (seed: u64) {
   var rng = random.new(seed)
+  settings = any_settings(edit rng)
   var screen = any_screen(edit rng), pointer = any_point(edit rng)
-  var drag = Drag(screen.panes(), pointer)
+  var drag = Drag(screen.panes(), pointer, settings)
   for _ in 0..12 {
     match rng.below(8) {
       0 => {
@@ -145,35 +172,88 @@ test "the drag and the screen agree, whatever happens" (seed: u64) {
 
 test "a pointer that never lingers scrolls nothing" (seed: u64) {
   var rng = random.new(seed)
+  settings = any_settings(edit rng)
   var screen = any_screen(edit rng), pointer = any_point(edit rng)
-  var drag = Drag(screen.panes(), pointer)
+  var drag = Drag(screen.panes(), pointer, settings)
   for _ in 0..20 {
     next = any_point(edit rng)
-    if max((next.x - pointer.x).abs(), (next.y - pointer.y).abs()) <= 24 { continue }
+    if max((next.x - pointer.x).abs(), (next.y - pointer.y).abs()) <= settings.wander { continue }
     pointer = next
     drag.move_to(pointer)
-    expect not screen.tick(edit drag, pointer, 100ms)
-    expect not screen.tick(edit drag, pointer, 49ms)
+    first = settings.dwell * 2 / 3
+    expect not screen.tick(edit drag, pointer, first)
+    expect not screen.tick(edit drag, pointer, settings.dwell - first - 1us)
   }
 }
 
 test "a press only comes to rest when every pane at that edge is at its end" (seed: u64) {
   var rng = random.new(seed)
+  settings = any_settings(edit rng)
   var screen = any_screen(edit rng)
   pointer = any_point(edit rng)
   direction = at(rng.below(2) * 2 - 1, rng.below(2) * 2 - 1)
-  var drag = Drag(screen.panes(), at(pointer.x - 5 * direction.x, pointer.y - 5 * direction.y))
+  move = settings.jitter + 1
+  start = at(pointer.x - move * direction.x, pointer.y - move * direction.y)
+  var drag = Drag(screen.panes(), start, settings)
   drag.move_to(pointer)
-  var quiet_ticks = 0
-  while quiet_ticks < 2 {
-    quiet_ticks = if screen.tick(edit drag, pointer, 100ms) { 0 } else { quiet_ticks + 1 }
+  frame = settings.max_tick
+  var quiet = 0s
+  while quiet <= settings.dwell + 1s / settings.min_speed {
+    quiet = if screen.tick(edit drag, pointer, frame) { 0s } else { quiet + frame }
   }
 
   for index in screen.chain(screen.front(pointer)) {
     for axis in Axis.all {
-      if not screen.is_at_edge(index, pointer, axis, direction.along(axis)) { continue }
+      if not screen.is_at_edge(index, pointer, axis, direction.along(axis), settings) { continue }
       range = screen.track(index, axis).range
       expect range.offset == if direction.along(axis) > 0 { range.max } else { range.min }
+    }
+  }
+}
+
+// Swaps x and y, and puts some panes that can't be seen at the back, so that the indexes change.
+fn disguised(panes: [Pane], edit rng: random.Rng) -> List<Pane> {
+  rect = Rect { left: 0, top: 0, width: 0, height: 0 }
+  List.filled_by(rng.below(3), n => Pane { id: "unseen {n}", rect }) + turned(:x, panes)
+}
+
+test "a drag does the same on the other axis, wherever its panes are in the list" (seed: u64) {
+  var rng = random.new(seed)
+  settings = any_settings(edit rng)
+  var pointer = any_point(edit rng)
+  var drag = Drag(any_screen(edit rng).panes(), pointer, settings)
+  var twin = Drag(disguised(drag.panes(), edit rng), at(pointer.y, pointer.x), settings)
+  for _ in 0..30 {
+    match rng.below(8) {
+      0 => {
+        drag.set_panes(any_screen(edit rng).panes())
+        twin.set_panes(disguised(drag.panes(), edit rng))
+      }
+      1 | 2 => twin.set_panes(disguised(drag.panes(), edit rng))
+      3 => {
+        pane = drag.panes()[rng.below(drag.panes().size)]
+        (axis, other) = [(Axis.x, Axis.y), (Axis.y, Axis.x)][rng.below(2)]
+        range = pane.range(axis)
+        offset = range.min + rng.below(range.max - range.min + 1)
+        drag.set_offset(pane.id, axis, offset)
+        twin.set_offset(pane.id, other, offset)
+      }
+      else => {
+        furthest = [6, 30, 100][rng.below(3)]
+        pointer.x = (pointer.x + rng.below(2 * furthest + 1) - furthest).clamp(-40, 260)
+        pointer.y = (pointer.y + rng.below(2 * furthest + 1) - furthest).clamp(-40, 260)
+        drag.move_to(pointer)
+        twin.move_to(at(pointer.y, pointer.x))
+      }
+    }
+
+    for _ in 0..rng.below(5) {
+      elapsed = rng.below(200) * 1ms
+      step = drag.tick(elapsed)
+      mirrored = twin.tick(elapsed)
+      expect step.x == mirrored.y and step.y == mirrored.x
+      expect step.spot
+        == mirrored.spot.map(spot => Spot { ..spot, point: at(spot.point.y, spot.point.x) })
     }
   }
 }
