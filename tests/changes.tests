@@ -1,4 +1,4 @@
-import edgescroll { Axis, BadPane, Pane, Range, Scroll }
+import edgescroll { Axis, BadPane, Fault, Pane, Range, Scroll }
 import ./helpers { at, dragged_on, dragged_to, hold, list, offsets_on, page, tick_on, turned }
 
 test "content positions count what the wheel scrolled" {
@@ -105,5 +105,11 @@ test "a change that's refused leaves the drag as it was" {
   expect drag.tick(50ms) == untouched.tick(50ms)
 }
 
-expect "{BadPane { id: "list", fault: :outside_range }}"
-  == "pane list has an offset outside its range"
+expect Fault.all.map(fault => "{BadPane { id: "list", fault }}") == [
+  "pane list is listed twice",
+  "there is no pane list",
+  "pane list has a parent that isn't listed before it",
+  "pane list has a negative width or height",
+  "pane list has an offset outside its range",
+  "pane list has a number further than 1000000000000 from 0",
+]

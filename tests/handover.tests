@@ -42,3 +42,11 @@ test "a list in the middle of the page stays put at its end" {
   hold(edit drag, 3s)
   expect y_offsets(drag) == [0, 100]
 }
+
+test "a list that has slid under the pointer takes over when the page is at its end" {
+  var drag = dragged_to([Pane { ..page(), y: Range { max: 300 } }, list(500)], 200, 399)
+  for _ in 0..8 { _ = drag.tick(100ms) }
+  expect y_offsets(drag) == [300, 0]
+  _ = drag.tick(100ms)
+  expect y_offsets(drag) == [300, 13]
+}

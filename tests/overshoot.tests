@@ -85,7 +85,17 @@ test "an overshot list that's scrolling goes on when it's taken out of its paren
   var drag = dragged_on(axis, [page(), list(200)], 420)
   hold(edit drag, 200ms)
   var untouched = copy drag
-  drag.set_panes([page(), Pane { ..drag.panes()[1], parent: none }])
+  freed = Pane { ..drag.panes()[1], parent: none }
+  if each(true, false) { drag.set_panes([page(), freed]) } else { drag.set_panes([freed]) }
   scroll = tick_on(axis, edit drag, 100ms)
   expect scroll?.pane == "list" and scroll == tick_on(axis, edit untouched, 100ms)
+}
+
+test "a list is still overshot when it's moved to another pane under the pointer" {
+  var drag = dragged_to([page(), list(100)], 200, 310)
+  hold(edit drag, 1s)
+  longer = Pane { ..list(100), parent: "sheet", y: Range { offset: 100, max: 200 } }
+  drag.set_panes([page(), Pane { ..page(), id: "sheet" }, longer])
+  hold(edit drag, 1s)
+  expect y_offsets(drag) == [0, 0, 200]
 }

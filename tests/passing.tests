@@ -1,5 +1,5 @@
-import edgescroll { Drag, Pane, Range, Rect, Settings }
-import ./helpers { at, dragged_to, hold, list, page, y_offsets }
+import edgescroll { Axis, Drag, Pane, Range, Rect, Settings }
+import ./helpers { at, dragged_on, dragged_to, hold, list, on, page, tick_on, y_offsets }
 
 test "a brief dip into a zone scrolls nothing, however often it's repeated" {
   var drag = Drag([page()], at(200, 200))
@@ -74,4 +74,24 @@ test "with no dwell, the first tick scrolls" {
   var drag = Drag([page()], at(200, 200), Settings { dwell: 0s, ramp: 0s })
   drag.move_to(at(200, 399))
   expect drag.tick(10ms).y?.by == 15
+}
+
+test "time in one zone doesn't count toward another" {
+  axis = each(Axis.all)
+
+  // The list's zone ends at 349, and the page's begins at 352.
+  (from, held, to) = each((345, 100ms, 355), (399, 100ms, 0), (399, 200ms, 0))
+  var drag = dragged_on(axis, [page(), list(150)], from)
+  hold(edit drag, held)
+  drag.move_to(on(axis, to))
+  expect tick_on(axis, edit drag, 100ms) is none
+  expect tick_on(axis, edit drag, 100ms)?.pane == "page"
+}
+
+test "going deeper during the wait counts toward the speed" {
+  axis = each(Axis.all)
+  var drag = dragged_on(axis, [page()], 380, Settings { ramp: 0s })
+  hold(edit drag, 100ms)
+  drag.move_to(on(axis, 399))
+  expect tick_on(axis, edit drag, 100ms)?.by == 75
 }

@@ -1,4 +1,4 @@
-import edgescroll { Drag, Pane, Range, Rect, Scroll, Spot, Step }
+import edgescroll { Drag, Pane, Point, Range, Rect, Scroll, Settings, Spot, Step }
 import ./helpers { at, dragged_to, hold, list, page, y_offsets }
 
 test "each edge and corner scrolls its own way, to the end of the range" {
@@ -75,4 +75,32 @@ test "a stalled or backward clock doesn't throw the view" {
 test "with no panes, nothing happens" {
   var drag = dragged_to([], 0, 0)
   expect drag.tick(1s) == Step { x: none, y: none, spot: none }
+}
+
+// The claims say nothing of a call that panics.
+test "the largest numbers that are allowed don't overflow" {
+  far = 1_000_000_000_000
+  most = 1_000_000_000
+  (corner, to, sign) = each((-far, -far, -1), (1, far, 1))
+  range = Range { offset: -sign * far, min: -far, max: far }
+  rect = Rect { left: corner, top: corner, width: far, height: far }
+  outer = Pane { id: "outer", rect, x: range, y: range }
+  settings = Settings {
+    zone: most,
+    reach: most,
+    jitter: most,
+    wander: most,
+    dwell: 10m,
+    min_speed: each(1, most),
+    max_speed: most,
+    ramp: 10m,
+    max_tick: 10m,
+  }
+
+  var drag = Drag([outer, Pane { ..outer, id: "inner", parent: "outer" }], at(-to, -to), settings)
+  drag.move_to(at(to, to))
+  for _ in 0..10 { _ = drag.tick(Duration.from_seconds(Int.max_value())) }
+  place = to - corner + 3 * sign * far
+  expect y_offsets(drag) == [sign * far, sign * far]
+  expect drag.content_point("inner") == Point { x: place, y: place }
 }
