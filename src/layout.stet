@@ -55,6 +55,9 @@ pub fn Layout.new(panes: [Pane]) -> Layout fails BadPane {
 
   var parents = List<Size?>(), indexes = Map<Text, Size>()
   for index, pane in panes {
+    // A pane is then only refused for what the caller listed before it.
+    invariant every known, at in indexes { at < index and panes[at].id == known }
+
     id = pane.id
     if pane.fault() is some(fault) { fail BadPane { id, fault } }
     if indexes.has(id) { fail BadPane { id, fault: :repeated_id } }
