@@ -50,6 +50,7 @@ pub type Drag {
   y: Gesture,
 }
   claim @x.waited() <= @settings.dwell and @y.waited() <= @settings.dwell
+  // A heading is never more than the jitter behind the pointer.
   claim (@pointer.x - @x.heading.furthest).abs() <= @settings.jitter
   claim (@pointer.y - @y.heading.furthest).abs() <= @settings.jitter
   // Only a move of the pointer can lead to scrolling in a new direction.
@@ -152,16 +153,17 @@ pub fn Drag.tick(edit self, elapsed: Duration) -> Step {
 
   claim result.spot == @spot()
   claim if result.spot is some(spot) { @content_point(spot.pane) == spot.point }
+
+  // An overshot pane stays so while it's within reach.
   claim if result.x is none and result.y is none {
     identical(@hover, old @hover)
   } else {
     @overshoots_from(old @hover.overshot)
   }
 
+  // A press gets no further than its time allows, and doesn't stall.
   claim if (old self).is_settled() { @gains_at_most(time, old self) }
-
   claim (old @x).explains(result.x) and (old @y).explains(result.y)
-
   claim every axis: Axis {
     if (old self).is_settled() { @presses_on(axis, time, old self) }
   }

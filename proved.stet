@@ -84,6 +84,17 @@ pub fn content_positions_add_up(
       :tick(elapsed) => {
         spec before = drag
         step = drag.tick(elapsed)
+
+        // These first two make the search much shorter.
+        prove if given.find(id) is some(index) {
+          before.panes()[index].id == id and drag.panes()[index].id == id
+        }
+
+        prove every index: Size {
+          content_shift(given, index, step.along(axis))
+            == content_shift(before.tree(), index, step.along(axis))
+        }
+
         prove if given.find(id) is some(index) {
           drag.panes()[index].origin(axis)
             == before.panes()[index].origin(axis) - content_shift(given, index, step.along(axis))
@@ -211,6 +222,7 @@ spec fn is_earned(
   has_stayed(visit, wait.near, now - wait.so_far.micros(), settings.wander)
 }
 
+// One call keeps a press earned, and can only end its wait if the pointer has lingered.
 proof fn stays_earned(
   before: Gesture,
   after: Gesture,
@@ -229,22 +241,6 @@ proof fn stays_earned(
   claim is_earned(after, edge, longer, now + time.micros(), settings)
   claim if before.is_due(edge, time, settings.dwell) and before.is_at(pointer, settings) {
     has_lingered(longer, settings)
-  }
-
-  prove every first in 0..visit.size {
-    every last in first..visit.size {
-      if stays(visit, first, last, settings.wander) { stays(longer, first, last, settings.wander) }
-    }
-  }
-
-  prove if has_lingered(visit, settings) { has_lingered(longer, settings) }
-  prove stays(longer, visit.size, visit.size, settings.wander)
-  prove has_stayed(longer, pointer, now + time.micros(), settings.wander)
-  prove every first in 0..visit.size {
-    if stays(visit, first, visit.size - 1, settings.wander)
-        and is_close(pointer, visit[first].pointer, settings.wander) {
-      stays(longer, first, visit.size, settings.wander)
-    }
   }
 }
 
@@ -267,10 +263,8 @@ pub fn a_press_gets_to_the_end(
   claim result
 
   drag.move_to(pointer)
-  prove drag.gesture(axis).heading.toward == edge and not drag.gesture(axis).is_scrolling()
   prove drag.gesture(axis).fits(drag.scene(axis))
   spec is_chosen = drag.scene(axis).is_first_choice(pane, edge)
-  prove if is_chosen { drag.gesture(axis).presses(pane, edge) }
   dwell = drag.settings.dwell
   has_kept_pace = keeps_pace(drag, axis, edge, pane, dwell, frames)
   proof_only(if is_chosen { has_kept_pace })

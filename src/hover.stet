@@ -26,10 +26,6 @@ pub fn Hover.new(layout: Layout, pointer: Point, came_from: Size?, reach: Pixels
 
   visible = layout.visible_rects()
   front = visible.find_last_where(rect => rect.has(pointer))
-  prove every pane, _ in visible {
-    if pane > (front else -1) { not layout.is_near(pane, pointer, 0) }
-  }
-
   prove layout.is_in_front(front, pointer)
   overshot =
     panes_left(layout, came_from, front).filter(pane => visible[pane].is_near(pointer, reach))
