@@ -151,6 +151,14 @@ pub fn Drag.tick(edit self, elapsed: Duration) -> Step {
       and after.y == before.y + content_shift(old @layout, index, result.y)
   }
 
+  // Its content slides as far the other way across the screen.
+  claim every index, pane in (old self).panes() {
+    every axis: Axis {
+      @panes()[index].origin(axis)
+        == pane.origin(axis) - content_shift(old @layout, index, result.along(axis))
+    }
+  }
+
   claim result.spot == @spot()
   claim if result.spot is some(spot) { @content_point(spot.pane) == spot.point }
 

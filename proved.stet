@@ -1,7 +1,7 @@
 // Laws about whole drags. This file is only here for its proofs, and users can't import it.
 import ./edgescroll { Axis, Drag, Pane, Period, Pointer, Scroll, Settings }
 import ./src/geometry { Edge, Point }
-import ./src/gesture { Gesture, content_shift, is_close }
+import ./src/gesture { Gesture, is_close }
 import ./src/layout { Layout }
 import ./src/settings { counted_time }
 
@@ -82,24 +82,7 @@ pub fn content_positions_add_up(
         pointer = next
       }
       :tick(elapsed) => {
-        spec before = drag
         step = drag.tick(elapsed)
-
-        // These first two make the search much shorter.
-        prove if given.find(id) is some(index) {
-          before.panes()[index].id == id and drag.panes()[index].id == id
-        }
-
-        prove every index: Size {
-          content_shift(given, index, step.along(axis))
-            == content_shift(before.tree(), index, step.along(axis))
-        }
-
-        prove if given.find(id) is some(index) {
-          drag.panes()[index].origin(axis)
-            == before.panes()[index].origin(axis) - content_shift(given, index, step.along(axis))
-        }
-
         spec scrolled += if step.along(axis) is some(scroll) and carries(given, scroll.pane, id) {
           scroll.by
         } else {
