@@ -76,11 +76,27 @@ Each axis is judged separately.
 Pass only those that you change, as in `Settings { zone: 80, dwell: 0s }`. Distances and speeds go up to 10^9, and times up to 10 minutes.
 
 ## What's proved
-These hold for every call that returns.
-- Nothing scrolls toward an edge until the pointer has moved that way by more than `jitter`, wherever the drag began and however the panes change (proved.stet).
-- A tick changes at most one pane's offset on each axis, and by just the amount that it reports for that pane. A move changes none.
-- Every offset is always within its range.
-- A tick moves the pointer's content position, in every pane, by exactly what that pane and those around it scrolled. A step's `spot` has that same position for the pane that it names.
-- A refused `set_offset` or `set_panes` changes nothing.
+These hold on both axes, for any settings and for every call that returns. The laws about whole drags are in proved.stet. Time is counted as `tick` counts it, up to `max_tick` each.
 
-The rest is only tested: that a press does scroll and a pass doesn't, which pane is under the pointer and which is chosen, speed, handing over, and content positions after `set_offset`. There are examples of each, and generated drags are compared with a model of the screen. Indexes and overflow are checked at run time.
+**When nothing scrolls**
+- Nothing scrolls toward an edge until the pointer has moved that way by more than `jitter`, wherever the drag began and however the panes change.
+- Nor does it unless the pointer has lingered since it was last outside the zones of all the panes that could scroll that way. That a wait in one pane's zone doesn't count toward another's is only tested.
+- A pane only scrolls while the pointer is in its zone, or has overshot it by no more than `reach`. A tick never covers more than `max_speed` would, rounded up to a pixel.
+
+**When something does**
+- If no pane is scrolling on an axis, and the pointer makes one move of more than twice `jitter` toward an edge and holds still in a zone, then after `dwell` the pane that "Which pane" names scrolls at `min_speed` or more until it's at its end.
+- When a tick takes a pane to its end, the next choice does the same, with no wait.
+- A scrolling pane keeps the time that it has built up through `move_to`, `set_offset` and `set_panes`, or hands over if that call leaves it at its end.
+
+Those three stop where the pointer is no longer in the pane's zone, as when the other axis slides the pane away. The first also stops if a better choice slides under the pointer during the wait. Presses made of smaller moves, or with other calls during the wait, are only tested.
+
+**Where things are**
+- A tick changes at most one pane's offset on each axis. It names that pane, and changes it by just the amount that it reports. A move changes none, and `set_offset` changes just the one that it's given.
+- Every offset is always within its range.
+- After any series of calls, the pointer's place in a pane's content is where it would be in the panes that you last gave, plus every pixel that this pane and those around it have scrolled since, by ticks or by `set_offset`.
+- A `spot` has that same position, in the frontmost pane that's visible at the pointer. It's none only if no pane is visible there.
+- A call is refused just when its panes make no sense, or its id or offset is wrong, and then it changes nothing. Which fault it names is only tested.
+
+Also only tested are how speed builds between its two limits, and which panes count as overshot at the start of a drag or after `set_panes`. There are examples of each. Generated drags, with generated settings, are compared with a model of the screen and with their own mirror images.
+
+No proof rules out a panic. Indexes and overflow are checked at run time, and a test tries the largest numbers that are allowed.
