@@ -99,3 +99,44 @@ test "a list is still overshot when it's moved to another pane under the pointer
   hold(edit drag, 1s)
   expect y_offsets(drag) == [0, 0, 200]
 }
+
+// It fills the list's left half, down to 10 pixels from the end.
+fn card(list_top: Int) -> Pane {
+  rect = Rect { left: 100, top: list_top, width: 100, height: 190 }
+  Pane { id: "card", parent: "list", rect }
+}
+
+test "a list that's moved out from under the pointer isn't overshot, though a card in it is" {
+  axis = each(Axis.all)
+  var drag = Drag(turned(axis, [page(), list(100), card(100)]), on(axis, 280, 150))
+  drag.move_to(on(axis, 295, 150))
+  if each(true, false) {
+    drag.set_offset("page", axis, 20)
+  } else {
+    drag.set_panes(turned(axis, [page(), list(80), card(80)]))
+  }
+
+  hold(edit drag, 1s)
+  drag.move_to(on(axis, 296, 150))
+  hold(edit drag, 1s)
+  expect offsets_on(axis, drag)[1] == 0
+}
+
+test "a list that slides out from under the pointer isn't overshot, though a card in it is" {
+  var drag = dragged_to([Pane { ..page(), y: Range { max: 220 } }, list(400), card(400)], 195, 390)
+  hold(edit drag, 400ms)
+  expect drag.spot()?.pane == "card"
+  drag.move_to(at(205, 390))
+  hold(edit drag, 3s)
+  expect y_offsets(drag) == [220, 0, 0]
+}
+
+test "a pane that's put around an overshot one isn't overshot with it" {
+  axis = each(Axis.all)
+  fixed = Pane { ..list(100), y: Range {} }
+  var drag = dragged_on(axis, [page(), fixed], 310)
+  wrapped = [page(), Pane { ..list(100), id: "new" }, Pane { ..fixed, parent: "new" }]
+  drag.set_panes(turned(axis, wrapped))
+  hold(edit drag, 1s)
+  expect offsets_on(axis, drag) == [0, 0, 0]
+}
