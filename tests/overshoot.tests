@@ -140,3 +140,15 @@ test "a pane that's put around an overshot one isn't overshot with it" {
   hold(edit drag, 1s)
   expect offsets_on(axis, drag) == [0, 0, 0]
 }
+
+test "each axis keeps its overshot pane when one is taken out of the other" {
+  axis = each(Axis.all)
+  corner = Rect { left: 200, top: 200, width: 200, height: 200 }
+  strip = Pane { id: "strip", parent: "page", rect: corner, x: Range { max: 900 } }
+  var drag = dragged_to(turned(axis, [page(), strip]), 410, 410)
+  hold(edit drag, 200ms)
+  var untouched = copy drag
+  drag.set_panes([drag.panes()[0], Pane { ..drag.panes()[1], parent: none }])
+  step = drag.tick(100ms)
+  expect step.x is not none and step.y is not none and step == untouched.tick(100ms)
+}
