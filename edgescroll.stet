@@ -65,6 +65,11 @@ pub type Drag {
   claim every pub method except [tick] {
     if (old self).is_settled() { @gains_at_most(0s, old self) }
   }
+  // Only a move of the pointer overshoots a pane, and nothing that happens to other panes undoes
+  // it.
+  claim every pub method except [move_to] {
+    if (old self).is_settled() { @keeps_overshoots(old self) }
+  }
 
 // Begins a drag. List the panes from back to front, so that each comes after its parent.
 pub fn Drag.new(panes: [Pane], pointer: Pointer, settings: Settings = Settings {}) -> Drag
@@ -74,7 +79,9 @@ pub fn Drag.new(panes: [Pane], pointer: Pointer, settings: Settings = Settings {
     result.panes() == panes and result.pointer == pointer and result.settings == settings
   }
 
-  claim if succeeds { result.is_settled() }
+  claim if succeeds {
+    result.is_settled() and every pane: Size { not result.has_overshot(pane) }
+  }
 
   layout = Layout(panes)
   hover = Hover(layout, pointer, none, settings.reach)
@@ -88,6 +95,11 @@ pub fn Drag.move_to(edit self, pointer: Pointer) {
   claim @panes() == (old self).panes()
   claim identical(@layout, old @layout) and @pointer == pointer
   claim @overshoots_from(old @hover.overshot else old @hover.front) and @follows(old self)
+
+  // It overshoots each pane that it was over, or had overshot, and is now just outside.
+  claim every pane in 0..@panes().size {
+    @has_overshot(pane) == ((old @hover).reaches(@layout, pane) and @is_just_outside(pane))
+  }
 
   // A clear move toward an edge always counts.
   claim every axis: Axis {
@@ -329,6 +341,23 @@ internal spec fn Drag.presses_on(self, axis: Axis, time: Duration, before: Drag)
 spec fn Drag.gains_at_most(self, time: Duration, before: Drag) -> Bool {
   @x.gains_at_most(time, before.x, @pointer, @settings)
     and @y.gains_at_most(time, before.y, @pointer, @settings)
+}
+
+// Whether the overshot panes are those that were before, by id, and that the pointer is still just
+// outside.
+spec fn Drag.keeps_overshoots(self, before: Drag) -> Bool {
+  every index, pane in @layout.panes {
+    was_overshot = before.layout.find(pane.id) is some(earlier) and before.has_overshot(earlier)
+    @has_overshot(index) == (was_overshot and @is_just_outside(index))
+  }
+}
+
+spec fn Drag.has_overshot(self, pane: Int) -> Bool {
+  @hover.reaches(@layout, pane) and not @layout.surrounds(pane, @hover.front)
+}
+
+spec fn Drag.is_just_outside(self, pane: Int) -> Bool {
+  @hover.is_just_outside(@layout, pane, @pointer, @settings.reach)
 }
 
 spec fn Drag.overshoots_from(self, came_from: Size?) -> Bool {

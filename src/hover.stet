@@ -124,6 +124,18 @@ pub spec fn Hover.overshoots_from(
   }
 }
 
+// Whether the pointer is within reach of a pane, and over either one of those around it or nothing.
+pub spec fn Hover.is_just_outside(
+  self,
+  layout: Layout,
+  pane: Int,
+  pointer: Point,
+  reach: Int,
+) -> Bool {
+  layout.is_near(pane, pointer, reach)
+    and if @front is some(outer) { outer != pane and layout.encloses(outer, pane) }
+}
+
 // Whether a pane is under the pointer or overshot.
 pub spec fn Hover.reaches(self, layout: Layout, pane: Int) -> Bool {
   layout.surrounds(pane, @front) or layout.surrounds(pane, @overshot)
