@@ -18,7 +18,7 @@
 - When a pane reaches its end partway through a tick, the rest of that tick is dropped.
 - A pane with fewer than three pixels visible on an axis has no edge zones on that axis.
 - If a pane has stopped at its end and its range then grows, it goes on after another `dwell`, provided that the pointer's last move was toward that edge.
-- If `set_panes` removes a pane that the pointer has overshot, those that were overshot around it still are. The same goes if it's moved out of them, unless it's the one being pressed, which is then followed.
+- Only a move of the pointer overshoots a pane. It stays overshot, whatever happens to the panes inside or around it, until the pointer is back in it, out of reach or over a neighbor.
 - At an outer pane's end, an inner one that has slid under the pointer can take over too.
 - A `zone` or a `max_tick` of 0 turns scrolling off.
 - An offset outside its range, as during a rubber-band bounce, is refused and not clamped.

@@ -82,6 +82,7 @@ These hold on both axes, for any settings and for every call that returns. The l
 - Nothing scrolls toward an edge until the pointer has moved that way by more than `jitter`, wherever the drag began and however the panes change.
 - Nor does it unless the pointer has lingered since it was last outside the zones of all the panes that could scroll that way. That a wait in one pane's zone doesn't count toward another's is only tested.
 - A pane only scrolls while the pointer is in its zone, or has overshot it by no more than `reach`. A tick never covers more than `max_speed` would, rounded up to a pixel.
+- A pane is overshot only from when the pointer moves out of it, and for just as long as the pointer stays within `reach` and isn't over a neighbor.
 
 **When something does**
 - If no pane is scrolling on an axis, and the pointer makes one move of more than twice `jitter` toward an edge and holds still in a zone, then after `dwell` the pane that "Which pane" names scrolls at `min_speed` or more until it's at its end.
@@ -97,6 +98,6 @@ Those three stop where the pointer is no longer in the pane's zone, as when the 
 - A `spot` has that same position, in the frontmost pane that's visible at the pointer. It's none only if no pane is visible there.
 - A call is refused just when its panes make no sense, or its id or offset is wrong, and then it changes nothing. Which fault it names is only tested.
 
-Also only tested are how speed builds between its two limits, and which panes count as overshot at the start of a drag or after `set_panes`. There are examples of each. Generated drags, with generated settings, are compared with a model of the screen and with their own mirror images.
+How speed builds between its two limits is also only tested. Generated drags, with generated settings, are compared with a model of the screen and with their own mirror images.
 
 No proof rules out a panic. Indexes and overflow are checked at run time, and a test tries the largest numbers that are allowed.

@@ -65,8 +65,7 @@ pub type Drag {
   claim every pub method except [tick] {
     if (old self).is_settled() { @gains_at_most(0s, old self) }
   }
-  // Only a move of the pointer overshoots a pane, and nothing that happens to other panes undoes
-  // it.
+  // Only a move of the pointer overshoots a pane, which stays so while the pointer is just outside.
   claim every pub method except [move_to] {
     if (old self).is_settled() { @keeps_overshoots(old self) }
   }
@@ -84,7 +83,7 @@ pub fn Drag.new(panes: [Pane], pointer: Pointer, settings: Settings = Settings {
   }
 
   layout = Layout(panes)
-  hover = Hover(layout, pointer, none, settings.reach)
+  hover = Hover(layout, pointer, [], settings.reach)
   x = Gesture { heading: Heading(pointer.x) }
   y = Gesture { heading: Heading(pointer.y) }
   Drag { settings, layout, pointer, hover, x, y }
@@ -94,7 +93,7 @@ pub fn Drag.new(panes: [Pane], pointer: Pointer, settings: Settings = Settings {
 pub fn Drag.move_to(edit self, pointer: Pointer) {
   claim @panes() == (old self).panes()
   claim identical(@layout, old @layout) and @pointer == pointer
-  claim @overshoots_from(old @hover.overshot else old @hover.front) and @follows(old self)
+  claim @follows(old self)
 
   // It overshoots each pane that it was over, or had overshot, and is now just outside.
   claim every pane in 0..@panes().size {
@@ -121,7 +120,7 @@ pub fn Drag.move_to(edit self, pointer: Pointer) {
   @pointer = pointer
   @x.heading.follow(pointer.x, @settings.jitter)
   @y.heading.follow(pointer.y, @settings.jitter)
-  @reconsider(@hover.overshot else @hover.front)
+  @reconsider(@layout.outward_from(@hover.front) + @hover.overshot)
 }
 
 // Scrolls for the time since the last tick. A negative time, from a clock that was set back, counts
@@ -174,13 +173,6 @@ pub fn Drag.tick(edit self, elapsed: Duration) -> Step {
   claim result.spot == @spot()
   claim if result.spot is some(spot) { @content_point(spot.pane) == spot.point }
 
-  // An overshot pane stays so while it's within reach.
-  claim if result.x is none and result.y is none {
-    identical(@hover, old @hover)
-  } else {
-    @overshoots_from(old @hover.overshot)
-  }
-
   // A press gets no further than its time allows, and doesn't stall.
   claim if (old self).is_settled() { @gains_at_most(time, old self) }
   claim (old @x).explains(result.x) and (old @y).explains(result.y)
@@ -204,7 +196,7 @@ pub fn Drag.set_offset(edit self, id: Str, axis: Axis, offset: Int) fails BadPan
     pane.id == id and pane.range(axis).min <= offset <= pane.range(axis).max
   }
 
-  claim if succeeds { @overshoots_from(old @hover.overshot) and @follows(old self) }
+  claim if succeeds { @follows(old self) }
 
   // That offset changes, and no other.
   claim if succeeds {
@@ -253,8 +245,7 @@ pub fn Drag.set_panes(edit self, panes: [Pane]) fails BadPane {
   new_indexes = before.panes.map(pane => @layout.find(pane.id))
   @x.renumber(new_indexes)
   @y.renumber(new_indexes)
-  pressed = [@x.pressed_pane(), @y.pressed_pane()]
-  @reconsider(@hover.still_overshot(before, @layout, pressed))
+  @reconsider(@hover.overshot.filter_map(pane => new_indexes[pane]))
 }
 
 // Returns where a drop would land, or none if the pointer is over no pane.
@@ -287,9 +278,9 @@ pub fn Drag.content_point(self, id: Str) -> Point? {
 pub fn Drag.panes(self) -> [Pane] { @layout.panes }
 
 // Every change to the pointer or the panes ends with this.
-fn Drag.reconsider(edit self, came_from: Size?) {
+fn Drag.reconsider(edit self, came_from: [Size]) {
   claim identical(@layout, old @layout) and @pointer == old @pointer
-  claim @is_settled() and @overshoots_from(came_from)
+  claim @is_settled() and @hover.overshoots_from(came_from, @layout, @pointer, @settings.reach)
   claim @gains_at_most(0s, old self) and @follows(old self)
   claim every axis: Axis {
     @gesture(axis).keeps_wait((old self).gesture(axis), @scene(axis), @settings.wander)
@@ -352,16 +343,10 @@ spec fn Drag.keeps_overshoots(self, before: Drag) -> Bool {
   }
 }
 
-spec fn Drag.has_overshot(self, pane: Int) -> Bool {
-  @hover.reaches(@layout, pane) and not @layout.surrounds(pane, @hover.front)
-}
+spec fn Drag.has_overshot(self, pane: Int) -> Bool { @hover.overshot.has(pane) }
 
 spec fn Drag.is_just_outside(self, pane: Int) -> Bool {
   @hover.is_just_outside(@layout, pane, @pointer, @settings.reach)
-}
-
-spec fn Drag.overshoots_from(self, came_from: Size?) -> Bool {
-  @hover.overshoots_from(came_from, @layout, @pointer, @settings.reach)
 }
 
 // These let proved.stet say what stays true from one call to the next.

@@ -33,8 +33,6 @@ pub fn Gesture.reconsider(edit self, candidates: [Candidate], pointer: Point, wa
   @press = judge(@press, candidates, @heading.toward, pointer, wander)
 }
 
-pub fn Gesture.pressed_pane(self) -> Size? { (try @press).target.pane }
-
 // Follows the pressed pane to its place in a new list, or ends the press if it's gone.
 pub fn Gesture.renumber(edit self, new_indexes: [Size?]) {
   edit press = @press else return

@@ -8,8 +8,8 @@ import ./zone { Depth, depth_in_zone }
 pub type Hover {
   // The pane in front at the pointer.
   pub readonly front: Size?,
-  // The innermost pane that the pointer has left, but is still within reach of.
-  pub readonly overshot: Size?,
+  // The panes that the pointer has moved out of, and has been just outside ever since.
+  pub readonly overshot: List<Size>,
   // The panes under the pointer and then those that it has overshot, each from the inside out.
   views: List<View>,
 }
@@ -19,54 +19,33 @@ type View { pane: Size, visible: Rect }
 // An edge zone that the pointer is in. The room is how far its pane can still scroll that way.
 pub data Candidate { pane: Size, edge: Edge, depth: Depth, room: Int }
 
-// Only came_from and the panes around it can be overshot.
-pub fn Hover.new(layout: Layout, pointer: Point, came_from: Size?, reach: Pixels) -> Hover {
+// Only the panes in came_from can be overshot.
+pub fn Hover.new(layout: Layout, pointer: Point, came_from: [Size], reach: Pixels) -> Hover {
   claim result.fits(layout, pointer, reach)
   claim result.overshoots_from(came_from, layout, pointer, reach)
 
   visible = layout.visible_rects()
   front = visible.find_last_where(rect => rect.has(pointer))
   prove layout.is_in_front(front, pointer)
-  overshot =
-    panes_left(layout, came_from, front).filter(pane => visible[pane].is_near(pointer, reach))
+
+  // A pointer that went on into a neighbor was meant to, so only panes inside the front one count.
+  is_inside_front = layout.which_are_inside(front)
+  was_in = Set.of(came_from)
+  var overshot = List<Size>()
+  for pane in reverse 0..visible.size {
+    invariant runs_outward(overshot) and every done in overshot { pane <= done < visible.size }
+    invariant every done in pane..visible.size {
+      overshot.has(done)
+        == (came_from.has(done) and is_inside_front[done] and layout.is_near(done, pointer, reach))
+    }
+
+    if is_inside_front[pane] and visible[pane].is_near(pointer, reach) and was_in.has(pane) {
+      overshot.push(pane)
+    }
+  }
+
   views = (layout.outward_from(front) + overshot).map(pane => View { pane, visible: visible[pane] })
-  prove runs_outward(overshot)
-  prove every pane: Size {
-    overshot.has(pane)
-      == (has_left(layout, pane, came_from, front) and layout.is_near(pane, pointer, reach))
-  }
-
-  prove every pane: Size {
-    overshot.has(pane)
-      == (layout.surrounds(pane, overshot.first()) and not layout.surrounds(pane, front))
-  }
-
-  Hover { front, overshot: overshot.first(), views }
-}
-
-// Returns the panes that the pointer came out through. If it went on into some other pane, it was
-// meant to, and so there are none.
-fn panes_left(layout: Layout, came_from: Size?, front: Size?) -> List<Size> {
-  claim every pane: Size { result.has(pane) == has_left(layout, pane, came_from, front) }
-  claim runs_outward(result)
-
-  chain = layout.outward_from(came_from)
-  arrived_in = front else return chain
-  if chain.find(arrived_in) is some(levels) { chain[..levels] } else { [] }
-}
-
-// Returns the innermost of the overshot panes that a new layout keeps, by its new index. One that
-// has gone, or has moved out of the others, mustn't take them with it. But if the one that moved is
-// being pressed, it's the one to follow.
-pub fn Hover.still_overshot(self, before: Layout, after: Layout, pressed: [Size?]) -> Size? {
-  var kept: Size? = none
-  for old_index in reverse panes_left(before, @overshot, @front) {
-    pane = after.find(before.panes[old_index].id) else continue
-    has_moved_out = kept is some(outer) and not after.contains(outer, pane)
-    if not has_moved_out or pressed.has(pane) { kept = pane }
-  }
-
-  kept
+  Hover { front, overshot, views }
 }
 
 // Returns the zones that the pointer is in on one axis, in order of preference.
@@ -104,23 +83,16 @@ pub fn Hover.candidates(
   found
 }
 
-// Whether a pointer that was in `came_from`, and is now over `front`, came out through a pane.
-spec fn has_left(layout: Layout, pane: Int, came_from: Size?, front: Size?) -> Bool {
-  layout.surrounds(pane, came_from)
-    and if front is some(outer) { outer < pane and layout.surrounds(outer, came_from) }
-}
-
-// Whether the overshot panes are those that the pointer has come out through and is still near.
+// Whether the overshot panes are those of came_from that the pointer is just outside.
 pub spec fn Hover.overshoots_from(
   self,
-  came_from: Size?,
+  came_from: [Size],
   layout: Layout,
   pointer: Point,
   reach: Int,
 ) -> Bool {
   every pane: Size {
-    (layout.surrounds(pane, @overshot) and not layout.surrounds(pane, @front))
-      == (has_left(layout, pane, came_from, @front) and layout.is_near(pane, pointer, reach))
+    @overshot.has(pane) == (came_from.has(pane) and @is_just_outside(layout, pane, pointer, reach))
   }
 }
 
@@ -138,7 +110,7 @@ pub spec fn Hover.is_just_outside(
 
 // Whether a pane is under the pointer or overshot.
 pub spec fn Hover.reaches(self, layout: Layout, pane: Int) -> Bool {
-  layout.surrounds(pane, @front) or layout.surrounds(pane, @overshot)
+  layout.surrounds(pane, @front) or @overshot.has(pane)
 }
 
 // The higher rank is preferred: a pane under the pointer, and then the one that's further in.
@@ -148,9 +120,12 @@ pub spec fn Hover.rank(self, layout: Layout, pane: Int) -> Int {
 
 // Whether this is up to date with the panes and the pointer.
 pub spec fn Hover.fits(self, layout: Layout, pointer: Point, reach: Int) -> Bool {
-  layout.is_in_front(@front, pointer) and @has_views_of(layout) and every pane: Size {
-    if @reaches(layout, pane) { layout.is_near(pane, pointer, reach) }
-  }
+  layout.is_in_front(@front, pointer)
+    and @has_views_of(layout)
+    and every pane in @overshot { @is_just_outside(layout, pane, pointer, reach) }
+    and every pane: Size {
+      if @reaches(layout, pane) { layout.is_near(pane, pointer, reach) }
+    }
 }
 
 // Whether there's a true view of each pane that the pointer reaches, and of no other, by rank.

@@ -97,20 +97,24 @@ pub fn Layout.outward_from(self, innermost: Size?) -> List<Size> {
   chain
 }
 
-// Whether one pane is another, or has it in its content at any depth.
-pub fn Layout.contains(self, outer: Size, inner: Size) -> Bool {
-  claim result == @encloses(outer, inner)
-  claim terminates
-
-  var index = inner
-  while index > outer {
-    invariant @encloses(outer, index) == @encloses(outer, inner)
-    decreases index
-
-    index = @parents[index] else return false
+// Returns whether each pane is part of one's content, at any depth. They're all inside none, which
+// stands for the screen.
+pub fn Layout.which_are_inside(self, outer: Size?) -> List<Bool> {
+  claim result.size == @panes.size
+  claim every index, found in result {
+    found == if outer is some(pane) { is_inside(@parents, index, pane) }
   }
 
-  index == outer
+  var inside = List<Bool>()
+  for index, parent in @parents {
+    invariant inside.size == index and every done, found in inside {
+      found == if outer is some(pane) { is_inside(@parents, done, pane) }
+    }
+
+    inside.push(parent == outer or (parent is some(around) and inside[around]))
+  }
+
+  inside
 }
 
 // Returns the part of each pane that the panes around it don't cut off.
@@ -145,23 +149,20 @@ pub fn Layout.scroll(edit self, scrolled: Size, axis: Axis, by: Int) {
     )
   }
 
-  var has_slid = List<Bool>()
-  for index, parent in @parents {
-    invariant has_slid.size == index and @panes.size == @parents.size
-    invariant every done in 0..index { has_slid[done] == is_inside(@parents, done, scrolled) }
+  slides = @which_are_inside(scrolled)
+  for index in 0..slides.size {
+    invariant @panes.size == @parents.size
     invariant every other, before in old @panes {
       is_changed_by(
         before,
         @panes[other],
         axis,
         0,
-        if other < index and has_slid[other] { by } else { 0 },
+        if other < index and slides[other] { by } else { 0 },
       )
     }
 
-    slides = parent is some(outer) and (outer == scrolled or has_slid[outer])
-    if slides { @panes[index].rect = @panes[index].rect.moved(axis, -by) }
-    has_slid.push(slides)
+    if slides[index] { @panes[index].rect = @panes[index].rect.moved(axis, -by) }
   }
 
   match axis {
