@@ -257,3 +257,196 @@ test "a drag does the same on the other axis, wherever its panes are in the list
     }
   }
 }
+
+// The rest follows "How it decides" in README.md, to say what each tick should scroll.
+
+// A press on one pane. It has no age until its wait is over.
+data Push { index: Int, direction: Int, near: Point, waited: Duration = 0s, age: Duration? = none }
+data Hand { direction: Int = 0, furthest: Int, push: Push? = none }
+data Referee { settings: Settings, pointer: Point, hands: [Hand; 2], overshot: List<Int> = [] }
+
+// Returns the panes that the pointer could scroll, in order of preference.
+fn Referee.choices(self, screen: Screen) -> List<Int> {
+  screen.chain(screen.front(@pointer)) + @overshot.sorted().reversed()
+}
+
+fn Referee.move_to(edit self, screen: Screen, pointer: Point) {
+  @overshot = @choices(screen)
+  @pointer = pointer
+  for axis in Axis.all {
+    edit hand = @hands[Int(axis)]
+    moved = pointer.along(axis) - hand.furthest
+    if moved * hand.direction > 0 or moved.abs() > @settings.jitter {
+      hand.direction = moved.sign()
+      hand.furthest = pointer.along(axis)
+    }
+  }
+
+  @look_at(screen)
+}
+
+fn Referee.look_at(edit self, screen: Screen) {
+  front = screen.front(@pointer)
+  @overshot = @overshot.filter(index => {
+    index < screen.nodes.size
+      and screen.is_near(index, @pointer, @settings.reach)
+      and (front is none or screen.chain(index)[1..].any(outer => outer == front))
+  })
+
+  for axis in Axis.all { @hands[Int(axis)].push = @next_push(screen, axis) }
+}
+
+fn Referee.at_edge(self, screen: Screen, axis: Axis, direction: Int) -> List<Int> {
+  @choices(screen).filter(index => screen.is_at_edge(index, @pointer, axis, direction, @settings))
+}
+
+fn Referee.with_room(self, screen: Screen, axis: Axis, direction: Int) -> List<Int> {
+  @at_edge(screen, axis, direction).filter(index => screen.room(index, axis, direction) > 0)
+}
+
+fn Screen.room(self, index: Int, axis: Axis, direction: Int) -> Int {
+  range = @track(index, axis).range
+  if direction > 0 { range.max - range.offset } else { range.offset - range.min }
+}
+
+fn Referee.next_push(self, screen: Screen, axis: Axis) -> Push? {
+  hand = @hands[Int(axis)]
+  if hand.push is some(push)
+      and push.age is not none
+      and @at_edge(screen, axis, push.direction).has(push.index) {
+    able = @with_room(screen, axis, push.direction)
+    if able.has(push.index) { return push }
+    if able.first() is some(index) { return Push { ..push, index, age: 0s } }
+  }
+
+  if hand.direction == 0 { return none }
+  index = try @with_room(screen, axis, hand.direction).first()
+  if hand.push is some(push)
+      and push.age is none
+      and (push.index, push.direction) == (index, hand.direction)
+      and Axis.all.all(a => (@pointer.along(a) - push.near.along(a)).abs() <= @settings.wander) {
+    return push
+  }
+
+  Push { index, direction: hand.direction, near: @pointer }
+}
+
+// Returns the pixels per second that a press is worth, at some age.
+fn Referee.speed(self, screen: Screen, axis: Axis, push: Push, age: Duration) -> F64 {
+  Settings { min_speed, max_speed, ramp, .. } = @settings
+  (first, last) = screen.visible(push.index, axis)
+  gap = if push.direction > 0 { last - @pointer.along(axis) } else { @pointer.along(axis) - first }
+  zone = min(@settings.zone, (last - first + 1) / 3)
+  depth = 1.0 - F64(max(gap, 0)) / F64(zone)
+  built = if age < ramp { age.float_seconds() / ramp.float_seconds() } else { 1.0 }
+  F64(min_speed) + F64(max_speed - min_speed) * depth * depth * built
+}
+
+// Lets time pass a millisecond at a time, and returns the pixels that the press has earned.
+fn Referee.advance(edit self, screen: Screen, axis: Axis, elapsed: Duration) -> F64 {
+  var push = @hands[Int(axis)].push else return 0.0
+  var pixels = 0.0
+  for _ in 0..min(elapsed, @settings.max_tick).ms() {
+    if push.age is some(age) {
+      pixels += @speed(screen, axis, push, age + 500us) / 1000.0
+      push.age = age + 1ms
+    } else {
+      push.waited += 1ms
+      if push.waited == @settings.dwell { push.age = 0s }
+    }
+  }
+
+  @hands[Int(axis)].push = push
+  pixels
+}
+
+// Checks that a tick scrolls the right pane on each axis at the right speed, and no other.
+fn Referee.tick(edit self, edit screen: Screen, edit drag: Drag, elapsed: Duration) {
+  before = copy screen
+  _ = screen.tick(edit drag, @pointer, elapsed)
+  for axis in Axis.all {
+    earned = @advance(before, axis, elapsed)
+    for index in 0..screen.nodes.size {
+      by = screen.track(index, axis).range.offset - before.track(index, axis).range.offset
+      if @hands[Int(axis)].push is some(push) and push.index == index and push.age is not none {
+        // Under a pixel carries over, the ramp rounds to a microsecond, and a speed rounds twice.
+        owed = min(earned, F64(before.room(index, axis, push.direction)))
+        expect (F64(by * push.direction) - owed).abs() < 1.01 + 2.0 * elapsed.float_seconds()
+      } else {
+        expect by == 0
+      }
+    }
+  }
+
+  @look_at(screen)
+}
+
+// Makes one small change to a pane, of a kind that an app might make in the middle of a drag.
+fn Screen.alter(edit self, edit rng: random.Rng) {
+  index = rng.below(@nodes.size)
+  axis = rng.below(2)
+  match rng.below(6) {
+    0 => @nodes[index].tracks[axis].place += rng.below(61) - 30
+    1 => @nodes[index].tracks[axis].size =
+      max(@nodes[index].tracks[axis].size + rng.below(61) - 30, 0)
+    2 => @nodes[index].tracks[axis].range.max += rng.below(200)
+    3 => @nodes.truncate(max(@nodes.size - 1, 1))
+    4 => @nodes.push(Node { parent: index, tracks: [any_track(edit rng), any_track(edit rng)] })
+    else => {
+      // It gets another parent, and stays where it is on the screen.
+      before = copy self
+      @nodes[index].parent = Size.of(rng.below(index + 1) - 1).map(outer => Int(outer))
+      for along in Axis.all {
+        @nodes[index].tracks[Int(along)].place += before.start(index, along) - @start(index, along)
+      }
+    }
+  }
+}
+
+// Returns a point in or near one of a pane's edges or corners.
+fn Screen.any_edge(self, edit rng: random.Rng) -> Point {
+  index = rng.below(@nodes.size)
+  places = Axis.all.map(axis => {
+    (first, last) = @visible(index, axis)
+    [first, (first + last) / 2, last][rng.below(3)] + rng.below(41) - 20
+  })
+
+  at(places[0], places[1])
+}
+
+test "each tick scrolls what the README says, whatever happens" (seed: u64) {
+  var rng = random.new(seed)
+  settings = any_settings(edit rng)
+  var screen = any_screen(edit rng)
+  pointer = screen.any_edge(edit rng)
+  var drag = Drag(screen.panes(), pointer, settings)
+  var referee = Referee {
+    settings,
+    pointer,
+    hands: [Hand { furthest: pointer.x }, Hand { furthest: pointer.y }],
+  }
+
+  for _ in 0..60 {
+    match rng.below(6) {
+      0 | 1 => {
+        screen.alter(edit rng)
+        drag.set_panes(screen.panes())
+      }
+      2 => {
+        index = rng.below(screen.nodes.size)
+        axis = Axis.all[rng.below(2)]
+        edit range = screen.nodes[index].tracks[Int(axis)].range
+        range.offset = range.min + rng.below(range.max - range.min + 1)
+        drag.set_offset("{index}", axis, range.offset)
+      }
+      else => {
+        nudged = at(referee.pointer.x + rng.below(13) - 6, referee.pointer.y + rng.below(13) - 6)
+        referee.move_to(screen, if rng.below(2) == 0 { nudged } else { screen.any_edge(edit rng) })
+        drag.move_to(referee.pointer)
+      }
+    }
+
+    referee.look_at(screen)
+    for _ in 0..rng.below(4) { referee.tick(edit screen, edit drag, rng.below(130) * 1ms) }
+  }
+}
