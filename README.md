@@ -39,9 +39,11 @@ demo/main.stet drags a card across a board with three levels of panes.
 ## Panes
 List the panes from back to front, so that each comes after its parent. A `rect` is where the pane's viewport is on the screen. Include any part that an outer pane cuts off, since the package does the clipping. Content coordinates have 0 at that rectangle's top left corner when the offsets are 0.
 
-A `Range` has an `offset`, a `min` and a `max`, which are 0 unless you give them. `min` can be negative, as for right-to-left text. List a toolbar or a dialog as a pane with no range, and it shields what's behind it, apart from its own parents.
+A `Range` has an `offset`, a `min` and a `max`, which are 0 unless you give them. `min` can be negative, as for right-to-left text.
 
-Every position is a whole number of pixels, within 10^12 of 0. A pane that makes no sense fails with a `BadPane` that names it, and the drag stays as it was. A pointer beyond 10^12, or a setting outside its range, is a bug in the caller, and panics.
+List a toolbar or a dialog as a pane with no range, and it shields what's behind it, apart from its own parents. A pane moves with its parent's content, so don't give one that stays put a parent that scrolls. Zones don't move out from behind it, so if a bar covers a pane's edge, leave that strip out of the pane's `rect`.
+
+Every position that you give is a whole number of pixels, within 10^12 of 0. A pane that makes no sense fails with a `BadPane` that names it, and the drag stays as it was. A pointer beyond 10^12, or a setting outside its range, is a bug in the caller, and panics.
 
 ## Calls
 | Call | What it does |
@@ -58,9 +60,10 @@ Every position is a whole number of pixels, within 10^12 of 0. A pane that makes
 ## How it decides
 Each axis is judged separately.
 - **Pressing or passing.** A pane starts to scroll when the pointer is in its edge zone, last moved toward that edge, and has lingered there. Sweeping along an edge, or coming in over one, scrolls nothing.
-- **Which pane.** It's the innermost one under the pointer that has the pointer in a zone and has room to scroll. Failing that, it's one that the pointer has just overshot, unless the pointer went on into a neighbor. Zones lie along the edges of what's visible.
-- **Keeping on.** That pane keeps scrolling while the pointer is in its zone or just past it, even if another slides underneath. Easing off only slows it.
-- **Speed** rises with the square of the depth in the zone, and steadily with time. Fractions of a pixel carry over, so a steady press goes as far at any frame rate.
+- **Which pane.** It's the innermost one under the pointer that has the pointer in a zone and has room to scroll. Failing that, it's one that the pointer has overshot. Zones lie along the edges of what a pane's parents don't cut off.
+- **Overshooting.** A pane is overshot when the pointer moves out of it, but not when it slides or shrinks from under the pointer. That lasts while the pointer is within `reach` and isn't over a neighbor, which is any pane but those around it.
+- **Keeping on.** A pane keeps scrolling while the pointer is in its zone or has overshot it, even if an inner one slides underneath. Easing off only slows it.
+- **Speed** rises with the square of the depth in the zone, and steadily with time. Fractions of a pixel carry over, so a steady press goes as far at any frame rate, if no tick is longer than `max_tick`.
 - **Handing over.** At the end of its range, the next pane that also has the pointer in its zone takes over, on the next tick and from the lowest speed.
 
 | Setting | Default | Meaning |
@@ -76,13 +79,13 @@ Each axis is judged separately.
 Pass only those that you change, as in `Settings { zone: 80, dwell: 0s }`. Distances and speeds go up to 10^9, and times up to 10 minutes.
 
 ## What's proved
-These hold on both axes, for any settings and for every call that returns. The laws about whole drags are in proved.stet. Time is counted as `tick` counts it, up to `max_tick` each.
+These hold on both axes, for any settings and for every call that returns. The laws about whole drags are in proved.stet. Time is counted as `tick` counts it: up to `max_tick` each, and all of it at the pointer's latest position. So if `dwell` is no longer than a tick, a pointer that's passing counts as lingering.
 
 **When nothing scrolls**
 - Nothing scrolls toward an edge until the pointer has moved that way by more than `jitter`, wherever the drag began and however the panes change.
 - Nor does it unless the pointer has lingered since it was last outside the zones of all the panes that could scroll that way. That a wait in one pane's zone doesn't count toward another's is only tested.
 - A pane only scrolls while the pointer is in its zone, or has overshot it by no more than `reach`. A tick never covers more than `max_speed` would, rounded up to a pixel.
-- A pane is overshot only from when the pointer moves out of it, and for just as long as the pointer stays within `reach` and isn't over a neighbor.
+- The overshot panes are just those that "Overshooting" describes, however the panes change.
 
 **When something does**
 - If no pane is scrolling on an axis, and the pointer makes one move of more than twice `jitter` toward an edge and holds still in a zone, then after `dwell` the pane that "Which pane" names scrolls at `min_speed` or more until it's at its end.
@@ -98,6 +101,6 @@ Those three stop where the pointer is no longer in the pane's zone, as when the 
 - A `spot` has that same position, in the frontmost pane that's visible at the pointer. It's none only if no pane is visible there.
 - A call is refused just when its panes make no sense, or its id or offset is wrong, and then it changes nothing. Which fault it names is only tested.
 
-How speed builds between its two limits is also only tested. Generated drags, with generated settings, are compared with a model of the screen and with their own mirror images.
+How speed builds between its two limits is also only tested. Generated drags, with generated settings, are compared with a model of the screen, with a model of "How it decides", and with their own mirror images.
 
 No proof rules out a panic. Indexes and overflow are checked at run time, and a test tries the largest numbers that are allowed.
