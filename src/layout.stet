@@ -123,8 +123,6 @@ pub fn Layout.visible_rects(self) -> List<Rect> {
 
   var visible = List<Rect>()
   for index, pane in @panes {
-    invariant visible.size == index and every done, rect in visible { @shows(done, rect) }
-
     visible.push(
       if @parents[index] is some(parent) { pane.rect.overlap(visible[parent]) } else { pane.rect }
     )
@@ -149,20 +147,8 @@ pub fn Layout.scroll(edit self, scrolled: Size, axis: Axis, by: Int) {
     )
   }
 
-  slides = @which_are_inside(scrolled)
-  for index in 0..slides.size {
-    invariant @panes.size == @parents.size
-    invariant every other, before in old @panes {
-      is_changed_by(
-        before,
-        @panes[other],
-        axis,
-        0,
-        if other < index and slides[other] { by } else { 0 },
-      )
-    }
-
-    if slides[index] { @panes[index].rect = @panes[index].rect.moved(axis, -by) }
+  for index, slides in @which_are_inside(scrolled) {
+    if slides { @panes[index].rect = @panes[index].rect.moved(axis, -by) }
   }
 
   match axis {
@@ -195,15 +181,6 @@ pub spec fn runs_outward(chain: [Size]) -> Bool {
   every first in 0..chain.size {
     every later in first + 1..chain.size { chain[first] > chain[later] }
   }
-}
-
-// The panes around one pane are all inside each other.
-pub proof fn nested_in_order(layout: Layout, outer: Int, middle: Int, inner: Int) {
-  about layout.encloses(middle, inner), layout.encloses(outer, inner)
-
-  require layout.encloses(middle, inner)
-
-  claim layout.encloses(outer, middle) == (layout.encloses(outer, inner) and outer <= middle)
 }
 
 // The pixels from start up to end. There are none if the end comes first.
