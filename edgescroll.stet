@@ -20,6 +20,7 @@ pub type Pointer = geometry.Pointer
 pub type Rect = geometry.Rect
 
 pub type Pane = description.Pane
+pub type Pin = description.Pin
 pub type Range = description.Range
 pub type BadPane = description.BadPane
 pub type Fault = description.Fault
@@ -154,19 +155,19 @@ pub fn Drag.tick(edit self, elapsed: Duration) -> Step {
     }
   }
 
-  // The pointer moves through each pane's content by what that pane and those around it scrolled.
+  // The pointer moves through each pane's content by just the scrolling that moves that content.
   claim every index, pane in (old self).panes() {
     (old self).content_point(pane.id) is some(before)
       and @content_point(pane.id) is some(after)
-      and after.x == before.x + content_shift(old @layout, index, result.x)
-      and after.y == before.y + content_shift(old @layout, index, result.y)
+      and after.x == before.x + content_shift(old @layout, index, :x, result.x)
+      and after.y == before.y + content_shift(old @layout, index, :y, result.y)
   }
 
   // Its content slides as far the other way across the screen.
   claim every index, pane in (old self).panes() {
     every axis: Axis {
       @panes()[index].origin(axis)
-        == pane.origin(axis) - content_shift(old @layout, index, result.along(axis))
+        == pane.origin(axis) - content_shift(old @layout, index, axis, result.along(axis))
     }
   }
 
@@ -209,11 +210,11 @@ pub fn Drag.set_offset(edit self, id: Str, axis: Axis, offset: Int) fails BadPan
     }
   }
 
-  // The pointer moves by as much through the content of that pane, and of those inside it.
+  // The pointer moves by as much through the content of that pane, and of those that it slides.
   claim if succeeds and (old @layout).find(id) is some(scrolled) {
     every index, pane in (old self).panes() {
       by = offset - (old self).panes()[scrolled].range(axis).offset
-      shift = if (old @layout).encloses(scrolled, index) { by } else { 0 }
+      shift = if (old @layout).carries(scrolled, index, axis) { by } else { 0 }
       (old self).content_point(pane.id) is some(before)
         and @content_point(pane.id) is some(after)
         and after.x == before.x + (if axis is :x { shift } else { 0 })

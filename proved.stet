@@ -57,7 +57,8 @@ spec fn is_held_back(gesture: Gesture, edge: Edge, rearmost: Int) -> Bool {
 }
 
 // After any calls, the pointer's place in a pane's content is where it would be in the panes that
-// the caller last gave, plus every pixel that this pane and those around it have scrolled since.
+// the caller last gave, plus every pixel that this pane and those that slide it have scrolled
+// since.
 pub fn content_positions_add_up(
   axis: Axis,
   id: Str,
@@ -83,7 +84,8 @@ pub fn content_positions_add_up(
       }
       :tick(elapsed) => {
         step = drag.tick(elapsed)
-        spec scrolled += if step.along(axis) is some(scroll) and carries(given, scroll.pane, id) {
+        spec scrolled += if step.along(axis) is some(scroll)
+            and carries(given, scroll.pane, id, axis) {
           scroll.by
         } else {
           0
@@ -92,7 +94,7 @@ pub fn content_positions_add_up(
       :set_offset(other, along, offset) => {
         spec by = offset - offset_of(drag.tree(), other, along)
         drag.set_offset(other, along, offset) catch _ { continue }
-        spec scrolled += if along == axis and carries(given, other, id) { by } else { 0 }
+        spec scrolled += if along == axis and carries(given, other, id, axis) { by } else { 0 }
       }
       :set_panes(others) => {
         drag.set_panes(others) catch _ { continue }
@@ -111,10 +113,10 @@ pub fn content_positions_add_up(
 }
 
 // Whether scrolling one pane slides the content of another, or of itself.
-spec fn carries(layout: Layout, outer_id: Str, inner_id: Str) -> Bool {
+spec fn carries(layout: Layout, outer_id: Str, inner_id: Str, axis: Axis) -> Bool {
   layout.find(outer_id) is some(outer)
     and layout.find(inner_id) is some(inner)
-    and layout.encloses(outer, inner)
+    and layout.carries(outer, inner, axis)
 }
 
 spec fn offset_of(layout: Layout, id: Str, axis: Axis) -> Int {

@@ -2,7 +2,7 @@
 import ./geometry { Axis, Edge, Point }
 import ./heading { Heading }
 import ./hover { Candidate }
-import ./layout { Layout, is_inside }
+import ./layout { Layout }
 import ./motion { Motion }
 import ./pane { Pane, Range }
 import ./press { Press, Wait, judge }
@@ -78,7 +78,8 @@ pub fn Gesture.advance(
       scroll = if along == axis { result } else { none }
       after.id == before.id
         and is_reported(scroll, before.id, before.range(along), after.range(along))
-        and after.origin(along) == before.origin(along) - content_shift(old layout, index, scroll)
+        and after.origin(along)
+          == before.origin(along) - content_shift(old layout, index, along, scroll)
     }
   }
 
@@ -105,10 +106,10 @@ pub spec fn is_reported(scroll: Scroll?, id: Str, before: Range, after: Range) -
 }
 
 // How far a step's scroll slides the content of the pane at this index.
-pub spec fn content_shift(layout: Layout, index: Int, scroll: Scroll?) -> Int {
+pub spec fn content_shift(layout: Layout, index: Int, axis: Axis, scroll: Scroll?) -> Int {
   reported = scroll else return 0
   scrolled = layout.find(reported.pane) else return 0
-  if index == scrolled or is_inside(layout.parents, index, scrolled) { reported.by } else { 0 }
+  if layout.carries(scrolled, index, axis) { reported.by } else { 0 }
 }
 
 // Whether a pane could scroll toward this edge without the pointer moving again.

@@ -1,13 +1,14 @@
 // The tree of panes, and where each one is now. A pane is known here by its index in the list.
 import ./geometry { Axis, Point, Rect }
-import ./pane { BadPane, Pane }
+import ./pane { BadPane, Pane, Pin, holds }
 
 pub type Layout {
   pub readonly panes: List<Pane>,
   pub readonly parents: List<Size?>,
+  pub readonly pins: List<Pin?>,
   indexes: Map<Text, Size>,
 }
-  claim @parents.size == @panes.size
+  claim @parents.size == @panes.size and @pins.size == @panes.size
   claim every index, parent in @parents {
     if parent is some(outer) { outer < index }
   }
@@ -17,6 +18,13 @@ pub type Layout {
   claim every index, pane in @panes { @indexes.get(pane.id) == index }
   claim every id, index in @indexes { index < @panes.size and @panes[index].id == id }
   claim every index, pane in @panes { names(@panes, pane.parent, @parents[index]) }
+  claim every index, pane in @panes {
+    every axis: Axis { holds(@pins[index], axis) == is_pinned(pane, axis) }
+  }
+
+pub spec fn is_pinned(pane: Pane, axis: Axis) -> Bool {
+  if axis is :x { pane.pin is some(:x | :both) } else { pane.pin is some(:y | :both) }
+}
 
 spec fn names(panes: [Pane], id: Text?, index: Size?) -> Bool {
   if index is some(at) { at < panes.size and id == panes[at].id } else { id is none }
@@ -31,7 +39,11 @@ pub spec fn make_sense(panes: [Pane]) -> Bool {
   every index, pane in panes {
     has_fair_numbers(pane)
       and not is_listed_before(panes, index, pane.id)
-      and if pane.parent is some(parent) { is_listed_before(panes, index, parent) }
+      and if pane.parent is some(parent) {
+        is_listed_before(panes, index, parent)
+      } else {
+        pane.pin is none
+      }
   }
 }
 
@@ -70,7 +82,7 @@ pub fn Layout.new(panes: [Pane]) -> Layout fails BadPane {
     indexes[id] = index
   }
 
-  Layout { panes, parents, indexes }
+  Layout { panes, parents, pins: panes.map(pane => pane.pin), indexes }
 }
 
 pub fn Layout.find(self, id: Str) -> Size? { @indexes.get(id) }
@@ -117,6 +129,25 @@ pub fn Layout.which_are_inside(self, outer: Size?) -> List<Bool> {
   inside
 }
 
+// Returns whether each pane slides across the screen when one scrolls on this axis.
+fn Layout.which_slide(self, scrolled: Size, axis: Axis) -> List<Bool> {
+  claim result.size == @panes.size
+  claim every index, found in result { found == @slides(scrolled, index, axis) }
+
+  var sliding = List<Bool>()
+  for index, parent in @parents {
+    invariant sliding.size == index
+      and every done, found in sliding { found == @slides(scrolled, done, axis) }
+
+    sliding.push(
+      parent is some(outer)
+        and if outer == scrolled { not holds(@pins[index], axis) } else { sliding[outer] }
+    )
+  }
+
+  sliding
+}
+
 // Returns the part of each pane that the panes around it don't cut off.
 pub fn Layout.visible_rects(self) -> List<Rect> {
   claim result.size == @panes.size and every index, rect in result { @shows(index, rect) }
@@ -131,7 +162,7 @@ pub fn Layout.visible_rects(self) -> List<Rect> {
   visible
 }
 
-// Changes a pane's offset, which slides the panes inside it the other way across the screen.
+// Changes a pane's offset, which slides what isn't pinned in it the other way across the screen.
 pub fn Layout.scroll(edit self, scrolled: Size, axis: Axis, by: Int) {
   require scrolled < @panes.size
   require @panes[scrolled].range(axis).allows(@panes[scrolled].range(axis).offset + by)
@@ -143,11 +174,11 @@ pub fn Layout.scroll(edit self, scrolled: Size, axis: Axis, by: Int) {
       @panes[index],
       axis,
       if index == scrolled { by } else { 0 },
-      if is_inside(@parents, index, scrolled) { by } else { 0 },
+      if @slides(scrolled, index, axis) { by } else { 0 },
     )
   }
 
-  for index, slides in @which_are_inside(scrolled) {
+  for index, slides in @which_slide(scrolled, axis) {
     if slides { @panes[index].rect = @panes[index].rect.moved(axis, -by) }
   }
 
@@ -165,6 +196,31 @@ pub spec fn is_inside(parents: [Size?], inner: Int, outer: Int) -> Bool {
   if not (0 <= inner < parents.size) { return false }
   parent = parents[inner] else return false
   parent < inner and (parent == outer or is_inside(parents, parent, outer))
+}
+
+// Whether scrolling one pane moves another's viewport. A pin only holds against a pane's own
+// parent.
+pub spec fn Layout.slides(self, outer: Int, inner: Int, axis: Axis) -> Bool {
+  is_slid(@parents, @pins, inner, outer, axis)
+}
+
+spec fn is_slid(parents: [Size?], pins: [Pin?], inner: Int, outer: Int, axis: Axis) -> Bool {
+  decreases max(inner, 0)
+  claim if result { outer < inner }
+
+  if not (0 <= inner < min(parents.size, pins.size)) { return false }
+  parent = parents[inner] else return false
+  parent < inner
+    and if parent == outer {
+      not holds(pins[inner], axis)
+    } else {
+      is_slid(parents, pins, parent, outer, axis)
+    }
+}
+
+// Whether scrolling one pane moves the content of another, or of itself.
+pub spec fn Layout.carries(self, outer: Int, inner: Int, axis: Axis) -> Bool {
+  outer == inner or @slides(outer, inner, axis)
 }
 
 pub spec fn Layout.encloses(self, outer: Int, inner: Int) -> Bool {
@@ -233,9 +289,9 @@ pub spec fn Layout.is_in_front(self, front: Size?, point: Point) -> Bool {
     and every later in (front else -1) + 1..@panes.size { not @is_near(later, point, 0) }
 }
 
-// Whether two layouts have the same panes inside each other, wherever those are.
+// Whether two layouts have the same panes inside each other, with the same pins.
 pub spec fn Layout.has_same_tree(self, other: Layout) -> Bool {
-  @parents == other.parents and identical(@indexes, other.indexes)
+  @parents == other.parents and @pins == other.pins and identical(@indexes, other.indexes)
 }
 
 // Whether a pane has only scrolled and been carried along by these amounts, on one axis.
@@ -248,6 +304,7 @@ pub spec fn is_changed_by(
 ) -> Bool {
   after.id == before.id
     and after.parent == before.parent
+    and after.pin == before.pin
     and after.rect.width == before.rect.width
     and after.rect.height == before.rect.height
     and after.x.min == before.x.min

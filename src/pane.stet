@@ -13,6 +13,13 @@ internal fn Range.room(self, edge: Edge) -> Int {
   }
 }
 
+// The axes on which a pane stays put when its parent scrolls.
+pub type Pin = x | y | both
+
+internal fn holds(pin: Pin?, axis: Axis) -> Bool {
+  pin == :both or pin == if axis is :x { Pin.x } else { Pin.y }
+}
+
 pub data Pane {
   id: Text,
   // The pane whose content this one is part of.
@@ -21,6 +28,7 @@ pub data Pane {
   rect: Rect,
   x: Range = Range {},
   y: Range = Range {},
+  pin: Pin? = none,
 }
 
 pub fn Pane.range(self, axis: Axis) -> Range {
@@ -50,6 +58,7 @@ pub type Fault =
   | negative_size
   | outside_range
   | too_large
+  | pinned_without_parent
 
 pub data BadPane { id: Text, fault: Fault }
 
@@ -62,6 +71,7 @@ BadPane is Shown {
       :negative_size => "pane {@id} has a negative width or height"
       :outside_range => "pane {@id} has an offset outside its range"
       :too_large => "pane {@id} has a number further than {max_coordinate} from 0"
+      :pinned_without_parent => "pane {@id} is pinned, but has no parent"
     }
   }
 }
@@ -72,5 +82,6 @@ internal fn Pane.fault(self) -> Fault? {
   if not numbers.all(is_coordinate) { return :too_large }
   if @rect.width < 0 or @rect.height < 0 { return :negative_size }
   if not @x.allows(@x.offset) or not @y.allows(@y.offset) { return :outside_range }
+  if @parent is none and @pin is not none { return :pinned_without_parent }
   none
 }

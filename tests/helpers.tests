@@ -1,4 +1,4 @@
-import edgescroll { Axis, Drag, Pane, Point, Pointer, Range, Rect, Scroll, Settings, Step }
+import edgescroll { Axis, Drag, Pane, Pin, Point, Pointer, Range, Rect, Scroll, Settings, Step }
 
 pub fn at(x: Int, y: Int) -> Pointer { Point { x, y } }
 
@@ -40,7 +40,8 @@ pub fn turned(axis: Axis, panes: [Pane]) -> List<Pane> {
   panes.map(pane => {
     Rect { left, top, width, height } = pane.rect
     rect = Rect { left: top, top: left, width: height, height: width }
-    Pane { ..pane, rect, x: pane.y, y: pane.x }
+    pin = pane.pin.map(pin => [Pin.y, Pin.x, Pin.both][Int(pin)])
+    Pane { ..pane, rect, x: pane.y, y: pane.x, pin }
   })
 }
 

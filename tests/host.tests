@@ -1,11 +1,12 @@
 // Runs generated drags over generated panes, beside a plain model of the caller's screen. The model
 // only applies the amounts that ticks return, and works out every position afresh.
-import edgescroll { Axis, Drag, Pane, Point, Range, Rect, Settings, Spot }
+import edgescroll { Axis, Drag, Pane, Pin, Point, Range, Rect, Settings, Spot }
 import random
 import ./helpers { at, turned }
 
-// One axis of a pane. Its place is in its parent's content, so scrolling never changes it.
-data Track { place: Int, size: Int, range: Range }
+// One axis of a pane. Its place is in its parent's content, or in its parent's viewport if it's
+// pinned, so scrolling never changes it.
+data Track { place: Int, size: Int, range: Range, is_pinned: Bool = false }
 data Node { parent: Int?, tracks: [Track; 2] }
 data Screen { nodes: List<Node> }
 
@@ -19,11 +20,20 @@ fn any_track(edit rng: random.Rng) -> Track {
   Track { place: rng.below(80) - 20, size: 60 + rng.below(200), range }
 }
 
+fn any_node(edit rng: random.Rng, parent: Int?, is_plain: Bool) -> Node {
+  var node = Node { parent, tracks: [any_track(edit rng), any_track(edit rng)] }
+  if parent is none or is_plain { return node }
+  for edit track in node.tracks { track.is_pinned = rng.below(4) == 0 }
+  node
+}
+
+// One screen in three starts with nothing pinned.
 fn any_screen(edit rng: random.Rng) -> Screen {
+  is_plain = rng.below(3) == 0
   var nodes = List<Node>()
   for index in 0..=rng.below(6) {
     parent: Int? = if index == 0 or rng.below(6) == 0 { none } else { rng.below(index) }
-    nodes.push(Node { parent, tracks: [any_track(edit rng), any_track(edit rng)] })
+    nodes.push(any_node(edit rng, parent, is_plain))
   }
 
   Screen { nodes }
@@ -55,8 +65,16 @@ fn Screen.chain(self, index: Int?) -> List<Int> {
   [inner] + @chain(@nodes[inner].parent)
 }
 
+// Returns a pane, and each one whose scrolling slides it.
+fn Screen.movers(self, index: Int, axis: Axis) -> List<Int> {
+  [index] + @chain(index).filter_map(inner => {
+    if @track(inner, axis).is_pinned { none } else { @nodes[inner].parent }
+  })
+}
+
 fn Screen.content_origin(self, index: Int, axis: Axis) -> Int {
-  @chain(index).sum(outer => @track(outer, axis).place - @track(outer, axis).range.offset)
+  @chain(index).sum(outer => @track(outer, axis).place)
+    - @movers(index, axis).sum(outer => @track(outer, axis).range.offset)
 }
 
 fn Screen.start(self, index: Int, axis: Axis) -> Int {
@@ -112,7 +130,9 @@ fn Screen.panes(self) -> List<Pane> {
     [x, y] = @nodes[index].tracks
     rect = Rect { left: @start(index, :x), top: @start(index, :y), width: x.size, height: y.size }
     parent = @nodes[index].parent.map(outer => "{outer}")
-    Pane { id: "{index}", parent, rect, x: x.range, y: y.range }
+    pins: List<Pin?> = [none, :x, :y, :both]
+    pin = pins[Int(x.is_pinned) + 2 * Int(y.is_pinned)]
+    Pane { id: "{index}", parent, rect, x: x.range, y: y.range, pin }
   })
 }
 
@@ -385,18 +405,21 @@ fn Referee.tick(edit self, edit screen: Screen, edit drag: Drag, elapsed: Durati
 fn Screen.alter(edit self, edit rng: random.Rng) {
   index = rng.below(@nodes.size)
   axis = rng.below(2)
-  match rng.below(6) {
+  match rng.below(7) {
     0 => @nodes[index].tracks[axis].place += rng.below(61) - 30
     1 => @nodes[index].tracks[axis].size =
       max(@nodes[index].tracks[axis].size + rng.below(61) - 30, 0)
     2 => @nodes[index].tracks[axis].range.max += rng.below(200)
     3 => @nodes.truncate(max(@nodes.size - 1, 1))
-    4 => @nodes.push(Node { parent: index, tracks: [any_track(edit rng), any_track(edit rng)] })
+    4 => @nodes.push(any_node(edit rng, index, false))
+    5 => @nodes[index].tracks[axis].is_pinned =
+      @nodes[index].parent is not none and rng.below(2) == 0
     else => {
       // It gets another parent, and stays where it is on the screen.
       before = copy self
       @nodes[index].parent = Size.of(rng.below(index + 1) - 1).map(outer => Int(outer))
       for along in Axis.all {
+        if @nodes[index].parent is none { @nodes[index].tracks[Int(along)].is_pinned = false }
         @nodes[index].tracks[Int(along)].place += before.start(index, along) - @start(index, along)
       }
     }

@@ -1,0 +1,50 @@
+import edgescroll { Axis, BadPane, Drag, Pane, Pin, Rect, Spot }
+import ./helpers { at, dragged_on, dragged_to, hold, list, offsets_on, on, page, turned }
+
+fn card() -> Pane {
+  Pane { id: "card", parent: "list", rect: Rect { left: 120, top: 120, width: 50, height: 50 } }
+}
+
+fn corners(drag: Drag) -> List<(Int, Int)> {
+  drag.panes().map(pane => (pane.rect.left, pane.rect.top))
+}
+
+test "a pane and what's in it stay put on just the axes that are pinned" {
+  (pin, x, y) = each((Pin.x, 0, 1000), (Pin.y, 1000, 0), (Pin.both, 0, 0))
+  var drag = dragged_to([page(), Pane { ..list(100), pin }, card()], 399, 399)
+  if each(true, false) {
+    hold(edit drag, 3s)
+  } else {
+    for axis in Axis.all { drag.set_offset("page", axis, 1000) }
+  }
+
+  expect corners(drag) == [(0, 0), (100 - x, 100 - y), (120 - x, 120 - y)]
+  expect drag.content_point("page") == at(1399, 1399)
+  expect drag.content_point("card") == at(279 + x, 279 + y)
+}
+
+test "a pinned pane goes wherever its parent's viewport does" {
+  var drag = dragged_to([page(), list(100), Pane { ..card(), pin: :both }], 130, 130)
+  drag.set_offset("list", :y, 70)
+  drag.set_offset("page", :y, 5)
+  expect corners(drag) == [(0, 0), (100, 95), (120, 115)]
+  expect drag.spot() == Spot { pane: "card", point: at(10, 15) }
+}
+
+test "a pinned list still scrolls its own content, and stays as the page takes over" {
+  axis = each(Axis.all)
+  var drag = dragged_on(axis, [page(), Pane { ..list(200), pin: :y }], 399)
+  hold(edit drag, 3s)
+  expect offsets_on(axis, drag) == [1000, 100]
+  expect drag.spot() == Spot { pane: "list", point: on(axis, 299, 100) }
+}
+
+test "a pinned pane with no parent is refused" {
+  panes = [page(), Pane { ..list(100), parent: none, pin: each(Pin.all) }]
+  expect Drag(panes, at(0, 0)) fails BadPane { id: "list", fault: :pinned_without_parent }
+  var drag = dragged_to([page()], 200, 399)
+  hold(edit drag, 300ms)
+  var untouched = copy drag
+  expect drag.set_panes(panes) fails BadPane { id: "list", fault: :pinned_without_parent }
+  expect drag.tick(50ms) == untouched.tick(50ms)
+}
