@@ -8,6 +8,7 @@ pub module
 import ./src/geometry
 import ./src/gesture { Gesture, content_shift, edge_of, is_reported }
 import ./src/heading { Heading }
+import ./src/hit_test { HitTest }
 import ./src/hover { Candidate, Hover }
 import ./src/layout { Layout, make_sense }
 import ./src/pane as description
@@ -46,7 +47,8 @@ pub type Drag {
   pub readonly settings: Settings,
   layout: Layout,
   pointer: Pointer,
-  hover: Hover,
+  x_hover: Hover,
+  y_hover: Hover,
   x: Gesture,
   y: Gesture,
 }
@@ -80,14 +82,18 @@ pub fn Drag.new(panes: [Pane], pointer: Pointer, settings: Settings = Settings {
   }
 
   claim if succeeds {
-    result.is_settled() and every pane: Size { not result.has_overshot(pane) }
+    result.is_settled() and every axis: Axis {
+      every pane: Size { not result.has_overshot(axis, pane) }
+    }
   }
 
   layout = Layout(panes)
-  hover = Hover(layout, pointer, [], settings.reach)
+  hit = HitTest(layout, pointer)
+  x_hover = Hover(layout, hit, :x, [], settings.reach)
+  y_hover = Hover(layout, hit, :y, [], settings.reach)
   x = Gesture { heading: Heading(pointer.x) }
   y = Gesture { heading: Heading(pointer.y) }
-  Drag { settings, layout, pointer, hover, x, y }
+  Drag { settings, layout, pointer, x_hover, y_hover, x, y }
 }
 
 // Moves the pointer to a point of the screen. Only a tick scrolls.
@@ -97,8 +103,11 @@ pub fn Drag.move_to(edit self, pointer: Pointer) {
   claim @follows(old self)
 
   // It overshoots each pane that it was over, or had overshot, and is now just outside.
-  claim every pane in 0..@panes().size {
-    @has_overshot(pane) == ((old @hover).reaches(@layout, pane) and @is_just_outside(pane))
+  claim every axis: Axis {
+    every pane in 0..@panes().size {
+      @has_overshot(axis, pane)
+        == ((old self).hover(axis).reaches(pane) and @is_just_outside(axis, pane))
+    }
   }
 
   // A clear move toward an edge always counts.
@@ -121,7 +130,7 @@ pub fn Drag.move_to(edit self, pointer: Pointer) {
   @pointer = pointer
   @x.heading.follow(pointer.x, @settings.jitter)
   @y.heading.follow(pointer.y, @settings.jitter)
-  @reconsider(@layout.outward_from(@hover.front) + @hover.overshot)
+  @reconsider(@x_hover.over + @x_hover.overshot, @y_hover.over + @y_hover.overshot)
 }
 
 // Scrolls for the time since the last tick. A negative time, from a clock that was set back, counts
@@ -186,7 +195,7 @@ pub fn Drag.tick(edit self, elapsed: Duration) -> Step {
   y = @y.advance(edit @layout, :y, counted, @settings)
 
   // A pane that slides out from under the pointer hasn't been overshot.
-  if x is not none or y is not none { @reconsider(@hover.overshot) }
+  if x is not none or y is not none { @reconsider(@x_hover.overshot, @y_hover.overshot) }
   Step { x, y, spot: @spot() }
 }
 
@@ -226,7 +235,7 @@ pub fn Drag.set_offset(edit self, id: Str, axis: Axis, offset: Int) fails BadPan
   range = @layout.panes[index].range(axis)
   if not range.allows(offset) { fail BadPane { id, fault: :outside_range } }
   @layout.scroll(index, axis, offset - range.offset)
-  @reconsider(@hover.overshot)
+  @reconsider(@x_hover.overshot, @y_hover.overshot)
 }
 
 // Replaces the panes, after some have moved, grown, come or gone. One that keeps its id keeps its
@@ -246,7 +255,10 @@ pub fn Drag.set_panes(edit self, panes: [Pane]) fails BadPane {
   new_indexes = before.panes.map(pane => @layout.find(pane.id))
   @x.renumber(new_indexes)
   @y.renumber(new_indexes)
-  @reconsider(@hover.overshot.filter_map(pane => new_indexes[pane]))
+  @reconsider(
+    @x_hover.overshot.filter_map(pane => new_indexes[pane]),
+    @y_hover.overshot.filter_map(pane => new_indexes[pane]),
+  )
 }
 
 // Returns where a drop would land, or none if the pointer is over no pane.
@@ -256,7 +268,7 @@ pub fn Drag.spot(self) -> Spot? {
     @layout.is_in_front(if result is some(spot) { @layout.find(spot.pane) } else { none }, @pointer)
   }
 
-  pane = @layout.panes[try @hover.front]
+  pane = @layout.panes[try @x_hover.front]
   Spot { pane: pane.id, point: pane.content_at(@pointer) }
 }
 
@@ -279,22 +291,26 @@ pub fn Drag.content_point(self, id: Str) -> Point? {
 pub fn Drag.panes(self) -> [Pane] { @layout.panes }
 
 // Every change to the pointer or the panes ends with this.
-fn Drag.reconsider(edit self, came_from: [Size]) {
+fn Drag.reconsider(edit self, x_from: [Size], y_from: [Size]) {
   claim identical(@layout, old @layout) and @pointer == old @pointer
-  claim @is_settled() and @hover.overshoots_from(came_from, @layout, @pointer, @settings.reach)
+  claim @is_settled()
+  claim @x_hover.overshoots_from(x_from, @layout, @pointer, @settings.reach)
+  claim @y_hover.overshoots_from(y_from, @layout, @pointer, @settings.reach)
   claim @gains_at_most(0s, old self) and @follows(old self)
   claim every axis: Axis {
     @gesture(axis).keeps_wait((old self).gesture(axis), @scene(axis), @settings.wander)
   }
 
-  @hover = Hover(@layout, @pointer, came_from, @settings.reach)
+  hit = HitTest(@layout, @pointer)
+  @x_hover = Hover(@layout, hit, :x, x_from, @settings.reach)
+  @y_hover = Hover(@layout, hit, :y, y_from, @settings.reach)
   @x.reconsider(
-    @hover.candidates(@layout, @pointer, :x, @settings.zone),
+    @x_hover.candidates(@layout, @pointer, :x, @settings.zone),
     @pointer,
     @settings.wander,
   )
   @y.reconsider(
-    @hover.candidates(@layout, @pointer, :y, @settings.zone),
+    @y_hover.candidates(@layout, @pointer, :y, @settings.zone),
     @pointer,
     @settings.wander,
   )
@@ -303,8 +319,10 @@ fn Drag.reconsider(edit self, came_from: [Size]) {
 // Whether all that a drag has worked out is up to date with its pointer and its panes. That's so of
 // every drag that a caller can have, since `new` claims it and every public method keeps it.
 internal spec fn Drag.is_settled(self) -> Bool {
-  @hover.fits(@layout, @pointer, @settings.reach) and every axis: Axis {
-    @gesture(axis).fits(@scene(axis)) and @gesture(axis).is_at(@pointer, @settings)
+  every axis: Axis {
+    @hover(axis).fits(@layout, @pointer, axis, @settings.reach)
+      and @gesture(axis).fits(@scene(axis))
+      and @gesture(axis).is_at(@pointer, @settings)
   }
 }
 
@@ -338,16 +356,23 @@ spec fn Drag.gains_at_most(self, time: Duration, before: Drag) -> Bool {
 // Whether the overshot panes are those that were before, by id, and that the pointer is still just
 // outside.
 spec fn Drag.keeps_overshoots(self, before: Drag) -> Bool {
-  every index, pane in @layout.panes {
-    was_overshot = before.layout.find(pane.id) is some(earlier) and before.has_overshot(earlier)
-    @has_overshot(index) == (was_overshot and @is_just_outside(index))
+  every axis: Axis {
+    every index, pane in @layout.panes {
+      was_overshot =
+        before.layout.find(pane.id) is some(earlier) and before.has_overshot(axis, earlier)
+      @has_overshot(axis, index) == (was_overshot and @is_just_outside(axis, index))
+    }
   }
 }
 
-spec fn Drag.has_overshot(self, pane: Int) -> Bool { @hover.overshot.has(pane) }
+spec fn Drag.has_overshot(self, axis: Axis, pane: Int) -> Bool { @hover(axis).overshot.has(pane) }
 
-spec fn Drag.is_just_outside(self, pane: Int) -> Bool {
-  @hover.is_just_outside(@layout, pane, @pointer, @settings.reach)
+spec fn Drag.is_just_outside(self, axis: Axis, pane: Int) -> Bool {
+  @hover(axis).is_just_outside(@layout, pane, @pointer, @settings.reach)
+}
+
+spec fn Drag.hover(self, axis: Axis) -> Hover {
+  if axis is :x { @x_hover } else { @y_hover }
 }
 
 // These let proved.stet say what stays true from one call to the next.
@@ -360,5 +385,5 @@ internal spec fn Drag.tree(self) -> Layout { @layout }
 internal spec fn Drag.position(self) -> Point { @pointer }
 
 internal spec fn Drag.scene(self, axis: Axis) -> Scene {
-  Scene { layout: @layout, hover: @hover, pointer: @pointer, axis, zone: @settings.zone }
+  Scene { layout: @layout, hover: @hover(axis), pointer: @pointer, axis, zone: @settings.zone }
 }

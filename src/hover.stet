@@ -1,5 +1,6 @@
-// Which panes the pointer is in a position to scroll.
-import ./geometry { Axis, Edge, Point, Rect }
+// Which panes the pointer is in a position to scroll on one axis.
+import ./geometry { Axis, Edge, Point, Span }
+import ./hit_test { HitTest, is_beside }
 import ./layout { Layout, runs_outward }
 import ./scene { Scene, lists }
 import ./settings { Pixels }
@@ -8,44 +9,50 @@ import ./zone { Depth, depth_in_zone }
 pub type Hover {
   // The pane in front at the pointer.
   pub readonly front: Size?,
+  // The panes that the pointer is over.
+  pub readonly over: List<Size>,
   // The panes that the pointer has moved out of, and has been just outside ever since.
   pub readonly overshot: List<Size>,
-  // The panes under the pointer and then those that it has overshot, each from the inside out.
+  // Both of those in turn, each from the inside out.
   views: List<View>,
 }
 
-type View { pane: Size, visible: Rect }
+type View { pane: Size, visible: Span }
 
 // An edge zone that the pointer is in. The room is how far its pane can still scroll that way.
 pub data Candidate { pane: Size, edge: Edge, depth: Depth, room: Int }
 
 // Only the panes in came_from can be overshot.
-pub fn Hover.new(layout: Layout, pointer: Point, came_from: [Size], reach: Pixels) -> Hover {
-  claim result.fits(layout, pointer, reach)
-  claim result.overshoots_from(came_from, layout, pointer, reach)
+pub fn Hover.new(
+  layout: Layout,
+  hit: HitTest,
+  axis: Axis,
+  came_from: [Size],
+  reach: Pixels,
+) -> Hover {
+  proved require hit.fits(layout)
 
-  visible = layout.visible_rects()
-  front = visible.find_last_where(rect => rect.has(pointer))
-  prove layout.is_in_front(front, pointer)
+  claim result.fits(layout, hit.pointer, axis, reach)
+  claim result.overshoots_from(came_from, layout, hit.pointer, reach)
 
-  // A pointer that went on into a neighbor was meant to, so only panes inside the front one count.
-  is_inside_front = layout.which_are_inside(front)
+  HitTest { pointer, visible, front, .. } = hit
+  over = hit.under
   was_in = Set.of(came_from)
   var overshot = List<Size>()
   for pane in reverse 0..visible.size {
     invariant runs_outward(overshot) and every done in overshot { pane <= done < visible.size }
     invariant every done in pane..visible.size {
       overshot.has(done)
-        == (came_from.has(done) and is_inside_front[done] and layout.is_near(done, pointer, reach))
+        == (came_from.has(done) and hit.is_beside[done] and layout.is_near(done, pointer, reach))
     }
 
-    if is_inside_front[pane] and visible[pane].is_near(pointer, reach) and was_in.has(pane) {
+    if hit.is_beside[pane] and visible[pane].is_near(pointer, reach) and was_in.has(pane) {
       overshot.push(pane)
     }
   }
 
-  views = (layout.outward_from(front) + overshot).map(pane => View { pane, visible: visible[pane] })
-  Hover { front, overshot, views }
+  views = (over + overshot).map(pane => View { pane, visible: visible[pane].along(axis) })
+  Hover { front, over, overshot, views }
 }
 
 // Returns the zones that the pointer is in on one axis, in order of preference.
@@ -58,11 +65,11 @@ pub fn Hover.candidates(
 ) -> List<Candidate> {
   spec scene = Scene { layout, hover: self, pointer, axis, zone }
 
-  claim if @has_views_of(layout) { scene.has_zones(result) }
+  claim if @has_views_of(layout, axis) { scene.has_zones(result) }
 
   var found = List<Candidate>()
   for at, View { pane, visible } in @views {
-    invariant if @has_views_of(layout) {
+    invariant if @has_views_of(layout, axis) {
       scene.has_some_zones(found)
         and every done in 0..at {
           every edge: Edge {
@@ -75,7 +82,7 @@ pub fn Hover.candidates(
     }
 
     for edge in Edge.all {
-      depth = depth_in_zone(visible.along(axis), edge, pointer.along(axis), zone) else continue
+      depth = depth_in_zone(visible, edge, pointer.along(axis), zone) else continue
       found.push(Candidate { pane, edge, depth, room: layout.panes[pane].range(axis).room(edge) })
     }
   }
@@ -104,39 +111,38 @@ pub spec fn Hover.is_just_outside(
   pointer: Point,
   reach: Int,
 ) -> Bool {
-  layout.is_near(pane, pointer, reach)
-    and if @front is some(outer) { outer != pane and layout.encloses(outer, pane) }
+  layout.is_near(pane, pointer, reach) and is_beside(layout, pane, @front)
 }
 
 // Whether a pane is under the pointer or overshot.
-pub spec fn Hover.reaches(self, layout: Layout, pane: Int) -> Bool {
-  layout.surrounds(pane, @front) or @overshot.has(pane)
-}
+pub spec fn Hover.reaches(self, pane: Int) -> Bool { @over.has(pane) or @overshot.has(pane) }
 
 // The higher rank is preferred: a pane under the pointer, and then the one that's further in.
 pub spec fn Hover.rank(self, layout: Layout, pane: Int) -> Int {
-  if layout.surrounds(pane, @front) { layout.panes.size + pane } else { pane }
+  if @over.has(pane) { layout.panes.size + pane } else { pane }
 }
 
 // Whether this is up to date with the panes and the pointer.
-pub spec fn Hover.fits(self, layout: Layout, pointer: Point, reach: Int) -> Bool {
+pub spec fn Hover.fits(self, layout: Layout, pointer: Point, axis: Axis, reach: Int) -> Bool {
   layout.is_in_front(@front, pointer)
-    and @has_views_of(layout)
+    and @has_views_of(layout, axis)
+    and every pane: Size { @over.has(pane) == layout.surrounds(pane, @front) }
     and every pane in @overshot { @is_just_outside(layout, pane, pointer, reach) }
     and every pane: Size {
-      if @reaches(layout, pane) { layout.is_near(pane, pointer, reach) }
+      if @reaches(pane) { layout.is_near(pane, pointer, reach) }
     }
 }
 
 // Whether there's a true view of each pane that the pointer reaches, and of no other, by rank.
-pub spec fn Hover.has_views_of(self, layout: Layout) -> Bool {
+pub spec fn Hover.has_views_of(self, layout: Layout, axis: Axis) -> Bool {
   every view in @views {
     view.pane < layout.panes.size
-      and @reaches(layout, view.pane)
-      and layout.shows(view.pane, view.visible)
+      and @reaches(view.pane)
+      and view.visible.start == layout.visible(view.pane, axis).start
+      and view.visible.end == layout.visible(view.pane, axis).end
   }
     and every pane: Size {
-      if @reaches(layout, pane) {
+      if @reaches(pane) {
         any view in @views { view.pane == pane }
       }
     }

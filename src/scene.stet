@@ -12,7 +12,7 @@ pub spec fn Scene.is_in_zone(self, pane: Int, edge: Edge) -> Bool {
   position = if @axis is :x { @pointer.x } else { @pointer.y }
   gap = if edge is :start { position - visible.start } else { visible.end - 1 - position }
   0 <= pane < @layout.panes.size
-    and @hover.reaches(@layout, pane)
+    and @hover.reaches(pane)
     and max(gap, 0) < min(@zone, (visible.end - visible.start) / 3)
 }
 
