@@ -19,6 +19,7 @@ pub type Axis = geometry.Axis
 pub type Point = geometry.Point
 pub type Pointer = geometry.Pointer
 pub type Rect = geometry.Rect
+pub type Side = geometry.Side
 
 pub type Pane = description.Pane
 pub type Pin = description.Pin

@@ -14,6 +14,16 @@ pub table Edge | sign: Int {
   end          | 1
 }
 
+pub type Side = top | bottom | left | right
+
+internal fn Side.axis(self) -> Axis {
+  if self is :left | :right { :x } else { :y }
+}
+
+internal fn Side.edge(self) -> Edge {
+  if self is :left | :top { :start } else { :end }
+}
+
 pub data Point { x: Int, y: Int }
 
 pub type Pointer = Point where is_coordinate(it.x) and is_coordinate(it.y)
@@ -41,7 +51,7 @@ fn Span.is_near(self, position: Int, distance: Int) -> Bool {
   @start < @end and @start - distance <= position < @end + distance
 }
 
-fn Span.overlap(self, other: Span) -> Span {
+internal fn Span.overlap(self, other: Span) -> Span {
   start = max(@start, other.start)
   Span { start, end: max(start, min(@end, other.end)) }
 }

@@ -28,11 +28,10 @@ pub fn HitTest.new(layout: Layout, pointer: Point) -> HitTest {
 
 // Whether this is up to date with the panes.
 pub spec fn HitTest.fits(self, layout: Layout) -> Bool {
-  @visible.size == layout.panes.size
+  layout.shows_all(@visible)
     and @is_beside.size == layout.panes.size
     and layout.is_in_front(@front, @pointer)
     and runs_outward(@under)
-    and every index, rect in @visible { layout.shows(index, rect) }
     and every pane: Size { @under.has(pane) == layout.surrounds(pane, @front) }
     and every index, found in @is_beside { found == is_beside(layout, index, @front) }
 }

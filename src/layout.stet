@@ -1,5 +1,5 @@
 // The tree of panes, and where each one is now. A pane is known here by its index in the list.
-import ./geometry { Axis, Point, Rect }
+import ./geometry { Axis, Point, Rect, Span }
 import ./pane { BadPane, Pane, Pin, holds }
 
 pub type Layout {
@@ -23,7 +23,10 @@ pub type Layout {
   }
 
 pub spec fn is_pinned(pane: Pane, axis: Axis) -> Bool {
-  if axis is :x { pane.pin is some(:x | :both) } else { pane.pin is some(:y | :both) }
+  match axis {
+    :x => pane.pin is some(:x | :both) or pane.bar is some(:left | :right)
+    :y => pane.pin is some(:y | :both) or pane.bar is some(:top | :bottom)
+  }
 }
 
 spec fn names(panes: [Pane], id: Text?, index: Size?) -> Bool {
@@ -42,7 +45,7 @@ pub spec fn make_sense(panes: [Pane]) -> Bool {
       and if pane.parent is some(parent) {
         is_listed_before(panes, index, parent)
       } else {
-        pane.pin is none
+        pane.pin is none and pane.bar is none
       }
   }
 }
@@ -82,7 +85,7 @@ pub fn Layout.new(panes: [Pane]) -> Layout fails BadPane {
     indexes[id] = index
   }
 
-  Layout { panes, parents, pins: panes.map(pane => pane.pin), indexes }
+  Layout { panes, parents, pins: panes.map(pane => pane.full_pin()), indexes }
 }
 
 pub fn Layout.find(self, id: Str) -> Size? { @indexes.get(id) }
@@ -150,7 +153,7 @@ fn Layout.which_slide(self, scrolled: Size, axis: Axis) -> List<Bool> {
 
 // Returns the part of each pane that the panes around it don't cut off.
 pub fn Layout.visible_rects(self) -> List<Rect> {
-  claim result.size == @panes.size and every index, rect in result { @shows(index, rect) }
+  claim @shows_all(result)
 
   var visible = List<Rect>()
   for index, pane in @panes {
@@ -242,16 +245,28 @@ pub spec fn runs_outward(chain: [Size]) -> Bool {
 // The pixels from start up to end. There are none if the end comes first.
 pub spec data Extent { start: Int, end: Int }
 
+pub spec fn Extent.meet(self, other: Extent) -> Extent {
+  Extent { start: max(@start, other.start), end: min(@end, other.end) }
+}
+
+pub spec fn Extent.is_span(self, span: Span) -> Bool {
+  span.start == @start and span.end == max(@start, @end)
+}
+
+// A pane's rectangle on one axis, with nothing cut off.
+pub spec fn Layout.whole(self, index: Int, axis: Axis) -> Extent {
+  rect = @panes.get(index)?.rect else return Extent { start: 0, end: 0 }
+  start = if axis is :x { rect.left } else { rect.top }
+  Extent { start, end: start + if axis is :x { rect.width } else { rect.height } }
+}
+
 // What a pane and all those around it have in common on one axis.
 pub spec fn Layout.visible(self, index: Int, axis: Axis) -> Extent {
   decreases max(index, 0)
 
-  rect = @panes.get(index)?.rect else return Extent { start: 0, end: 0 }
-  start = if axis is :x { rect.left } else { rect.top }
-  end = start + if axis is :x { rect.width } else { rect.height }
-  parent = @parents[index] else return Extent { start, end }
-  outer = @visible(parent, axis)
-  Extent { start: max(start, outer.start), end: min(end, outer.end) }
+  if not (0 <= index < @panes.size) { return Extent { start: 0, end: 0 } }
+  parent = @parents[index] else return @whole(index, axis)
+  @whole(index, axis).meet(@visible(parent, axis))
 }
 
 // Whether a rectangle is just what's visible of a pane.
@@ -262,6 +277,10 @@ pub spec fn Layout.shows(self, index: Int, rect: Rect) -> Bool {
     and rect.top == y.start
     and rect.width == max(x.end - x.start, 0)
     and rect.height == max(y.end - y.start, 0)
+}
+
+pub spec fn Layout.shows_all(self, rects: [Rect]) -> Bool {
+  rects.size == @panes.size and every index, rect in rects { @shows(index, rect) }
 }
 
 // Whether a point is within some distance of a visible pixel of a pane, on each axis.
@@ -305,6 +324,7 @@ pub spec fn is_changed_by(
   after.id == before.id
     and after.parent == before.parent
     and after.pin == before.pin
+    and after.bar == before.bar
     and after.rect.width == before.rect.width
     and after.rect.height == before.rect.height
     and after.x.min == before.x.min

@@ -1,5 +1,5 @@
 // A pane as the caller describes it, and what can be wrong with the description.
-import ./geometry { Axis, Edge, Point, Rect, is_coordinate, max_coordinate }
+import ./geometry { Axis, Edge, Point, Rect, Side, is_coordinate, max_coordinate }
 
 // How far a pane is scrolled on one axis, and how far it may be. The default doesn't scroll.
 pub data Range { offset: Int = 0, min: Int = 0, max: Int = 0 }
@@ -29,6 +29,15 @@ pub data Pane {
   x: Range = Range {},
   y: Range = Range {},
   pin: Pin? = none,
+  // The edge of its parent that this pane is a bar of. That also pins it on that edge's axis.
+  bar: Side? = none,
+}
+
+// Returns all the axes on which this pane is pinned, whether by its pin or by being a bar.
+internal fn Pane.full_pin(self) -> Pin? {
+  side = @bar else return @pin
+  needed: Pin = if side.axis() is :x { :x } else { :y }
+  if @pin is none or @pin == needed { needed } else { Pin.both }
 }
 
 pub fn Pane.range(self, axis: Axis) -> Range {
@@ -71,7 +80,7 @@ BadPane is Shown {
       :negative_size => "pane {@id} has a negative width or height"
       :outside_range => "pane {@id} has an offset outside its range"
       :too_large => "pane {@id} has a number further than {max_coordinate} from 0"
-      :pinned_without_parent => "pane {@id} is pinned, but has no parent"
+      :pinned_without_parent => "pane {@id} is pinned or is a bar, but has no parent"
     }
   }
 }
@@ -82,6 +91,6 @@ internal fn Pane.fault(self) -> Fault? {
   if not numbers.all(is_coordinate) { return :too_large }
   if @rect.width < 0 or @rect.height < 0 { return :negative_size }
   if not @x.allows(@x.offset) or not @y.allows(@y.offset) { return :outside_range }
-  if @parent is none and @pin is not none { return :pinned_without_parent }
+  if @parent is none and @full_pin() is not none { return :pinned_without_parent }
   none
 }

@@ -1,4 +1,4 @@
-import edgescroll { Axis, BadPane, Drag, Pane, Pin, Rect, Spot }
+import edgescroll { Axis, BadPane, Drag, Pane, Pin, Rect, Side, Spot }
 import ./helpers { at, dragged_on, dragged_to, hold, list, offsets_on, on, page, turned }
 
 fn card() -> Pane {
@@ -23,6 +23,20 @@ test "a pane and what's in it stay put on just the axes that are pinned" {
   expect drag.content_point("card") == at(279 + x, 279 + y)
 }
 
+test "a bar is pinned on its edge's axis, as well as on any that the caller names" {
+  (bar, pin, corner) = each<(Side, Pin?, (Int, Int))>(
+    (:top, none, (70, 100)),
+    (:bottom, :y, (70, 100)),
+    (:top, :x, (100, 100)),
+    (:left, none, (100, 70)),
+    (:right, :both, (100, 100)),
+  )
+
+  var drag = dragged_to([page(), Pane { ..list(100), pin, bar }], 200, 200)
+  for axis in Axis.all { drag.set_offset("page", axis, 30) }
+  expect corners(drag)[1] == corner
+}
+
 test "a pinned pane goes wherever its parent's viewport does" {
   var drag = dragged_to([page(), list(100), Pane { ..card(), pin: :both }], 130, 130)
   drag.set_offset("list", :y, 70)
@@ -39,8 +53,12 @@ test "a pinned list still scrolls its own content, and stays as the page takes o
   expect drag.spot() == Spot { pane: "list", point: on(axis, 299, 100) }
 }
 
-test "a pinned pane with no parent is refused" {
-  panes = [page(), Pane { ..list(100), parent: none, pin: each(Pin.all) }]
+test "a pinned pane or a bar with no parent is refused" {
+  orphan = Pane { ..list(100), parent: none }
+  panes = [
+    page(),
+    each(Pane { ..orphan, pin: each(Pin.all) }, Pane { ..orphan, bar: each(Side.all) }),
+  ]
   expect Drag(panes, at(0, 0)) fails BadPane { id: "list", fault: :pinned_without_parent }
   var drag = dragged_to([page()], 200, 399)
   hold(edit drag, 300ms)

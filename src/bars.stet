@@ -1,0 +1,131 @@
+// What the bars leave clear of each pane, on one axis.
+import ./geometry { Axis, Edge, Rect, Span }
+import ./layout { Extent, Layout, is_pinned }
+import ./pane { holds }
+
+// How far in from each edge of a pane's rectangle its own bars cover it.
+pub data Strips { start: Int = 0, end: Int = 0 }
+
+pub fn Strips.at(self, edge: Edge) -> Int {
+  match edge {
+    :start => @start
+    :end => @end
+  }
+}
+
+// The frame is what's visible of a pane, less the strips of the panes that slide it. Taking away
+// its own strips too leaves the clear part.
+pub data Parts { frame: Span, strips: Strips, clear: Span }
+
+// `visible` is what's visible of each pane.
+pub fn parts_of(layout: Layout, visible: [Rect], axis: Axis) -> List<Parts> {
+  proved require layout.shows_all(visible)
+
+  claim result.size == layout.panes.size
+  claim every index, parts in result { parts.fit(layout, index, axis) }
+
+  var found = List<Parts>()
+  for index, strips in strips_of(layout, visible, axis) {
+    invariant found.size == index and every done, parts in found { parts.fit(layout, done, axis) }
+
+    whole = layout.panes[index].rect.along(axis)
+    var frame = whole
+    if layout.parents[index] is some(parent) {
+      outer = found[parent]
+      frame = whole.overlap(if holds(layout.pins[index], axis) { outer.frame } else { outer.clear })
+    }
+
+    uncovered = Span { start: whole.start + strips.start, end: whole.end - strips.end }
+    found.push(Parts { frame, strips, clear: frame.overlap(uncovered) })
+  }
+
+  found
+}
+
+fn strips_of(layout: Layout, visible: [Rect], axis: Axis) -> List<Strips> {
+  proved require layout.shows_all(visible)
+
+  claim result.size == layout.panes.size
+  claim every index, strips in result { strips.fit(layout, index, axis, layout.panes.size) }
+
+  var found = List.filled(layout.panes.size, Strips {})
+  for bar, pane in layout.panes {
+    invariant found.size == layout.panes.size
+    invariant every index, strips in found { strips.fit(layout, index, axis, bar) }
+
+    side = pane.bar else continue
+    if side.axis() != axis or visible[bar].width == 0 or visible[bar].height == 0 { continue }
+    parent = layout.parents[bar] else panic("a bar has a parent")
+    whole = layout.panes[parent].rect.along(axis)
+    shown = visible[bar].along(axis)
+    match side.edge() {
+      :start => found[parent].start = max(found[parent].start, shown.end - whole.start)
+      :end => found[parent].end = max(found[parent].end, whole.end - shown.start)
+    }
+  }
+
+  found
+}
+
+// How deep a pane's strip is at one edge, going by the bars among the first `count` panes.
+spec fn strip_among(layout: Layout, pane: Int, axis: Axis, edge: Edge, count: Int) -> Int {
+  decreases max(count, 0)
+  claim result >= 0
+
+  if count <= 0 { return 0 }
+  earlier = strip_among(layout, pane, axis, edge, count - 1)
+  if not is_bar_of(layout, count - 1, pane, axis, edge) { return earlier }
+  shown = layout.visible(count - 1, axis)
+  whole = layout.whole(pane, axis)
+  max(earlier, if edge is :start { shown.end - whole.start } else { whole.end - shown.start })
+}
+
+pub spec fn strip(layout: Layout, pane: Int, axis: Axis, edge: Edge) -> Int {
+  strip_among(layout, pane, axis, edge, layout.panes.size)
+}
+
+// Whether one pane is a bar of another's edge, and has something visible.
+pub spec fn is_bar_of(layout: Layout, bar: Int, pane: Int, axis: Axis, edge: Edge) -> Bool {
+  side = layout.panes.get(bar)?.bar else return false
+  x = layout.visible(bar, :x)
+  y = layout.visible(bar, :y)
+  layout.parents[bar] is some(parent)
+    and parent == pane
+    and (axis is :x) == (side is :left | :right)
+    and (edge is :start) == (side is :left | :top)
+    and x.start < x.end
+    and y.start < y.end
+}
+
+// What's left of a pane's rectangle by its own strips.
+spec fn uncovered_part(layout: Layout, pane: Int, axis: Axis) -> Extent {
+  whole = layout.whole(pane, axis)
+  Extent {
+    start: whole.start + strip(layout, pane, axis, :start),
+    end: whole.end - strip(layout, pane, axis, :end),
+  }
+}
+
+pub spec fn frame_of(layout: Layout, index: Int, axis: Axis) -> Extent {
+  decreases max(index, 0)
+
+  pane = layout.panes.get(index) else return Extent { start: 0, end: 0 }
+  parent = layout.parents[index] else return layout.whole(index, axis)
+  framed = layout.whole(index, axis).meet(frame_of(layout, parent, axis))
+  if is_pinned(pane, axis) { framed } else { framed.meet(uncovered_part(layout, parent, axis)) }
+}
+
+pub spec fn clear_part(layout: Layout, pane: Int, axis: Axis) -> Extent {
+  frame_of(layout, pane, axis).meet(uncovered_part(layout, pane, axis))
+}
+
+spec fn Strips.fit(self, layout: Layout, pane: Int, axis: Axis, count: Int) -> Bool {
+  @start == strip_among(layout, pane, axis, :start, count)
+    and @end == strip_among(layout, pane, axis, :end, count)
+}
+
+pub spec fn Parts.fit(self, layout: Layout, pane: Int, axis: Axis) -> Bool {
+  @strips.fit(layout, pane, axis, layout.panes.size)
+    and frame_of(layout, pane, axis).is_span(@frame)
+    and clear_part(layout, pane, axis).is_span(@clear)
+}
