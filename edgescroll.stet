@@ -9,7 +9,7 @@ import ./src/geometry
 import ./src/gesture { Gesture, content_shift, edge_of, is_reported }
 import ./src/heading { Heading }
 import ./src/hit_test { HitTest }
-import ./src/hover { Candidate, Hover }
+import ./src/hover { Candidate, Hover, is_just_outside, is_near_clear_part }
 import ./src/layout { Layout, make_sense }
 import ./src/pane as description
 import ./src/scene { Scene }
@@ -158,7 +158,7 @@ pub fn Drag.tick(edit self, elapsed: Duration) -> Step {
     if (old self).is_settled() and result.along(axis) is some(scroll) {
       @layout.find(scroll.pane) is some(pane)
         and (old self).scene(axis).is_in_zone(pane, edge_of(scroll))
-        and (old @layout).is_near(pane, @pointer, @settings.reach)
+        and is_near_clear_part(old @layout, pane, @pointer, axis, @settings.reach)
         and (old self).gesture(axis).presses(pane, edge_of(scroll))
         and (old self).gesture(axis).is_due(edge_of(scroll), time, @settings.dwell)
         and tuning.is_within_top_speed(scroll.by.abs(), time, @settings)
@@ -295,8 +295,8 @@ pub fn Drag.panes(self) -> [Pane] { @layout.panes }
 fn Drag.reconsider(edit self, x_from: [Size], y_from: [Size]) {
   claim identical(@layout, old @layout) and @pointer == old @pointer
   claim @is_settled()
-  claim @x_hover.overshoots_from(x_from, @layout, @pointer, @settings.reach)
-  claim @y_hover.overshoots_from(y_from, @layout, @pointer, @settings.reach)
+  claim @x_hover.overshoots_from(x_from, @layout, @pointer, :x, @settings.reach)
+  claim @y_hover.overshoots_from(y_from, @layout, @pointer, :y, @settings.reach)
   claim @gains_at_most(0s, old self) and @follows(old self)
   claim every axis: Axis {
     @gesture(axis).keeps_wait((old self).gesture(axis), @scene(axis), @settings.wander)
@@ -369,7 +369,7 @@ spec fn Drag.keeps_overshoots(self, before: Drag) -> Bool {
 spec fn Drag.has_overshot(self, axis: Axis, pane: Int) -> Bool { @hover(axis).overshot.has(pane) }
 
 spec fn Drag.is_just_outside(self, axis: Axis, pane: Int) -> Bool {
-  @hover(axis).is_just_outside(@layout, pane, @pointer, @settings.reach)
+  is_just_outside(@layout, @hover(axis).front, pane, @pointer, axis, @settings.reach)
 }
 
 spec fn Drag.hover(self, axis: Axis) -> Hover {

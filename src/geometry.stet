@@ -45,9 +45,9 @@ pub data Span { start: Int, end: Int }
 
 pub fn Span.size(self) -> Int { @end - @start }
 
-fn Span.has(self, position: Int) -> Bool { @start <= position < @end }
+internal fn Span.has(self, position: Int) -> Bool { @start <= position < @end }
 
-fn Span.is_near(self, position: Int, distance: Int) -> Bool {
+internal fn Span.is_near(self, position: Int, distance: Int) -> Bool {
   @start < @end and @start - distance <= position < @end + distance
 }
 

@@ -1,4 +1,5 @@
 // Which panes the pointer is in a position to scroll on one axis.
+import ./bars { clear_part, parts_of }
 import ./geometry { Axis, Edge, Point, Span }
 import ./hit_test { HitTest, is_beside }
 import ./layout { Layout, runs_outward }
@@ -9,15 +10,15 @@ import ./zone { Depth, depth_in_zone }
 pub type Hover {
   // The pane in front at the pointer.
   pub readonly front: Size?,
-  // The panes that the pointer is over.
+  // The panes that the pointer is over, and in the clear part of.
   pub readonly over: List<Size>,
-  // The panes that the pointer has moved out of, and has been just outside ever since.
+  // The panes whose clear part the pointer has moved out of, and has been just outside ever since.
   pub readonly overshot: List<Size>,
   // Both of those in turn, each from the inside out.
   views: List<View>,
 }
 
-type View { pane: Size, visible: Span }
+type View { pane: Size, clear: Span }
 
 // An edge zone that the pointer is in. The room is how far its pane can still scroll that way.
 pub data Candidate { pane: Size, edge: Edge, depth: Depth, room: Int }
@@ -33,25 +34,32 @@ pub fn Hover.new(
   proved require hit.fits(layout)
 
   claim result.fits(layout, hit.pointer, axis, reach)
-  claim result.overshoots_from(came_from, layout, hit.pointer, reach)
+  claim result.overshoots_from(came_from, layout, hit.pointer, axis, reach)
 
   HitTest { pointer, visible, front, .. } = hit
-  over = hit.under
+  position = pointer.along(axis)
+  parts = parts_of(layout, visible, axis)
+  over = hit.under.filter(pane => parts[pane].clear.has(position))
   was_in = Set.of(came_from)
   var overshot = List<Size>()
   for pane in reverse 0..visible.size {
     invariant runs_outward(overshot) and every done in overshot { pane <= done < visible.size }
     invariant every done in pane..visible.size {
       overshot.has(done)
-        == (came_from.has(done) and hit.is_beside[done] and layout.is_near(done, pointer, reach))
+        == (came_from.has(done) and is_just_outside(layout, front, done, pointer, axis, reach))
     }
 
-    if hit.is_beside[pane] and visible[pane].is_near(pointer, reach) and was_in.has(pane) {
+    clear = parts[pane].clear
+    is_outside = if hit.is_under[pane] { not clear.has(position) } else { hit.is_beside[pane] }
+    if is_outside
+        and visible[pane].is_near(pointer, reach)
+        and clear.is_near(position, reach)
+        and was_in.has(pane) {
       overshot.push(pane)
     }
   }
 
-  views = (over + overshot).map(pane => View { pane, visible: visible[pane].along(axis) })
+  views = (over + overshot).map(pane => View { pane, clear: parts[pane].clear })
   Hover { front, over, overshot, views }
 }
 
@@ -68,7 +76,7 @@ pub fn Hover.candidates(
   claim if @has_views_of(layout, axis) { scene.has_zones(result) }
 
   var found = List<Candidate>()
-  for at, View { pane, visible } in @views {
+  for at, View { pane, clear } in @views {
     invariant if @has_views_of(layout, axis) {
       scene.has_some_zones(found)
         and every done in 0..at {
@@ -82,7 +90,7 @@ pub fn Hover.candidates(
     }
 
     for edge in Edge.all {
-      depth = depth_in_zone(visible, edge, pointer.along(axis), zone) else continue
+      depth = depth_in_zone(clear, edge, pointer.along(axis), zone) else continue
       found.push(Candidate { pane, edge, depth, room: layout.panes[pane].range(axis).room(edge) })
     }
   }
@@ -96,28 +104,50 @@ pub spec fn Hover.overshoots_from(
   came_from: [Size],
   layout: Layout,
   pointer: Point,
+  axis: Axis,
   reach: Int,
 ) -> Bool {
   every pane: Size {
-    @overshot.has(pane) == (came_from.has(pane) and @is_just_outside(layout, pane, pointer, reach))
+    @overshot.has(pane)
+      == (came_from.has(pane) and is_just_outside(layout, @front, pane, pointer, axis, reach))
   }
 }
 
-// Whether the pointer is within reach of a pane, and over either one of those around it or nothing.
-pub spec fn Hover.is_just_outside(
-  self,
+// Whether the pointer is within reach of a pane and of its clear part, and is either beside the
+// pane or on a strip that covers it.
+pub spec fn is_just_outside(
+  layout: Layout,
+  front: Size?,
+  pane: Int,
+  pointer: Point,
+  axis: Axis,
+  reach: Int,
+) -> Bool {
+  clear = clear_part(layout, pane, axis)
+  is_near_clear_part(layout, pane, pointer, axis, reach)
+    and if layout.surrounds(pane, front) {
+      not clear.is_near(pointer.along(axis), 0)
+    } else {
+      is_beside(layout, pane, front)
+    }
+}
+
+pub spec fn is_near_clear_part(
   layout: Layout,
   pane: Int,
   pointer: Point,
+  axis: Axis,
   reach: Int,
 ) -> Bool {
-  layout.is_near(pane, pointer, reach) and is_beside(layout, pane, @front)
+  layout.is_near(pane, pointer, reach)
+    and clear_part(layout, pane, axis).is_near(pointer.along(axis), reach)
 }
 
-// Whether a pane is under the pointer or overshot.
+// Whether a pane has the pointer in its clear part or is overshot.
 pub spec fn Hover.reaches(self, pane: Int) -> Bool { @over.has(pane) or @overshot.has(pane) }
 
-// The higher rank is preferred: a pane under the pointer, and then the one that's further in.
+// The higher rank is preferred: a pane that the pointer is over, and then the one that's further
+// in.
 pub spec fn Hover.rank(self, layout: Layout, pane: Int) -> Int {
   if @over.has(pane) { layout.panes.size + pane } else { pane }
 }
@@ -126,10 +156,14 @@ pub spec fn Hover.rank(self, layout: Layout, pane: Int) -> Int {
 pub spec fn Hover.fits(self, layout: Layout, pointer: Point, axis: Axis, reach: Int) -> Bool {
   layout.is_in_front(@front, pointer)
     and @has_views_of(layout, axis)
-    and every pane: Size { @over.has(pane) == layout.surrounds(pane, @front) }
-    and every pane in @overshot { @is_just_outside(layout, pane, pointer, reach) }
     and every pane: Size {
-      if @reaches(pane) { layout.is_near(pane, pointer, reach) }
+      @over.has(pane)
+        == (layout.surrounds(pane, @front)
+          and clear_part(layout, pane, axis).is_near(pointer.along(axis), 0))
+    }
+    and every pane in @overshot { is_just_outside(layout, @front, pane, pointer, axis, reach) }
+    and every pane: Size {
+      if @reaches(pane) { is_near_clear_part(layout, pane, pointer, axis, reach) }
     }
 }
 
@@ -138,8 +172,7 @@ pub spec fn Hover.has_views_of(self, layout: Layout, axis: Axis) -> Bool {
   every view in @views {
     view.pane < layout.panes.size
       and @reaches(view.pane)
-      and view.visible.start == layout.visible(view.pane, axis).start
-      and view.visible.end == layout.visible(view.pane, axis).end
+      and clear_part(layout, view.pane, axis).is_span(view.clear)
   }
     and every pane: Size {
       if @reaches(pane) {

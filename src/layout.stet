@@ -249,6 +249,10 @@ pub spec fn Extent.meet(self, other: Extent) -> Extent {
   Extent { start: max(@start, other.start), end: min(@end, other.end) }
 }
 
+pub spec fn Extent.is_near(self, position: Int, distance: Int) -> Bool {
+  @start < @end and @start - distance <= position < @end + distance
+}
+
 pub spec fn Extent.is_span(self, span: Span) -> Bool {
   span.start == @start and span.end == max(@start, @end)
 }

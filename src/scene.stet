@@ -1,4 +1,5 @@
 // The terms in which claims say which edge zones the pointer is in. None of this runs.
+import ./bars { clear_part }
 import ./geometry { Axis, Edge, Point }
 import ./hover { Candidate, Hover }
 import ./layout { Layout }
@@ -8,12 +9,12 @@ pub spec data Scene { layout: Layout, hover: Hover, pointer: Point, axis: Axis, 
 
 // Whether the pointer is in a pane's zone at this edge, or has overshot it.
 pub spec fn Scene.is_in_zone(self, pane: Int, edge: Edge) -> Bool {
-  visible = @layout.visible(pane, @axis)
+  clear = clear_part(@layout, pane, @axis)
   position = if @axis is :x { @pointer.x } else { @pointer.y }
-  gap = if edge is :start { position - visible.start } else { visible.end - 1 - position }
+  gap = if edge is :start { position - clear.start } else { clear.end - 1 - position }
   0 <= pane < @layout.panes.size
     and @hover.reaches(pane)
-    and max(gap, 0) < min(@zone, (visible.end - visible.start) / 3)
+    and max(gap, 0) < min(@zone, (clear.end - clear.start) / 3)
 }
 
 // How far a pane can still scroll toward an edge.

@@ -1,4 +1,4 @@
-// The bands just inside a pane's edges, where a pointer can make it scroll.
+// The bands just inside the edges of a pane's clear part, where a pointer can make it scroll.
 import ./geometry { Edge, Span }
 import ./settings { Pixels }
 
@@ -6,12 +6,12 @@ import ./settings { Pixels }
 pub data Depth { pixels: Pixels, zone_width: Pixels } where 1 <= pixels <= zone_width
 
 // Returns none if the position is short of the zone. One beyond the edge is at full depth.
-pub fn depth_in_zone(visible: Span, edge: Edge, position: Int, widest: Pixels) -> Depth? {
+pub fn depth_in_zone(clear: Span, edge: Edge, position: Int, widest: Pixels) -> Depth? {
   // Even a small pane keeps a middle where nothing scrolls.
-  zone_width = min(widest, visible.size() / 3)
+  zone_width = min(widest, clear.size() / 3)
   to_edge = match edge {
-    :start => position - visible.start
-    :end => visible.end - 1 - position
+    :start => position - clear.start
+    :end => clear.end - 1 - position
   }
 
   pixels = zone_width - max(to_edge, 0)

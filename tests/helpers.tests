@@ -1,4 +1,6 @@
-import edgescroll { Axis, Drag, Pane, Pin, Point, Pointer, Range, Rect, Scroll, Settings, Step }
+import edgescroll {
+  Axis, Drag, Pane, Pin, Point, Pointer, Range, Rect, Scroll, Settings, Side, Step,
+}
 
 pub fn at(x: Int, y: Int) -> Pointer { Point { x, y } }
 
@@ -41,7 +43,8 @@ pub fn turned(axis: Axis, panes: [Pane]) -> List<Pane> {
     Rect { left, top, width, height } = pane.rect
     rect = Rect { left: top, top: left, width: height, height: width }
     pin = pane.pin.map(pin => [Pin.y, Pin.x, Pin.both][Int(pin)])
-    Pane { ..pane, rect, x: pane.y, y: pane.x, pin }
+    bar = pane.bar.map(side => [Side.left, Side.right, Side.top, Side.bottom][Int(side)])
+    Pane { ..pane, rect, x: pane.y, y: pane.x, pin, bar }
   })
 }
 

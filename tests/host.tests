@@ -1,13 +1,14 @@
 // Runs generated drags over generated panes, beside a plain model of the caller's screen. The model
 // only applies the amounts that ticks return, and works out every position afresh.
-import edgescroll { Axis, Drag, Pane, Pin, Point, Range, Rect, Settings, Spot }
+import edgescroll { Axis, Drag, Pane, Pin, Point, Range, Rect, Settings, Side, Spot }
 import random
 import ./helpers { at, turned }
 
 // One axis of a pane. Its place is in its parent's content, or in its parent's viewport if it's
 // pinned, so scrolling never changes it.
 data Track { place: Int, size: Int, range: Range, is_pinned: Bool = false }
-data Node { parent: Int?, tracks: [Track; 2] }
+data Bar { axis: Axis, direction: Int }
+data Node { parent: Int?, tracks: [Track; 2], bar: Bar? = none }
 data Screen { nodes: List<Node> }
 
 fn any_track(edit rng: random.Rng) -> Track {
@@ -20,20 +21,35 @@ fn any_track(edit rng: random.Rng) -> Track {
   Track { place: rng.below(80) - 20, size: 60 + rng.below(200), range }
 }
 
-fn any_node(edit rng: random.Rng, parent: Int?, is_plain: Bool) -> Node {
+fn any_bar(edit rng: random.Rng) -> Bar {
+  Bar { axis: Axis.all[rng.below(2)], direction: rng.below(2) * 2 - 1 }
+}
+
+fn any_node(edit rng: random.Rng, earlier: [Node], parent: Int?, is_plain: Bool) -> Node {
   var node = Node { parent, tracks: [any_track(edit rng), any_track(edit rng)] }
-  if parent is none or is_plain { return node }
+  outer = parent else return node
+  if is_plain { return node }
   for edit track in node.tracks { track.is_pinned = rng.below(4) == 0 }
+  if rng.below(2) == 0 { return node }
+
+  // A bar is thin, and lies near its edge.
+  bar = any_bar(edit rng)
+  size = rng.below(60)
+  inset = rng.below(30) - 15
+  across = earlier[outer].tracks[Int(bar.axis)].size
+  node.tracks[Int(bar.axis)].size = size
+  node.tracks[Int(bar.axis)].place = if bar.direction < 0 { inset } else { across - size - inset }
+  node.bar = bar
   node
 }
 
-// One screen in three starts with nothing pinned.
+// One screen in three starts with no pins or bars.
 fn any_screen(edit rng: random.Rng) -> Screen {
   is_plain = rng.below(3) == 0
   var nodes = List<Node>()
   for index in 0..=rng.below(6) {
     parent: Int? = if index == 0 or rng.below(6) == 0 { none } else { rng.below(index) }
-    nodes.push(any_node(edit rng, parent, is_plain))
+    nodes.push(any_node(edit rng, nodes, parent, is_plain))
   }
 
   Screen { nodes }
@@ -68,7 +84,11 @@ fn Screen.chain(self, index: Int?) -> List<Int> {
 // Returns a pane, and each one whose scrolling slides it.
 fn Screen.movers(self, index: Int, axis: Axis) -> List<Int> {
   [index] + @chain(index).filter_map(inner => {
-    if @track(inner, axis).is_pinned { none } else { @nodes[inner].parent }
+    if @track(inner, axis).is_pinned or @nodes[inner].bar?.axis == axis {
+      none
+    } else {
+      @nodes[inner].parent
+    }
   })
 }
 
@@ -103,6 +123,39 @@ fn Screen.is_near(self, index: Int, pointer: Point, reach: Int) -> Bool {
   })
 }
 
+// Returns the bars on one axis that can be seen, and that belong to one of these panes.
+fn Screen.bars(self, parents: [Int], axis: Axis, direction: Int) -> List<Int> {
+  List.filled_by(@nodes.size, index => Int(index)).filter(index => {
+    @nodes[index].bar == Bar { axis, direction }
+      and parents.any(outer => outer == @nodes[index].parent)
+      and Axis.all.all(along => @visible(index, along).0 <= @visible(index, along).1)
+  })
+}
+
+// Returns the first and last pixels of a pane's clear part.
+fn Screen.clear(self, index: Int, axis: Axis) -> (Int, Int) {
+  var first = @visible(index, axis).0, last = @visible(index, axis).1
+  movers = @movers(index, axis)
+  for bar in @bars(movers, axis, -1) { first = max(first, @visible(bar, axis).1 + 1) }
+  for bar in @bars(movers, axis, 1) { last = min(last, @visible(bar, axis).0 - 1) }
+  (first, last)
+}
+
+fn Screen.is_near_clear(self, index: Int, pointer: Point, axis: Axis, reach: Int) -> Bool {
+  (first, last) = @clear(index, axis)
+  first <= last and first - reach <= pointer.along(axis) <= last + reach
+}
+
+// Returns the panes that the pointer is over and in the clear part of, from the inside out.
+fn Screen.over(self, pointer: Point, axis: Axis) -> List<Int> {
+  @chain(@front(pointer)).filter(index => @is_near_clear(index, pointer, axis, 0))
+}
+
+fn Screen.is_over_neighbor(self, index: Int, pointer: Point) -> Bool {
+  front = @front(pointer) else return false
+  not @chain(index).has(front) and not @chain(front).has(index)
+}
+
 fn Screen.front(self, pointer: Point) -> Int? {
   for index in reverse 0..@nodes.size {
     if @is_near(index, pointer, 0) { return index }
@@ -119,10 +172,13 @@ fn Screen.is_at_edge(
   direction: Int,
   settings: Settings,
 ) -> Bool {
-  (first, last) = @visible(index, axis)
+  (first, last) = @clear(index, axis)
   gap = if direction > 0 { last - pointer.along(axis) } else { pointer.along(axis) - first }
   zone = min(settings.zone, (last - first + 1) / 3)
-  @is_near(index, pointer, settings.reach) and zone > 0 and gap < zone
+  @is_near(index, pointer, settings.reach)
+    and @is_near_clear(index, pointer, axis, settings.reach)
+    and zone > 0
+    and gap < zone
 }
 
 fn Screen.panes(self) -> List<Pane> {
@@ -132,7 +188,9 @@ fn Screen.panes(self) -> List<Pane> {
     parent = @nodes[index].parent.map(outer => "{outer}")
     pins: List<Pin?> = [none, :x, :y, :both]
     pin = pins[Int(x.is_pinned) + 2 * Int(y.is_pinned)]
-    Pane { id: "{index}", parent, rect, x: x.range, y: y.range, pin }
+    sides = [[Side.left, Side.right], [Side.top, Side.bottom]]
+    bar = @nodes[index].bar.map(at => sides[Int(at.axis)][Int(at.direction > 0)])
+    Pane { id: "{index}", parent, rect, x: x.range, y: y.range, pin, bar }
   })
 }
 
@@ -222,8 +280,8 @@ test "a press only comes to rest when every pane at that edge is at its end" (se
     quiet = if screen.tick(edit drag, pointer, frame) { 0s } else { quiet + frame }
   }
 
-  for index in screen.chain(screen.front(pointer)) {
-    for axis in Axis.all {
+  for axis in Axis.all {
+    for index in screen.over(pointer, axis) {
       if not screen.is_at_edge(index, pointer, axis, direction.along(axis), settings) { continue }
       range = screen.track(index, axis).range
       expect range.offset == if direction.along(axis) > 0 { range.max } else { range.min }
@@ -282,16 +340,16 @@ test "a drag does the same on the other axis, wherever its panes are in the list
 
 // A press on one pane. It has no age until its wait is over.
 data Push { index: Int, direction: Int, near: Point, waited: Duration = 0s, age: Duration? = none }
-data Hand { direction: Int = 0, furthest: Int, push: Push? = none }
-data Referee { settings: Settings, pointer: Point, hands: [Hand; 2], overshot: List<Int> = [] }
+data Hand { direction: Int = 0, furthest: Int, push: Push? = none, overshot: List<Int> = [] }
+data Referee { settings: Settings, pointer: Point, hands: [Hand; 2] }
 
 // Returns the panes that the pointer could scroll, in order of preference.
-fn Referee.choices(self, screen: Screen) -> List<Int> {
-  screen.chain(screen.front(@pointer)) + @overshot.sorted().reversed()
+fn Referee.choices(self, screen: Screen, axis: Axis) -> List<Int> {
+  screen.over(@pointer, axis) + @hands[Int(axis)].overshot.sorted().reversed()
 }
 
 fn Referee.move_to(edit self, screen: Screen, pointer: Point) {
-  @overshot = @choices(screen)
+  for axis in Axis.all { @hands[Int(axis)].overshot = @choices(screen, axis) }
   @pointer = pointer
   for axis in Axis.all {
     edit hand = @hands[Int(axis)]
@@ -306,18 +364,24 @@ fn Referee.move_to(edit self, screen: Screen, pointer: Point) {
 }
 
 fn Referee.look_at(edit self, screen: Screen) {
-  front = screen.front(@pointer)
-  @overshot = @overshot.filter(index => {
-    index < screen.nodes.size
-      and screen.is_near(index, @pointer, @settings.reach)
-      and (front is none or screen.chain(index)[1..].any(outer => outer == front))
-  })
+  for axis in Axis.all {
+    @hands[Int(axis)].overshot =
+      @hands[Int(axis)].overshot.filter(index => @is_just_outside(screen, index, axis))
+    @hands[Int(axis)].push = @next_push(screen, axis)
+  }
+}
 
-  for axis in Axis.all { @hands[Int(axis)].push = @next_push(screen, axis) }
+fn Referee.is_just_outside(self, screen: Screen, index: Int, axis: Axis) -> Bool {
+  index < screen.nodes.size
+    and screen.is_near(index, @pointer, @settings.reach)
+    and screen.is_near_clear(index, @pointer, axis, @settings.reach)
+    and not screen.over(@pointer, axis).has(index)
+    and not screen.is_over_neighbor(index, @pointer)
 }
 
 fn Referee.at_edge(self, screen: Screen, axis: Axis, direction: Int) -> List<Int> {
-  @choices(screen).filter(index => screen.is_at_edge(index, @pointer, axis, direction, @settings))
+  @choices(screen, axis)
+    .filter(index => screen.is_at_edge(index, @pointer, axis, direction, @settings))
 }
 
 fn Referee.with_room(self, screen: Screen, axis: Axis, direction: Int) -> List<Int> {
@@ -354,7 +418,7 @@ fn Referee.next_push(self, screen: Screen, axis: Axis) -> Push? {
 // Returns the pixels per second that a press is worth, at some age.
 fn Referee.speed(self, screen: Screen, axis: Axis, push: Push, age: Duration) -> F64 {
   Settings { min_speed, max_speed, ramp, .. } = @settings
-  (first, last) = screen.visible(push.index, axis)
+  (first, last) = screen.clear(push.index, axis)
   gap = if push.direction > 0 { last - @pointer.along(axis) } else { @pointer.along(axis) - first }
   zone = min(@settings.zone, (last - first + 1) / 3)
   depth = 1.0 - F64(max(gap, 0)) / F64(zone)
@@ -405,19 +469,25 @@ fn Referee.tick(edit self, edit screen: Screen, edit drag: Drag, elapsed: Durati
 fn Screen.alter(edit self, edit rng: random.Rng) {
   index = rng.below(@nodes.size)
   axis = rng.below(2)
-  match rng.below(7) {
+  match rng.below(8) {
     0 => @nodes[index].tracks[axis].place += rng.below(61) - 30
     1 => @nodes[index].tracks[axis].size =
       max(@nodes[index].tracks[axis].size + rng.below(61) - 30, 0)
     2 => @nodes[index].tracks[axis].range.max += rng.below(200)
     3 => @nodes.truncate(max(@nodes.size - 1, 1))
-    4 => @nodes.push(any_node(edit rng, index, false))
+    4 => @nodes.push(any_node(edit rng, @nodes, index, false))
     5 => @nodes[index].tracks[axis].is_pinned =
       @nodes[index].parent is not none and rng.below(2) == 0
+    6 => @nodes[index].bar = if @nodes[index].parent is none or rng.below(2) == 0 {
+      none
+    } else {
+      any_bar(edit rng)
+    }
     else => {
       // It gets another parent, and stays where it is on the screen.
       before = copy self
       @nodes[index].parent = Size.of(rng.below(index + 1) - 1).map(outer => Int(outer))
+      if @nodes[index].parent is none { @nodes[index].bar = none }
       for along in Axis.all {
         if @nodes[index].parent is none { @nodes[index].tracks[Int(along)].is_pinned = false }
         @nodes[index].tracks[Int(along)].place += before.start(index, along) - @start(index, along)
@@ -426,11 +496,11 @@ fn Screen.alter(edit self, edit rng: random.Rng) {
   }
 }
 
-// Returns a point in or near one of a pane's edges or corners.
+// Returns a point in or near an edge or a corner of a pane, or of its clear part.
 fn Screen.any_edge(self, edit rng: random.Rng) -> Point {
   index = rng.below(@nodes.size)
   places = Axis.all.map(axis => {
-    (first, last) = @visible(index, axis)
+    (first, last) = if rng.below(3) == 0 { @visible(index, axis) } else { @clear(index, axis) }
     [first, (first + last) / 2, last][rng.below(3)] + rng.below(41) - 20
   })
 

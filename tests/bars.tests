@@ -1,0 +1,144 @@
+// Most tests here are written for the y axis, and run on both. A pane that scrolls goes 10 pixels
+// in a tick.
+import edgescroll { Axis, BadPane, Drag, Pane, Range, Rect, Settings, Side, Spot }
+import ./helpers { at, offsets_on, on, turned }
+
+const steady = Settings { dwell: 0s, min_speed: 100, max_speed: 100 }
+
+fn rect(left: Int, top: Int, width: Int, height: Int) -> Rect { Rect { left, top, width, height } }
+
+fn page() -> Pane {
+  Pane { id: "page", rect: rect(0, 0, 800, 600), y: Range { offset: 1000, max: 5000 } }
+}
+
+fn bar(id: Str, side: Side, top: Int, height: Int) -> Pane {
+  Pane { id, parent: "page", rect: rect(0, top, 800, height), bar: side }
+}
+
+fn header(height: Int = 56) -> Pane { Pane { ..bar("header", :top, 0, height), pin: :both } }
+
+// A drag that stays in one column of the screen.
+type Column { drag: Drag, axis: Axis, x: Int }
+
+fn pick_up(panes: [Pane], x: Int, y: Int, settings: Settings = steady) -> Column {
+  axis = each(Axis.all)
+  Column { drag: Drag(turned(axis, panes), on(axis, y, x), settings), axis, x }
+}
+
+// Returns each pane's offset after one tick.
+fn Column.tick(edit self) -> List<Int> {
+  _ = @drag.tick(100ms)
+  offsets_on(@axis, @drag)
+}
+
+fn Column.go(edit self, y: Int) -> List<Int> {
+  @drag.move_to(on(@axis, y, @x))
+  @tick()
+}
+
+// Returns the first pane's offset after each move.
+fn Column.visit(edit self, ys: [Int]) -> List<Int> {
+  var offsets = List<Int>()
+  for y in ys { offsets.push(@go(y)[0]) }
+  offsets
+}
+
+fn Column.panes(self) -> List<Pane> { turned(@axis, @drag.panes()) }
+
+fn Column.set_panes(edit self, panes: [Pane]) { @drag.set_panes(turned(@axis, panes)) }
+
+fn Column.drops_in(self, pane: Str, x: Int, y: Int) -> Bool {
+  @drag.spot() == Spot { pane, point: on(@axis, y, x) }
+}
+
+test "a page's zone begins under its header, and the pointer may go on onto the header" {
+  var column = pick_up([page(), header()], 400, 300)
+  expect column.visit([104, 103]) == [1000, 990]
+  expect column.drops_in("page", 400, 1093)
+  expect column.visit([20]) == [980]
+  expect column.drops_in("header", 400, 20)
+  expect column.drag.content_point("page") == on(column.axis, 1000, 400)
+  expect column.panes()[1] == header()
+}
+
+test "a drag that begins on the header has to leave the page's clear part to scroll it" {
+  var column = pick_up([page(), header()], 400, 40)
+  expect column.visit([10, 80, 40]) == [1000, 1000, 990]
+}
+
+test "nor does it scroll by leaving the window" {
+  var column = pick_up([page(), header()], 400, 40)
+  expect column.visit([-5, 10, -5]) == [1000, 1000, 1000]
+}
+
+test "reach is measured from the furthest bar, and going beyond it lets go" {
+  var column = pick_up([page(), header(), bar("tabs", :top, 56, 44)], 400, 300)
+  expect column.visit([148, 147, 36, 35, 60, 45]) == [1000, 990, 980, 980, 980, 980]
+}
+
+test "a pane that's only pinned moves no zone" {
+  var column = pick_up([page(), Pane { ..header(), bar: none }], 400, 300)
+  expect column.visit([56, 48, 47]) == [1000, 1000, 990]
+}
+
+test "a bar covers a strip right across its parent" {
+  var column = pick_up([page(), Pane { ..header(), rect: rect(0, 0, 100, 56) }], 400, 40)
+  expect column.visit([10, 110, 103, 20]) == [1000, 1000, 990, 980]
+  expect column.drops_in("page", 400, 1000)
+}
+
+test "a pointer on a bar is at full depth" {
+  settings = Settings { dwell: 0s, ramp: 0s, min_speed: 10, max_speed: 1000 }
+  var column = pick_up([page(), header()], 400, 300, settings)
+  expect column.visit([103, 56, 55]) == [999, 899, 799]
+}
+
+test "zones take up to a third of the clear part, and a bar with no parent changes nothing" {
+  var column = pick_up([page(), header(), bar("footer", :bottom, 146, 454)], 400, 100)
+  expect column.visit([86, 85, 115, 116]) == [1000, 990, 990, 1000]
+  var panes = column.panes()
+  panes[1].parent = none
+  expect column.set_panes(panes) fails BadPane { id: "header", fault: :pinned_without_parent }
+  expect column.tick()[0] == 1010
+}
+
+test "with fewer than three pixels clear there are no zones" {
+  (clear, offset) = each((-9, 1000), (0, 1000), (2, 1000), (3, 990))
+  var column = pick_up([page(), header(), bar("footer", :bottom, 56 + clear, 500)], 400, 57)
+  expect column.visit([40]) == [offset]
+}
+
+fn frozen_table() -> List<Pane> {
+  [
+    Pane {
+      id: "table",
+      rect: page().rect,
+      x: Range { offset: 500, max: 900 },
+      y: Range { max: 5000 },
+    },
+    Pane { id: "names", parent: "table", rect: rect(0, 0, 200, 5600), bar: :left },
+    Pane { id: "titles", parent: "table", rect: rect(-500, 0, 1700, 30), bar: :top },
+  ]
+}
+
+test "a row can be dragged down a frozen column" {
+  var drag = Drag(frozen_table(), at(180, 300), steady)
+  drag.move_to(at(170, 590))
+  step = drag.tick(100ms)
+  expect step.x is none and step.y?.pane == "table" and step.y?.offset == 10
+  expect step.spot == Spot { pane: "names", point: at(170, 600) }
+  drag.set_offset("table", :x, 400)
+  expect drag.panes().map(pane => (pane.rect.left, pane.rect.top)) == [(0, 0), (0, -10), (-400, 0)]
+  expect drag.content_point("table") == at(570, 600)
+  expect drag.content_point("names") == at(170, 600)
+  expect drag.content_point("titles") == at(570, 590)
+}
+
+test "and on past its end, or up onto the titles, however far that is from the other columns" {
+  var drag = Drag(frozen_table(), at(30, 300), steady)
+  for (y, by) in [(620, 10), (10, -10)] {
+    drag.move_to(at(20, y))
+    step = drag.tick(100ms)
+    expect step.x is none and step.y?.by == by
+  }
+}
