@@ -25,11 +25,28 @@ pub fn HitTest.new(layout: Layout, pointer: Point) -> HitTest {
 
   under = layout.outward_from(front)
   var is_under = List.filled(visible.size, false)
-  for pane in under { is_under[pane] = true }
+  var is_on_its_bar = List.filled(visible.size, false)
+  for pane in under {
+    is_under[pane] = true
+    if layout.panes[pane].bar is not none and layout.parents[pane] is some(parent) {
+      is_on_its_bar[parent] = true
+    }
+  }
 
-  // A pointer that went on into a neighbor was meant to, so only panes inside the front one count.
-  is_beside = layout.which_are_inside(front)
-  HitTest { pointer, visible, front, under, is_under, is_beside }
+  // A pointer that went on into a neighbor was meant to, so it's only beside the panes inside the
+  // front one, and those that share a parent with a bar that it's on.
+  var beside = List<Bool>()
+  for pane, parent in layout.parents {
+    invariant beside.size == pane
+      and every done, found in beside { found == is_beside(layout, done, front) }
+
+    beside.push(
+      not is_under[pane]
+        and (parent == front or (parent is some(outer) and (is_on_its_bar[outer] or beside[outer])))
+    )
+  }
+
+  HitTest { pointer, visible, front, under, is_under, is_beside: beside }
 }
 
 // Whether this is up to date with the panes.
@@ -44,7 +61,22 @@ pub spec fn HitTest.fits(self, layout: Layout) -> Bool {
     and every index, found in @is_beside { found == is_beside(layout, index, @front) }
 }
 
-// Whether a pointer that's over `front` is over either a pane around this one or nothing.
+// Whether a pointer that's over `front` is outside a pane and isn't over a neighbor. So it's over
+// nothing, or a pane around this one, or another bar of such a pane.
 pub spec fn is_beside(layout: Layout, pane: Int, front: Size?) -> Bool {
-  if front is some(outer) { outer != pane and layout.encloses(outer, pane) }
+  decreases max(pane, 0)
+
+  if not (0 <= pane < layout.panes.size) or layout.surrounds(pane, front) { return false }
+  parent = layout.parents[pane] else return front is none
+  front == parent or is_on_bar_of(layout, parent, front) or is_beside(layout, parent, front)
+}
+
+// Whether `front` is one of a pane's bars, or is in one.
+spec fn is_on_bar_of(layout: Layout, pane: Int, front: Size?) -> Bool {
+  any bar in 0..layout.panes.size {
+    layout.panes[bar].bar is not none
+      and layout.parents[bar] is some(parent)
+      and parent == pane
+      and layout.surrounds(bar, front)
+  }
 }

@@ -112,26 +112,6 @@ pub fn Layout.outward_from(self, innermost: Size?) -> List<Size> {
   chain
 }
 
-// Returns whether each pane is part of one's content, at any depth. They're all inside none, which
-// stands for the screen.
-pub fn Layout.which_are_inside(self, outer: Size?) -> List<Bool> {
-  claim result.size == @panes.size
-  claim every index, found in result {
-    found == if outer is some(pane) { is_inside(@parents, index, pane) }
-  }
-
-  var inside = List<Bool>()
-  for index, parent in @parents {
-    invariant inside.size == index and every done, found in inside {
-      found == if outer is some(pane) { is_inside(@parents, done, pane) }
-    }
-
-    inside.push(parent == outer or (parent is some(around) and inside[around]))
-  }
-
-  inside
-}
-
 // Returns whether each pane slides across the screen when one scrolls on this axis.
 fn Layout.which_slide(self, scrolled: Size, axis: Axis) -> List<Bool> {
   claim result.size == @panes.size

@@ -142,3 +142,67 @@ test "and on past its end, or up onto the titles, however far that is from the o
     expect step.x is none and step.y?.by == by
   }
 }
+
+// Its top has slid up behind the header.
+fn list(offset: Int = 15) -> Pane {
+  Pane {
+    id: "list",
+    parent: "page",
+    rect: rect(100, -100, 300, 400),
+    y: Range { offset, max: 500 },
+  }
+}
+
+test "a list can be overshot onto the page's header, and then hands over" {
+  var column = pick_up([page(), list(), header()], 200, 200)
+  expect column.go(103) == [1000, 5, 0]
+  expect column.go(40) == [1000, 0, 0]
+  expect column.tick() == [990, 0, 0]
+  expect column.panes()[1].rect.top == -90
+}
+
+test "in one move onto the header, or what's in it, the inner pane still comes first" {
+  button = Pane { id: "button", parent: "header", rect: rect(each(0, 150), 10, 100, 40) }
+  var column = pick_up([page(), list(), header(), button], 200, 200)
+  expect column.go(40) == [1000, 5, 0, 0]
+}
+
+test "a list that the pointer was never in doesn't scroll from the header" {
+  var column = pick_up([page(), list(), header()], 600, 200)
+  expect column.go(40) == [990, 15, 0]
+  column.x = 200
+  expect column.go(30) == [980, 15, 0]
+}
+
+test "a zone in the header comes before the page behind it" {
+  var column = pick_up([page(), Pane { ..header(), y: Range { offset: 10, max: 10 } }], 400, 300)
+  expect column.go(5) == [1000, 0]
+  expect column.tick() == [990, 0]
+}
+
+test "a list can be overshot onto a status bar, but not onto an ordinary neighbor" {
+  (side, offset) = each<(Side?, Int)>((:bottom, 10), (none, 0))
+  panes = [
+    Pane { id: "app", rect: rect(0, 0, 800, 600) },
+    Pane { id: "list", parent: "app", rect: rect(0, 0, 800, 570), y: Range { max: 9000 } },
+    Pane { id: "status", parent: "app", rect: rect(0, 570, 800, 30), bar: side },
+  ]
+
+  var column = pick_up(panes, 400, 300)
+  expect column.go(580) == [0, offset, 0]
+  expect column.drops_in("status", 400, 10)
+}
+
+test "a neighbor's bar is a neighbor" {
+  below = Pane { id: "below", parent: "page", rect: rect(100, 300, 300, 200) }
+  title = Pane { id: "title", parent: "below", rect: rect(100, 300, 300, 30), bar: :top }
+  var column = pick_up([page(), list(), below, title], 200, 200)
+  expect column.go(310) == [1000, 15, 0, 0]
+}
+
+test "a list in a bar is let go over a neighbor, in that bar or beside it" {
+  menu = Pane { ..list(), id: "menu", parent: "header" }
+  other = Pane { id: "other", parent: each("header", "page"), rect: rect(100, 300, 300, 200) }
+  var column = pick_up([page(), header(350), menu, other], 200, 200)
+  expect column.go(310) == [1000, 0, 15, 0]
+}

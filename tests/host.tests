@@ -153,7 +153,14 @@ fn Screen.over(self, pointer: Point, axis: Axis) -> List<Int> {
 
 fn Screen.is_over_neighbor(self, index: Int, pointer: Point) -> Bool {
   front = @front(pointer) else return false
-  not @chain(index).has(front) and not @chain(front).has(index)
+  around = @chain(index)
+  is_on_bar = @chain(front).any(bar => {
+    @nodes[bar].bar is not none
+      and not around.has(bar)
+      and around.any(outer => outer == @nodes[bar].parent)
+  })
+
+  not around.has(front) and not @chain(front).has(index) and not is_on_bar
 }
 
 fn Screen.front(self, pointer: Point) -> Int? {
