@@ -5,11 +5,14 @@
 
 pub module
 
+import ./src/bars { strip }
 import ./src/geometry
 import ./src/gesture { Gesture, content_shift, edge_of, is_reported }
 import ./src/heading { Heading }
 import ./src/hit_test { HitTest }
-import ./src/hover { Candidate, Hover, is_just_outside, is_near_clear_part }
+import ./src/hover {
+  Candidate, Hover, Trail, has_bar_come, is_just_outside, is_near_clear_part, is_on_own_strip,
+}
 import ./src/layout { Layout, make_sense }
 import ./src/pane as description
 import ./src/scene { Scene }
@@ -70,6 +73,7 @@ pub type Drag {
     if (old self).is_settled() { @gains_at_most(0s, old self) }
   }
   // Only a move of the pointer overshoots a pane, which stays so while the pointer is just outside.
+  // The one exception is a pane whose own bar comes under the pointer as it scrolls.
   claim every pub method except [move_to] {
     if (old self).is_settled() { @keeps_overshoots(old self) }
   }
@@ -90,8 +94,8 @@ pub fn Drag.new(panes: [Pane], pointer: Pointer, settings: Settings = Settings {
 
   layout = Layout(panes)
   hit = HitTest(layout, pointer)
-  x_hover = Hover(layout, hit, :x, [], settings.reach)
-  y_hover = Hover(layout, hit, :y, [], settings.reach)
+  x_hover = Hover(layout, hit, :x, Trail {}, none, settings.reach)
+  y_hover = Hover(layout, hit, :y, Trail {}, none, settings.reach)
   x = Gesture { heading: Heading(pointer.x) }
   y = Gesture { heading: Heading(pointer.y) }
   Drag { settings, layout, pointer, x_hover, y_hover, x, y }
@@ -103,13 +107,8 @@ pub fn Drag.move_to(edit self, pointer: Pointer) {
   claim identical(@layout, old @layout) and @pointer == pointer
   claim @follows(old self)
 
-  // It overshoots each pane that it was over, or had overshot, and is now just outside.
-  claim every axis: Axis {
-    every pane in 0..@panes().size {
-      @has_overshot(axis, pane)
-        == ((old self).hover(axis).reaches(pane) and @is_just_outside(axis, pane))
-    }
-  }
+  // It overshoots each pane whose clear part it was in, or had overshot, and is now just outside.
+  claim if (old self).is_settled() { @overshoots_by_move(old self) }
 
   // A clear move toward an edge always counts.
   claim every axis: Axis {
@@ -131,7 +130,7 @@ pub fn Drag.move_to(edit self, pointer: Pointer) {
   @pointer = pointer
   @x.heading.follow(pointer.x, @settings.jitter)
   @y.heading.follow(pointer.y, @settings.jitter)
-  @reconsider(@x_hover.over + @x_hover.overshot, @y_hover.over + @y_hover.overshot)
+  @reconsider(@x_hover.trail_of_move(), @y_hover.trail_of_move())
 }
 
 // Scrolls for the time since the last tick. A negative time, from a clock that was set back, counts
@@ -194,9 +193,10 @@ pub fn Drag.tick(edit self, elapsed: Duration) -> Step {
   counted = elapsed.clamp(0s, @settings.max_tick)
   x = @x.advance(edit @layout, :x, counted, @settings)
   y = @y.advance(edit @layout, :y, counted, @settings)
+  if x is not none or y is not none {
+    @reconsider(@x_hover.trail_at_rest(), @y_hover.trail_at_rest())
+  }
 
-  // A pane that slides out from under the pointer hasn't been overshot.
-  if x is not none or y is not none { @reconsider(@x_hover.overshot, @y_hover.overshot) }
   Step { x, y, spot: @spot() }
 }
 
@@ -236,7 +236,7 @@ pub fn Drag.set_offset(edit self, id: Str, axis: Axis, offset: Int) fails BadPan
   range = @layout.panes[index].range(axis)
   if not range.allows(offset) { fail BadPane { id, fault: :outside_range } }
   @layout.scroll(index, axis, offset - range.offset)
-  @reconsider(@x_hover.overshot, @y_hover.overshot)
+  @reconsider(@x_hover.trail_at_rest(), @y_hover.trail_at_rest())
 }
 
 // Replaces the panes, after some have moved, grown, come or gone. One that keeps its id keeps its
@@ -257,8 +257,8 @@ pub fn Drag.set_panes(edit self, panes: [Pane]) fails BadPane {
   @x.renumber(new_indexes)
   @y.renumber(new_indexes)
   @reconsider(
-    @x_hover.overshot.filter_map(pane => new_indexes[pane]),
-    @y_hover.overshot.filter_map(pane => new_indexes[pane]),
+    @x_hover.trail_at_rest().renumbered(new_indexes),
+    @y_hover.trail_at_rest().renumbered(new_indexes),
   )
 }
 
@@ -292,19 +292,33 @@ pub fn Drag.content_point(self, id: Str) -> Point? {
 pub fn Drag.panes(self) -> [Pane] { @layout.panes }
 
 // Every change to the pointer or the panes ends with this.
-fn Drag.reconsider(edit self, x_from: [Size], y_from: [Size]) {
+fn Drag.reconsider(edit self, x_trail: Trail, y_trail: Trail) {
   claim identical(@layout, old @layout) and @pointer == old @pointer
   claim @is_settled()
-  claim @x_hover.overshoots_from(x_from, @layout, @pointer, :x, @settings.reach)
-  claim @y_hover.overshoots_from(y_from, @layout, @pointer, :y, @settings.reach)
+  claim @x_hover.overshoots_from(
+    x_trail,
+    (old @x).scrolling_zone(),
+    @layout,
+    @pointer,
+    :x,
+    @settings.reach,
+  )
+  claim @y_hover.overshoots_from(
+    y_trail,
+    (old @y).scrolling_zone(),
+    @layout,
+    @pointer,
+    :y,
+    @settings.reach,
+  )
   claim @gains_at_most(0s, old self) and @follows(old self)
   claim every axis: Axis {
     @gesture(axis).keeps_wait((old self).gesture(axis), @scene(axis), @settings.wander)
   }
 
   hit = HitTest(@layout, @pointer)
-  @x_hover = Hover(@layout, hit, :x, x_from, @settings.reach)
-  @y_hover = Hover(@layout, hit, :y, y_from, @settings.reach)
+  @x_hover = Hover(@layout, hit, :x, x_trail, @x.scrolling_zone(), @settings.reach)
+  @y_hover = Hover(@layout, hit, :y, y_trail, @y.scrolling_zone(), @settings.reach)
   @x.reconsider(
     @x_hover.candidates(@layout, @pointer, :x, @settings.zone),
     @pointer,
@@ -354,16 +368,44 @@ spec fn Drag.gains_at_most(self, time: Duration, before: Drag) -> Bool {
     and @y.gains_at_most(time, before.y, @pointer, @settings)
 }
 
+spec fn Drag.overshoots_by_move(self, before: Drag) -> Bool {
+  every axis: Axis {
+    every pane in 0..@layout.panes.size {
+      @has_overshot(axis, pane)
+          == (before.hover(axis).reaches(pane) and @is_just_outside(axis, pane))
+        and @excuses(axis, pane) == (before.excuses(axis, pane) and @is_on_own_strip(axis, pane))
+    }
+  }
+}
+
 // Whether the overshot panes are those that were before, by id, and that the pointer is still just
-// outside.
+// outside. One that it never moved out of needs an excuse.
 spec fn Drag.keeps_overshoots(self, before: Drag) -> Bool {
   every axis: Axis {
     every index, pane in @layout.panes {
-      was_overshot =
-        before.layout.find(pane.id) is some(earlier) and before.has_overshot(axis, earlier)
-      @has_overshot(axis, index) == (was_overshot and @is_just_outside(axis, index))
+      earlier = before.layout.find(pane.id)
+      was_left =
+        earlier is some(at) and before.has_overshot(axis, at) and not before.excuses(axis, at)
+      has_excuse =
+        earlier is some(at) and (before.excuses(axis, at) or @has_met_bar(axis, index, before, at))
+      @excuses(axis, index) == (has_excuse and not was_left and @is_on_own_strip(axis, index))
+        and @has_overshot(axis, index)
+          == (@excuses(axis, index) or (was_left and @is_just_outside(axis, index)))
     }
   }
+}
+
+// Whether a pane was scrolling toward an edge, where its own strip has grown over the pointer.
+spec fn Drag.has_met_bar(self, axis: Axis, pane: Int, before: Drag, earlier: Int) -> Bool {
+  target = before.gesture(axis).scrolling_zone() else return false
+  depth = strip(before.layout, earlier, axis, target.edge)
+  target.pane == earlier and has_bar_come(@layout, pane, @pointer, axis, target.edge, depth)
+}
+
+spec fn Drag.excuses(self, axis: Axis, pane: Int) -> Bool { @hover(axis).excused.has(pane) }
+
+spec fn Drag.is_on_own_strip(self, axis: Axis, pane: Int) -> Bool {
+  is_on_own_strip(@layout, @hover(axis).front, pane, @pointer, axis, @settings.reach)
 }
 
 spec fn Drag.has_overshot(self, axis: Axis, pane: Int) -> Bool { @hover(axis).overshot.has(pane) }

@@ -17,6 +17,19 @@ pub fn Strips.at(self, edge: Edge) -> Int {
 // its own strips too leaves the clear part.
 pub data Parts { frame: Span, strips: Strips, clear: Span }
 
+// Whether a position is on one of the pane's own strips and on no other, within reach of its clear
+// part.
+pub fn Parts.is_on_strip(self, position: Int, reach: Int) -> Bool {
+  @frame.has(position) and not @clear.has(position) and @clear.is_near(position, reach)
+}
+
+// Whether the strip at one edge is deeper than it was, and a position is beyond the clear part
+// there.
+pub fn Parts.has_grown_over(self, position: Int, edge: Edge, before: Int) -> Bool {
+  @strips.at(edge) > before
+    and if edge is :start { position < @clear.start } else { position >= @clear.end }
+}
+
 // `visible` is what's visible of each pane.
 pub fn parts_of(layout: Layout, visible: [Rect], axis: Axis) -> List<Parts> {
   proved require layout.shows_all(visible)

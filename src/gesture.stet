@@ -1,4 +1,5 @@
 // What the person is doing on one axis. It has at most one press, so at most one pane scrolls.
+import ./bars { strip }
 import ./geometry { Axis, Edge, Point }
 import ./heading { Heading }
 import ./hover { Candidate }
@@ -31,6 +32,12 @@ pub fn Gesture.reconsider(edit self, candidates: [Candidate], pointer: Point, wa
   }
 
   @press = judge(@press, candidates, @heading.toward, pointer, wander)
+}
+
+// Returns the zone whose pane is scrolling, or none if no wait is over.
+pub fn Gesture.scrolling_zone(self) -> Candidate? {
+  press = try @press
+  if press.stage is :scrolling(_) { press.target } else { none }
 }
 
 // Follows the pressed pane to its place in a new list, or ends the press if it's gone.
@@ -142,6 +149,7 @@ pub spec fn Gesture.is_scrolling(self) -> Bool { @press?.stage is some(:scrollin
 pub spec fn Gesture.fits(self, scene: Scene) -> Bool {
   if @press?.target is some(target) {
     scene.can_scroll(target.pane, target.edge)
+      and target.strip == strip(scene.layout, target.pane, scene.axis, target.edge)
       and (@is_scrolling() or @waits_for_first_choice(scene))
   } else {
     not (@heading.toward is some(edge) and scene.can_scroll_any(edge))

@@ -1,6 +1,6 @@
 // Which panes the pointer is in a position to scroll on one axis.
-import ./bars { clear_part, parts_of }
-import ./geometry { Axis, Edge, Point, Span }
+import ./bars { Parts, clear_part, frame_of, parts_of, strip }
+import ./geometry { Axis, Edge, Point }
 import ./hit_test { HitTest, is_beside }
 import ./layout { Layout, runs_outward }
 import ./scene { Scene, lists }
@@ -12,34 +12,55 @@ pub type Hover {
   pub readonly front: Size?,
   // The panes that the pointer is over, and in the clear part of.
   pub readonly over: List<Size>,
-  // The panes whose clear part the pointer has moved out of, and has been just outside ever since.
+  // The panes whose clear part the pointer has moved out of, and has been just outside ever since,
+  // along with those that are excused.
   pub readonly overshot: List<Size>,
-  // Both of those in turn, each from the inside out.
+  // The panes that count as overshot because a bar of their own came under the pointer as they
+  // scrolled. The pointer never moved out of them, so that only lasts while it's on their strips.
+  pub readonly excused: List<Size>,
+  // The panes that the pointer is over and then those that are overshot, each from the inside out.
   views: List<View>,
 }
 
-type View { pane: Size, clear: Span }
+type View { pane: Size, parts: Parts }
 
-// An edge zone that the pointer is in. The room is how far its pane can still scroll that way.
-pub data Candidate { pane: Size, edge: Edge, depth: Depth, room: Int }
+// What one Hover leaves to the next: the panes that may be overshot, and those that may stay
+// excused.
+pub data Trail { came_from: List<Size> = [], excused: List<Size> = [] }
 
-// Only the panes in came_from can be overshot.
+// An edge zone that the pointer is in. The room is how far its pane can still scroll that way,
+// and the strip is how deep the pane's own bars cover it there.
+pub data Candidate { pane: Size, edge: Edge, depth: Depth, room: Int, strip: Int }
+
+// `scrolling` is the zone of any pane that was scrolling, as it was before this change.
 pub fn Hover.new(
   layout: Layout,
   hit: HitTest,
   axis: Axis,
-  came_from: [Size],
+  trail: Trail,
+  scrolling: Candidate?,
   reach: Pixels,
 ) -> Hover {
   proved require hit.fits(layout)
 
   claim result.fits(layout, hit.pointer, axis, reach)
-  claim result.overshoots_from(came_from, layout, hit.pointer, axis, reach)
+  claim result.overshoots_from(trail, scrolling, layout, hit.pointer, axis, reach)
 
   HitTest { pointer, visible, front, .. } = hit
   position = pointer.along(axis)
   parts = parts_of(layout, visible, axis)
   over = hit.under.filter(pane => parts[pane].clear.has(position))
+
+  var excused = copy trail.excused
+  if scrolling is some(target)
+      and not trail.came_from.has(target.pane)
+      and parts[target.pane].has_grown_over(position, target.edge, target.strip) {
+    excused.push_unique(target.pane)
+  }
+
+  excused.retain(pane => hit.is_under[pane] and parts[pane].is_on_strip(position, reach))
+
+  came_from = trail.came_from + excused
   was_in = Set.of(came_from)
   var overshot = List<Size>()
   for pane in reverse 0..visible.size {
@@ -59,8 +80,26 @@ pub fn Hover.new(
     }
   }
 
-  views = (over + overshot).map(pane => View { pane, clear: parts[pane].clear })
-  Hover { front, over, overshot, views }
+  views = (over + overshot).map(pane => View { pane, parts: parts[pane] })
+  Hover { front, over, overshot, excused, views }
+}
+
+// A move may overshoot any pane that the pointer was over.
+pub fn Hover.trail_of_move(self) -> Trail {
+  Trail { came_from: @over + @overshot, excused: @excused }
+}
+
+// A pane that slides or shrinks from under a resting pointer hasn't been overshot.
+pub fn Hover.trail_at_rest(self) -> Trail {
+  Trail { came_from: @overshot.filter(pane => not @excused.has(pane)), excused: @excused }
+}
+
+// Follows the panes to their places in a new list, and drops those that are gone.
+pub fn Trail.renumbered(self, new_indexes: [Size?]) -> Trail {
+  Trail {
+    came_from: @came_from.filter_map(pane => new_indexes[pane]),
+    excused: @excused.filter_map(pane => new_indexes[pane]),
+  }
 }
 
 // Returns the zones that the pointer is in on one axis, in order of preference.
@@ -76,7 +115,7 @@ pub fn Hover.candidates(
   claim if @has_views_of(layout, axis) { scene.has_zones(result) }
 
   var found = List<Candidate>()
-  for at, View { pane, clear } in @views {
+  for at, View { pane, parts } in @views {
     invariant if @has_views_of(layout, axis) {
       scene.has_some_zones(found)
         and every done in 0..at {
@@ -90,27 +129,73 @@ pub fn Hover.candidates(
     }
 
     for edge in Edge.all {
-      depth = depth_in_zone(clear, edge, pointer.along(axis), zone) else continue
-      found.push(Candidate { pane, edge, depth, room: layout.panes[pane].range(axis).room(edge) })
+      depth = depth_in_zone(parts.clear, edge, pointer.along(axis), zone) else continue
+      room = layout.panes[pane].range(axis).room(edge)
+      found.push(Candidate { pane, edge, depth, room, strip: parts.strips.at(edge) })
     }
   }
 
   found
 }
 
-// Whether the overshot panes are those of came_from that the pointer is just outside.
+// Whether the excused and the overshot panes are just those that a trail leads to.
 pub spec fn Hover.overshoots_from(
   self,
-  came_from: [Size],
+  trail: Trail,
+  scrolling: Candidate?,
   layout: Layout,
   pointer: Point,
   axis: Axis,
   reach: Int,
 ) -> Bool {
   every pane: Size {
-    @overshot.has(pane)
-      == (came_from.has(pane) and is_just_outside(layout, @front, pane, pointer, axis, reach))
+    is_new = not trail.came_from.has(pane)
+      and scrolling is some(target)
+      and target.pane == pane
+      and has_bar_come(layout, pane, pointer, axis, target.edge, target.strip)
+    @excused.has(pane)
+      == ((trail.excused.has(pane) or is_new)
+        and is_on_own_strip(layout, @front, pane, pointer, axis, reach))
   }
+    and every pane: Size {
+      @overshot.has(pane)
+        == (@excused.has(pane)
+          or (trail.came_from.has(pane)
+            and is_just_outside(layout, @front, pane, pointer, axis, reach)))
+    }
+}
+
+// Whether a pane's strip at one edge is deeper than it was, and the pointer is short of its far
+// side.
+pub spec fn has_bar_come(
+  layout: Layout,
+  pane: Int,
+  pointer: Point,
+  axis: Axis,
+  edge: Edge,
+  before: Int,
+) -> Bool {
+  clear = clear_part(layout, pane, axis)
+  strip(layout, pane, axis, edge) > before
+    and if edge is :start {
+      pointer.along(axis) < clear.start
+    } else {
+      pointer.along(axis) >= clear.end
+    }
+}
+
+// Whether the pointer is over a pane, and only that pane's own bars keep it just outside.
+pub spec fn is_on_own_strip(
+  layout: Layout,
+  front: Size?,
+  pane: Int,
+  pointer: Point,
+  axis: Axis,
+  reach: Int,
+) -> Bool {
+  layout.surrounds(pane, front)
+    and frame_of(layout, pane, axis).is_near(pointer.along(axis), 0)
+    and is_just_outside(layout, front, pane, pointer, axis, reach)
 }
 
 // Whether the pointer is within reach of a pane and of its clear part, and is either beside the
@@ -161,6 +246,7 @@ pub spec fn Hover.fits(self, layout: Layout, pointer: Point, axis: Axis, reach: 
         == (layout.surrounds(pane, @front)
           and clear_part(layout, pane, axis).is_near(pointer.along(axis), 0))
     }
+    and every pane in @excused { @overshot.has(pane) }
     and every pane in @overshot { is_just_outside(layout, @front, pane, pointer, axis, reach) }
     and every pane: Size {
       if @reaches(pane) { is_near_clear_part(layout, pane, pointer, axis, reach) }
@@ -172,7 +258,7 @@ pub spec fn Hover.has_views_of(self, layout: Layout, axis: Axis) -> Bool {
   every view in @views {
     view.pane < layout.panes.size
       and @reaches(view.pane)
-      and clear_part(layout, view.pane, axis).is_span(view.clear)
+      and view.parts.fit(layout, view.pane, axis)
   }
     and every pane: Size {
       if @reaches(pane) {

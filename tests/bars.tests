@@ -206,3 +206,95 @@ test "a list in a bar is let go over a neighbor, in that bar or beside it" {
   var column = pick_up([page(), header(350), menu, other], 200, 200)
   expect column.go(310) == [1000, 0, 15, 0]
 }
+
+test "a scrolling page goes on when its header appears or grows under the pointer" {
+  before = each(
+    List<Pane>(),
+    [header(10)],
+    [bar("header", :top, -56, 56)],
+    [Pane { ..header(), bar: none }],
+  )
+  var column = pick_up([page()] + before, 400, 300)
+  expect column.visit([20]) == [990]
+  column.set_panes([column.panes()[0], header()])
+  expect column.tick()[0] == 980
+  column.set_panes(column.panes())
+  expect column.visit([21, -5]) == [970, 960]
+}
+
+test "one that's still waiting doesn't" {
+  var column = pick_up([page()], 400, 300, Settings { ..steady, dwell: 150ms })
+  expect column.visit([20]) == [1000]
+  column.set_panes([page(), header()])
+  for _ in 0..10 { expect column.tick()[0] == 1000 }
+  expect column.visit([10, 10, 10]) == [1000, 1000, 1000]
+}
+
+test "it keeps the time that it has built up" {
+  var column = pick_up([page()], 400, 300, Settings {})
+  _ = column.visit([0, 0, 0, 0, 0, 0])
+  var untouched = copy column
+  column.set_panes([column.panes()[0], header()])
+  for _ in 0..3 { expect column.tick()[0] == untouched.tick()[0] }
+}
+
+test "it only goes on within reach" {
+  (height, offset) = each((84, 980), (85, 990))
+  var column = pick_up([page()], 400, 300)
+  expect column.visit([20]) == [990]
+  column.set_panes([column.panes()[0], header(height)])
+  expect column.tick()[0] == offset
+}
+
+test "a scrolling list stops when the page's header appears, even along with its own" {
+  title = Pane { id: "title", parent: "list", rect: rect(100, 0, 300, 30), bar: :top }
+  var column = pick_up([page(), list(100)], 200, 200)
+  expect column.go(20) == [1000, 90]
+  column.set_panes(column.panes() + each(List<Pane>(), [title]) + [header()])
+  expect column.tick()[..2] == [1000, 90]
+}
+
+// A list from 100 to 400 that's scrolling up, and its title, which would end at 130.
+fn titled() -> List<Pane> {
+  [
+    page(),
+    Pane { ..list(100), rect: rect(100, 100, 300, 300) },
+    Pane { id: "title", parent: "list", rect: rect(100, 100, 300, 30), bar: :top },
+  ]
+}
+
+test "a scrolling list stops when its title only slides under the pointer" {
+  var column = pick_up(titled(), 200, 200)
+  expect column.go(135) == [1000, 90, 0]
+  var wheeled = copy column.drag
+  wheeled.set_offset("page", column.axis, 990)
+  if each(true, false) { column.drag = wheeled } else { column.drag.set_panes(wheeled.panes()) }
+  expect column.tick() == [990, 90, 0]
+}
+
+test "a list that slides away after its title came only goes on if the pointer moved out" {
+  (y, offset) = each((110, 70), (109, 70), (99, 60))
+  var column = pick_up(titled()[..2], 200, 200)
+  expect column.go(110) == [1000, 90]
+  column.set_panes(column.panes() + [titled()[2]])
+  expect column.tick() == [1000, 80, 0]
+  expect column.go(y) == [1000, 70, 0]
+  column.drag.set_offset("page", column.axis, 980)
+  expect column.tick() == [980, offset, 0]
+}
+
+test "a page that its header came over goes on when it loads more" {
+  var column = pick_up([Pane { ..page(), y: Range { offset: 15, max: 15 } }], 400, 300)
+  expect column.visit([20]) == [5]
+  column.set_panes([column.panes()[0], header()])
+  expect column.visit([20, 20]) == [0, 0]
+  column.set_panes([page(), header()])
+  expect column.tick()[0] == 990
+}
+
+test "a bar that comes from the other edge doesn't turn a page around" {
+  var column = pick_up([page()], 400, 300)
+  expect column.visit([20, 40]) == [990, 980]
+  column.set_panes([column.panes()[0], bar("sheet", :bottom, 30, 570)])
+  expect column.tick()[0] == 980
+}

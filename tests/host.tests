@@ -1,5 +1,6 @@
 // Runs generated drags over generated panes, beside a plain model of the caller's screen. The model
 // only applies the amounts that ticks return, and works out every position afresh.
+import arrays
 import edgescroll { Axis, Drag, Pane, Pin, Point, Range, Rect, Settings, Side, Spot }
 import random
 import ./helpers { at, turned }
@@ -345,14 +346,32 @@ test "a drag does the same on the other axis, wherever its panes are in the list
 
 // The rest follows "How it decides" in README.md, to say what each tick should scroll.
 
-// A press on one pane. It has no age until its wait is over.
-data Push { index: Int, direction: Int, near: Point, waited: Duration = 0s, age: Duration? = none }
-data Hand { direction: Int = 0, furthest: Int, push: Push? = none, overshot: List<Int> = [] }
+// A press on one pane. It has no age until its wait is over. `cover` is how deep the pane's own
+// bars were at that edge when the screen was last looked at.
+data Push {
+  index: Int,
+  direction: Int,
+  near: Point,
+  waited: Duration = 0s,
+  age: Duration? = none,
+  cover: Int = 0,
+}
+
+// The spared panes are those whose own bar came under the pointer as they scrolled.
+data Hand {
+  direction: Int = 0,
+  furthest: Int,
+  push: Push? = none,
+  overshot: List<Int> = [],
+  spared: List<Int> = [],
+}
+
 data Referee { settings: Settings, pointer: Point, hands: [Hand; 2] }
 
 // Returns the panes that the pointer could scroll, in order of preference.
 fn Referee.choices(self, screen: Screen, axis: Axis) -> List<Int> {
-  screen.over(@pointer, axis) + @hands[Int(axis)].overshot.sorted().reversed()
+  hand = @hands[Int(axis)]
+  screen.over(@pointer, axis) + (hand.overshot + hand.spared).sorted().reversed()
 }
 
 fn Referee.move_to(edit self, screen: Screen, pointer: Point) {
@@ -372,10 +391,53 @@ fn Referee.move_to(edit self, screen: Screen, pointer: Point) {
 
 fn Referee.look_at(edit self, screen: Screen) {
   for axis in Axis.all {
-    @hands[Int(axis)].overshot =
-      @hands[Int(axis)].overshot.filter(index => @is_just_outside(screen, index, axis))
+    spared = @spared(screen, axis)
+    @hands[Int(axis)].spared = spared
+    @hands[Int(axis)].overshot = @hands[Int(axis)].overshot.filter(
+      index => @is_just_outside(screen, index, axis) and not spared.has(index)
+    )
     @hands[Int(axis)].push = @next_push(screen, axis)
+      .map(push => Push { ..push, cover: screen.cover(push.index, axis, push.direction) })
   }
+}
+
+fn Referee.spared(self, screen: Screen, axis: Axis) -> List<Int> {
+  hand = @hands[Int(axis)]
+  var spared = copy hand.spared
+  if hand.push is some(push)
+      and push.age is not none
+      and push.index < screen.nodes.size
+      and not hand.overshot.has(push.index)
+      and screen.cover(push.index, axis, push.direction) > push.cover
+      and screen.is_on_strip([push.index], @pointer, axis, push.direction) {
+    spared.push_unique(push.index)
+  }
+
+  spared.filter(index => {
+    @is_just_outside(screen, index, axis)
+      and screen.chain(screen.front(@pointer)).has(index)
+      and not [-1, 1].any(
+        direction => screen.is_on_strip(screen.movers(index, axis)[1..], @pointer, axis, direction)
+      )
+  })
+}
+
+// Returns how far in from one of a pane's edges its own bars go.
+fn Screen.cover(self, index: Int, axis: Axis, direction: Int) -> Int {
+  first = @start(index, axis)
+  last = first + @track(index, axis).size - 1
+  depths = @bars([index], axis, direction).map(bar => {
+    if direction < 0 { @visible(bar, axis).1 - first + 1 } else { last - @visible(bar, axis).0 + 1 }
+  })
+
+  depths.max() else 0
+}
+
+fn Screen.is_on_strip(self, parents: [Int], pointer: Point, axis: Axis, direction: Int) -> Bool {
+  @bars(parents, axis, direction).any(bar => {
+    (first, last) = @visible(bar, axis)
+    if direction < 0 { pointer.along(axis) <= last } else { pointer.along(axis) >= first }
+  })
 }
 
 fn Referee.is_just_outside(self, screen: Screen, index: Int, axis: Axis) -> Bool {
@@ -503,6 +565,26 @@ fn Screen.alter(edit self, edit rng: random.Rng) {
   }
 }
 
+// Brings a bar to the edge that's being pressed, on that pane or one around it.
+fn Screen.add_bar(edit self, edit rng: random.Rng, referee: Referee) {
+  axis = Axis.all[rng.below(2)]
+  push = referee.hands[Int(axis)].push else return
+  around = @chain(push.index)
+  parent = if rng.below(2) == 0 { push.index } else { around[rng.below(around.size)] }
+  var tracks = arrays.map(@nodes[parent].tracks, track => Track {
+    place: 0,
+    size: track.size,
+    range: Range {},
+    is_pinned: true,
+  })
+
+  edit track = tracks[Int(axis)]
+  size = rng.below(70)
+  if push.direction > 0 { track.place = track.size - size }
+  track.size = size
+  @nodes.push(Node { parent, tracks, bar: Bar { axis, direction: push.direction } })
+}
+
 // Returns a point in or near an edge or a corner of a pane, or of its clear part.
 fn Screen.any_edge(self, edit rng: random.Rng) -> Point {
   index = rng.below(@nodes.size)
@@ -527,7 +609,7 @@ test "each tick scrolls what the README says, whatever happens" (seed: u64) {
   }
 
   for _ in 0..60 {
-    match rng.below(6) {
+    match rng.below(7) {
       0 | 1 => {
         screen.alter(edit rng)
         drag.set_panes(screen.panes())
@@ -538,6 +620,10 @@ test "each tick scrolls what the README says, whatever happens" (seed: u64) {
         edit range = screen.nodes[index].tracks[Int(axis)].range
         range.offset = range.min + rng.below(range.max - range.min + 1)
         drag.set_offset("{index}", axis, range.offset)
+      }
+      3 => {
+        screen.add_bar(edit rng, referee)
+        drag.set_panes(screen.panes())
       }
       else => {
         nudged = at(referee.pointer.x + rng.below(13) - 6, referee.pointer.y + rng.below(13) - 6)
