@@ -30,8 +30,28 @@ pub fn Parts.has_grown_over(self, position: Int, edge: Edge, before: Int) -> Boo
     and if edge is :start { position < @clear.start } else { position >= @clear.end }
 }
 
-// `visible` is what's visible of each pane.
-pub fn parts_of(layout: Layout, visible: [Rect], axis: Axis) -> List<Parts> {
+// The parts of every pane. With no bars they're just what's visible, so none are worked out.
+pub type Clearing { visible: [Rect], axis: Axis, parts: List<Parts>? }
+
+pub fn Clearing.new(layout: Layout, visible: [Rect], axis: Axis) -> Clearing {
+  proved require layout.shows_all(visible)
+
+  claim every pane in 0..layout.panes.size { result.of(pane).fit(layout, pane, axis) }
+
+  Clearing {
+    visible,
+    axis,
+    parts: if layout.has_bars { parts_of(layout, visible, axis) } else { none },
+  }
+}
+
+pub fn Clearing.of(self, pane: Size) -> Parts {
+  if @parts is some(parts) { return parts[pane] }
+  span = @visible[pane].along(@axis)
+  Parts { frame: span, strips: Strips {}, clear: span }
+}
+
+fn parts_of(layout: Layout, visible: [Rect], axis: Axis) -> List<Parts> {
   proved require layout.shows_all(visible)
 
   claim result.size == layout.panes.size

@@ -24,14 +24,14 @@ pub fn HitTest.new(layout: Layout, pointer: Point) -> HitTest {
   prove layout.is_in_front(front, pointer)
 
   under = layout.outward_from(front)
-  var is_under = List.filled(visible.size, false)
-  var is_on_its_bar = List.filled(visible.size, false)
-  for pane in under {
-    is_under[pane] = true
-    if layout.panes[pane].bar is not none and layout.parents[pane] is some(parent) {
-      is_on_its_bar[parent] = true
-    }
-  }
+  is_under = layout.marks(under)
+  is_on_its_bar = layout.marks(
+    under.filter_map(pane => if layout.has_bars and layout.panes[pane].bar is not none {
+      layout.parents[pane]
+    } else {
+      none
+    })
+  )
 
   // A pointer that went on into a neighbor was meant to, so it's only beside the panes inside the
   // front one, and those that share a parent with a bar that it's on.

@@ -1,5 +1,5 @@
 // Which panes the pointer is in a position to scroll on one axis.
-import ./bars { Parts, clear_part, frame_of, parts_of, strip }
+import ./bars { Clearing, Parts, clear_part, frame_of, strip }
 import ./geometry { Axis, Edge, Point }
 import ./hit_test { HitTest, is_beside }
 import ./layout { Layout, runs_outward }
@@ -48,20 +48,20 @@ pub fn Hover.new(
 
   HitTest { pointer, visible, front, .. } = hit
   position = pointer.along(axis)
-  parts = parts_of(layout, visible, axis)
-  over = hit.under.filter(pane => parts[pane].clear.has(position))
+  clearing = Clearing(layout, visible, axis)
+  over = hit.under.filter(pane => clearing.of(pane).clear.has(position))
 
   var excused = copy trail.excused
   if scrolling is some(target)
       and not trail.came_from.has(target.pane)
-      and parts[target.pane].has_grown_over(position, target.edge, target.strip) {
+      and clearing.of(target.pane).has_grown_over(position, target.edge, target.strip) {
     excused.push_unique(target.pane)
   }
 
-  excused.retain(pane => hit.is_under[pane] and parts[pane].is_on_strip(position, reach))
+  excused.retain(pane => hit.is_under[pane] and clearing.of(pane).is_on_strip(position, reach))
 
   came_from = trail.came_from + excused
-  was_in = Set.of(came_from)
+  was_in = layout.marks(came_from)
   var overshot = List<Size>()
   for pane in reverse 0..visible.size {
     invariant runs_outward(overshot) and every done in overshot { pane <= done < visible.size }
@@ -70,17 +70,15 @@ pub fn Hover.new(
         == (came_from.has(done) and is_just_outside(layout, front, done, pointer, axis, reach))
     }
 
-    clear = parts[pane].clear
+    if not was_in[pane] { continue }
+    clear = clearing.of(pane).clear
     is_outside = if hit.is_under[pane] { not clear.has(position) } else { hit.is_beside[pane] }
-    if is_outside
-        and visible[pane].is_near(pointer, reach)
-        and clear.is_near(position, reach)
-        and was_in.has(pane) {
+    if is_outside and visible[pane].is_near(pointer, reach) and clear.is_near(position, reach) {
       overshot.push(pane)
     }
   }
 
-  views = (over + overshot).map(pane => View { pane, parts: parts[pane] })
+  views = (over + overshot).map(pane => View { pane, parts: clearing.of(pane) })
   Hover { front, over, overshot, excused, views }
 }
 

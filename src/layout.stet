@@ -6,6 +6,7 @@ pub type Layout {
   pub readonly panes: List<Pane>,
   pub readonly parents: List<Size?>,
   pub readonly pins: List<Pin?>,
+  pub readonly has_bars: Bool,
   indexes: Map<Text, Size>,
 }
   claim @parents.size == @panes.size and @pins.size == @panes.size
@@ -21,6 +22,7 @@ pub type Layout {
   claim every index, pane in @panes {
     every axis: Axis { holds(@pins[index], axis) == is_pinned(pane, axis) }
   }
+  claim @has_bars or every pane in @panes { pane.bar is none }
 
 pub spec fn is_pinned(pane: Pane, axis: Axis) -> Bool {
   match axis {
@@ -85,7 +87,8 @@ pub fn Layout.new(panes: [Pane]) -> Layout fails BadPane {
     indexes[id] = index
   }
 
-  Layout { panes, parents, pins: panes.map(pane => pane.full_pin()), indexes }
+  pins = panes.map(pane => pane.full_pin())
+  Layout { panes, parents, pins, has_bars: panes.any(pane => pane.bar is not none), indexes }
 }
 
 pub fn Layout.find(self, id: Str) -> Size? { @indexes.get(id) }
@@ -110,6 +113,22 @@ pub fn Layout.outward_from(self, innermost: Size?) -> List<Size> {
   }
 
   chain
+}
+
+// Returns whether each pane is one of these.
+pub fn Layout.marks(self, chosen: [Size]) -> List<Bool> {
+  claim result.size == @panes.size
+    and every index, is_marked in result { is_marked == chosen.has(index) }
+
+  var marked = List.filled(@panes.size, false)
+  for at, pane in chosen {
+    invariant marked.size == @panes.size
+      and every index, is_marked in marked { is_marked == chosen[..at].has(index) }
+
+    marked[pane] = true
+  }
+
+  marked
 }
 
 // Returns whether each pane slides across the screen when one scrolls on this axis.
