@@ -74,8 +74,11 @@ pub type Drag {
   }
   // Only a move of the pointer overshoots a pane, which stays so while the pointer is just outside.
   // The one exception is a pane whose own bar comes under the pointer as it scrolls.
-  claim every pub method except [move_to] {
-    if (old self).is_settled() { @keeps_overshoots(old self) }
+  claim every pub method except [move_to, tick] {
+    if (old self).is_settled() {
+      @keeps_overshoots(:x, old self, (old @x).is_scrolling())
+        and @keeps_overshoots(:y, old self, (old @y).is_scrolling())
+    }
   }
 
 // Begins a drag. List the panes from back to front, so that each comes after its parent.
@@ -190,11 +193,25 @@ pub fn Drag.tick(edit self, elapsed: Duration) -> Step {
     if (old self).is_settled() { @presses_on(axis, time, old self) }
   }
 
+  // Overshoots last as they do through other calls. A pane whose wait ends in this tick is
+  // scrolling.
+  claim if (old self).is_settled() {
+    @keeps_overshoots(:x, old self, (old @x).scrolls_after(time, @settings.dwell))
+      and @keeps_overshoots(:y, old self, (old @y).scrolls_after(time, @settings.dwell))
+  }
+
   counted = elapsed.clamp(0s, @settings.max_tick)
   x = @x.advance(edit @layout, :x, counted, @settings)
   y = @y.advance(edit @layout, :y, counted, @settings)
+  prove @x.is_scrolling() == (old @x).scrolls_after(time, @settings.dwell)
+  prove @y.is_scrolling() == (old @y).scrolls_after(time, @settings.dwell)
+  prove every index, pane in @layout.panes { (old @layout).find(pane.id) == index }
   if x is not none or y is not none {
-    @reconsider(@x_hover.trail_at_rest(), @y_hover.trail_at_rest())
+    x_trail = @x_hover.trail_at_rest()
+    y_trail = @y_hover.trail_at_rest()
+    prove x_trail.rests(@x_hover, old @layout, @layout)
+    prove y_trail.rests(@y_hover, old @layout, @layout)
+    @reconsider(x_trail, y_trail)
   }
 
   Step { x, y, spot: @spot() }
@@ -256,10 +273,11 @@ pub fn Drag.set_panes(edit self, panes: [Pane]) fails BadPane {
   new_indexes = before.panes.map(pane => @layout.find(pane.id))
   @x.renumber(new_indexes)
   @y.renumber(new_indexes)
-  @reconsider(
-    @x_hover.trail_at_rest().renumbered(new_indexes),
-    @y_hover.trail_at_rest().renumbered(new_indexes),
-  )
+  x_trail = @x_hover.trail_at_rest().renumbered(new_indexes)
+  y_trail = @y_hover.trail_at_rest().renumbered(new_indexes)
+  prove x_trail.rests(@x_hover, before, @layout)
+  prove y_trail.rests(@y_hover, before, @layout)
+  @reconsider(x_trail, y_trail)
 }
 
 // Returns where a drop would land, or none if the pointer is over no pane.
@@ -380,24 +398,24 @@ spec fn Drag.overshoots_by_move(self, before: Drag) -> Bool {
 
 // Whether the overshot panes are those that were before, by id, and that the pointer is still just
 // outside. One that it never moved out of needs an excuse.
-spec fn Drag.keeps_overshoots(self, before: Drag) -> Bool {
-  every axis: Axis {
-    every index, pane in @layout.panes {
-      earlier = before.layout.find(pane.id)
-      was_left =
-        earlier is some(at) and before.has_overshot(axis, at) and not before.excuses(axis, at)
-      has_excuse =
-        earlier is some(at) and (before.excuses(axis, at) or @has_met_bar(axis, index, before, at))
-      @excuses(axis, index) == (has_excuse and not was_left and @is_on_own_strip(axis, index))
-        and @has_overshot(axis, index)
-          == (@excuses(axis, index) or (was_left and @is_just_outside(axis, index)))
-    }
+spec fn Drag.keeps_overshoots(self, axis: Axis, before: Drag, was_scrolling: Bool) -> Bool {
+  opaque
+
+  every index, pane in @layout.panes {
+    earlier = before.layout.find(pane.id)
+    was_left =
+      earlier is some(at) and before.has_overshot(axis, at) and not before.excuses(axis, at)
+    has_excuse = earlier is some(at)
+      and (before.excuses(axis, at) or (was_scrolling and @has_met_bar(axis, index, before, at)))
+    @excuses(axis, index) == (has_excuse and not was_left and @is_on_own_strip(axis, index))
+      and @has_overshot(axis, index)
+        == (@excuses(axis, index) or (was_left and @is_just_outside(axis, index)))
   }
 }
 
-// Whether a pane was scrolling toward an edge, where its own strip has grown over the pointer.
+// Whether a pane was pressed toward an edge where its own strip has now grown over the pointer.
 spec fn Drag.has_met_bar(self, axis: Axis, pane: Int, before: Drag, earlier: Int) -> Bool {
-  target = before.gesture(axis).scrolling_zone() else return false
+  target = before.gesture(axis).press?.target else return false
   depth = strip(before.layout, earlier, axis, target.edge)
   target.pane == earlier and has_bar_come(@layout, pane, @pointer, axis, target.edge, depth)
 }

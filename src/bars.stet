@@ -36,7 +36,13 @@ pub type Clearing { visible: [Rect], axis: Axis, parts: List<Parts>? }
 pub fn Clearing.new(layout: Layout, visible: [Rect], axis: Axis) -> Clearing {
   proved require layout.shows_all(visible)
 
-  claim every pane in 0..layout.panes.size { result.of(pane).fit(layout, pane, axis) }
+  claim result.fits(layout, axis)
+
+  prove every pane in 0..layout.panes.size {
+    if not layout.has_bars { is_all_clear(layout, pane, axis) }
+  } by {
+    clear_without_bars(layout, pane, axis)
+  }
 
   Clearing {
     visible,
@@ -149,6 +155,8 @@ pub spec fn frame_of(layout: Layout, index: Int, axis: Axis) -> Extent {
 }
 
 pub spec fn clear_part(layout: Layout, pane: Int, axis: Axis) -> Extent {
+  opaque
+
   frame_of(layout, pane, axis).meet(uncovered_part(layout, pane, axis))
 }
 
@@ -161,4 +169,38 @@ pub spec fn Parts.fit(self, layout: Layout, pane: Int, axis: Axis) -> Bool {
   @strips.fit(layout, pane, axis, layout.panes.size)
     and frame_of(layout, pane, axis).is_span(@frame)
     and clear_part(layout, pane, axis).is_span(@clear)
+}
+
+pub spec fn Clearing.fits(self, layout: Layout, axis: Axis) -> Bool {
+  @axis == axis
+    and layout.shows_all(@visible)
+    and if @parts is some(found) {
+      found.size == layout.panes.size
+        and every pane, parts in found { parts.fit(layout, pane, axis) }
+    } else {
+      every pane in 0..layout.panes.size { is_all_clear(layout, pane, axis) }
+    }
+}
+
+// Whether a pane has no strips, and all that's visible of it is clear.
+spec fn is_all_clear(layout: Layout, pane: Int, axis: Axis) -> Bool {
+  strip(layout, pane, axis, :start) == 0
+    and strip(layout, pane, axis, :end) == 0
+    and frame_of(layout, pane, axis) == layout.visible(pane, axis)
+    and clear_part(layout, pane, axis) == layout.visible(pane, axis)
+}
+
+proof fn clear_without_bars(layout: Layout, pane: Int, axis: Axis) {
+  require 0 <= pane < layout.panes.size
+
+  claim if not layout.has_bars { is_all_clear(layout, pane, axis) }
+  decreases pane
+
+  no_strip_without_bars(layout, pane, axis, :start, layout.panes.size)
+  no_strip_without_bars(layout, pane, axis, :end, layout.panes.size)
+  if layout.parents[pane] is some(parent) { clear_without_bars(layout, parent, axis) }
+}
+
+proof fn no_strip_without_bars(layout: Layout, pane: Int, axis: Axis, edge: Edge, count: Int) {
+  claim if not layout.has_bars { strip_among(layout, pane, axis, edge, count) == 0 }
 }

@@ -205,6 +205,11 @@ pub spec fn Gesture.is_due(self, edge: Edge, time: Duration, dwell: Duration) ->
   @press?.target.edge == edge and if @wait() is some(wait) { wait.so_far + time >= dwell }
 }
 
+// The same, toward either edge.
+pub spec fn Gesture.scrolls_after(self, time: Duration, dwell: Duration) -> Bool {
+  @is_due(:start, time, dwell) or @is_due(:end, time, dwell)
+}
+
 // Whether any wait began near the pointer.
 pub spec fn Gesture.is_at(self, pointer: Point, settings: Settings) -> Bool {
   if @wait() is some(wait) { is_close(pointer, wait.near, settings.wander) }

@@ -136,6 +136,17 @@ pub fn Hover.candidates(
   found
 }
 
+// Whether this is the trail that a resting pointer leaves, as the panes of one layout become those
+// of another that have the same ids.
+pub spec fn Trail.rests(self, hover: Hover, before: Layout, after: Layout) -> Bool {
+  every index, pane in after.panes {
+    earlier = before.find(pane.id)
+    @excused.has(index) == (earlier is some(at) and hover.excused.has(at))
+      and @came_from.has(index)
+        == (earlier is some(at) and hover.overshot.has(at) and not hover.excused.has(at))
+  }
+}
+
 // Whether the excused and the overshot panes are just those that a trail leads to.
 pub spec fn Hover.overshoots_from(
   self,
@@ -146,6 +157,8 @@ pub spec fn Hover.overshoots_from(
   axis: Axis,
   reach: Int,
 ) -> Bool {
+  opaque
+
   every pane: Size {
     is_new = not trail.came_from.has(pane)
       and scrolling is some(target)
@@ -244,7 +257,9 @@ pub spec fn Hover.fits(self, layout: Layout, pointer: Point, axis: Axis, reach: 
         == (layout.surrounds(pane, @front)
           and clear_part(layout, pane, axis).is_near(pointer.along(axis), 0))
     }
-    and every pane in @excused { @overshot.has(pane) }
+    and every pane in @excused {
+      @overshot.has(pane) and is_on_own_strip(layout, @front, pane, pointer, axis, reach)
+    }
     and every pane in @overshot { is_just_outside(layout, @front, pane, pointer, axis, reach) }
     and every pane: Size {
       if @reaches(pane) { is_near_clear_part(layout, pane, pointer, axis, reach) }
