@@ -64,6 +64,8 @@ pub type Drag {
   claim every method except [move_to] { @x.adds_no_intent(old @x) and @y.adds_no_intent(old @y) }
   claim every method except [move_to] { @pointer == old @pointer }
   claim every method except [set_panes] { @layout.has_same_tree(old @layout) }
+  // A pinned pane stays where it's pinned, and any other stays where it is in its parent's content.
+  claim every method except [set_panes] { @layout.keeps_places(old @layout) }
   claim every method { @settings == old @settings }
   claim every pub method {
     if (old self).is_settled() { @is_settled() }
@@ -426,7 +428,9 @@ spec fn Drag.is_on_own_strip(self, axis: Axis, pane: Int) -> Bool {
   is_on_own_strip(@layout, @hover(axis).front, pane, @pointer, axis, @settings.reach)
 }
 
-spec fn Drag.has_overshot(self, axis: Axis, pane: Int) -> Bool { @hover(axis).overshot.has(pane) }
+internal spec fn Drag.has_overshot(self, axis: Axis, pane: Int) -> Bool {
+  @hover(axis).overshot.has(pane)
+}
 
 spec fn Drag.is_just_outside(self, axis: Axis, pane: Int) -> Bool {
   is_just_outside(@layout, @hover(axis).front, pane, @pointer, axis, @settings.reach)

@@ -1,5 +1,6 @@
 // Laws about whole drags. This file is only here for its proofs, and users can't import it.
 import ./edgescroll { Axis, Drag, Pane, Period, Pointer, Scroll, Settings }
+import ./src/bars { bars_are_not_clear, is_on_bar_over }
 import ./src/geometry { Edge, Point }
 import ./src/gesture { Gesture, is_close }
 import ./src/layout { Layout }
@@ -122,6 +123,69 @@ spec fn carries(layout: Layout, outer_id: Str, inner_id: Str, axis: Axis) -> Boo
 spec fn offset_of(layout: Layout, id: Str, axis: Axis) -> Int {
   index = layout.find(id) else return 0
   layout.panes[index].range(axis).offset
+}
+
+// If the pointer is on a bar and hasn't overshot a pane that it covers, as at the start of a drag,
+// then no calls scroll that pane on the bar's axis for as long as the pointer stays on such bars.
+pub fn a_bar_shields_what_it_covers(
+  take drag: Drag,
+  axis: Axis,
+  id: Str,
+  calls: [Call],
+) -> ProofOnly<Bool> {
+  proved require drag.is_settled() and is_shielded(drag, axis, id)
+
+  claim result
+
+  spec var is_on_bar = true, has_scrolled = false
+  for call in calls {
+    invariant drag.is_settled() and not has_scrolled
+    invariant if is_on_bar { is_shielded(drag, axis, id) }
+
+    scroll = call_on_bar(edit drag, axis, id, call)
+    spec has_scrolled = has_scrolled or (is_on_bar and scroll is some(made) and made.pane == id)
+    spec is_on_bar = is_on_bar and is_covered(drag, axis, id)
+  }
+
+  proof_only(not has_scrolled)
+}
+
+// Makes one call, and returns what it scrolled on an axis.
+fn call_on_bar(edit drag: Drag, axis: Axis, id: Str, call: Call) -> Scroll? {
+  proved require drag.is_settled()
+
+  spec was_shielded = is_shielded(old drag, axis, id)
+
+  claim drag.is_settled()
+  claim if was_shielded and result is some(made) { made.pane != id }
+  claim if was_shielded and drag.tree().find(id) is some(now) { not drag.has_overshot(axis, now) }
+
+  spec pane = drag.tree().find(id) else 0
+  proof bars_are_not_clear(drag.tree(), pane, drag.position(), axis)
+  prove if was_shielded { not drag.scene(axis).hover.reaches(pane) }
+  prove if was_shielded { not drag.scene(axis).hover.excused.has(pane) }
+  prove if was_shielded and drag.gesture(axis).press is some(press) { press.target.pane != pane }
+
+  var scroll: Scroll? = none
+  match call {
+    :move_to(pointer) => drag.move_to(pointer)
+    :tick(elapsed) => scroll = drag.tick(elapsed).along(axis)
+    :set_offset(other, along, offset) => drag.set_offset(other, along, offset) catch _ {}
+    :set_panes(others) => drag.set_panes(others) catch _ {}
+  }
+
+  prove if drag.tree().find(id) is some(now) { drag.tree().panes[now].id == id }
+  scroll
+}
+
+spec fn is_covered(drag: Drag, axis: Axis, id: Str) -> Bool {
+  drag.tree().find(id) is some(pane) and is_on_bar_over(drag.tree(), pane, drag.position(), axis)
+}
+
+spec fn is_shielded(drag: Drag, axis: Axis, id: Str) -> Bool {
+  is_covered(drag, axis, id)
+    and drag.tree().find(id) is some(pane)
+    and not drag.has_overshot(axis, pane)
 }
 
 // Nothing scrolls toward an edge unless the pointer has lingered since it was last outside the

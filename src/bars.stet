@@ -1,5 +1,5 @@
 // What the bars leave clear of each pane, on one axis.
-import ./geometry { Axis, Edge, Rect, Span }
+import ./geometry { Axis, Edge, Point, Rect, Span }
 import ./layout { Extent, Layout, is_pinned }
 import ./pane { holds }
 
@@ -203,4 +203,60 @@ proof fn clear_without_bars(layout: Layout, pane: Int, axis: Axis) {
 
 proof fn no_strip_without_bars(layout: Layout, pane: Int, axis: Axis, edge: Edge, count: Int) {
   claim if not layout.has_bars { strip_among(layout, pane, axis, edge, count) == 0 }
+}
+
+// Whether a point is on a bar of this axis that belongs to a pane, or to one that slides it.
+pub spec fn is_on_bar_over(layout: Layout, pane: Int, point: Point, axis: Axis) -> Bool {
+  any bar in 0..layout.panes.size {
+    is_bar_over(layout, bar, pane, axis) and layout.is_near(bar, point, 0)
+  }
+}
+
+spec fn is_bar_over(layout: Layout, bar: Int, pane: Int, axis: Axis) -> Bool {
+  layout.panes.get(bar)?.bar is some(side)
+    and (axis is :x) == (side is :left | :right)
+    and layout.parents[bar] is some(parent)
+    and layout.carries(parent, pane, axis)
+}
+
+// No point of a bar is in the clear part of what it covers.
+pub proof fn bars_are_not_clear(layout: Layout, pane: Int, point: Point, axis: Axis) {
+  claim if is_on_bar_over(layout, pane, point, axis) {
+    not clear_part(layout, pane, axis).is_near(point.along(axis), 0)
+  }
+
+  prove every bar in 0..layout.panes.size {
+    if is_bar_over(layout, bar, pane, axis) and layout.is_near(bar, point, 0) {
+      not clear_part(layout, pane, axis).is_near(point.along(axis), 0)
+    }
+  } by {
+    if layout.parents[bar] is some(parent) {
+      strip_covers_bar(layout, bar, parent, axis, :start, layout.panes.size)
+      strip_covers_bar(layout, bar, parent, axis, :end, layout.panes.size)
+      strips_reach_inward(layout, parent, pane, axis)
+    }
+  }
+}
+
+proof fn strip_covers_bar(layout: Layout, bar: Int, pane: Int, axis: Axis, edge: Edge, count: Int) {
+  spec shown = layout.visible(bar, axis)
+  spec whole = layout.whole(pane, axis)
+
+  claim if bar < count and is_bar_of(layout, bar, pane, axis, edge) {
+    strip_among(layout, pane, axis, edge, count)
+      >= if edge is :start { shown.end - whole.start } else { whole.end - shown.start }
+  }
+}
+
+proof fn strips_reach_inward(layout: Layout, outer: Int, inner: Int, axis: Axis) {
+  claim if layout.slides(outer, inner, axis) {
+    uncovered_part(layout, outer, axis).start <= frame_of(layout, inner, axis).start
+      and frame_of(layout, inner, axis).end <= uncovered_part(layout, outer, axis).end
+  }
+
+  decreases max(inner, 0)
+
+  if 0 <= inner < layout.panes.size and layout.parents[inner] is some(parent) {
+    strips_reach_inward(layout, outer, parent, axis)
+  }
 }

@@ -70,7 +70,7 @@ pub fn Gesture.advance(
     room == 0 or @keeps_pace(moved, elapsed, old self, settings)
   }
 
-  claim layout.has_same_tree(old layout)
+  claim layout.has_same_tree(old layout) and layout.keeps_places(old layout)
   claim @press?.target == old @press?.target and if (old self).is_scrolling() { @is_scrolling() }
   claim if result is some(scroll) {
     layout.find(scroll.pane) is some(pane) and @presses(pane, edge_of(scroll)) and @is_scrolling()

@@ -169,7 +169,7 @@ pub fn Layout.scroll(edit self, scrolled: Size, axis: Axis, by: Int) {
   require scrolled < @panes.size
   require @panes[scrolled].range(axis).allows(@panes[scrolled].range(axis).offset + by)
 
-  claim @has_same_tree(old self)
+  claim @has_same_tree(old self) and @keeps_places(old self)
   claim every index, before in old @panes {
     is_changed_by(
       before,
@@ -181,6 +181,16 @@ pub fn Layout.scroll(edit self, scrolled: Size, axis: Axis, by: Int) {
   }
 
   for index, slides in @which_slide(scrolled, axis) {
+    invariant every at, before in old @panes {
+      is_changed_by(
+        before,
+        @panes[at],
+        axis,
+        0,
+        if at < index and @slides(scrolled, at, axis) { by } else { 0 },
+      )
+    }
+
     if slides { @panes[index].rect = @panes[index].rect.moved(axis, -by) }
   }
 
@@ -314,6 +324,24 @@ pub spec fn Layout.is_in_front(self, front: Size?, point: Point) -> Bool {
 // Whether two layouts have the same panes inside each other, with the same pins.
 pub spec fn Layout.has_same_tree(self, other: Layout) -> Bool {
   @parents == other.parents and @pins == other.pins and identical(@indexes, other.indexes)
+}
+
+// Where a pane is in its parent's viewport if it's pinned, and otherwise in its parent's content.
+// With no parent, it's where it is on the screen.
+spec fn Layout.place(self, index: Int, axis: Axis) -> Int {
+  pane = @panes.get(index) else return 0
+  start = @whole(index, axis).start
+  parent = @parents[index] else return start
+  start
+    - if is_pinned(pane, axis) { @whole(parent, axis).start } else { @panes[parent].origin(axis) }
+}
+
+pub spec fn Layout.keeps_places(self, before: Layout) -> Bool {
+  opaque
+
+  @panes.size == before.panes.size and every index in 0..@panes.size {
+    @place(index, :x) == before.place(index, :x) and @place(index, :y) == before.place(index, :y)
+  }
 }
 
 // Whether a pane has only scrolled and been carried along by these amounts, on one axis.
