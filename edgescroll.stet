@@ -113,7 +113,9 @@ pub fn Drag.move_to(edit self, pointer: Pointer) {
   claim @follows(old self)
 
   // It overshoots each pane whose clear part it was in, or had overshot, and is now just outside.
-  claim if (old self).is_settled() { @overshoots_by_move(old self) }
+  claim if (old self).is_settled() {
+    @overshoots_by_move(:x, old self) and @overshoots_by_move(:y, old self)
+  }
 
   // A clear move toward an edge always counts.
   claim every axis: Axis {
@@ -135,7 +137,12 @@ pub fn Drag.move_to(edit self, pointer: Pointer) {
   @pointer = pointer
   @x.heading.follow(pointer.x, @settings.jitter)
   @y.heading.follow(pointer.y, @settings.jitter)
-  @reconsider(@x_hover.trail_of_move(), @y_hover.trail_of_move())
+  x_trail = @x_hover.trail_of_move()
+  y_trail = @y_hover.trail_of_move()
+  spec midway = self
+  @reconsider(x_trail, y_trail)
+  proof moves(old self, midway, self, :x, x_trail)
+  proof moves(old self, midway, self, :y, y_trail)
 }
 
 // Scrolls for the time since the last tick. A negative time, from a clock that was set back, counts
@@ -211,9 +218,10 @@ pub fn Drag.tick(edit self, elapsed: Duration) -> Step {
   if x is not none or y is not none {
     x_trail = @x_hover.trail_at_rest()
     y_trail = @y_hover.trail_at_rest()
-    prove x_trail.rests(@x_hover, old @layout, @layout)
-    prove y_trail.rests(@y_hover, old @layout, @layout)
+    spec midway = self
     @reconsider(x_trail, y_trail)
+    proof rests(old self, midway, self, :x, x_trail, (old @x).scrolls_after(time, @settings.dwell))
+    proof rests(old self, midway, self, :y, y_trail, (old @y).scrolls_after(time, @settings.dwell))
   }
 
   Step { x, y, spot: @spot() }
@@ -255,7 +263,12 @@ pub fn Drag.set_offset(edit self, id: Str, axis: Axis, offset: Int) fails BadPan
   range = @layout.panes[index].range(axis)
   if not range.allows(offset) { fail BadPane { id, fault: :outside_range } }
   @layout.scroll(index, axis, offset - range.offset)
-  @reconsider(@x_hover.trail_at_rest(), @y_hover.trail_at_rest())
+  spec midway = self
+  x_trail = @x_hover.trail_at_rest()
+  y_trail = @y_hover.trail_at_rest()
+  @reconsider(x_trail, y_trail)
+  proof rests(old self, midway, self, :x, x_trail, (old @x).is_scrolling())
+  proof rests(old self, midway, self, :y, y_trail, (old @y).is_scrolling())
 }
 
 // Replaces the panes, after some have moved, grown, come or gone. One that keeps its id keeps its
@@ -275,11 +288,12 @@ pub fn Drag.set_panes(edit self, panes: [Pane]) fails BadPane {
   new_indexes = before.panes.map(pane => @layout.find(pane.id))
   @x.renumber(new_indexes)
   @y.renumber(new_indexes)
-  x_trail = @x_hover.trail_at_rest().renumbered(new_indexes)
-  y_trail = @y_hover.trail_at_rest().renumbered(new_indexes)
-  prove x_trail.rests(@x_hover, before, @layout)
-  prove y_trail.rests(@y_hover, before, @layout)
+  x_trail = @x_hover.trail_at_rest().renumbered(before, @layout)
+  y_trail = @y_hover.trail_at_rest().renumbered(before, @layout)
+  spec midway = self
   @reconsider(x_trail, y_trail)
+  proof rests(old self, midway, self, :x, x_trail, (old @x).is_scrolling())
+  proof rests(old self, midway, self, :y, y_trail, (old @y).is_scrolling())
 }
 
 // Returns where a drop would land, or none if the pointer is over no pane.
@@ -315,22 +329,7 @@ pub fn Drag.panes(self) -> [Pane] { @layout.panes }
 fn Drag.reconsider(edit self, x_trail: Trail, y_trail: Trail) {
   claim identical(@layout, old @layout) and @pointer == old @pointer
   claim @is_settled()
-  claim @x_hover.overshoots_from(
-    x_trail,
-    (old @x).scrolling_zone(),
-    @layout,
-    @pointer,
-    :x,
-    @settings.reach,
-  )
-  claim @y_hover.overshoots_from(
-    y_trail,
-    (old @y).scrolling_zone(),
-    @layout,
-    @pointer,
-    :y,
-    @settings.reach,
-  )
+  claim @overshoots_from(:x, x_trail, old self) and @overshoots_from(:y, y_trail, old self)
   claim @gains_at_most(0s, old self) and @follows(old self)
   claim every axis: Axis {
     @gesture(axis).keeps_wait((old self).gesture(axis), @scene(axis), @settings.wander)
@@ -388,14 +387,30 @@ spec fn Drag.gains_at_most(self, time: Duration, before: Drag) -> Bool {
     and @y.gains_at_most(time, before.y, @pointer, @settings)
 }
 
-spec fn Drag.overshoots_by_move(self, before: Drag) -> Bool {
-  every axis: Axis {
-    every pane in 0..@layout.panes.size {
-      @has_overshot(axis, pane)
-          == (before.hover(axis).reaches(pane) and @is_just_outside(axis, pane))
-        and @excuses(axis, pane) == (before.excuses(axis, pane) and @is_on_own_strip(axis, pane))
-    }
+spec fn Drag.overshoots_from(self, axis: Axis, trail: Trail, before: Drag) -> Bool {
+  scrolling = before.gesture(axis).scrolling_zone()
+  @hover(axis).overshoots_from(trail, scrolling, @layout, @pointer, axis, @settings.reach)
+}
+
+spec fn Drag.overshoots_by_move(self, axis: Axis, before: Drag) -> Bool {
+  opaque
+
+  every pane in 0..@layout.panes.size {
+    @has_overshot(axis, pane) == (before.hover(axis).reaches(pane) and @is_just_outside(axis, pane))
+      and @excuses(axis, pane) == (before.excuses(axis, pane) and @is_on_own_strip(axis, pane))
   }
+}
+
+// A move excuses no new pane, since one that's scrolling is on its trail already.
+proof fn moves(before: Drag, midway: Drag, after: Drag, axis: Axis, trail: Trail) {
+  require after.overshoots_from(axis, trail, midway)
+  require identical(midway.gesture(axis).press, before.gesture(axis).press)
+  require trail.excused == before.hover(axis).excused
+  require every pane: Size {
+    trail.came_from.has(pane) == before.hover(axis).reaches(pane)
+  }
+
+  claim if before.is_settled() { after.overshoots_by_move(axis, before) }
 }
 
 // Whether the overshot panes are those that were before, by id, and that the pointer is still just
@@ -413,6 +428,27 @@ spec fn Drag.keeps_overshoots(self, axis: Axis, before: Drag, was_scrolling: Boo
       and @has_overshot(axis, index)
         == (@excuses(axis, index) or (was_left and @is_just_outside(axis, index)))
   }
+}
+
+// A call that doesn't move the pointer keeps its overshoots. `midway` is the drag when the panes
+// have changed and nothing has been reconsidered.
+proof fn rests(
+  before: Drag,
+  midway: Drag,
+  after: Drag,
+  axis: Axis,
+  trail: Trail,
+  was_scrolling: Bool,
+) {
+  spec pressed = before.gesture(axis).by_id(before.layout, after.layout).press?.target
+
+  require after.overshoots_from(axis, trail, midway)
+  require trail.rests(before.hover(axis), before.layout, after.layout)
+  require if before.is_settled() {
+    midway.gesture(axis).scrolling_zone() == if was_scrolling { pressed } else { none }
+  }
+
+  claim if before.is_settled() { after.keeps_overshoots(axis, before, was_scrolling) }
 }
 
 // Whether a pane was pressed toward an edge where its own strip has now grown over the pointer.

@@ -2,7 +2,7 @@
 import ./edgescroll { Axis, Drag, Pane, Period, Pointer, Scroll, Settings }
 import ./src/bars { bars_are_not_clear, is_on_bar_over }
 import ./src/geometry { Edge, Point }
-import ./src/gesture { Gesture, is_close }
+import ./src/gesture { Gesture, content_shift, is_close }
 import ./src/layout { Layout }
 import ./src/settings { counted_time }
 
@@ -84,7 +84,14 @@ pub fn content_positions_add_up(
         pointer = next
       }
       :tick(elapsed) => {
+        spec before = drag.tree()
         step = drag.tick(elapsed)
+        prove if given.find(id) is some(index) {
+          drag.panes()[index].origin(axis)
+            == before.panes[index].origin(axis)
+              - content_shift(before, index, axis, step.along(axis))
+        }
+
         spec scrolled += if step.along(axis) is some(scroll)
             and carries(given, scroll.pane, id, axis) {
           scroll.by
@@ -94,7 +101,14 @@ pub fn content_positions_add_up(
       }
       :set_offset(other, along, offset) => {
         spec by = offset - offset_of(drag.tree(), other, along)
+        spec before = drag.tree()
         drag.set_offset(other, along, offset) catch _ { continue }
+        prove if given.find(id) is some(index) and before.find(other) is some(outer) {
+          drag.panes()[index].origin(axis)
+            == before.panes[index].origin(axis)
+              - if along == axis and before.carries(outer, index, axis) { by } else { 0 }
+        }
+
         spec scrolled += if along == axis and carries(given, other, id, axis) { by } else { 0 }
       }
       :set_panes(others) => {

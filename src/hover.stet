@@ -84,20 +84,34 @@ pub fn Hover.new(
 
 // A move may overshoot any pane that the pointer was over.
 pub fn Hover.trail_of_move(self) -> Trail {
+  claim every pane: Size { result.came_from.has(pane) == @reaches(pane) }
+
   Trail { came_from: @over + @overshot, excused: @excused }
 }
 
 // A pane that slides or shrinks from under a resting pointer hasn't been overshot.
 pub fn Hover.trail_at_rest(self) -> Trail {
+  claim every pane: Size {
+    result.came_from.has(pane) == (@overshot.has(pane) and not @excused.has(pane))
+  }
+
   Trail { came_from: @overshot.filter(pane => not @excused.has(pane)), excused: @excused }
 }
 
 // Follows the panes to their places in a new list, and drops those that are gone.
-pub fn Trail.renumbered(self, new_indexes: [Size?]) -> Trail {
+pub fn Trail.renumbered(self, before: Layout, after: Layout) -> Trail {
   Trail {
-    came_from: @came_from.filter_map(pane => new_indexes[pane]),
-    excused: @excused.filter_map(pane => new_indexes[pane]),
+    came_from: renumber(@came_from, before, after),
+    excused: renumber(@excused, before, after),
   }
+}
+
+fn renumber(panes: [Size], before: Layout, after: Layout) -> List<Size> {
+  claim every index, pane in after.panes {
+    result.has(index) == (before.find(pane.id) is some(at) and panes.has(at))
+  }
+
+  panes.filter_map(pane => after.find(before.panes[pane].id))
 }
 
 // Returns the zones that the pointer is in on one axis, in order of preference.

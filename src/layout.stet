@@ -323,7 +323,9 @@ pub spec fn Layout.is_in_front(self, front: Size?, point: Point) -> Bool {
 
 // Whether two layouts have the same panes inside each other, with the same pins.
 pub spec fn Layout.has_same_tree(self, other: Layout) -> Bool {
-  @parents == other.parents and @pins == other.pins and identical(@indexes, other.indexes)
+  identical(@parents, other.parents)
+    and identical(@pins, other.pins)
+    and identical(@indexes, other.indexes)
 }
 
 // Where a pane is in its parent's viewport if it's pinned, and otherwise in its parent's content.
