@@ -142,7 +142,7 @@ pub fn Drag.move_to(edit self, pointer: Pointer) {
   spec midway = self
   @reconsider(x_trail, y_trail)
   proof moves(old self, midway, self, :x, x_trail)
-  proof moves(old self, midway, self, :y, y_trail)
+  proof moves(old self, midway, self, :y, y_trail)  // The same reasoning holds on both axes.
 }
 
 // Scrolls for the time since the last tick. A negative time, from a clock that was set back, counts

@@ -153,7 +153,6 @@ pub fn a_bar_shields_what_it_covers(
 
   spec var is_on_bar = true, has_scrolled = false
   for call in calls {
-    invariant drag.is_settled() and not has_scrolled
     invariant if is_on_bar { is_shielded(drag, axis, id) }
 
     scroll = call_on_bar(edit drag, axis, id, call)

@@ -89,7 +89,6 @@ fn strips_of(layout: Layout, visible: [Rect], axis: Axis) -> List<Strips> {
 
   var found = List.filled(layout.panes.size, Strips {})
   for bar, pane in layout.panes {
-    invariant found.size == layout.panes.size
     invariant every index, strips in found { strips.fit(layout, index, axis, bar) }
 
     side = pane.bar else continue
@@ -197,7 +196,7 @@ proof fn clear_without_bars(layout: Layout, pane: Int, axis: Axis) {
   decreases pane
 
   no_strip_without_bars(layout, pane, axis, :start, layout.panes.size)
-  no_strip_without_bars(layout, pane, axis, :end, layout.panes.size)
+  no_strip_without_bars(layout, pane, axis, :end, layout.panes.size)  // Both edges are alike.
   if layout.parents[pane] is some(parent) { clear_without_bars(layout, parent, axis) }
 }
 

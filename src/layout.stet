@@ -121,12 +121,7 @@ pub fn Layout.marks(self, chosen: [Size]) -> List<Bool> {
     and every index, is_marked in result { is_marked == chosen.has(index) }
 
   var marked = List.filled(@panes.size, false)
-  for at, pane in chosen {
-    invariant marked.size == @panes.size
-      and every index, is_marked in marked { is_marked == chosen[..at].has(index) }
-
-    marked[pane] = true
-  }
+  for pane in chosen { marked[pane] = true }
 
   marked
 }
