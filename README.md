@@ -41,9 +41,47 @@ List the panes from back to front, so that each comes after its parent. A `rect`
 
 A `Range` has an `offset`, a `min` and a `max`, which are 0 unless you give them. `min` can be negative, as for right-to-left text.
 
-List a toolbar or a dialog as a pane with no range, and it shields what's behind it, apart from its own parents. A pane moves with its parent's content, so don't give one that stays put a parent that scrolls. Zones don't move out from behind it, so if a bar covers a pane's edge, leave that strip out of the pane's `rect`.
+List a dialog as a pane with no range, and it shields what's behind it, apart from its own parents.
 
 Every position that you give is a whole number of pixels, within 10^12 of 0. A pane that makes no sense fails with a `BadPane` that names it, and the drag stays as it was. A pointer beyond 10^12, or a setting outside its range, is a bug in the caller, and panics.
+
+## Fixed headers and frozen columns
+A pane moves with its parent's content, unless you give it a `pin` of `:x`, `:y` or `:both`. On a pinned axis it stays put, with everything in it, when its parent scrolls. It still goes wherever its parent's viewport does.
+
+To move its parent's edge zone out from behind it too, make it a `bar` of the `:top`, `:bottom`, `:left` or `:right` edge, which also pins it on that edge's axis. List a bar after the panes that slide behind it, and leave its parent's `rect` and ranges as they are. A pinned pane or a bar with no parent is refused as `:pinned_without_parent`.
+
+```stet
+import ui/edgescroll { Drag, Pane, Point, Range, Rect }
+
+fn main() {
+  window = Rect { left: 0, top: 0, width: 800, height: 600 }
+  column = Rect { left: 0, top: -1000, width: 200, height: 5600 }
+  header = Rect { left: 0, top: 0, width: 800, height: 56 }
+  panes = [
+    Pane { id: "table", rect: window, x: Range { max: 900 }, y: Range { offset: 1000, max: 5000 } },
+    // A frozen column stays at the left, and goes up and down with the rows.
+    Pane { id: "names", parent: "table", rect: column, bar: :left },
+    // A fixed header stays put on both axes.
+    Pane { id: "header", parent: "table", rect: header, bar: :top, pin: :both },
+  ]
+
+  var drag = Drag(panes, Point { x: 100, y: 300 })
+  for y in [60, 20] {
+    drag.move_to(Point { x: 100, y })
+    for _ in 0..3 { _ = drag.tick(100ms) }
+    offset = drag.panes()[0].y.offset
+    if drag.spot() is some(spot) {
+      Console.print("table at {offset}, drop in {spot.pane} at y = {spot.point.y}")
+    }
+  }
+}
+```
+```text
+table at 978, drop in names at y = 1038
+table at 830, drop in header at y = 20
+```
+
+A bar covers a *strip* right across its parent, from its edge to the far side of what's visible of the bar. On each axis, a pane's *clear part* is what's visible of it, less the strips of its own bars and of the bars of every pane whose scrolling slides it on that axis.
 
 ## Calls
 | Call | What it does |
@@ -60,15 +98,17 @@ Every position that you give is a whole number of pixels, within 10^12 of 0. A p
 ## How it decides
 Each axis is judged separately.
 - **Pressing or passing.** A pane starts to scroll when the pointer is in its edge zone, last moved toward that edge, and has lingered there. Sweeping along an edge, or coming in over one, scrolls nothing.
-- **Which pane.** It's the innermost one under the pointer that has the pointer in a zone and has room to scroll. Failing that, it's one that the pointer has overshot. Zones lie along the edges of what a pane's parents don't cut off.
-- **Overshooting.** A pane is overshot when the pointer moves out of it, but not when it slides or shrinks from under the pointer. That lasts while the pointer is within `reach` and isn't over a neighbor, which is any pane but those around it.
+- **Which pane.** It's the innermost one under the pointer that has the pointer in a zone and has room to scroll. Failing that, it's one that the pointer has overshot. Zones lie along the edges of a pane's clear part.
+- **Overshooting.** A pane is overshot when the pointer moves out of it, but not when it slides or shrinks from under the pointer. That lasts while the pointer is within `reach` and isn't over a neighbor, which is any pane but those around it, their other bars and what's in those bars.
+- **Going onto a bar.** Beyond its clear part on an axis, a pane only scrolls on that axis as an overshot one, at full depth. The pointer has to have moved out of the clear part, and stayed within `reach` of it. A bar's parent scrolls on the other axis as usual.
+- **A bar that comes under the pointer** doesn't overshoot anything. But if a pane is scrolling toward an edge, and its own bar appears or grows there, it goes on as overshot, within `reach`. Until the pointer moves out of that pane, this only lasts while it's over the pane and on no outer pane's strip.
 - **Keeping on.** A pane keeps scrolling while the pointer is in its zone or has overshot it, even if an inner one slides underneath. Easing off only slows it.
 - **Speed** rises with the square of the depth in the zone, and steadily with time. Fractions of a pixel carry over, so a steady press goes as far at any frame rate, if no tick is longer than `max_tick`.
 - **Handing over.** At the end of its range, the next pane that also has the pointer in its zone takes over, on the next tick and from the lowest speed.
 
 | Setting | Default | Meaning |
 |-|-|-|
-| `zone` | 48 | The width of an edge zone, up to a third of what's visible of the pane. |
+| `zone` | 48 | The width of an edge zone, up to a third of the pane's clear part. |
 | `reach` | 64 | How far the pointer may overshoot a pane and still scroll it. |
 | `jitter` | 4 | A move has to be longer than this to have a direction. |
 | `wander`, `dwell` | 24, 150ms | To linger is to stay within `wander` of one point for `dwell`. |
@@ -85,7 +125,8 @@ These hold on both axes, for any settings and for every call that returns. The l
 - Nothing scrolls toward an edge until the pointer has moved that way by more than `jitter`, wherever the drag began and however the panes change.
 - Nor does it unless the pointer has lingered since it was last outside the zones of all the panes that could scroll that way. That a wait in one pane's zone doesn't count toward another's is only tested.
 - A pane only scrolls while the pointer is in its zone, or has overshot it by no more than `reach`. A tick never covers more than `max_speed` would, rounded up to a pixel.
-- The overshot panes are just those that "Overshooting" describes, however the panes change.
+- The overshot panes are just those that "Overshooting" and the two rules about bars describe, however the panes change.
+- Say that the pointer is on a bar, and hasn't overshot the bar's parent or a pane that the parent slides, as when the drag begins there. Then no calls scroll that pane on the bar's axis while the pointer stays on the bar.
 
 **When something does**
 - If no pane is scrolling on an axis, and the pointer makes one move of more than twice `jitter` toward an edge and holds still in a zone, then after `dwell` the pane that "Which pane" names scrolls at `min_speed` or more until it's at its end.
@@ -97,10 +138,11 @@ Those three stop where the pointer is no longer in the pane's zone, as when the 
 **Where things are**
 - A tick changes at most one pane's offset on each axis. It names that pane, and changes it by just the amount that it reports. A move changes none, and `set_offset` changes just the one that it's given.
 - Every offset is always within its range.
-- After any series of calls, the pointer's place in a pane's content is where it would be in the panes that you last gave, plus every pixel that this pane and those around it have scrolled since, by ticks or by `set_offset`.
+- After any series of calls, the pointer's place in a pane's content is where it would be in the panes that you last gave, plus every pixel that this pane and those that slide it have scrolled since, by ticks or by `set_offset`.
+- Only `set_panes` moves a pane within its parent's viewport on a pinned axis, or within its parent's content on any other.
 - A `spot` has that same position, in the frontmost pane that's visible at the pointer. It's none only if no pane is visible there.
 - A call is refused just when its panes make no sense, or its id or offset is wrong, and then it changes nothing. Which fault it names is only tested.
 
-How speed builds between its two limits is also only tested. Generated drags, with generated settings, are compared with a model of the screen, with a model of "How it decides", and with their own mirror images.
+How speed builds between its two limits is also only tested. Generated drags, with generated settings, pins and bars, are compared with a model of the screen, with a model of "How it decides", and with their own mirror images.
 
 No proof rules out a panic. Indexes and overflow are checked at run time, and a test tries the largest numbers that are allowed.

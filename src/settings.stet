@@ -5,7 +5,7 @@ pub type PixelsPerSecond = Int where 1 <= it <= 1_000_000_000
 pub type Period = Duration where 0s <= it <= 10m
 
 pub data Settings {
-  // The width of an edge zone. In a small pane it's a third of what's visible.
+  // The width of an edge zone. In a small pane it's a third of what's clear.
   zone: Pixels = 48,
   // How far the pointer may go out of a pane and still scroll it.
   reach: Pixels = 64,
