@@ -298,3 +298,21 @@ test "a bar that comes from the other edge doesn't turn a page around" {
   column.set_panes([column.panes()[0], bar("sheet", :bottom, 30, 570)])
   expect column.tick()[0] == 980
 }
+
+test "a list stops if it's moved aside, even just as its title comes" {
+  var column = pick_up(titled()[..2], 110, 200)
+  expect column.go(110) == [1000, 90]
+  var panes = column.panes() + [titled()[2]]
+  if each(true, false) { column.set_panes(panes) }
+  for edit pane in panes[1..] { pane.rect.left += 20 }
+  column.set_panes(panes)
+  expect column.tick() == [1000, 90, 0]
+}
+
+test "a list that its title came over stops when the page's strip does too" {
+  var column = pick_up(titled()[..2], 200, 200)
+  expect column.go(110) == [1000, 90]
+  column.set_panes(column.panes() + [titled()[2]])
+  column.set_panes(column.panes() + [Pane { ..header(), rect: rect(0, 0, 50, 120) }])
+  expect column.tick() == [1000, 90, 0, 0]
+}
