@@ -316,3 +316,11 @@ test "a list that its title came over stops when the page's strip does too" {
   column.set_panes(column.panes() + [Pane { ..header(), rect: rect(0, 0, 50, 120) }])
   expect column.tick() == [1000, 90, 0, 0]
 }
+
+test "bars work with the largest numbers" {
+  far = 1_000_000_000_000
+  window = Pane { ..page(), rect: rect(0, -far, 800, far), y: Range { min: -far, max: far } }
+  var column =
+    pick_up([window, bar("top", :top, -far, far - 200), bar("end", :bottom, -50, far)], 400, -125)
+  expect column.visit([-210, -40, -far, far]) == [-10, 0, 0, 0]
+}

@@ -1,6 +1,5 @@
 // Runs generated drags over generated panes, beside a plain model of the caller's screen. The model
 // only applies the amounts that ticks return, and works out every position afresh.
-import arrays
 import edgescroll { Axis, Drag, Pane, Pin, Point, Range, Rect, Settings, Side, Spot }
 import random
 import ./helpers { at, turned }
@@ -571,12 +570,10 @@ fn Screen.add_bar(edit self, edit rng: random.Rng, referee: Referee) {
   push = referee.hands[Int(axis)].push else return
   around = @chain(push.index)
   parent = if rng.below(2) == 0 { push.index } else { around[rng.below(around.size)] }
-  var tracks = arrays.map(@nodes[parent].tracks, track => Track {
-    place: 0,
-    size: track.size,
-    range: Range {},
-    is_pinned: true,
-  })
+  var tracks = copy @nodes[parent].tracks
+  for edit across in tracks {
+    across = Track { place: 0, size: across.size, range: Range {}, is_pinned: true }
+  }
 
   edit track = tracks[Int(axis)]
   size = rng.below(70)
