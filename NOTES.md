@@ -1,9 +1,7 @@
 # Notes
 
 ## Open questions
-- **Should a pane that only a new bar made overshot go on once it slides from under the pointer?** The ticket has it go on "within `reach`", but rule 7 says that a pane I'm not over only scrolls if I moved out of it. Here it stops. So it does if an outer pane's bar then comes over the pointer, by rule 8.
-- **Is the rest of the content a neighbor to a bar?** The ticket only speaks of going onto a bar. Here a list in a bar is let go when the pointer moves into a pane beside that bar, as any list is. The alternative would have a sidebar scroll while someone aims at the list next to it.
-- **How far onto a bar does a pane that it hides still scroll on the other axis?** Here it's while the pointer is within `reach` of the pane, counting the hidden part. The alternative is to measure from its clear part on both axes, for every pane but the bar's parent.
+- **What does a grid do at an end of its range that isn't on a row boundary?** The ticket only has it stop on boundaries, but rule 6 says that a pane gets to its end. Here the end counts as a boundary, so the last step is a part of a row, and comes when smooth scrolling would have got there. The top row is then cut. A caller who doesn't want that can pad the range to a whole row.
 
 ## What must always hold
 1. If I pick something up near an edge, nothing scrolls until I move toward that edge.
@@ -15,9 +13,12 @@
 7. A pane that I'm not over only scrolls if I moved out of it myself.
 8. While I'm on a bar, what it covers never scrolls toward it, unless I moved out of that content, or the bar arrived while its parent was scrolling.
 9. A pinned pane stays where it's pinned, and what I drop lands where I'm pointing, on it or beside it.
+10. While I press, a grid steps from row to row, or to its end, and is never a whole row behind where smooth scrolling would have it, nor ahead.
+11. A pane with no row size scrolls smoothly, by every whole pixel that it has earned.
 
 ## Other rules
-- A tick with a negative time scrolls nothing, and isn't an error, since clocks do get set back.
+- A tick with a negative time counts as one of no time, and isn't an error, since clocks do get set back.
+- A tick of no time earns nothing. It only scrolls if a recorded offset or replaced panes have brought a boundary within what a pane had saved.
 - When a pane reaches its end partway through a tick, the rest of that tick is dropped.
 - A pane with fewer than three pixels clear on an axis has no edge zones on that axis.
 - If a pane has stopped at its end and its range then grows, it goes on after another `dwell`, provided that the pointer's last move was toward that edge.
@@ -31,3 +32,6 @@
 - A pane that the pointer has left, by any side, stays overshot when a bar comes under the pointer.
 - A bar moves the zones of its parent's content even if the parent has no range.
 - A bar appears or grows when its strip gets deeper, measured from its parent's edge, whether by `set_panes` or by scrolling into view. That only keeps a pane going if it's scrolling toward that bar.
+- A list in a bar is let go when the pointer moves into a pane beside that bar, as any list is.
+- A pane that a bar hides still scrolls on the other axis while the pointer is within `reach` of it, counting the hidden part.
+- A row size is checked even on an axis that has no range.
