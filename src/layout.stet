@@ -59,6 +59,8 @@ spec fn has_fair_numbers(pane: Pane) -> Bool {
     and max(max(pane.rect.left, pane.rect.top), max(pane.x.max, pane.y.max)) <= limit
     and 0 <= pane.rect.width <= limit
     and 0 <= pane.rect.height <= limit
+    and 1 <= pane.x.row_size <= limit
+    and 1 <= pane.y.row_size <= limit
 }
 
 spec fn is_listed_before(panes: [Pane], index: Int, id: Str) -> Bool {

@@ -2,7 +2,13 @@
 import ./geometry { Axis, Edge, Point, Rect, Side, is_coordinate, max_coordinate }
 
 // How far a pane is scrolled on one axis, and how far it may be. The default doesn't scroll.
-pub data Range { offset: Int = 0, min: Int = 0, max: Int = 0 }
+pub data Range {
+  offset: Int = 0,
+  min: Int = 0,
+  max: Int = 0,
+  // The height of a row or the width of a column. Its multiples are the row boundaries.
+  row_size: Int = 1,
+}
 
 pub fn Range.allows(self, offset: Int) -> Bool { @min <= offset <= @max }
 
@@ -68,6 +74,7 @@ pub type Fault =
   | outside_range
   | too_large
   | pinned_without_parent
+  | row_size_below_one
 
 pub data BadPane { id: Text, fault: Fault }
 
@@ -81,6 +88,7 @@ BadPane is Shown {
       :outside_range => "pane {@id} has an offset outside its range"
       :too_large => "pane {@id} has a number further than {max_coordinate} from 0"
       :pinned_without_parent => "pane {@id} is pinned or is a bar, but has no parent"
+      :row_size_below_one => "pane {@id} has a row size below 1"
     }
   }
 }
@@ -89,6 +97,8 @@ BadPane is Shown {
 internal fn Pane.fault(self) -> Fault? {
   numbers = [@rect.left, @rect.top, @rect.width, @rect.height, @x.min, @x.max, @y.min, @y.max]
   if not numbers.all(is_coordinate) { return :too_large }
+  if max(@x.row_size, @y.row_size) > max_coordinate { return :too_large }
+  if min(@x.row_size, @y.row_size) < 1 { return :row_size_below_one }
   if @rect.width < 0 or @rect.height < 0 { return :negative_size }
   if not @x.allows(@x.offset) or not @y.allows(@y.offset) { return :outside_range }
   if @parent is none and @full_pin() is not none { return :pinned_without_parent }

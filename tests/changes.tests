@@ -113,4 +113,5 @@ expect Fault.all.map(fault => "{BadPane { id: "list", fault }}") == [
   "pane list has an offset outside its range",
   "pane list has a number further than 1000000000000 from 0",
   "pane list is pinned or is a bar, but has no parent",
+  "pane list has a row size below 1",
 ]
