@@ -50,7 +50,7 @@ pub fn Gesture.renumber(edit self, new_indexes: [Size?]) {
   }
 }
 
-// Lets time pass, and scrolls the pane that's pressed as far as its range allows.
+// Lets time pass, and scrolls the pane that's pressed as far as its rows and its range allow.
 pub fn Gesture.advance(
   edit self,
   edit layout: Layout,
@@ -93,7 +93,9 @@ pub fn Gesture.advance(
   edit press = try @press
   target = press.target
   range = layout.panes[target.pane].range(axis)
-  by = target.edge.sign * min(press.advance(elapsed, settings), range.room(target.edge))
+  earned = press.advance(elapsed, settings)
+  :scrolling(motion) = edit press.stage else return none
+  by = target.edge.sign * motion.spend(earned, range, target.edge)
   if by == 0 { return none }
   layout.scroll(target.pane, axis, by)
   Scroll { pane: layout.panes[target.pane].id, by, offset: range.offset + by }

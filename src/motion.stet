@@ -3,6 +3,8 @@
 //   min_speed + (max_speed - min_speed) * (depth / zone width)^2 * min(t / ramp, 1)
 //
 // A tick covers the area under that curve, so the distance doesn't depend on the frame rate.
+import ./geometry { Edge }
+import ./pane { Range }
 import ./settings { Period, Settings }
 import ./zone { Depth }
 
@@ -12,11 +14,16 @@ const micropixels_per_pixel = 1_000_000
 type Fraction = Int where 0 <= it < micropixels_per_pixel
 
 // One pane's unbroken run of scrolling. Its age stops at the end of the ramp.
-pub type Motion { age: Period, pub readonly leftover: Fraction }
+pub type Motion {
+  age: Period,
+  pub readonly leftover: Fraction,
+  // The whole pixels that it has earned and not scrolled, since they fell short of a row boundary.
+  pub readonly saved: Size,
+}
 
-pub fn Motion.new() -> Motion { Motion { age: 0s, leftover: 0 } }
+pub fn Motion.new() -> Motion { Motion { age: 0s, leftover: 0, saved: 0 } }
 
-// Returns the whole pixels covered in this time, and keeps the fraction for the next call.
+// Returns the whole pixels earned in this time, and keeps the fraction for the next call.
 pub fn Motion.advance(edit self, elapsed: Period, depth: Depth, settings: Settings) -> Size {
   // The speed stays between its limits, and no fraction of a pixel is lost.
   claim settings.min_speed * elapsed.micros()
@@ -30,6 +37,15 @@ pub fn Motion.advance(edit self, elapsed: Period, depth: Depth, settings: Settin
   @age = min(age, settings.ramp)
   @leftover = distance % micropixels_per_pixel
   distance / micropixels_per_pixel
+}
+
+// Adds newly earned pixels to those that were saved. Returns as many as a pane can scroll in whole
+// rows, and saves the rest.
+pub fn Motion.spend(edit self, earned: Size, range: Range, edge: Edge) -> Int {
+  available = @saved + earned
+  spent = range.whole_rows(edge, available)
+  @saved = available - spent
+  spent
 }
 
 // Returns the speed that this depth adds by the end of the ramp. Squaring the depth leaves most of

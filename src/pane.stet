@@ -19,6 +19,15 @@ internal fn Range.room(self, edge: Edge) -> Int {
   }
 }
 
+// Returns how much of a distance toward an edge takes a pane to the furthest row boundary within
+// it, or 0 if there's none. The end of the range counts as one, or a pane might never get there.
+internal fn Range.whole_rows(self, edge: Edge, distance: Size) -> Int {
+  room = @room(edge)
+  if distance >= room { return room }
+  past_boundary = (edge.sign * @offset + distance).floor_mod(@row_size)
+  max(distance - past_boundary, 0)
+}
+
 // The axes on which a pane stays put when its parent scrolls.
 pub type Pin = x | y | both
 

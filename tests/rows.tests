@@ -1,11 +1,118 @@
 // Panes that scroll by whole rows.
-import edgescroll { Axis, BadPane, Drag, Fault, Pane, Range, Rect }
-import ./helpers { at, turned }
+import edgescroll { Axis, BadPane, Drag, Fault, Pane, Range, Rect, Scroll, Settings, Spot, Step }
+import ./helpers { at, offsets_on, on, tick_on, turned }
 
 const rows = Range { offset: 1000, max: 5000, row_size: 25 }
 
 fn grid(y: Range = rows) -> Pane {
   Pane { id: "grid", rect: Rect { left: 0, top: 0, width: 800, height: 600 }, y }
+}
+
+// A scrolling pane earns 10 pixels in a tick of 100 ms.
+const steady = Settings { dwell: 0s, min_speed: 100, max_speed: 100 }
+
+// A drag that was picked up in the middle of the grid, and has moved along one axis.
+fn pressed(axis: Axis, panes: [Pane], to: Int = 590, settings: Settings = steady) -> Drag {
+  var drag = Drag(turned(axis, panes), on(axis, 300, 400), settings)
+  drag.move_to(on(axis, to, 400))
+  drag
+}
+
+// Returns the offset that each of some ticks reports, or none for one that scrolls nothing.
+fn ticks(axis: Axis, edit drag: Drag, count: Size, elapsed: Duration = 100ms) -> List<Int?> {
+  List.filled_by(count, _ => tick_on(axis, edit drag, elapsed)?.offset)
+}
+
+fn grid_spot(x: Int, y: Int) -> Spot { Spot { pane: "grid", point: at(x, y) } }
+
+test "a grid scrolls when it has earned a row, and saves what's left over" {
+  var drag = pressed(:y, [grid()])
+  for _ in 0..2 {
+    expect drag.tick(100ms) == Step { x: none, y: none, spot: grid_spot(400, 1590) }
+  }
+
+  y = Scroll { pane: "grid", by: 25, offset: 1025 }
+  expect drag.tick(100ms) == Step { x: none, y, spot: grid_spot(400, 1615) }
+  expect ticks(:y, edit drag, 2) == [none, 1050]
+}
+
+test "a tick may scroll several rows, and the frame rate makes no difference" {
+  axis = each(Axis.all)
+  var drag = pressed(axis, [grid()], 590, Settings { ..steady, min_speed: 700, max_speed: 700 })
+  var finer = copy drag
+  expect ticks(axis, edit drag, 3) == [1050, 1125, 1200]
+  _ = ticks(axis, edit finer, 30, 10ms)
+  expect offsets_on(axis, finer) == [1200]
+}
+
+test "the first scroll brings a grid onto a boundary" {
+  axis = each(Axis.all)
+  panes = [grid(Range { ..rows, offset: 1007 })]
+  var down = pressed(axis, panes), up = pressed(axis, panes, 10)
+  expect tick_on(axis, edit down, 100ms) is none
+  expect tick_on(axis, edit down, 100ms) == Scroll { pane: "grid", by: 18, offset: 1025 }
+  expect tick_on(axis, edit up, 100ms) == Scroll { pane: "grid", by: -7, offset: 1000 }
+  expect ticks(axis, edit up, 3) == [none, none, 975]
+}
+
+test "each axis has its own row size, and boundaries go below 0" {
+  x = Range { offset: -45, min: -300, row_size: 30 }
+  var drag = Drag([Pane { ..grid(Range { offset: 1000, max: 5000 }), x }], at(400, 300), steady)
+  drag.move_to(at(790, 590))
+  first = drag.tick(100ms)
+  expect first.x is none and first.y?.offset == 1010
+  second = drag.tick(100ms)
+  expect second.x?.offset == -30 and second.y?.offset == 1020
+  expect second.spot == grid_spot(760, 1610)
+}
+
+test "what's saved is dropped when a grid stops scrolling" {
+  axis = each(Axis.all)
+  var drag = pressed(axis, [grid()])
+  expect ticks(axis, edit drag, 2) == [none, none]
+  drag.move_to(on(axis, 300, 400))
+  drag.move_to(on(axis, 590, 400))
+  expect ticks(axis, edit drag, 3) == [none, none, 1025]
+}
+
+test "what's saved lasts through replaced panes and recorded offsets" {
+  var drag = pressed(:y, [grid()])
+  expect ticks(:y, edit drag, 2) == [none, none]
+  drag.set_panes([grid()])
+  expect ticks(:y, edit drag, 1) == [1025]
+  drag.set_offset("grid", :y, 2010)
+  expect drag.spot() == grid_spot(400, 2600)
+  expect drag.tick(100ms).y == Scroll { pane: "grid", by: 15, offset: 2025 }
+}
+
+test "what's saved is dropped when a grid hands over" {
+  axis = each(Axis.all)
+  page = Pane { ..grid(Range { max: 900 }), id: "page" }
+  var drag = pressed(axis, [page, Pane { ..grid(Range { ..rows, offset: 4975 }), parent: "page" }])
+  expect ticks(axis, edit drag, 2) == [none, none]
+  expect tick_on(axis, edit drag, 100ms) == Scroll { pane: "grid", by: 25, offset: 5000 }
+  expect tick_on(axis, edit drag, 100ms) == Scroll { pane: "page", by: 10, offset: 10 }
+}
+
+test "a row size that's refused leaves what was saved" {
+  var drag = pressed(:y, [grid()])
+  expect ticks(:y, edit drag, 2) == [none, none]
+  expect drag.set_panes([grid(Range { ..rows, row_size: 0 })]) fails BadPane {
+    id: "grid",
+    fault: :row_size_below_one,
+  }
+
+  expect ticks(:y, edit drag, 1) == [1025]
+}
+
+test "a grid gets to an end that's off a boundary once it has earned it, and hands over" {
+  axis = each(Axis.all)
+  (to, sign) = each((590, 1), (10, -1))
+  page = Pane { ..grid(Range { min: -900, max: 900 }), id: "page" }
+  inner = Pane { ..grid(Range { min: -40, max: 40, row_size: 25 }), parent: "page" }
+  var drag = pressed(axis, [page, inner], to)
+  expect ticks(axis, edit drag, 5) == [none, none, sign * 25, sign * 40, sign * 10]
+  expect offsets_on(axis, drag) == [sign * 10, sign * 40]
 }
 
 test "a row size has to be from 1 to 10^12, even on an axis with no range" {
