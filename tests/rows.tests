@@ -1,6 +1,7 @@
 // Panes that scroll by whole rows.
 import edgescroll { Axis, BadPane, Drag, Fault, Pane, Range, Rect, Scroll, Settings, Spot, Step }
-import ./helpers { at, offsets_on, on, tick_on, turned }
+import random
+import ./helpers { at, hold, offsets_on, on, tick_on, turned }
 
 const rows = Range { offset: 1000, max: 5000, row_size: 25 }
 
@@ -113,6 +114,124 @@ test "a grid gets to an end that's off a boundary once it has earned it, and han
   var drag = pressed(axis, [page, inner], to)
   expect ticks(axis, edit drag, 5) == [none, none, sign * 25, sign * 40, sign * 10]
   expect offsets_on(axis, drag) == [sign * 10, sign * 40]
+}
+
+test "what's saved lasts through a new row size" {
+  axis = each(Axis.all)
+  (row_size, offsets) = each<(Int, List<Int?>)>(
+    (1, [1030, 1040, 1050]),
+    (8, [1024, 1040, 1048]),
+    (50, [none, none, 1050]),
+  )
+
+  var drag = pressed(axis, [grid()])
+  expect ticks(axis, edit drag, 2) == [none, none]
+  drag.set_panes(turned(axis, [Pane { ..grid(), id: "behind" }, grid(Range { ..rows, row_size })]))
+  expect ticks(axis, edit drag, 3) == offsets
+}
+
+test "a tick of no time only scrolls to a boundary that was already earned" {
+  no_time = each(0s, -1h)
+  var drag = pressed(:y, [grid()])
+  expect ticks(:y, edit drag, 2) == [none, none]
+  expect ticks(:y, edit drag, 1, no_time) == [none]
+  drag.set_offset("grid", :y, 2010)
+  expect ticks(:y, edit drag, 2, no_time) == [2025, none]
+}
+
+test "what's saved is dropped when the wheel takes a grid to its end" {
+  page = Pane { ..grid(Range { max: 900 }), id: "page" }
+  var drag = pressed(:y, [page, Pane { ..grid(), parent: "page" }])
+  expect ticks(:y, edit drag, 2) == [none, none]
+  drag.set_offset("grid", :y, 5000)
+  expect drag.tick(100ms).y == Scroll { pane: "page", by: 10, offset: 10 }
+}
+
+test "what's saved isn't spent the other way, or by a pane that takes the grid's place" {
+  var drag = pressed(:y, [grid()])
+  expect ticks(:y, edit drag, 2) == [none, none]
+  var replaced = copy drag
+  drag.move_to(at(400, 10))
+  expect ticks(:y, edit drag, 3) == [none, none, 975]
+  replaced.set_panes([Pane { ..grid(), id: "other" }])
+  expect ticks(:y, edit replaced, 3) == [none, none, 1025]
+}
+
+test "a grid counts as scrolling before it has reached a row" {
+  var drag = pressed(:y, [grid()], 590, Settings { ..steady, dwell: 100ms })
+  expect ticks(:y, edit drag, 2) == [none, none]
+
+  // Each of these would end a press that was still waiting.
+  if each(true, false) {
+    drag.move_to(at(300, 570))
+  } else {
+    rect = Rect { left: 0, top: 550, width: 800, height: 50 }
+    drag.set_panes([grid(), Pane { id: "footer", parent: "grid", rect, bar: :bottom }])
+  }
+
+  expect ticks(:y, edit drag, 2) == [none, 1025]
+}
+
+test "a press halfway into the zone moves a grid whose offsets are echoed back" {
+  var drag = pressed(:y, [grid()], 575, Settings {})
+  for _ in 0..100 {
+    if drag.tick(10ms).y is some(scroll) { drag.set_offset("grid", :y, scroll.offset) }
+    drag.set_panes(copy drag.panes())
+  }
+
+  var smooth = pressed(:y, [grid(Range { ..rows, row_size: 1 })], 575, Settings {})
+  hold(edit smooth, 1s)
+  expect offsets_on(:y, smooth) == [1181] and offsets_on(:y, drag) == [1175]
+}
+
+test "a grid is at the last boundary that smooth scrolling has passed" (seed: u64) {
+  var rng = random.new(seed)
+  axis = each(Axis.all)
+  (edge, sign) = each((599, 1), (0, -1))
+  min_speed = 1 + rng.below(200)
+  settings = Settings { min_speed, max_speed: min_speed + rng.below(3000) }
+  range = Range {
+    offset: rng.below(200) - 100,
+    min: -100 - rng.below(900),
+    max: 100 + rng.below(900),
+  }
+
+  row_size = 1 + rng.below([3, 60, 3000][rng.below(3)])
+  var smooth = pressed(axis, [grid(range)], edge, settings)
+  var stepped = pressed(axis, [grid(Range { ..range, row_size })], edge, settings)
+  for _ in 0..60 {
+    if rng.below(4) == 0 {
+      pointer = on(axis, edge - sign * (rng.below(70) - 22), 400)
+      smooth.move_to(pointer)
+      stepped.move_to(pointer)
+    }
+
+    elapsed = rng.below(130_000) * 1us
+    _ = smooth.tick(elapsed)
+    _ = stepped.tick(elapsed)
+    var offset = offsets_on(axis, smooth)[0]
+    while offset % row_size != 0 and not [range.offset, range.min, range.max].has(offset) {
+      offset -= sign
+    }
+
+    expect offsets_on(axis, stepped) == [offset]
+  }
+}
+
+// The claims say nothing of a call that panics.
+test "the largest rows don't overflow" {
+  far = 1_000_000_000_000
+  (to, sign) = each((590, 1), (10, -1))
+  settings = Settings {
+    ..steady,
+    min_speed: 1_000_000_000,
+    max_speed: 1_000_000_000,
+    max_tick: 10m,
+  }
+
+  range = Range { offset: -sign * far, min: -far, max: far, row_size: far }
+  var drag = pressed(:y, [grid(range)], to, settings)
+  expect ticks(:y, edit drag, 5, 10m) == [none, 0, none, sign * far, none]
 }
 
 test "a row size has to be from 1 to 10^12, even on an axis with no range" {
