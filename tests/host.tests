@@ -9,15 +9,23 @@ import ./helpers { at, turned }
 data Track { place: Int, size: Int, range: Range, is_pinned: Bool = false }
 data Bar { axis: Axis, direction: Int }
 data Node { parent: Int?, tracks: [Track; 2], bar: Bar? = none }
-data Screen { nodes: List<Node> }
+data Screen { nodes: List<Node>, largest_row: Int }
 
-fn any_track(edit rng: random.Rng) -> Track {
-  range = if rng.below(4) == 0 {
+// A test runs with no row sizes, and again with some.
+fn any_largest_row() -> Int { each(1, 40) }
+
+fn any_row_size(edit rng: random.Rng, largest_row: Int) -> Int {
+  if rng.below(3) == 0 { 1 } else { 1 + rng.below(largest_row) }
+}
+
+fn any_track(edit rng: random.Rng, largest_row: Int) -> Track {
+  var range = if rng.below(4) == 0 {
     Range {}
   } else {
     Range { min: -rng.below(90), max: rng.below(90) }
   }
 
+  range.row_size = any_row_size(edit rng, largest_row)
   Track { place: rng.below(80) - 20, size: 60 + rng.below(200), range }
 }
 
@@ -25,8 +33,9 @@ fn any_bar(edit rng: random.Rng) -> Bar {
   Bar { axis: Axis.all[rng.below(2)], direction: rng.below(2) * 2 - 1 }
 }
 
-fn any_node(edit rng: random.Rng, earlier: [Node], parent: Int?, is_plain: Bool) -> Node {
-  var node = Node { parent, tracks: [any_track(edit rng), any_track(edit rng)] }
+fn Screen.any_node(self, edit rng: random.Rng, parent: Int?, is_plain: Bool) -> Node {
+  tracks = [any_track(edit rng, @largest_row), any_track(edit rng, @largest_row)]
+  var node = Node { parent, tracks }
   outer = parent else return node
   if is_plain { return node }
   for edit track in node.tracks { track.is_pinned = rng.below(4) == 0 }
@@ -36,7 +45,7 @@ fn any_node(edit rng: random.Rng, earlier: [Node], parent: Int?, is_plain: Bool)
   bar = any_bar(edit rng)
   size = rng.below(60)
   inset = rng.below(30) - 15
-  across = earlier[outer].tracks[Int(bar.axis)].size
+  across = @nodes[outer].tracks[Int(bar.axis)].size
   node.tracks[Int(bar.axis)].size = size
   node.tracks[Int(bar.axis)].place = if bar.direction < 0 { inset } else { across - size - inset }
   node.bar = bar
@@ -44,15 +53,15 @@ fn any_node(edit rng: random.Rng, earlier: [Node], parent: Int?, is_plain: Bool)
 }
 
 // One screen in three starts with no pins or bars.
-fn any_screen(edit rng: random.Rng) -> Screen {
+fn any_screen(edit rng: random.Rng, largest_row: Int) -> Screen {
   is_plain = rng.below(3) == 0
-  var nodes = List<Node>()
+  var screen = Screen { nodes: [], largest_row }
   for index in 0..=rng.below(6) {
     parent: Int? = if index == 0 or rng.below(6) == 0 { none } else { rng.below(index) }
-    nodes.push(any_node(edit rng, nodes, parent, is_plain))
+    screen.nodes.push(screen.any_node(edit rng, parent, is_plain))
   }
 
-  Screen { nodes }
+  screen
 }
 
 fn any_point(edit rng: random.Rng) -> Point { at(rng.below(300) - 40, rng.below(300) - 40) }
@@ -201,6 +210,11 @@ fn Screen.panes(self) -> List<Pane> {
   })
 }
 
+// Whether a scroll may end at this offset.
+fn is_stop(range: Range, offset: Int) -> Bool {
+  offset % range.row_size == 0 or offset == range.min or offset == range.max
+}
+
 // Applies a tick, checks it, and returns whether anything scrolled.
 fn Screen.tick(edit self, edit drag: Drag, pointer: Point, elapsed: Duration) -> Bool {
   before = copy self
@@ -210,11 +224,13 @@ fn Screen.tick(edit self, edit drag: Drag, pointer: Point, elapsed: Duration) ->
     scroll = reported else continue
     index = scroll.pane.to_int() else panic("every id is a number")
     expect before.is_at_edge(index, pointer, axis, scroll.by, settings)
+    most_saved = @largest_row - 1
     expect scroll.by.abs()
-      <= (settings.max_speed * min(elapsed, settings.max_tick).ms()).ceil_div(1000)
+      <= most_saved + (settings.max_speed * min(elapsed, settings.max_tick).ms()).ceil_div(1000)
     edit range = @nodes[index].tracks[Int(axis)].range
     range.offset += scroll.by
     expect range.min <= range.offset <= range.max and range.offset == scroll.offset
+    expect is_stop(range, range.offset)
   }
 
   expect drag.panes() == @panes()
@@ -230,12 +246,12 @@ fn Screen.tick(edit self, edit drag: Drag, pointer: Point, elapsed: Duration) ->
 test "the drag and the screen agree, whatever happens" (seed: u64) {
   var rng = random.new(seed)
   settings = any_settings(edit rng)
-  var screen = any_screen(edit rng), pointer = any_point(edit rng)
+  var screen = any_screen(edit rng, any_largest_row()), pointer = any_point(edit rng)
   var drag = Drag(screen.panes(), pointer, settings)
   for _ in 0..12 {
     match rng.below(8) {
       0 => {
-        screen = any_screen(edit rng)
+        screen = any_screen(edit rng, screen.largest_row)
         drag.set_panes(screen.panes())
       }
       1 => {
@@ -258,7 +274,7 @@ test "the drag and the screen agree, whatever happens" (seed: u64) {
 test "a pointer that never lingers scrolls nothing" (seed: u64) {
   var rng = random.new(seed)
   settings = any_settings(edit rng)
-  var screen = any_screen(edit rng), pointer = any_point(edit rng)
+  var screen = any_screen(edit rng, any_largest_row()), pointer = any_point(edit rng)
   var drag = Drag(screen.panes(), pointer, settings)
   for _ in 0..20 {
     next = any_point(edit rng)
@@ -274,7 +290,7 @@ test "a pointer that never lingers scrolls nothing" (seed: u64) {
 test "a press only comes to rest when every pane at that edge is at its end" (seed: u64) {
   var rng = random.new(seed)
   settings = any_settings(edit rng)
-  var screen = any_screen(edit rng)
+  var screen = any_screen(edit rng, any_largest_row())
   pointer = any_point(edit rng)
   direction = at(rng.below(2) * 2 - 1, rng.below(2) * 2 - 1)
   move = settings.jitter + 1
@@ -283,7 +299,7 @@ test "a press only comes to rest when every pane at that edge is at its end" (se
   drag.move_to(pointer)
   frame = settings.max_tick
   var quiet = 0s
-  while quiet <= settings.dwell + 1s / settings.min_speed {
+  while quiet <= settings.dwell + screen.largest_row * 1s / settings.min_speed {
     quiet = if screen.tick(edit drag, pointer, frame) { 0s } else { quiet + frame }
   }
 
@@ -306,12 +322,13 @@ test "a drag does the same on the other axis, wherever its panes are in the list
   var rng = random.new(seed)
   settings = any_settings(edit rng)
   var pointer = any_point(edit rng)
-  var drag = Drag(any_screen(edit rng).panes(), pointer, settings)
+  largest_row = any_largest_row()
+  var drag = Drag(any_screen(edit rng, largest_row).panes(), pointer, settings)
   var twin = Drag(disguised(drag.panes(), edit rng), at(pointer.y, pointer.x), settings)
   for _ in 0..30 {
     match rng.below(8) {
       0 => {
-        drag.set_panes(any_screen(edit rng).panes())
+        drag.set_panes(any_screen(edit rng, largest_row).panes())
         twin.set_panes(disguised(drag.panes(), edit rng))
       }
       1 | 2 => twin.set_panes(disguised(drag.panes(), edit rng))
@@ -346,7 +363,8 @@ test "a drag does the same on the other axis, wherever its panes are in the list
 // The rest follows "How it decides" in README.md, to say what each tick should scroll.
 
 // A press on one pane. It has no age until its wait is over. `cover` is how deep the pane's own
-// bars were at that edge when the screen was last looked at.
+// bars were at that edge when the screen was last looked at. `saved` is the pixels that it has
+// earned toward a row, and `slack` is how far rounding may have put that out.
 data Push {
   index: Int,
   direction: Int,
@@ -354,6 +372,8 @@ data Push {
   waited: Duration = 0s,
   age: Duration? = none,
   cover: Int = 0,
+  saved: F64 = 0.0,
+  slack: F64 = 0.0,
 }
 
 // The spared panes are those whose own bar came under the pointer as they scrolled.
@@ -468,7 +488,9 @@ fn Referee.next_push(self, screen: Screen, axis: Axis) -> Push? {
       and @at_edge(screen, axis, push.direction).has(push.index) {
     able = @with_room(screen, axis, push.direction)
     if able.has(push.index) { return push }
-    if able.first() is some(index) { return Push { ..push, index, age: 0s } }
+    if able.first() is some(index) {
+      return Push { ..push, index, age: 0s, saved: 0.0, slack: 0.0 }
+    }
   }
 
   if hand.direction == 0 { return none }
@@ -512,6 +534,21 @@ fn Referee.advance(edit self, screen: Screen, axis: Axis, elapsed: Duration) -> 
   pixels
 }
 
+// Checks that a tick has taken a pane to the furthest stop that it had earned, and saves the rest.
+fn Push.spend(edit self, earned: F64, by: Int, after: Range, elapsed: Duration) {
+  // Under a pixel carries over, the ramp rounds to a microsecond, and a speed rounds twice.
+  @slack += 2.0 * elapsed.float_seconds()
+  @saved += earned - F64(by * @direction)
+  expect by * @direction >= 0 and @saved > -1.01 - @slack
+  if after.offset == (if @direction > 0 { after.max } else { after.min }) { return }
+  var to_next_stop = 1
+  while not is_stop(after, after.offset + to_next_stop * @direction) { to_next_stop += 1 }
+  expect @saved < F64(to_next_stop - 1) + 1.01 + @slack
+
+  // A pane with no rows has no whole pixel saved, so each of its ticks is judged alone.
+  if after.row_size == 1 { self = Push { ..self, saved: 0.0, slack: 0.0 } }
+}
+
 // Checks that a tick scrolls the right pane on each axis at the right speed, and no other.
 fn Referee.tick(edit self, edit screen: Screen, edit drag: Drag, elapsed: Duration) {
   before = copy screen
@@ -520,10 +557,10 @@ fn Referee.tick(edit self, edit screen: Screen, edit drag: Drag, elapsed: Durati
     earned = @advance(before, axis, elapsed)
     for index in 0..screen.nodes.size {
       by = screen.track(index, axis).range.offset - before.track(index, axis).range.offset
-      if @hands[Int(axis)].push is some(push) and push.index == index and push.age is not none {
-        // Under a pixel carries over, the ramp rounds to a microsecond, and a speed rounds twice.
-        owed = min(earned, F64(before.room(index, axis, push.direction)))
-        expect (F64(by * push.direction) - owed).abs() < 1.01 + 2.0 * elapsed.float_seconds()
+      if edit @hands[Int(axis)].push is some(push)
+          and push.index == index
+          and push.age is not none {
+        push.spend(earned, by, screen.track(index, axis).range, elapsed)
       } else {
         expect by == 0
       }
@@ -537,13 +574,13 @@ fn Referee.tick(edit self, edit screen: Screen, edit drag: Drag, elapsed: Durati
 fn Screen.alter(edit self, edit rng: random.Rng) {
   index = rng.below(@nodes.size)
   axis = rng.below(2)
-  match rng.below(8) {
+  match rng.below(9) {
     0 => @nodes[index].tracks[axis].place += rng.below(61) - 30
     1 => @nodes[index].tracks[axis].size =
       max(@nodes[index].tracks[axis].size + rng.below(61) - 30, 0)
     2 => @nodes[index].tracks[axis].range.max += rng.below(200)
     3 => @nodes.truncate(max(@nodes.size - 1, 1))
-    4 => @nodes.push(any_node(edit rng, @nodes, index, false))
+    4 => @nodes.push(@any_node(edit rng, index, false))
     5 => @nodes[index].tracks[axis].is_pinned =
       @nodes[index].parent is not none and rng.below(2) == 0
     6 => @nodes[index].bar = if @nodes[index].parent is none or rng.below(2) == 0 {
@@ -551,6 +588,7 @@ fn Screen.alter(edit self, edit rng: random.Rng) {
     } else {
       any_bar(edit rng)
     }
+    7 => @nodes[index].tracks[axis].range.row_size = any_row_size(edit rng, @largest_row)
     else => {
       // It gets another parent, and stays where it is on the screen.
       before = copy self
@@ -596,7 +634,7 @@ fn Screen.any_edge(self, edit rng: random.Rng) -> Point {
 test "each tick scrolls what the README says, whatever happens" (seed: u64) {
   var rng = random.new(seed)
   settings = any_settings(edit rng)
-  var screen = any_screen(edit rng)
+  var screen = any_screen(edit rng, any_largest_row())
   pointer = screen.any_edge(edit rng)
   var drag = Drag(screen.panes(), pointer, settings)
   var referee = Referee {
