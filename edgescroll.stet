@@ -164,7 +164,7 @@ pub fn Drag.tick(edit self, elapsed: Duration) -> Step {
   }
 
   // A pane only scrolls toward an edge whose zone the pointer is in, or is within reach of, once
-  // the wait is over, and at no more than the top speed.
+  // the wait is over, and by no more than the top speed adds to what it had saved.
   claim every axis: Axis {
     if (old self).is_settled() and result.along(axis) is some(scroll) {
       @layout.find(scroll.pane) is some(pane)
@@ -172,7 +172,11 @@ pub fn Drag.tick(edit self, elapsed: Duration) -> Step {
         and is_near_clear_part(old @layout, pane, @pointer, axis, @settings.reach)
         and (old self).gesture(axis).presses(pane, edge_of(scroll))
         and (old self).gesture(axis).is_due(edge_of(scroll), time, @settings.dwell)
-        and tuning.is_within_top_speed(scroll.by.abs(), time, @settings)
+        and tuning.is_within_top_speed(
+          scroll.by.abs() - (old self).gesture(axis).saved(),
+          time,
+          @settings,
+        )
     }
   }
 
@@ -380,6 +384,7 @@ internal spec fn Drag.presses_on(self, axis: Axis, time: Duration, before: Drag)
     and gesture.is_scrolling() == is_due
     and gesture.has_spent(time, earlier, @settings.dwell)
     and gesture.keeps_pace(moved, time, earlier, @settings)
+    and gesture.saved() < scene.row_size(pane)
 }
 
 spec fn Drag.gains_at_most(self, time: Duration, before: Drag) -> Bool {

@@ -360,9 +360,9 @@ pub fn the_next_pane_takes_over(
   proof_only(if is_its_turn { has_kept_pace })
 }
 
-// Ticks with the pointer still, and returns whether a pane always covered the whole pixels that
-// `min_speed` would have since the delay. That's asked of it until it's at its end, or until
-// scrolling takes its zone from under the pointer, or brings a better choice during the delay.
+// Ticks with the pointer still, and returns whether a pane was never a whole row short of what
+// `min_speed` would have covered since the delay. That's asked of it until it's at its end, or
+// until scrolling takes its zone from under the pointer, or brings a better choice in the delay.
 fn keeps_pace(
   take drag: Drag,
   axis: Axis,
@@ -379,9 +379,11 @@ fn keeps_pace(
   claim if is_pressed { result }
 
   spec room = drag.scene(axis).room(pane, edge)
+  spec row_size = drag.scene(axis).row_size(pane)
   spec var micros = -delay.micros(), is_asked = true, has_lagged = false
   for elapsed in frames {
     invariant drag.settings == settings and if is_pressed { drag.is_settled() and not has_lagged }
+    invariant drag.scene(axis).row_size(pane) == row_size
     invariant if is_pressed and is_asked {
       gesture = drag.gesture(axis)
       gesture.presses(pane, edge)
@@ -404,7 +406,7 @@ fn keeps_pace(
       and if micros < 0 { scene.is_first_choice(pane, edge) } else { scene.can_scroll(pane, edge) }
     spec covered = room - scene.room(pane, edge)
     spec has_lagged =
-      has_lagged or (is_asked and (covered + 1) * 1_000_000 <= settings.min_speed * micros)
+      has_lagged or (is_asked and (covered + row_size) * 1_000_000 <= settings.min_speed * micros)
   }
 
   proof_only(not has_lagged)

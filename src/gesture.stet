@@ -61,13 +61,14 @@ pub fn Gesture.advance(
   claim @adds_no_intent(old self) and (old self).explains(result)
   claim @has_spent(elapsed, old self, settings.dwell)
   claim if result is some(scroll) and (old self).waited() <= settings.dwell {
-    is_within_top_speed(scroll.by.abs(), elapsed, settings)
+    is_within_top_speed(scroll.by.abs() - (old self).saved(), elapsed, settings)
   }
 
   claim if old @press?.target is some(target) {
-    room = layout.panes[target.pane].range(axis).room(target.edge)
+    range = layout.panes[target.pane].range(axis)
+    room = range.room(target.edge)
     moved = (old layout).panes[target.pane].range(axis).room(target.edge) - room
-    room == 0 or @keeps_pace(moved, elapsed, old self, settings)
+    room == 0 or (@keeps_pace(moved, elapsed, old self, settings) and @saved() < range.row_size)
   }
 
   claim layout.has_same_tree(old layout) and layout.keeps_places(old layout)
@@ -106,6 +107,7 @@ pub spec fn is_reported(scroll: Scroll?, id: Str, before: Range, after: Range) -
   if scroll is some(reported) and reported.pane == id {
     after.min == before.min
       and after.max == before.max
+      and after.row_size == before.row_size
       and reported.by != 0
       and after.offset == before.offset + reported.by
       and after.offset == reported.offset
@@ -249,6 +251,10 @@ spec fn Gesture.waits_for_first_choice(self, scene: Scene) -> Bool {
   @press?.target is some(target)
     and @heading.toward == target.edge
     and scene.is_first_choice(target.pane, target.edge)
+}
+
+pub spec fn Gesture.saved(self) -> Int {
+  if @press is some(press) { press.saved() } else { 0 }
 }
 
 pub spec fn Gesture.credit(self, settings: Settings) -> Int {

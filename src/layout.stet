@@ -14,6 +14,7 @@ pub type Layout {
     if parent is some(outer) { outer < index }
   }
   claim every pane in @panes { is_in_range(pane) }
+  claim every pane in @panes { pane.x.row_size >= 1 and pane.y.row_size >= 1 }
   claim every pane in @panes { pane.rect.width >= 0 and pane.rect.height >= 0 }
   // The indexes and the parents say the same as the ids that the caller gave.
   claim every index, pane in @panes { @indexes.get(pane.id) == index }
@@ -361,6 +362,8 @@ pub spec fn is_changed_by(
     and after.x.max == before.x.max
     and after.y.min == before.y.min
     and after.y.max == before.y.max
+    and after.x.row_size == before.x.row_size
+    and after.y.row_size == before.y.row_size
     and after.x.offset - before.x.offset == (if axis is :x { scrolled } else { 0 })
     and after.y.offset - before.y.offset == (if axis is :y { scrolled } else { 0 })
     and before.rect.left - after.rect.left == (if axis is :x { carried } else { 0 })

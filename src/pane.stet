@@ -22,6 +22,11 @@ internal fn Range.room(self, edge: Edge) -> Int {
 // Returns how much of a distance toward an edge takes a pane to the furthest row boundary within
 // it, or 0 if there's none. The end of the range counts as one, or a pane might never get there.
 internal fn Range.whole_rows(self, edge: Edge, distance: Size) -> Int {
+  // What's left over is less than a row, unless the pane is at its end.
+  claim if @allows(@offset) and @row_size >= 1 {
+    0 <= result <= distance and (result == @room(edge) or distance - result < @row_size)
+  }
+
   room = @room(edge)
   if distance >= room { return room }
   past_boundary = (edge.sign * @offset + distance).floor_mod(@row_size)

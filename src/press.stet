@@ -56,10 +56,11 @@ fn Press.is_in(self, zone: Candidate) -> Bool {
   zone.pane == @target.pane and zone.edge == @target.edge
 }
 
-// Lets time pass, and returns how many pixels that's worth, whatever room the pane has.
+// Lets time pass, and returns how many pixels that earns, whatever room and rows the pane has.
 pub fn Press.advance(edit self, elapsed: Period, settings: Settings) -> Size {
   claim result * 1_000_000 + @credit(settings)
     >= (old self).credit(settings) + settings.min_speed * elapsed.micros()
+  claim @saved() == (old self).saved() and if @stage is :waiting(_) { result == 0 }
   claim if not (old @stage is :waiting(wait) and wait.so_far > settings.dwell) {
     is_within_top_speed(result, elapsed, settings)
   }
@@ -82,11 +83,15 @@ pub fn Press.advance(edit self, elapsed: Period, settings: Settings) -> Size {
   }
 }
 
+pub spec fn Press.saved(self) -> Int {
+  if @stage is :scrolling(motion) { motion.saved } else { 0 }
+}
+
 // The millionths of a pixel that a press has earned and not yet scrolled. During the wait it's a
 // debt, of what the lowest speed would cover in the time that's left.
 pub spec fn Press.credit(self, settings: Settings) -> Int {
   match @stage {
-    :scrolling(motion) => motion.leftover
+    :scrolling(motion) => motion.saved * 1_000_000 + motion.leftover
     :waiting(wait) => -settings.min_speed * max(settings.dwell.micros() - wait.so_far.micros(), 0)
   }
 }

@@ -24,6 +24,11 @@ pub spec fn Scene.room(self, pane: Int, edge: Edge) -> Int {
   if edge is :start { range.offset - range.min } else { range.max - range.offset }
 }
 
+pub spec fn Scene.row_size(self, pane: Int) -> Int {
+  found = @layout.panes.get(pane) else return 1
+  if @axis is :x { found.x.row_size } else { found.y.row_size }
+}
+
 pub spec fn Scene.can_scroll(self, pane: Int, edge: Edge) -> Bool {
   @is_in_zone(pane, edge) and @room(pane, edge) > 0
 }
