@@ -180,6 +180,11 @@ pub fn Drag.tick(edit self, elapsed: Duration) -> Step {
     }
   }
 
+  // A pressed pane goes to the furthest row boundary that it has earned, and saves what's left.
+  claim every axis: Axis {
+    if (old self).is_settled() { @steps_by_rows(axis, result.along(axis), time, old self) }
+  }
+
   // The pointer moves through each pane's content by just the scrolling that moves that content.
   claim every index, pane in (old self).panes() {
     (old self).content_point(pane.id) is some(before)
@@ -218,6 +223,7 @@ pub fn Drag.tick(edit self, elapsed: Duration) -> Step {
   y = @y.advance(edit @layout, :y, counted, @settings)
   prove @x.is_scrolling() == (old @x).scrolls_after(time, @settings.dwell)
   prove @y.is_scrolling() == (old @y).scrolls_after(time, @settings.dwell)
+  prove @steps_by_rows(:x, x, time, old self) and @steps_by_rows(:y, y, time, old self)
   prove every index, pane in @layout.panes { (old @layout).find(pane.id) == index }
   if x is not none or y is not none {
     x_trail = @x_hover.trail_at_rest()
@@ -226,6 +232,9 @@ pub fn Drag.tick(edit self, elapsed: Duration) -> Step {
     @reconsider(x_trail, y_trail)
     proof rests(old self, midway, self, :x, x_trail, (old @x).scrolls_after(time, @settings.dwell))
     proof rests(old self, midway, self, :y, y_trail, (old @y).scrolls_after(time, @settings.dwell))
+    prove @steps_by_rows(:x, x, time, old self) and @steps_by_rows(:y, y, time, old self)
+    prove if (old self).is_settled() { @presses_on(:x, time, old self) }
+    prove if (old self).is_settled() { @presses_on(:y, time, old self) }
   }
 
   Step { x, y, spot: @spot() }
@@ -335,6 +344,7 @@ fn Drag.reconsider(edit self, x_trail: Trail, y_trail: Trail) {
   claim @is_settled()
   claim @overshoots_from(:x, x_trail, old self) and @overshoots_from(:y, y_trail, old self)
   claim @gains_at_most(0s, old self) and @follows(old self)
+  claim @x.keeps_saved(old @x) and @y.keeps_saved(old @y)
   claim every axis: Axis {
     @gesture(axis).keeps_wait((old self).gesture(axis), @scene(axis), @settings.wander)
   }
@@ -385,6 +395,25 @@ internal spec fn Drag.presses_on(self, axis: Axis, time: Duration, before: Drag)
     and gesture.has_spent(time, earlier, @settings.dwell)
     and gesture.keeps_pace(moved, time, earlier, @settings)
     and gesture.saved() < scene.row_size(pane)
+}
+
+// Whether a tick has spent all that it could on whole rows. The rest is saved if that pane is still
+// scrolling, and is dropped if not.
+internal spec fn Drag.steps_by_rows(
+  self,
+  axis: Axis,
+  scroll: Scroll?,
+  time: Period,
+  before: Drag,
+) -> Bool {
+  gesture = @gesture(axis)
+  earlier = before.gesture(axis)
+  Candidate { pane, edge, .. } = earlier.press?.target else return gesture.saved() == 0
+  range = before.layout.panes.get(pane)?.range(axis) else return false
+  available = earlier.saved() + earlier.earns(time, @settings)
+  moved = edge.sign * (scroll?.by else 0)
+  description.is_furthest_stop(range, edge, available, moved)
+    and gesture.saved() == if gesture.goes_on_from(earlier) { available - moved } else { 0 }
 }
 
 spec fn Drag.gains_at_most(self, time: Duration, before: Drag) -> Bool {

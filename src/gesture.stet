@@ -5,7 +5,7 @@ import ./heading { Heading }
 import ./hover { Candidate }
 import ./layout { Layout }
 import ./motion { Motion }
-import ./pane { Pane, Range }
+import ./pane { Pane, Range, is_furthest_stop }
 import ./press { Press, Wait, judge }
 import ./scene { Scene }
 import ./settings { Period, Pixels, Settings, is_within_top_speed }
@@ -69,6 +69,13 @@ pub fn Gesture.advance(
     room = range.room(target.edge)
     moved = (old layout).panes[target.pane].range(axis).room(target.edge) - room
     room == 0 or (@keeps_pace(moved, elapsed, old self, settings) and @saved() < range.row_size)
+  }
+
+  claim if old @press?.target is some(target) {
+    available = (old self).saved() + (old self).earns(elapsed, settings)
+    moved = target.edge.sign * (result?.by else 0)
+    is_furthest_stop((old layout).panes[target.pane].range(axis), target.edge, available, moved)
+      and @saved() == available - moved
   }
 
   claim layout.has_same_tree(old layout) and layout.keeps_places(old layout)
@@ -253,8 +260,24 @@ spec fn Gesture.waits_for_first_choice(self, scene: Scene) -> Bool {
     and scene.is_first_choice(target.pane, target.edge)
 }
 
+// The whole pixels that this time is worth to a press, whatever room and rows its pane has.
+pub spec fn Gesture.earns(self, time: Period, settings: Settings) -> Int {
+  var press = @press else return 0
+  press.advance(time, settings)
+}
+
 pub spec fn Gesture.saved(self) -> Int {
   if @press is some(press) { press.saved() } else { 0 }
+}
+
+// Whether the pane and the edge that were pressed before are the ones that are scrolling now.
+pub spec fn Gesture.goes_on_from(self, before: Gesture) -> Bool {
+  before.press?.target is some(target) and @presses(target.pane, target.edge) and @is_scrolling()
+}
+
+// Whether what was saved has lasted if that pane is still scrolling, and been dropped if not.
+pub spec fn Gesture.keeps_saved(self, before: Gesture) -> Bool {
+  @saved() == if @goes_on_from(before) { before.saved() } else { 0 }
 }
 
 pub spec fn Gesture.credit(self, settings: Settings) -> Int {

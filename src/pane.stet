@@ -22,6 +22,8 @@ internal fn Range.room(self, edge: Edge) -> Int {
 // Returns how much of a distance toward an edge takes a pane to the furthest row boundary within
 // it, or 0 if there's none. The end of the range counts as one, or a pane might never get there.
 internal fn Range.whole_rows(self, edge: Edge, distance: Size) -> Int {
+  claim if @allows(@offset) and @row_size >= 1 { is_furthest_stop(self, edge, distance, result) }
+
   // What's left over is less than a row, unless the pane is at its end.
   claim if @allows(@offset) and @row_size >= 1 {
     0 <= result <= distance and (result == @room(edge) or distance - result < @row_size)
@@ -31,6 +33,24 @@ internal fn Range.whole_rows(self, edge: Edge, distance: Size) -> Int {
   if distance >= room { return room }
   past_boundary = (edge.sign * @offset + distance).floor_mod(@row_size)
   max(distance - past_boundary, 0)
+}
+
+// Whether a scroll may end at this offset.
+spec fn is_stop(range: Range, offset: Int) -> Bool {
+  offset == range.min
+    or offset == range.max
+    or (range.row_size >= 1 and offset % range.row_size == 0)
+}
+
+// Whether a move toward an edge goes to the furthest stop within a distance, or is 0 if none is.
+pub spec fn is_furthest_stop(range: Range, edge: Edge, distance: Int, moved: Int) -> Bool {
+  opaque
+
+  Range { offset, .. } = range
+  limit = min(distance, if edge is :start { offset - range.min } else { range.max - offset })
+  0 <= moved <= limit
+    and (moved == 0 or is_stop(range, offset + edge.sign * moved))
+    and every further in moved + 1..=limit { not is_stop(range, offset + edge.sign * further) }
 }
 
 // The axes on which a pane stays put when its parent scrolls.
