@@ -413,6 +413,8 @@ internal spec fn Drag.steps_by_rows(
   available = earlier.saved() + earlier.earns(time, @settings)
   moved = edge.sign * (scroll?.by else 0)
   description.is_furthest_stop(range, edge, available, moved)
+    and moved <= available
+    and (available - moved < range.row_size or moved == before.scene(axis).room(pane, edge))
     and gesture.saved() == if gesture.goes_on_from(earlier) { available - moved } else { 0 }
 }
 

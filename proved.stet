@@ -4,7 +4,7 @@ import ./src/bars { bars_are_not_clear, is_on_bar_over }
 import ./src/geometry { Edge, Point }
 import ./src/gesture { Gesture, content_shift, is_close }
 import ./src/layout { Layout }
-import ./src/settings { counted_time }
+import ./src/settings { counted_time, is_within_top_speed }
 
 pub type Call =
   | move_to(Pointer)
@@ -410,4 +410,115 @@ fn keeps_pace(
   }
 
   proof_only(not has_lagged)
+}
+
+// Smooth scrolling spends each whole pixel as it's earned. Whatever the calls, no tick leaves a
+// pane ahead of that, or a whole row behind it short of its end. And a pane that has never had a
+// row size is never behind at all, so none of its ticks passes the top speed.
+pub fn a_grid_keeps_up_with_smooth_scrolling(
+  axis: Axis,
+  id: Str,
+  panes: [Pane],
+  start: Pointer,
+  settings: Settings,
+  calls: [Call],
+) -> ProofOnly<Bool> {
+  claim if succeeds { result }
+
+  var drag = Drag(panes, start, settings)
+
+  // The lag is what the pane has earned since it began to scroll, less what it has scrolled.
+  spec var lag = 0, has_had_rows = false, has_kept_up = true
+  for call in calls {
+    invariant drag.is_settled() and drag.settings == settings and has_kept_up
+    invariant lag == saved_by(drag, axis, id) and (has_had_rows or lag == 0)
+
+    spec before = drag
+    scroll = call_on_grid(edit drag, axis, id, call)
+    spec time = time_of(call, settings)
+    spec lag += earned_by(before, axis, id, call) - distance_of(scroll, id)
+    spec has_had_rows = has_had_rows or row_size_of(before, axis, id) > 1
+    spec has_kept_up = has_kept_up
+      and lag >= 0
+      and (if call is :tick(_) {
+        lag < row_size_of(before, axis, id) or has_ended(before, axis, scroll)
+      })
+      and (has_had_rows or is_within_top_speed(distance_of(scroll, id), time, settings))
+    spec lag = if is_scrolling(drag, axis, id) { lag } else { 0 }
+  }
+
+  proof_only(has_kept_up)
+}
+
+// Makes one call, and returns what it scrolled on an axis.
+fn call_on_grid(edit drag: Drag, axis: Axis, id: Str, call: Call) -> Scroll? {
+  proved require drag.is_settled()
+
+  spec time = time_of(call, old drag.settings)
+  spec saved = saved_by(old drag, axis, id)
+
+  claim drag.is_settled() and drag.settings == old drag.settings
+  claim is_within_top_speed(distance_of(result, id) - saved, time, drag.settings)
+  claim if call is :tick(_) { saved_by(drag, axis, id) < row_size_of(old drag, axis, id) }
+
+  // Only a tick changes the lag, and it's saved for just as long as the pane is scrolling.
+  claim {
+    lag = saved + earned_by(old drag, axis, id, call) - distance_of(result, id)
+    lag >= 0
+      and (if call is :tick(_) {
+        lag < row_size_of(old drag, axis, id) or has_ended(old drag, axis, result)
+      } else {
+        lag == saved
+      })
+      and saved_by(drag, axis, id) == if is_scrolling(drag, axis, id) { lag } else { 0 }
+  }
+
+  var scroll: Scroll? = none
+  match call {
+    :move_to(pointer) => drag.move_to(pointer)
+    :tick(elapsed) => scroll = drag.tick(elapsed).along(axis)
+    :set_offset(other, along, offset) => drag.set_offset(other, along, offset) catch _ {}
+    :set_panes(others) => drag.set_panes(others) catch _ {}
+  }
+
+  scroll
+}
+
+spec fn is_target(drag: Drag, axis: Axis, id: Str) -> Bool {
+  drag.tree().find(id) is some(pane) and drag.gesture(axis).press?.target.pane == pane
+}
+
+spec fn is_scrolling(drag: Drag, axis: Axis, id: Str) -> Bool {
+  is_target(drag, axis, id) and drag.gesture(axis).is_scrolling()
+}
+
+spec fn saved_by(drag: Drag, axis: Axis, id: Str) -> Int {
+  if is_target(drag, axis, id) { drag.gesture(axis).saved() } else { 0 }
+}
+
+spec fn earned_by(drag: Drag, axis: Axis, id: Str, call: Call) -> Int {
+  if call is :tick(elapsed) and is_target(drag, axis, id) {
+    drag.gesture(axis).earns(counted_time(elapsed, drag.settings), drag.settings)
+  } else {
+    0
+  }
+}
+
+spec fn row_size_of(drag: Drag, axis: Axis, id: Str) -> Int {
+  pane = drag.tree().find(id) else return 1
+  drag.scene(axis).row_size(pane)
+}
+
+spec fn distance_of(scroll: Scroll?, id: Str) -> Int {
+  if scroll is some(made) and made.pane == id { made.by.abs() } else { 0 }
+}
+
+// Whether a scroll has used up all the room that the pressed pane had.
+spec fn has_ended(before: Drag, axis: Axis, scroll: Scroll?) -> Bool {
+  target = before.gesture(axis).press?.target else return false
+  scroll is some(made) and made.by.abs() == before.scene(axis).room(target.pane, target.edge)
+}
+
+spec fn time_of(call: Call, settings: Settings) -> Duration {
+  if call is :tick(elapsed) { counted_time(elapsed, settings) } else { 0s }
 }
