@@ -83,6 +83,36 @@ table at 830, drop in header at y = 20
 
 A bar covers a *strip* right across its parent, from its edge to the far side of what's visible of the bar. On each axis, a pane's *clear part* is what's visible of it, less the strips of its own bars and of the bars of every pane whose scrolling slides it on that axis.
 
+## Scrolling by whole rows
+To keep a grid's top row from being cut in half, give its `Range` a `row_size` in pixels. On x that's the width of a column. It's 1 unless you give it. One below 1 is refused as `:row_size_below_one`, and one above 10^12 as `:too_large`.
+
+```stet
+import ui/edgescroll { Drag, Pane, Point, Range, Rect }
+
+fn main() {
+  window = Rect { left: 0, top: 0, width: 800, height: 600 }
+  rows = Range { offset: 1007, max: 5000, row_size: 25 }
+  var drag = Drag([Pane { id: "grid", rect: window, y: rows }], Point { x: 400, y: 300 })
+  drag.move_to(Point { x: 400, y: 575 })
+  for tick in 1..=8 {
+    if drag.tick(100ms).y is some(scroll) {
+      Console.print("tick {tick}: by {scroll.by} to {scroll.offset}")
+    }
+  }
+}
+```
+```text
+tick 4: by 18 to 1025
+tick 5: by 25 to 1050
+tick 7: by 25 to 1075
+tick 8: by 25 to 1100
+```
+
+- **Row boundaries** are the offsets that are multiples of the size, negative ones too. The ends of the range count as well, so make them multiples if a row must never be cut.
+- **A pane earns distance** at the usual speed, after the usual wait. Each tick takes it to the furthest boundary ahead that it has earned, and saves what's left over. If that reaches none, the tick reports no scroll on that axis, but the pane still counts as scrolling.
+- **What's saved** lasts through `set_offset` and `set_panes`, even with a new row size. It's dropped when the pane stops scrolling or hands over.
+- **Your offsets** needn't be on a boundary, and are never rounded. The next scroll brings the pane onto one.
+
 ## Calls
 | Call | What it does |
 |-|-|
@@ -93,7 +123,7 @@ A bar covers a *strip* right across its parent, from its edge to the far side of
 | `content_point(id)` | Returns the pointer's place in any pane's content, or none for an unknown id. |
 | `panes()` | Returns the panes as they are now. |
 | `set_offset(id, axis, offset)` | Records that something else, such as the wheel, scrolled a pane. The axis is `:x` or `:y`. |
-| `set_panes(panes)` | Replaces the panes after a resize or a load. One that keeps its id keeps its speed. |
+| `set_panes(panes)` | Replaces the panes after a resize or a load. One that keeps its id keeps its speed, and what it has saved toward a row. |
 
 ## How it decides
 Each axis is judged separately.
@@ -103,7 +133,7 @@ Each axis is judged separately.
 - **Going onto a bar.** Beyond its clear part on an axis, a pane only scrolls on that axis as an overshot one, at full depth. The pointer has to have moved out of the clear part, and stayed within `reach` of it. A bar's parent scrolls on the other axis as usual.
 - **A bar that comes under the pointer** doesn't overshoot anything. But if a pane is scrolling toward an edge, and its own bar appears or grows there, it goes on as overshot, within `reach`. Until the pointer moves out of that pane, this only lasts while it's over the pane and on no outer pane's strip.
 - **Keeping on.** A pane keeps scrolling while the pointer is in its zone or has overshot it, even if an inner one slides underneath. Easing off only slows it.
-- **Speed** rises with the square of the depth in the zone, and steadily with time. Fractions of a pixel carry over, so a steady press goes as far at any frame rate, if no tick is longer than `max_tick`.
+- **Speed** rises with the square of the depth in the zone, and steadily with time. Fractions of a pixel carry over, so a steady press goes as far at any frame rate, if no tick is longer than `max_tick`. The speed is how fast a pane earns distance. One with a row size spends that in steps, so a tick may scroll nothing, or several rows, or more than `max_speed` allows for that tick alone.
 - **Handing over.** At the end of its range, the next pane that also has the pointer in its zone takes over, on the next tick and from the lowest speed.
 
 | Setting | Default | Meaning |
@@ -112,7 +142,7 @@ Each axis is judged separately.
 | `reach` | 64 | How far the pointer may overshoot a pane and still scroll it. |
 | `jitter` | 4 | A move has to be longer than this to have a direction. |
 | `wander`, `dwell` | 24, 150ms | To linger is to stay within `wander` of one point for `dwell`. |
-| `min_speed`, `max_speed` | 60, 1500 | Pixels per second. The first is at least 1, and no more than the second. |
+| `min_speed`, `max_speed` | 60, 1500 | Pixels earned per second. The first is at least 1, and no more than the second. |
 | `ramp` | 1s | How long the speed takes to build. |
 | `max_tick` | 100ms | A longer tick counts as this long, so that a stall doesn't throw the view. |
 
@@ -124,16 +154,20 @@ These hold on both axes, for any settings and for every call that returns. The l
 **When nothing scrolls**
 - Nothing scrolls toward an edge until the pointer has moved that way by more than `jitter`, wherever the drag began and however the panes change.
 - Nor does it unless the pointer has lingered since it was last outside the zones of all the panes that could scroll that way. That a wait in one pane's zone doesn't count toward another's is only tested.
-- A pane only scrolls while the pointer is in its zone, or has overshot it by no more than `reach`. A tick never covers more than `max_speed` would, rounded up to a pixel.
+- A pane only scrolls while the pointer is in its zone, or has overshot it by no more than `reach`. A tick never covers more than `max_speed` would, rounded up to a pixel, plus what the pane had saved. A pane that has had no row size saves nothing.
 - The overshot panes are just those that "Overshooting" and the two rules about bars describe, however the panes change.
 - Say that the pointer is on a bar, and hasn't overshot the bar's parent or a pane that the parent slides, as when the drag begins there. Then no calls scroll that pane on the bar's axis while the pointer stays on the bar.
 
 **When something does**
-- If no pane is scrolling on an axis, and the pointer makes one move of more than twice `jitter` toward an edge and holds still in a zone, then after `dwell` the pane that "Which pane" names scrolls at `min_speed` or more until it's at its end.
+- If no pane is scrolling on an axis, and the pointer makes one move of more than twice `jitter` toward an edge and holds still in a zone, then after `dwell` the pane that "Which pane" names is never a whole row (or pixel) behind `min_speed` until it's at its end.
 - When a tick takes a pane to its end, the next choice does the same, with no wait.
-- A scrolling pane keeps the time that it has built up through `move_to`, `set_offset` and `set_panes`, or hands over if that call leaves it at its end.
+- A scrolling pane keeps the time that it has built up, and the distance that it has saved, through `move_to`, `set_offset` and `set_panes`, or hands over if that call leaves it at its end.
 
 Those three stop where the pointer is no longer in the pane's zone, as when the other axis slides the pane away. The first also stops if a better choice slides under the pointer during the wait. Presses made of smaller moves, or with other calls during the wait, are only tested.
+
+**Rows**
+- A tick takes the pane that's scrolling to the furthest boundary or end that it has earned. What's left is saved while that pane goes on scrolling, and dropped when it doesn't.
+- Through any series of calls, a pane never scrolls more than it has earned since it began to, and no tick leaves it a whole row short of that, unless it's at its end. So one with no row size scrolls every whole pixel that it earns. That a grid earns just what it would with no row size is only tested.
 
 **Where things are**
 - A tick changes at most one pane's offset on each axis. It names that pane, and changes it by just the amount that it reports. A move changes none, and `set_offset` changes just the one that it's given.
@@ -143,6 +177,6 @@ Those three stop where the pointer is no longer in the pane's zone, as when the 
 - A `spot` has that same position, in the frontmost pane that's visible at the pointer. It's none only if no pane is visible there.
 - A call is refused just when its panes make no sense, or its id or offset is wrong, and then it changes nothing. Which fault it names is only tested.
 
-How speed builds between its two limits is also only tested. Generated drags, with generated settings, pins and bars, are compared with a model of the screen, with a model of "How it decides", and with their own mirror images.
+How speed builds between its two limits is also only tested. Generated drags, with generated settings, pins, bars and row sizes, are compared with a model of the screen, with a model of "How it decides", and with their own mirror images. Generated presses on a grid are compared with the same ones on a pane with no row size.
 
 No proof rules out a panic. Indexes and overflow are checked at run time, and a test tries the largest numbers that are allowed.
