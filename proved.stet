@@ -430,7 +430,6 @@ pub fn a_grid_keeps_up_with_smooth_scrolling(
   // The lag is what the pane has earned since it began to scroll, less what it has scrolled.
   spec var lag = 0, has_had_rows = false, has_kept_up = true
   for call in calls {
-    invariant drag.is_settled() and drag.settings == settings and has_kept_up
     invariant lag == saved_by(drag, axis, id) and (has_had_rows or lag == 0)
 
     spec before = drag
