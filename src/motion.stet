@@ -2,7 +2,7 @@
 //
 //   min_speed + (max_speed - min_speed) * (depth / zone width)^2 * min(t / ramp, 1)
 //
-// A tick covers the area under that curve, so the distance doesn't depend on the frame rate.
+// A tick earns the area under that curve, so the distance doesn't depend on the frame rate.
 import ./geometry { Edge }
 import ./pane { Range }
 import ./settings { Period, Settings }
