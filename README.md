@@ -153,21 +153,23 @@ These hold on both axes, for any settings and for every call that returns. The l
 
 **When nothing scrolls**
 - Nothing scrolls toward an edge until the pointer has moved that way by more than `jitter`, wherever the drag began and however the panes change.
-- Nor does it unless the pointer has lingered since it was last outside the zones of all the panes that could scroll that way. That a wait in one pane's zone doesn't count toward another's is only tested.
+- Nothing scrolls toward an edge until the pointer has lingered in a zone at that edge, of a pane with room to scroll. Once it's outside all such zones, it has to linger again. That a wait in one pane's zone doesn't count toward another's is only tested.
 - A pane only scrolls while the pointer is in its zone, or has overshot it by no more than `reach`. A tick never covers more than `max_speed` would, rounded up to a pixel, plus what the pane had saved. A pane that has had no row size saves nothing.
 - The overshot panes are just those that "Overshooting" and the two rules about bars describe, however the panes change.
-- Say that the pointer is on a bar, and hasn't overshot the bar's parent or a pane that the parent slides, as when the drag begins there. Then no calls scroll that pane on the bar's axis while the pointer stays on the bar.
+- While the pointer stays on a bar, no tick scrolls the bar's parent on the bar's axis, or a pane that slides with the parent's content, unless that pane has been overshot the whole time. So a drag that begins on a header can't scroll the page up from there.
 
 **When something does**
-- If no pane is scrolling on an axis, and the pointer makes one move of more than twice `jitter` toward an edge and holds still in a zone, then after `dwell` the pane that "Which pane" names is never a whole row (or pixel) behind `min_speed` until it's at its end.
-- When a tick takes a pane to its end, the next choice does the same, with no wait.
+- A press scrolls the pane that "Which pane" names. From the end of `dwell` until that pane is at its end, it's never a whole row (or pixel) behind `min_speed`.
+- When a tick takes a pane to its end, the next choice takes over with no wait, and keeps up with `min_speed` in the same way.
 - A scrolling pane keeps the time that it has built up, and the distance that it has saved, through `move_to`, `set_offset` and `set_panes`, or hands over if that call leaves it at its end.
 
-Those three stop where the pointer is no longer in the pane's zone, as when the other axis slides the pane away. The first also stops if a better choice slides under the pointer during the wait. Presses made of smaller moves, or with other calls during the wait, are only tested.
+All three are proved only while the pointer is in the pane's zone, which can slide away when the other axis scrolls. The first is proved for a plain press: nothing is scrolling on that axis, the pointer makes one move of more than twice `jitter` toward the edge and holds still in the zone, and no better choice slides under it during the wait. Presses made of smaller moves, or with other calls during the wait, are only tested.
 
 **Rows**
 - A tick takes the pane that's scrolling to the furthest boundary or end that it has earned. What's left is saved while that pane goes on scrolling, and dropped when it doesn't.
-- Through any series of calls, a pane never scrolls more than it has earned since it began to, and no tick leaves it a whole row short of that, unless it's at its end. So one with no row size scrolls every whole pixel that it earns. That a grid earns just what it would with no row size is only tested.
+- Through any series of calls, a pane never scrolls more than it has earned since it began to, and no tick leaves it a whole row short of that, unless it's at its end. So one with no row size scrolls every whole pixel that it earns.
+
+Of how much a pane earns, all that's proved is that its speed stays between `min_speed` and `max_speed`. How the speed builds with depth and time is only tested, and so is that a grid earns just what it would with no row size.
 
 **Where things are**
 - A tick changes at most one pane's offset on each axis. It names that pane, and changes it by just the amount that it reports. A move changes none, and `set_offset` changes just the one that it's given.
@@ -175,8 +177,8 @@ Those three stop where the pointer is no longer in the pane's zone, as when the 
 - After any series of calls, the pointer's place in a pane's content is where it would be in the panes that you last gave, plus every pixel that this pane and those that slide it have scrolled since, by ticks or by `set_offset`.
 - Only `set_panes` moves a pane within its parent's viewport on a pinned axis, or within its parent's content on any other.
 - A `spot` has that same position, in the frontmost pane that's visible at the pointer. It's none only if no pane is visible there.
-- A call is refused just when its panes make no sense, or its id or offset is wrong, and then it changes nothing. Which fault it names is only tested.
+- A call is refused just when its panes make no sense, or its id or offset is wrong, and then it changes nothing. Which pane and fault it names is only tested.
 
-How speed builds between its two limits is also only tested. Generated drags, with generated settings, pins, bars and row sizes, are compared with a model of the screen, with a model of "How it decides", and with their own mirror images. Generated presses on a grid are compared with the same ones on a pane with no row size.
+In the tests, generated drags, with generated settings, pins, bars and row sizes, are compared with a model of the screen, with a model of "How it decides", and with their own mirror images. Generated presses on a grid are compared with the same ones on a pane with no row size.
 
 No proof rules out a panic. Indexes and overflow are checked at run time, and a test tries the largest numbers that are allowed.
