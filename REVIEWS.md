@@ -21,3 +21,31 @@ Each of these does what README.md or NOTES.md says, but could hurt a user. The w
 6. **An offset from a rubber-band bounce is refused.** Record -12 for a page whose range begins at 0. That fails, so a drop at (400, 300) is reported at y = 300, where the screen shows 288.
 7. **A grid's last step cuts its top row** if its range doesn't end on a boundary. With rows of 25, a grid at 975 in 0 to 1010 goes to 1000 and then to 1010. This is the open question in NOTES.md.
 8. **What's saved can throw the view.** With a `dwell` of 0, both speeds 100 and rows of 600, move to (400, 590) and tick 59 times. Replace the grid with one that has no row size, and a tick of 1 ms scrolls it by 590. The ticket asks that what's saved lasts through a new row size.
+
+## 2027-01-08, second review, at 45da7c0
+**No bug found.**
+
+### What I tried
+I used no model this time. All of it went through a caller that isn't committed.
+- 20,000 random drags of 200 calls, each beside five twins that should agree with it. All did. The twins were:
+  - given idle and refused calls in between, and copies that were dragged elsewhere
+  - turned by 180 degrees, so that each edge stands in for its opposite
+  - moved nearly 10^12 away, in both position and offset
+  - given odd ids (empty, a NUL, two spellings of "é") and extra bars of no height
+  - given `set_panes` in place of each `set_offset`
+- Things that README.md says are only tested: which pane and fault a refusal names, and presses made of moves of 1 to 10 pixels, with and without other calls during the wait. A 3 s press went just as far with ticks of 1 µs, 1 ms, 7.5 ms and 100 ms.
+- Common layouts, and bars and lists that change during a press. The cases below came from these.
+- A caller under `stet run` and `stet test`, the demo, and `stet release` on a clone, which passed. With 3,000 panes, a frame that replaces them all takes under 1 ms in a built program. Calling `set_offset` once for each takes 0.2 s, since every call visits every pane.
+
+### For the owner to decide
+These also do what README.md says, and are set up as the first eight were. The page fills the window, and is at 1000 in 0 to 5000.
+
+9. **A sidebar under a header can't be scrolled up from its visible part.** It's the page's left bar, at (0, 0, 200, 600), pinned on both axes, with room to scroll. A 56-pixel header is in front of it. Pick up at (100, 300), and move to (100, 60). The page scrolls instead, since the sidebar's zone is wholly behind the header, and it's still the page after pushing on to (100, 5). A caller can avoid this by starting the sidebar's `rect` below the header.
+10. **A footer that hides as the page scrolls ends the press.** With a bottom bar at (0, 544, 800, 56), move to (400, 540) and tick three times. Remove the bar. The page stops, since its zone now begins at 552.
+11. **A header that reappears stops a list if it's the bar of the list's parent.** "app" has no range, and its list fills the window. Move to (400, 30), and the list scrolls up. Add a 56-pixel top bar to "app". The list stops, and pushing on to (400, 5) doesn't start it again. The exception for headers only covers a pane's own bar.
+12. **A list that loads more doesn't get the press back.** A list is at (100, 200, 300, 3000) in the page, with 10 pixels of room. Pick up at (200, 300), move to (200, 595), and tick until the page takes over. Give the list a `max` of 5000. The page goes on scrolling, and the list doesn't.
+13. **A hand that shakes by 5 pixels never scrolls.** Go between (400, 590) and (400, 585) every 100 ms, with 60 ticks a second. Nothing scrolls in 10 s, since each turn calls off the wait. With a shake of 4 pixels the page gets to its end. A larger `jitter` is the setting for this.
+14. **Going too far and coming back to the edge scrolls nothing.** Move to (400, 670), which is beyond `reach`, and then back to (400, 599). Nothing scrolls in 2 s, since the last move was upward.
+
+### A line of NOTES.md says too much
+It says that a pane stays overshot if `set_panes` "gives it another parent". Take a list at (100, 100, 300, 200) in the page, pick up at (200, 200), and move to (200, 310), so that the list scrolls. Give it a new parent that has the same rectangle and isn't in the page. It stops. That's right by README.md, since the page under the pointer is now a neighbor, so I don't count it as a bug. The line leaves out that condition.
