@@ -1,7 +1,7 @@
 # Notes
 
 ## Open questions
-- **What does a grid do at an end of its range that isn't on a row boundary?** The ticket only has it stop on boundaries, but rule 6 says that a pane gets to its end. Here the end counts as a boundary, so the last step is a part of a row, and comes when smooth scrolling would have got there. The top row is then cut. A caller who doesn't want that can pad the range to a whole row.
+None.
 
 ## What must always hold
 1. If I pick something up near an edge, nothing scrolls until I move toward that edge.
