@@ -1,55 +1,6 @@
-// Most tests here are written for the y axis, and run on both. A pane that scrolls goes 10 pixels
-// in a tick.
-import edgescroll { Axis, BadPane, Drag, Pane, Range, Rect, Settings, Side, Spot }
-import ./helpers { at, offsets_on, on, turned }
-
-const steady = Settings { dwell: 0s, min_speed: 100, max_speed: 100 }
-
-fn rect(left: Int, top: Int, width: Int, height: Int) -> Rect { Rect { left, top, width, height } }
-
-fn page() -> Pane {
-  Pane { id: "page", rect: rect(0, 0, 800, 600), y: Range { offset: 1000, max: 5000 } }
-}
-
-fn bar(id: Str, side: Side, top: Int, height: Int) -> Pane {
-  Pane { id, parent: "page", rect: rect(0, top, 800, height), bar: side }
-}
-
-fn header(height: Int = 56) -> Pane { Pane { ..bar("header", :top, 0, height), pin: :both } }
-
-// A drag that stays in one column of the screen.
-type Column { drag: Drag, axis: Axis, x: Int }
-
-fn pick_up(panes: [Pane], x: Int, y: Int, settings: Settings = steady) -> Column {
-  axis = each(Axis.all)
-  Column { drag: Drag(turned(axis, panes), on(axis, y, x), settings), axis, x }
-}
-
-// Returns each pane's offset after one tick.
-fn Column.tick(edit self) -> List<Int> {
-  _ = @drag.tick(100ms)
-  offsets_on(@axis, @drag)
-}
-
-fn Column.go(edit self, y: Int) -> List<Int> {
-  @drag.move_to(on(@axis, y, @x))
-  @tick()
-}
-
-// Returns the first pane's offset after each move.
-fn Column.visit(edit self, ys: [Int]) -> List<Int> {
-  var offsets = List<Int>()
-  for y in ys { offsets.push(@go(y)[0]) }
-  offsets
-}
-
-fn Column.panes(self) -> List<Pane> { turned(@axis, @drag.panes()) }
-
-fn Column.set_panes(edit self, panes: [Pane]) { @drag.set_panes(turned(@axis, panes)) }
-
-fn Column.drops_in(self, pane: Str, x: Int, y: Int) -> Bool {
-  @drag.spot() == Spot { pane, point: on(@axis, y, x) }
-}
+import edgescroll { BadPane, Drag, Pane, Range, Rect, Settings, Side, Spot }
+import ./cases { bar, header, page, pick_up, rect, steady }
+import ./helpers { at, on }
 
 test "a page's zone begins under its header, and the pointer may go on onto the header" {
   var column = pick_up([page(), header()], 400, 300)
