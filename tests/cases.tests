@@ -19,6 +19,11 @@ pub fn bar(id: Str, side: Side, top: Int, height: Int) -> Pane {
 
 pub fn header(height: Int = 56) -> Pane { Pane { ..bar("header", :top, 0, height), pin: :both } }
 
+pub fn sidebar(offset: Int = 15) -> Pane {
+  y = Range { offset, max: 2000 }
+  Pane { id: "side", parent: "page", rect: rect(0, 0, 200, 600), y, pin: :both, bar: :left }
+}
+
 // A drag that stays in one column of the screen.
 pub data Column { drag: Drag, axis: Axis, x: Int }
 
