@@ -141,12 +141,27 @@ fn Screen.bars(self, parents: [Int], axis: Axis, direction: Int) -> List<Int> {
   })
 }
 
+// Whether one pane is listed after another, and can be seen on some pixel that the other would be.
+fn Screen.is_in_front_of(self, front: Int, back: Int) -> Bool {
+  front > back and Axis.all.all(axis => {
+    max(@visible(front, axis).0, @visible(back, axis).0)
+      <= min(@visible(front, axis).1, @visible(back, axis).1)
+  })
+}
+
+// Returns the bars whose strips a pane loses at one edge.
+fn Screen.lost_bars(self, index: Int, axis: Axis, direction: Int) -> List<Int> {
+  @bars(@movers(index, axis), axis, direction) + @chain(index).flat_map(outer => {
+    @bars(@chain(@nodes[outer].parent).first_items(1), axis, direction)
+      .filter(bar => @is_in_front_of(bar, outer))
+  })
+}
+
 // Returns the first and last pixels of a pane's clear part.
 fn Screen.clear(self, index: Int, axis: Axis) -> (Int, Int) {
   var first = @visible(index, axis).0, last = @visible(index, axis).1
-  movers = @movers(index, axis)
-  for bar in @bars(movers, axis, -1) { first = max(first, @visible(bar, axis).1 + 1) }
-  for bar in @bars(movers, axis, 1) { last = min(last, @visible(bar, axis).0 - 1) }
+  for bar in @lost_bars(index, axis, -1) { first = max(first, @visible(bar, axis).1 + 1) }
+  for bar in @lost_bars(index, axis, 1) { last = min(last, @visible(bar, axis).0 - 1) }
   (first, last)
 }
 
@@ -428,16 +443,23 @@ fn Referee.spared(self, screen: Screen, axis: Axis) -> List<Int> {
       and push.index < screen.nodes.size
       and not hand.overshot.has(push.index)
       and screen.cover(push.index, axis, push.direction) > push.cover
-      and screen.is_on_strip([push.index], @pointer, axis, push.direction) {
+      and screen.is_on_strip(
+        screen.bars([push.index], axis, push.direction),
+        @pointer,
+        axis,
+        push.direction,
+      ) {
     spared.push_unique(push.index)
   }
 
   spared.filter(index => {
     @is_just_outside(screen, index, axis)
       and screen.chain(screen.front(@pointer)).has(index)
-      and not [-1, 1].any(
-        direction => screen.is_on_strip(screen.movers(index, axis)[1..], @pointer, axis, direction)
-      )
+      and not [-1, 1].any(direction => {
+        outer =
+          screen.lost_bars(index, axis, direction).filter(bar => screen.nodes[bar].parent != index)
+        screen.is_on_strip(outer, @pointer, axis, direction)
+      })
   })
 }
 
@@ -452,8 +474,8 @@ fn Screen.cover(self, index: Int, axis: Axis, direction: Int) -> Int {
   depths.max() else 0
 }
 
-fn Screen.is_on_strip(self, parents: [Int], pointer: Point, axis: Axis, direction: Int) -> Bool {
-  @bars(parents, axis, direction).any(bar => {
+fn Screen.is_on_strip(self, bars: [Int], pointer: Point, axis: Axis, direction: Int) -> Bool {
+  bars.any(bar => {
     (first, last) = @visible(bar, axis)
     if direction < 0 { pointer.along(axis) <= last } else { pointer.along(axis) >= first }
   })
