@@ -81,7 +81,12 @@ table at 978, drop in names at y = 1038
 table at 830, drop in header at y = 20
 ```
 
-A bar covers a *strip* right across its parent, from its edge to the far side of what's visible of the bar. On each axis, a pane's *clear part* is what's visible of it, less the strips of its own bars and of the bars of every pane whose scrolling slides it on that axis.
+A bar covers a *strip* right across its parent, from its edge to the far side of what's visible of the bar. On each axis, a pane's *clear part* is what's visible of it, less the strips that it loses:
+- those of its own bars
+- those of the bars of every pane whose scrolling slides it on that axis
+- if it's pinned on that axis, that of each bar of its parent that's listed after it and overlaps what's visible of it. Everything in it loses these too.
+
+So list a full-height sidebar before the header that's in front of it, and its zone begins under that header. A bar behind or beside a pinned pane takes nothing from it.
 
 ## Scrolling by whole rows
 To keep a grid's top row from being cut in half, give its `Range` a `row_size` in pixels. On x that's the width of a column. It's 1 unless you give it. One below 1 is refused as `:row_size_below_one`, and one above 10^12 as `:too_large`.

@@ -3,7 +3,7 @@ import ./geometry { Axis, Edge, Point, Rect, Span }
 import ./layout { Extent, Layout, is_pinned }
 import ./pane { holds }
 
-// How far in from each edge of a pane's rectangle its own bars cover it.
+// How far in from each edge of a pane's rectangle some of its bars cover it.
 pub data Strips { start: Int = 0, end: Int = 0 }
 
 pub fn Strips.at(self, edge: Edge) -> Int {
@@ -13,8 +13,12 @@ pub fn Strips.at(self, edge: Edge) -> Int {
   }
 }
 
-// The frame is what's visible of a pane, less the strips of the panes that slide it. Taking away
-// its own strips too leaves the clear part.
+fn Strips.leave(self, whole: Span) -> Span {
+  Span { start: whole.start + @start, end: whole.end - @end }
+}
+
+// The frame is what's visible of a pane, less the strips that it loses to the panes around it.
+// Taking away its own strips too leaves the clear part.
 pub data Parts { frame: Span, strips: Strips, clear: Span }
 
 // Whether a position is on one of the pane's own strips and on no other, within reach of its clear
@@ -30,10 +34,12 @@ pub fn Parts.has_grown_over(self, position: Int, edge: Edge, before: Int) -> Boo
     and if edge is :start { position < @clear.start } else { position >= @clear.end }
 }
 
-// The parts of every pane. With no bars they're just what's visible, so none are worked out.
-pub type Clearing { visible: [Rect], axis: Axis, parts: List<Parts>? }
+// The parts of some panes. With no bars they're just what's visible, so none are worked out.
+pub type Clearing { visible: [Rect], axis: Axis, parts: List<Parts?>? }
 
-pub fn Clearing.new(layout: Layout, visible: [Rect], axis: Axis) -> Clearing {
+// Only the wanted panes can be asked about. Each is checked against all the bars of its parent, so
+// doing that for every pane could take time by the square of their number.
+pub fn Clearing.new(layout: Layout, visible: [Rect], axis: Axis, wanted: [Size]) -> Clearing {
   proved require layout.shows_all(visible)
 
   claim result.fits(layout, axis)
@@ -47,79 +53,137 @@ pub fn Clearing.new(layout: Layout, visible: [Rect], axis: Axis) -> Clearing {
   Clearing {
     visible,
     axis,
-    parts: if layout.has_bars { parts_of(layout, visible, axis) } else { none },
+    parts: if layout.has_bars { parts_of(layout, visible, axis, wanted) } else { none },
   }
 }
 
 pub fn Clearing.of(self, pane: Size) -> Parts {
-  if @parts is some(parts) { return parts[pane] }
+  if @parts is some(parts) {
+    return parts[pane] else panic("only a wanted pane is asked about")
+  }
+
   span = @visible[pane].along(@axis)
   Parts { frame: span, strips: Strips {}, clear: span }
 }
 
-fn parts_of(layout: Layout, visible: [Rect], axis: Axis) -> List<Parts> {
+fn parts_of(layout: Layout, visible: [Rect], axis: Axis, wanted: [Size]) -> List<Parts?> {
   proved require layout.shows_all(visible)
 
   claim result.size == layout.panes.size
-  claim every index, parts in result { parts.fit(layout, index, axis) }
+  claim every index, found in result {
+    if found is some(parts) { parts.fit(layout, index, axis) }
+  }
 
-  var found = List<Parts>()
-  for index, strips in strips_of(layout, visible, axis) {
-    invariant found.size == index and every done, parts in found { parts.fit(layout, done, axis) }
+  depths = strip_depths(layout, visible, axis)
+  bars = bars_of_each(layout, depths)
+  var found = List<Parts?>()
+  for index, is_wanted in layout.marks_outward(wanted) {
+    invariant found.size == index and every done, known in found {
+      if known is some(parts) { parts.fit(layout, done, axis) }
+    }
+
+    if not is_wanted {
+      found.push(none)
+      continue
+    }
 
     whole = layout.panes[index].rect.along(axis)
     var frame = whole
     if layout.parents[index] is some(parent) {
-      outer = found[parent]
-      frame = whole.overlap(if holds(layout.pins[index], axis) { outer.frame } else { outer.clear })
+      outer = found[parent] else panic("the panes around a wanted one are marked")
+      lost = bars[parent].filter(bar => gives_way(layout, visible, index, bar, axis))
+      left = deepest(layout, depths, lost).leave(layout.panes[parent].rect.along(axis))
+      frame = whole.overlap(outer.frame).overlap(left)
     }
 
-    uncovered = Span { start: whole.start + strips.start, end: whole.end - strips.end }
-    found.push(Parts { frame, strips, clear: frame.overlap(uncovered) })
+    strips = deepest(layout, depths, bars[index])
+    found.push(Parts { frame, strips, clear: frame.overlap(strips.leave(whole)) })
   }
 
   found
 }
 
-fn strips_of(layout: Layout, visible: [Rect], axis: Axis) -> List<Strips> {
-  proved require layout.shows_all(visible)
-
-  claim result.size == layout.panes.size
-  claim every index, strips in result { strips.fit(layout, index, axis, layout.panes.size) }
-
-  var found = List.filled(layout.panes.size, Strips {})
+// Returns how deep a strip each pane covers. That's 0 unless it's a bar of this axis and is
+// visible.
+fn strip_depths(layout: Layout, visible: [Rect], axis: Axis) -> List<Int> {
+  var depths = List.filled(layout.panes.size, 0)
   for bar, pane in layout.panes {
-    invariant every index, strips in found { strips.fit(layout, index, axis, bar) }
-
     side = pane.bar else continue
-    if side.axis() != axis or visible[bar].width == 0 or visible[bar].height == 0 { continue }
+    if side.axis() != axis or visible[bar].is_empty() { continue }
     parent = layout.parents[bar] else panic("a bar has a parent")
     whole = layout.panes[parent].rect.along(axis)
     shown = visible[bar].along(axis)
-    match side.edge() {
-      :start => found[parent].start = max(found[parent].start, shown.end - whole.start)
-      :end => found[parent].end = max(found[parent].end, whole.end - shown.start)
+    depths[bar] = match side.edge() {
+      :start => shown.end - whole.start
+      :end => whole.end - shown.start
     }
   }
 
-  found
+  depths
 }
 
-// How deep a pane's strip is at one edge, going by the bars among the first `count` panes.
-spec fn strip_among(layout: Layout, pane: Int, axis: Axis, edge: Edge, count: Int) -> Int {
+// Returns the bars that cover a strip of each pane.
+fn bars_of_each(layout: Layout, depths: [Int]) -> List<List<Size>> {
+  var bars = List.filled(layout.panes.size, List<Size>())
+  for bar, depth in depths {
+    if depth > 0 and layout.parents[bar] is some(parent) { bars[parent].push(bar) }
+  }
+
+  bars
+}
+
+// Whether a pane loses the strip of a bar of its parent. One that isn't pinned can slide behind
+// any.
+fn gives_way(layout: Layout, visible: [Rect], pane: Size, bar: Size, axis: Axis) -> Bool {
+  not holds(layout.pins[pane], axis)
+    or (bar > pane and not visible[bar].overlap(visible[pane]).is_empty())
+}
+
+fn deepest(layout: Layout, depths: [Int], bars: [Size]) -> Strips {
+  var strips = Strips {}
+  for bar in bars {
+    side = layout.panes[bar].bar else panic("only a bar covers a strip")
+    match side.edge() {
+      :start => strips.start = max(strips.start, depths[bar])
+      :end => strips.end = max(strips.end, depths[bar])
+    }
+  }
+
+  strips
+}
+
+// How deep a pane's strip is at one edge, going by the bars among the first `count` panes. With a
+// child, only the bars that take from that child count.
+spec fn strip_among(
+  layout: Layout,
+  pane: Int,
+  child: Size?,
+  axis: Axis,
+  edge: Edge,
+  count: Int,
+) -> Int {
   decreases max(count, 0)
   claim result >= 0
 
   if count <= 0 { return 0 }
-  earlier = strip_among(layout, pane, axis, edge, count - 1)
+  earlier = strip_among(layout, pane, child, axis, edge, count - 1)
   if not is_bar_of(layout, count - 1, pane, axis, edge) { return earlier }
+  if child is some(inner) and not takes_from(layout, count - 1, inner, axis) { return earlier }
   shown = layout.visible(count - 1, axis)
   whole = layout.whole(pane, axis)
   max(earlier, if edge is :start { shown.end - whole.start } else { whole.end - shown.start })
 }
 
 pub spec fn strip(layout: Layout, pane: Int, axis: Axis, edge: Edge) -> Int {
-  strip_among(layout, pane, axis, edge, layout.panes.size)
+  strip_among(layout, pane, none, axis, edge, layout.panes.size)
+}
+
+// Whether a pane that has the same parent as a bar loses its strip.
+spec fn takes_from(layout: Layout, bar: Int, pane: Int, axis: Axis) -> Bool {
+  x = layout.visible(bar, :x).meet(layout.visible(pane, :x))
+  y = layout.visible(bar, :y).meet(layout.visible(pane, :y))
+  layout.panes.get(pane) is some(found)
+    and if is_pinned(found, axis) { pane < bar and x.start < x.end and y.start < y.end }
 }
 
 // Whether one pane is a bar of another's edge, and has something visible.
@@ -135,33 +199,33 @@ pub spec fn is_bar_of(layout: Layout, bar: Int, pane: Int, axis: Axis, edge: Edg
     and y.start < y.end
 }
 
-// What's left of a pane's rectangle by its own strips.
-spec fn uncovered_part(layout: Layout, pane: Int, axis: Axis) -> Extent {
+// What's left of a pane's rectangle by its own strips, or by those that a child loses.
+spec fn uncovered_part(layout: Layout, pane: Int, child: Size?, axis: Axis) -> Extent {
   whole = layout.whole(pane, axis)
   Extent {
-    start: whole.start + strip(layout, pane, axis, :start),
-    end: whole.end - strip(layout, pane, axis, :end),
+    start: whole.start + strip_among(layout, pane, child, axis, :start, layout.panes.size),
+    end: whole.end - strip_among(layout, pane, child, axis, :end, layout.panes.size),
   }
 }
 
 pub spec fn frame_of(layout: Layout, index: Int, axis: Axis) -> Extent {
   decreases max(index, 0)
 
-  pane = layout.panes.get(index) else return Extent { start: 0, end: 0 }
+  if not (0 <= index < layout.panes.size) { return Extent { start: 0, end: 0 } }
   parent = layout.parents[index] else return layout.whole(index, axis)
   framed = layout.whole(index, axis).meet(frame_of(layout, parent, axis))
-  if is_pinned(pane, axis) { framed } else { framed.meet(uncovered_part(layout, parent, axis)) }
+  framed.meet(uncovered_part(layout, parent, index, axis))
 }
 
 pub spec fn clear_part(layout: Layout, pane: Int, axis: Axis) -> Extent {
   opaque
 
-  frame_of(layout, pane, axis).meet(uncovered_part(layout, pane, axis))
+  frame_of(layout, pane, axis).meet(uncovered_part(layout, pane, none, axis))
 }
 
 spec fn Strips.fit(self, layout: Layout, pane: Int, axis: Axis, count: Int) -> Bool {
-  @start == strip_among(layout, pane, axis, :start, count)
-    and @end == strip_among(layout, pane, axis, :end, count)
+  @start == strip_among(layout, pane, none, axis, :start, count)
+    and @end == strip_among(layout, pane, none, axis, :end, count)
 }
 
 pub spec fn Parts.fit(self, layout: Layout, pane: Int, axis: Axis) -> Bool {
@@ -174,8 +238,9 @@ pub spec fn Clearing.fits(self, layout: Layout, axis: Axis) -> Bool {
   @axis == axis
     and layout.shows_all(@visible)
     and if @parts is some(found) {
-      found.size == layout.panes.size
-        and every pane, parts in found { parts.fit(layout, pane, axis) }
+      found.size == layout.panes.size and every pane, known in found {
+        if known is some(parts) { parts.fit(layout, pane, axis) }
+      }
     } else {
       every pane in 0..layout.panes.size { is_all_clear(layout, pane, axis) }
     }
@@ -201,7 +266,7 @@ proof fn clear_without_bars(layout: Layout, pane: Int, axis: Axis) {
 }
 
 proof fn no_strip_without_bars(layout: Layout, pane: Int, axis: Axis, edge: Edge, count: Int) {
-  claim if not layout.has_bars { strip_among(layout, pane, axis, edge, count) == 0 }
+  claim if not layout.has_bars { strip_among(layout, pane, none, axis, edge, count) == 0 }
 }
 
 // Whether a point is on a bar of this axis that belongs to a pane, or to one that slides it.
@@ -242,15 +307,15 @@ proof fn strip_covers_bar(layout: Layout, bar: Int, pane: Int, axis: Axis, edge:
   spec whole = layout.whole(pane, axis)
 
   claim if bar < count and is_bar_of(layout, bar, pane, axis, edge) {
-    strip_among(layout, pane, axis, edge, count)
+    strip_among(layout, pane, none, axis, edge, count)
       >= if edge is :start { shown.end - whole.start } else { whole.end - shown.start }
   }
 }
 
 proof fn strips_reach_inward(layout: Layout, outer: Int, inner: Int, axis: Axis) {
   claim if layout.slides(outer, inner, axis) {
-    uncovered_part(layout, outer, axis).start <= frame_of(layout, inner, axis).start
-      and frame_of(layout, inner, axis).end <= uncovered_part(layout, outer, axis).end
+    uncovered_part(layout, outer, none, axis).start <= frame_of(layout, inner, axis).start
+      and frame_of(layout, inner, axis).end <= uncovered_part(layout, outer, none, axis).end
   }
 
   decreases max(inner, 0)

@@ -8,7 +8,11 @@ fn band(id: Str, parent: Str?, top: Int, height: Int, bar: Side? = none) -> Pane
 
 fn clear_parts(panes: [Pane], axis: Axis = :y) -> List<(Int, Int)> {
   layout = Layout(panes)
-  parts_of(layout, layout.visible_rects(), axis).map(parts => (parts.clear.start, parts.clear.end))
+  visible = layout.visible_rects()
+  List.filled_by(panes.size, pane => {
+    clear = Clearing(layout, visible, axis, [pane]).of(pane).clear
+    (clear.start, clear.end)
+  })
 }
 
 test "the furthest bar of each edge counts, on its own axis" {
@@ -35,7 +39,7 @@ test "a bar with nothing visible covers nothing" {
   expect clear_parts([band("page", none, 0, 600), bar])[0] == (0, 600)
 }
 
-test "a bar covers just the panes that its parent slides" {
+test "a bar covers the panes that its parent slides, and the pinned ones that it's in front of" {
   parts = clear_parts([
     band("app", none, 0, 600),
     band("page", "app", 0, 600),
@@ -45,7 +49,9 @@ test "a bar covers just the panes that its parent slides" {
     band("swatch", "palette", 0, 200),
     band("header", "page", 0, 56, :top),
     band("menu", "app", 0, 20, :top),
+    Pane { ..band("tools", "page", 0, 300), pin: :y },
+    band("brush", "tools", 0, 200),
   ])
 
-  expect parts.map(part => part.0) == [20, 56, 56, 56, 20, 20, 20, 0]
+  expect parts.map(part => part.0) == [20, 56, 56, 56, 56, 56, 20, 0, 20, 20]
 }

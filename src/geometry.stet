@@ -67,6 +67,8 @@ internal fn Rect.along(self, axis: Axis) -> Span {
 
 pub fn Rect.has(self, point: Point) -> Bool { @along(:x).has(point.x) and @along(:y).has(point.y) }
 
+internal fn Rect.is_empty(self) -> Bool { @width == 0 or @height == 0 }
+
 // Nothing is near a rectangle that has no pixels.
 internal fn Rect.is_near(self, point: Point, distance: Int) -> Bool {
   @along(:x).is_near(point.x, distance) and @along(:y).is_near(point.y, distance)

@@ -48,7 +48,9 @@ pub fn Hover.new(
 
   HitTest { pointer, visible, front, .. } = hit
   position = pointer.along(axis)
-  clearing = Clearing(layout, visible, axis)
+  var wanted = hit.under + trail.came_from
+  if scrolling is some(target) { wanted.push(target.pane) }
+  clearing = Clearing(layout, visible, axis, wanted)
   over = hit.under.filter(pane => clearing.of(pane).clear.has(position))
 
   var excused = copy trail.excused

@@ -129,6 +129,18 @@ pub fn Layout.marks(self, chosen: [Size]) -> List<Bool> {
   marked
 }
 
+// Returns whether each pane is one of these, or is around one.
+pub fn Layout.marks_outward(self, chosen: [Size]) -> List<Bool> {
+  claim result.size == @panes.size
+
+  var marked = @marks(chosen)
+  for pane, parent in reverse @parents {
+    if marked[pane] and parent is some(outer) { marked[outer] = true }
+  }
+
+  marked
+}
+
 // Returns whether each pane slides across the screen when one scrolls on this axis.
 fn Layout.which_slide(self, scrolled: Size, axis: Axis) -> List<Bool> {
   claim result.size == @panes.size
