@@ -516,15 +516,16 @@ fn Referee.next_push(self, screen: Screen, axis: Axis) -> Push? {
   }
 
   if hand.direction == 0 { return none }
-  index = try @with_room(screen, axis, hand.direction).first()
+  begun = @with_room(screen, axis, hand.direction).first()
   if hand.push is some(push)
       and push.age is none
-      and (push.index, push.direction) == (index, hand.direction)
+      and (push.direction == hand.direction or begun is none)
+      and @with_room(screen, axis, push.direction).first() == push.index
       and Axis.all.all(a => (@pointer.along(a) - push.near.along(a)).abs() <= @settings.wander) {
     return push
   }
 
-  Push { index, direction: hand.direction, near: @pointer }
+  Push { index: try begun, direction: hand.direction, near: @pointer }
 }
 
 // Returns the pixels per second that a press is worth, at some age.
@@ -542,13 +543,15 @@ fn Referee.speed(self, screen: Screen, axis: Axis, push: Push, age: Duration) ->
 fn Referee.advance(edit self, screen: Screen, axis: Axis, elapsed: Duration) -> F64 {
   var push = @hands[Int(axis)].push else return 0.0
   var pixels = 0.0
+  may_start = push.direction == @hands[Int(axis)].direction
+  if may_start and push.age is none and push.waited == @settings.dwell { push.age = 0s }
   for _ in 0..min(elapsed, @settings.max_tick).ms() {
     if push.age is some(age) {
       pixels += @speed(screen, axis, push, age + 500us) / 1000.0
       push.age = age + 1ms
     } else {
-      push.waited += 1ms
-      if push.waited == @settings.dwell { push.age = 0s }
+      push.waited = min(push.waited + 1ms, @settings.dwell)
+      if may_start and push.waited == @settings.dwell { push.age = 0s }
     }
   }
 

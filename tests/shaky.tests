@@ -1,7 +1,8 @@
 // A pointer that goes back and forth during the wait.
-import edgescroll { Drag, Pane, Range, Settings }
+import edgescroll { Axis, Drag, Pane, Range, Settings }
+import random
 import ./cases { page, pick_up, rect, steady }
-import ./helpers { at, hold, y_offsets }
+import ./helpers { at, on, tick_on, turned, y_offsets }
 
 const patient = Settings { ..steady, dwell: 150ms }
 
@@ -66,4 +67,44 @@ test "time doesn't go on counting for a pane that's no longer the choice" {
   expect column.tick() == [1000, 0]
   if each(true, false) { column.set_panes([page(), drawer(Range {})]) }
   expect column.go(597) == [1000, 0]
+}
+
+test "whoever lingers in a zone scrolls at the next move toward its edge, however they shake" (
+  seed: u64,
+) {
+  var rng = random.new(seed)
+  axis = each(Axis.all)
+  (middle, sign) = each((23, -1), (576, 1))
+  jitter = rng.below(8)
+  wander = jitter + 1 + rng.below(16)
+
+  // A pane earns a pixel in each millisecond.
+  settings = Settings {
+    jitter,
+    wander,
+    dwell: rng.below(900) * 1ms,
+    min_speed: 1000,
+    max_speed: 1000,
+  }
+
+  var drag = Drag(turned(axis, [page()]), on(axis, 300, 400), settings)
+  var along = middle, across = 400, is_toward = true, lingered = 0s
+  loop {
+    drag.move_to(on(axis, along, across))
+    elapsed = (1 + rng.below(100)) * 1ms
+    lingered += elapsed
+    scroll = tick_on(axis, edit drag, elapsed)
+    if is_toward and lingered >= settings.dwell {
+      expect (scroll?.by else 0) == sign * min(elapsed, lingered - settings.dwell).ms()
+      return
+    }
+
+    expect scroll is none
+    across = 400 + rng.below(2 * wander + 1) - wander
+    next = middle + rng.below(2 * wander + 1) - wander
+    if (next - along).abs() > jitter {
+      is_toward = sign * (next - along) > 0
+      along = next
+    }
+  }
 }
