@@ -133,6 +133,7 @@ tick 8: by 25 to 1100
 ## How it decides
 Each axis is judged separately.
 - **Pressing or passing.** A pane starts to scroll when the pointer is in its edge zone, last moved toward that edge, and has lingered there. Sweeping along an edge, or coming in over one, scrolls nothing.
+- **A shaky hand.** Once a move toward an edge has begun a wait, a move back doesn't call it off, unless it begins a wait at the opposite edge. Time goes on counting, up to `dwell`, while that pane is still the choice and the pointer is within `wander` of where the wait began. The pane only starts on a tick when the last move was toward the edge, and earns nothing for time before that tick.
 - **Which pane.** It's the innermost one under the pointer that has the pointer in a zone and has room to scroll. Failing that, it's one that the pointer has overshot. Zones lie along the edges of a pane's clear part.
 - **Overshooting.** A pane is overshot when the pointer moves out of it, but not when it slides or shrinks from under the pointer. That lasts while the pointer is within `reach` and isn't over a neighbor, which is any pane but those around it, their other bars and what's in those bars.
 - **Going onto a bar.** Beyond its clear part on an axis, a pane only scrolls on that axis as an overshot one, at full depth. The pointer has to have moved out of the clear part, and stayed within `reach` of it. A bar's parent scrolls on the other axis as usual.

@@ -101,7 +101,7 @@ pub fn Gesture.advance(
   edit press = try @press
   target = press.target
   range = layout.panes[target.pane].range(axis)
-  earned = press.advance(elapsed, settings)
+  earned = press.advance(elapsed, @heading.toward, settings)
   :scrolling(motion) = edit press.stage else return none
   by = target.edge.sign * motion.spend(earned, range, target.edge)
   if by == 0 { return none }
@@ -213,7 +213,8 @@ pub spec fn Gesture.gains_at_most(
 
 // Whether there's a press toward an edge whose wait is over, or will be after this much time.
 pub spec fn Gesture.is_due(self, edge: Edge, time: Duration, dwell: Duration) -> Bool {
-  @press?.target.edge == edge and if @wait() is some(wait) { wait.so_far + time >= dwell }
+  @press?.target.edge == edge
+    and if @wait() is some(wait) { wait.so_far + time >= dwell and @heading.toward == edge }
 }
 
 // The same, toward either edge.
@@ -226,11 +227,13 @@ pub spec fn Gesture.is_at(self, pointer: Point, settings: Settings) -> Bool {
   if @wait() is some(wait) { is_close(pointer, wait.near, settings.wander) }
 }
 
-// Whether a wait has grown by this time, or has ended because that makes it as long as the dwell.
+// Whether a wait has ended because it was due, or else has grown by this time, up to the dwell.
 pub spec fn Gesture.has_spent(self, time: Duration, before: Gesture, dwell: Duration) -> Bool {
   wait = before.wait() else return true
-  if wait.so_far + time >= dwell { return @is_scrolling() }
-  @wait() is some(longer) and longer.near == wait.near and longer.so_far == wait.so_far + time
+  if before.scrolls_after(time, dwell) { return @is_scrolling() }
+  @wait() is some(longer)
+    and longer.near == wait.near
+    and longer.so_far == min(wait.so_far + time, dwell)
 }
 
 pub spec fn Gesture.wait(self) -> Wait? {
@@ -254,16 +257,18 @@ pub spec fn Gesture.by_id(self, before: Layout, after: Layout) -> Gesture {
   }
 }
 
+// Whether the pressed pane is the first choice, and no move back leads to one at the other edge.
 spec fn Gesture.waits_for_first_choice(self, scene: Scene) -> Bool {
   @press?.target is some(target)
-    and @heading.toward == target.edge
     and scene.is_first_choice(target.pane, target.edge)
+    and @heading.toward is some(edge)
+    and (edge == target.edge or not scene.can_scroll_any(edge))
 }
 
 // The whole pixels that this time is worth to a press, whatever room and rows its pane has.
 pub spec fn Gesture.earns(self, time: Period, settings: Settings) -> Int {
   var press = @press else return 0
-  press.advance(time, settings)
+  press.advance(time, @heading.toward, settings)
 }
 
 pub spec fn Gesture.saved(self) -> Int {
@@ -284,7 +289,8 @@ pub spec fn Gesture.credit(self, settings: Settings) -> Int {
   if @press is some(press) { press.credit(settings) } else { 0 }
 }
 
-// Whether the pixels moved and the credit gained are worth this time at the lowest speed.
+// Whether the pixels moved and the credit gained are worth this time at the lowest speed. That's
+// not asked of a wait after a move back.
 pub spec fn Gesture.keeps_pace(
   self,
   moved: Int,
@@ -292,6 +298,7 @@ pub spec fn Gesture.keeps_pace(
   before: Gesture,
   settings: Settings,
 ) -> Bool {
+  if not @is_scrolling() and @heading.toward != @press?.target.edge { return true }
   moved * 1_000_000 + @credit(settings) - before.credit(settings)
     >= settings.min_speed * time.micros()
 }

@@ -25,12 +25,15 @@ pub fn judge(
     return next
   }
 
-  target = try first_with_room(candidates, try heading)
-  if earlier is some(press) and press.is_still_waiting(target, pointer, wander) {
+  // A move back only calls off a wait by beginning another, so that a shaky hand gets through it.
+  ahead = first_with_room(candidates, try heading)
+  if earlier is some(press)
+      and (ahead else first_with_room(candidates, press.target.edge)) is some(target)
+      and press.is_still_waiting(target, pointer, wander) {
     return Press { ..press, target }
   }
 
-  Press { target, stage: :waiting(Wait { near: pointer }) }
+  Press { target: try ahead, stage: :waiting(Wait { near: pointer }) }
 }
 
 // A scrolling pane keeps the axis while the pointer is in its zone. So easing off slows it without
@@ -56,10 +59,14 @@ fn Press.is_in(self, zone: Candidate) -> Bool {
   zone.pane == @target.pane and zone.edge == @target.edge
 }
 
-// Lets time pass, and returns how many pixels that earns, whatever room and rows the pane has.
-pub fn Press.advance(edit self, elapsed: Period, settings: Settings) -> Size {
-  claim result * 1_000_000 + @credit(settings)
-    >= (old self).credit(settings) + settings.min_speed * elapsed.micros()
+// Lets time pass, and returns how many pixels that earns, whatever room and rows the pane has. A
+// wait only ends if the pointer last moved toward the edge.
+pub fn Press.advance(edit self, elapsed: Period, heading: Edge?, settings: Settings) -> Size {
+  claim if @stage is :scrolling(_) or heading == @target.edge {
+    result * 1_000_000 + @credit(settings)
+      >= (old self).credit(settings) + settings.min_speed * elapsed.micros()
+  }
+
   claim @saved() == (old self).saved() and if @stage is :waiting(_) { result == 0 }
   claim if not (old @stage is :waiting(wait) and wait.so_far > settings.dwell) {
     is_within_top_speed(result, elapsed, settings)
@@ -68,8 +75,8 @@ pub fn Press.advance(edit self, elapsed: Period, settings: Settings) -> Size {
   var unspent = elapsed
   if edit @stage is :waiting(wait) {
     waited = wait.so_far + elapsed
-    if waited < settings.dwell {
-      wait.so_far = waited
+    if waited < settings.dwell or heading != @target.edge {
+      wait.so_far = min(waited, settings.dwell)
     } else {
       unspent = waited - settings.dwell
       @stage = :scrolling(Motion())

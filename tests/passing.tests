@@ -41,7 +41,7 @@ test "coming in over an edge and resting just inside it doesn't scroll" {
   expect y_offsets(drag) == [0, 0]
 }
 
-test "turning back during the wait calls it off" {
+test "turning back during the wait and resting there scrolls nothing" {
   var drag = dragged_to([page()], 200, 395)
   hold(edit drag, 100ms)
   drag.move_to(at(200, 385))
