@@ -197,12 +197,12 @@ test "it only goes on within reach" {
   expect column.tick()[0] == offset
 }
 
-test "a scrolling list stops when the page's header appears, even along with its own" {
+test "a scrolling list goes on when the page's header appears, even along with its own" {
   title = Pane { id: "title", parent: "list", rect: rect(100, 0, 300, 30), bar: :top }
   var column = pick_up([page(), list(100)], 200, 200)
   expect column.go(20) == [1000, 90]
   column.set_panes(column.panes() + each(List<Pane>(), [title]) + [header()])
-  expect column.tick()[..2] == [1000, 90]
+  expect column.tick()[..2] == [1000, 80]
 }
 
 // A list from 100 to 400 that's scrolling up, and its title, which would end at 130.
@@ -260,12 +260,12 @@ test "a list stops if it's moved aside, even just as its title comes" {
   expect column.tick() == [1000, 90, 0]
 }
 
-test "a list that its title came over stops when the page's strip does too" {
+test "a list that its title came over goes on when the page's strip does too" {
   var column = pick_up(titled()[..2], 200, 200)
   expect column.go(110) == [1000, 90]
   column.set_panes(column.panes() + [titled()[2]])
   column.set_panes(column.panes() + [Pane { ..header(), rect: rect(0, 0, 50, 120) }])
-  expect column.tick() == [1000, 90, 0, 0]
+  expect column.tick() == [1000, 80, 0, 0]
 }
 
 test "bars work with the largest numbers" {

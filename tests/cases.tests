@@ -54,6 +54,8 @@ pub fn Column.panes(self) -> List<Pane> { turned(@axis, @drag.panes()) }
 
 pub fn Column.set_panes(edit self, panes: [Pane]) { @drag.set_panes(turned(@axis, panes)) }
 
+pub fn Column.add(edit self, pane: Pane) { @set_panes(@panes() + [pane]) }
+
 pub fn Column.drops_in(self, pane: Str, x: Int, y: Int) -> Bool {
   @drag.spot() == Spot { pane, point: on(@axis, y, x) }
 }
