@@ -377,8 +377,7 @@ test "a drag does the same on the other axis, wherever its panes are in the list
 
 // The rest follows "How it decides" in README.md, to say what each tick should scroll.
 
-// A press on one pane. It has no age until its wait is over. `cover` is how deep the pane's own
-// bars were at that edge when the screen was last looked at. `saved` is the pixels that it has
+// A press on one pane. It has no age until its wait is over. `saved` is the pixels that it has
 // earned toward a row, and `slack` is how far rounding may have put that out.
 data Push {
   index: Int,
@@ -386,12 +385,11 @@ data Push {
   near: Point,
   waited: Duration = 0s,
   age: Duration? = none,
-  cover: Int = 0,
   saved: F64 = 0.0,
   slack: F64 = 0.0,
 }
 
-// The spared panes are those whose own bar came under the pointer as they scrolled.
+// The spared panes are those that a bar came over, under the pointer, as they scrolled.
 data Hand {
   direction: Int = 0,
   furthest: Int,
@@ -400,7 +398,8 @@ data Hand {
   spared: List<Int> = [],
 }
 
-data Referee { settings: Settings, pointer: Point, hands: [Hand; 2] }
+// `seen` is the screen as it was when it was last looked at.
+data Referee { settings: Settings, pointer: Point, hands: [Hand; 2], seen: Screen }
 
 // Returns the panes that the pointer could scroll, in order of preference.
 fn Referee.choices(self, screen: Screen, axis: Axis) -> List<Int> {
@@ -431,8 +430,9 @@ fn Referee.look_at(edit self, screen: Screen) {
       index => @is_just_outside(screen, index, axis) and not spared.has(index)
     )
     @hands[Int(axis)].push = @next_push(screen, axis)
-      .map(push => Push { ..push, cover: screen.cover(push.index, axis, push.direction) })
   }
+
+  @seen = screen
 }
 
 fn Referee.spared(self, screen: Screen, axis: Axis) -> List<Int> {
@@ -442,43 +442,42 @@ fn Referee.spared(self, screen: Screen, axis: Axis) -> List<Int> {
       and push.age is not none
       and push.index < screen.nodes.size
       and not hand.overshot.has(push.index)
-      and screen.cover(push.index, axis, push.direction) > push.cover
-      and screen.is_on_strip(
-        screen.bars([push.index], axis, push.direction),
-        @pointer,
-        axis,
-        push.direction,
-      ) {
+      and screen.lost_bars(push.index, axis, push.direction).any(bar => {
+        screen.has_grown(bar, @seen) and screen.is_on_strip(bar, @pointer)
+      }) {
     spared.push_unique(push.index)
   }
 
-  spared.filter(index => {
-    @is_just_outside(screen, index, axis)
-      and screen.chain(screen.front(@pointer)).has(index)
-      and not [-1, 1].any(direction => {
-        outer =
-          screen.lost_bars(index, axis, direction).filter(bar => screen.nodes[bar].parent != index)
-        screen.is_on_strip(outer, @pointer, axis, direction)
-      })
-  })
+  spared.filter(
+    index => @is_just_outside(screen, index, axis) and screen.is_near(index, @pointer, 0)
+  )
 }
 
-// Returns how far in from one of a pane's edges its own bars go.
-fn Screen.cover(self, index: Int, axis: Axis, direction: Int) -> Int {
-  first = @start(index, axis)
-  last = first + @track(index, axis).size - 1
-  depths = @bars([index], axis, direction).map(bar => {
-    if direction < 0 { @visible(bar, axis).1 - first + 1 } else { last - @visible(bar, axis).0 + 1 }
-  })
-
-  depths.max() else 0
+// Returns how far in from its parent's edge a bar goes, or 0 if it can't be seen.
+fn Screen.depth(self, index: Int) -> Int {
+  Bar { axis, direction } = @nodes[index].bar else panic("it's a bar")
+  parent = @nodes[index].parent else panic("a bar has a parent")
+  if not @bars([parent], axis, direction).has(index) { return 0 }
+  first = @start(parent, axis)
+  last = first + @track(parent, axis).size - 1
+  if direction < 0 {
+    @visible(index, axis).1 - first + 1
+  } else {
+    last - @visible(index, axis).0 + 1
+  }
 }
 
-fn Screen.is_on_strip(self, bars: [Int], pointer: Point, axis: Axis, direction: Int) -> Bool {
-  bars.any(bar => {
-    (first, last) = @visible(bar, axis)
-    if direction < 0 { pointer.along(axis) <= last } else { pointer.along(axis) >= first }
-  })
+fn Screen.has_grown(self, index: Int, before: Screen) -> Bool {
+  earlier = before.nodes.get(index) else return true
+  earlier.bar != @nodes[index].bar
+    or earlier.parent != @nodes[index].parent
+    or before.depth(index) < @depth(index)
+}
+
+fn Screen.is_on_strip(self, index: Int, pointer: Point) -> Bool {
+  Bar { axis, direction } = @nodes[index].bar else panic("it's a bar")
+  (first, last) = @visible(index, axis)
+  if direction < 0 { pointer.along(axis) <= last } else { pointer.along(axis) >= first }
 }
 
 fn Referee.is_just_outside(self, screen: Screen, index: Int, axis: Axis) -> Bool {
@@ -666,6 +665,7 @@ test "each tick scrolls what the README says, whatever happens" (seed: u64) {
     settings,
     pointer,
     hands: [Hand { furthest: pointer.x }, Hand { furthest: pointer.y }],
+    seen: screen,
   }
 
   for _ in 0..60 {
