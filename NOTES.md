@@ -1,7 +1,8 @@
 # Notes
 
 ## Open questions
-None.
+- **Has a bar grown if it only gets wider, or is moved in front of a pinned pane?** A header that was beside or behind a scrolling sidebar can come over the pointer in those ways. Its strip is no deeper, so here it hasn't, and the sidebar stops.
+- **Does being on a bar that came count as being over the pane on the other axis too?** Each axis is judged separately, so here it doesn't. A list that's scrolling up and sideways goes on up when its parent's header appears, and stops going sideways.
 
 ## What must always hold
 1. If I pick something up near an edge, nothing scrolls until I move toward that edge.
@@ -10,8 +11,8 @@ None.
 4. No pane ever scrolls outside its range.
 5. What I drop lands where I'm pointing: content positions account for every pixel scrolled, in that pane and in those around it that move its content.
 6. If I keep pressing toward an edge, the pane gets to its end, and then an outer pane at that edge takes over.
-7. A pane that I'm not over only scrolls if I moved out of it myself.
-8. While I'm on a bar, what it covers never scrolls toward it, unless I moved out of that content, or the bar arrived while its parent was scrolling.
+7. A pane that I'm not over only scrolls if I moved out of it myself. Being on a bar that came over it as it scrolled counts as being over it.
+8. While I'm on a bar, what it covers never scrolls toward it, unless I moved out of that content, or a bar arrived while that content was scrolling.
 9. A pinned pane stays where it's pinned, and what I drop lands where I'm pointing, on it or beside it.
 10. While I press, a grid steps from row to row, or to its end, and is never a whole row behind where smooth scrolling would have it, nor ahead.
 11. A pane with no row size scrolls smoothly, by every whole pixel that it has earned.
@@ -31,7 +32,7 @@ None.
 - Moving out of a pane's clear part counts as moving out of the pane, even onto its own bar.
 - A pane that the pointer has left, by any side, stays overshot when a bar comes under the pointer.
 - A bar moves the zones of its parent's content even if the parent has no range.
-- A bar appears or grows when its strip gets deeper, measured from its parent's edge, whether by `set_panes` or by scrolling into view. That only keeps a pane going if it's scrolling toward that bar.
+- A bar appears or grows when its strip gets deeper, measured from its parent's edge, whether by `set_panes` or by scrolling into view. Each bar is judged alone, by its id, and one with a new parent or edge is a new bar.
 - A list in a bar is let go when the pointer moves into a pane beside that bar, as any list is.
 - A pane that a bar hides still scrolls on the other axis while the pointer is within `reach` of it, counting the hidden part.
 - A row size is checked even on an axis that has no range.

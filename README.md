@@ -137,7 +137,7 @@ Each axis is judged separately.
 - **Which pane.** It's the innermost one under the pointer that has the pointer in a zone and has room to scroll. Failing that, it's one that the pointer has overshot. Zones lie along the edges of a pane's clear part.
 - **Overshooting.** A pane is overshot when the pointer moves out of it, but not when it slides or shrinks from under the pointer. That lasts while the pointer is within `reach` and isn't over a neighbor, which is any pane but those around it, their other bars and what's in those bars.
 - **Going onto a bar.** Beyond its clear part on an axis, a pane only scrolls on that axis as an overshot one, at full depth. The pointer has to have moved out of the clear part, and stayed within `reach` of it. A bar's parent scrolls on the other axis as usual.
-- **A bar that comes under the pointer** doesn't overshoot anything. But if a pane is scrolling toward an edge, and its own bar appears or grows there, it goes on as overshot, within `reach`. Until the pointer moves out of that pane, this only lasts while it's over the pane and on no outer pane's strip.
+- **A bar that comes under the pointer** doesn't overshoot anything. But if a pane is scrolling toward an edge, and a bar whose strip it loses appears or grows under the pointer there, it goes on as overshot. Being on that bar counts as being over the pane. Until the pointer moves out of the pane, this lasts while the pointer is within its visible part, counting what bars hide, and is within `reach` of its clear part and over no neighbor. Only the pane that was scrolling is kept going, so an outer one that the bar covers doesn't take over.
 - **Keeping on.** A pane keeps scrolling while the pointer is in its zone or has overshot it, even if an inner one slides underneath. Easing off only slows it.
 - **Speed** rises with the square of the depth in the zone, and steadily with time. Fractions of a pixel carry over, so a steady press goes as far at any frame rate, if no tick is longer than `max_tick`. The speed is how fast a pane earns distance. One with a row size spends that in steps, so a tick may scroll nothing, or several rows, or more than `max_speed` allows for that tick alone.
 - **Handing over.** At the end of its range, the next pane that also has the pointer in its zone takes over, on the next tick and from the lowest speed.

@@ -5,14 +5,12 @@
 
 pub module
 
-import ./src/bars { strip }
+import ./src/bars { depth_before, depth_of, is_on_lost_strip }
 import ./src/geometry
 import ./src/gesture { Gesture, content_shift, edge_of, is_reported }
 import ./src/heading { Heading }
 import ./src/hit_test { HitTest }
-import ./src/hover {
-  Candidate, Hover, Trail, has_bar_come, is_just_outside, is_near_clear_part, is_on_own_strip,
-}
+import ./src/hover { Candidate, Hover, Trail, is_just_outside, is_near_clear_part, is_on_strip }
 import ./src/layout { Layout, make_sense }
 import ./src/pane as description
 import ./src/scene { Scene }
@@ -75,7 +73,7 @@ pub type Drag {
     if (old self).is_settled() { @gains_at_most(0s, old self) }
   }
   // Only a move of the pointer overshoots a pane, which stays so while the pointer is just outside.
-  // The one exception is a pane whose own bar comes under the pointer as it scrolls.
+  // The one exception is a pane that a bar comes over, under the pointer, as it scrolls.
   claim every pub method except [move_to, tick] {
     if (old self).is_settled() {
       @keeps_overshoots(:x, old self, (old @x).is_scrolling())
@@ -433,7 +431,7 @@ spec fn Drag.overshoots_by_move(self, axis: Axis, before: Drag) -> Bool {
 
   every pane in 0..@layout.panes.size {
     @has_overshot(axis, pane) == (before.hover(axis).reaches(pane) and @is_just_outside(axis, pane))
-      and @excuses(axis, pane) == (before.excuses(axis, pane) and @is_on_own_strip(axis, pane))
+      and @excuses(axis, pane) == (before.excuses(axis, pane) and @is_on_strip(axis, pane))
   }
 }
 
@@ -460,7 +458,7 @@ spec fn Drag.keeps_overshoots(self, axis: Axis, before: Drag, was_scrolling: Boo
       earlier is some(at) and before.has_overshot(axis, at) and not before.excuses(axis, at)
     has_excuse = earlier is some(at)
       and (before.excuses(axis, at) or (was_scrolling and @has_met_bar(axis, index, before, at)))
-    @excuses(axis, index) == (has_excuse and not was_left and @is_on_own_strip(axis, index))
+    @excuses(axis, index) == (has_excuse and not was_left and @is_on_strip(axis, index))
       and @has_overshot(axis, index)
         == (@excuses(axis, index) or (was_left and @is_just_outside(axis, index)))
   }
@@ -479,7 +477,7 @@ proof fn rests(
   spec pressed = before.gesture(axis).by_id(before.layout, after.layout).press?.target
 
   require after.overshoots_from(axis, trail, midway)
-  require trail.rests(before.hover(axis), before.layout, after.layout)
+  require trail.rests(before.hover(axis), before.layout, after.layout, axis)
   require if before.is_settled() {
     midway.gesture(axis).scrolling_zone() == if was_scrolling { pressed } else { none }
   }
@@ -487,17 +485,20 @@ proof fn rests(
   claim if before.is_settled() { after.keeps_overshoots(axis, before, was_scrolling) }
 }
 
-// Whether a pane was pressed toward an edge where its own strip has now grown over the pointer.
+// Whether a pane was pressed toward an edge where a strip that it loses has now grown over the
+// pointer.
 spec fn Drag.has_met_bar(self, axis: Axis, pane: Int, before: Drag, earlier: Int) -> Bool {
   target = before.gesture(axis).press?.target else return false
-  depth = strip(before.layout, earlier, axis, target.edge)
-  target.pane == earlier and has_bar_come(@layout, pane, @pointer, axis, target.edge, depth)
+  target.pane == earlier and any bar in 0..@layout.panes.size {
+    depth_of(@layout, bar, axis) > depth_before(before.layout, @layout, bar, axis)
+      and is_on_lost_strip(@layout, pane, bar, @pointer, axis, target.edge)
+  }
 }
 
 spec fn Drag.excuses(self, axis: Axis, pane: Int) -> Bool { @hover(axis).excused.has(pane) }
 
-spec fn Drag.is_on_own_strip(self, axis: Axis, pane: Int) -> Bool {
-  is_on_own_strip(@layout, @hover(axis).front, pane, @pointer, axis, @settings.reach)
+spec fn Drag.is_on_strip(self, axis: Axis, pane: Int) -> Bool {
+  is_on_strip(@layout, @hover(axis).front, pane, @pointer, axis, @settings.reach)
 }
 
 internal spec fn Drag.has_overshot(self, axis: Axis, pane: Int) -> Bool {

@@ -3,44 +3,23 @@ import ./geometry { Axis, Edge, Point, Rect, Span }
 import ./layout { Extent, Layout, is_pinned }
 import ./pane { holds }
 
-// How far in from each edge of a pane's rectangle some of its bars cover it.
-pub data Strips { start: Int = 0, end: Int = 0 }
-
-pub fn Strips.at(self, edge: Edge) -> Int {
-  match edge {
-    :start => @start
-    :end => @end
-  }
-}
-
-fn Strips.leave(self, whole: Span) -> Span {
-  Span { start: whole.start + @start, end: whole.end - @end }
-}
-
 // The frame is what's visible of a pane, less the strips that it loses to the panes around it.
 // Taking away its own strips too leaves the clear part.
-pub data Parts { frame: Span, strips: Strips, clear: Span }
-
-// Whether a position is on one of the pane's own strips and on no other, within reach of its clear
-// part.
-pub fn Parts.is_on_strip(self, position: Int, reach: Int) -> Bool {
-  @frame.has(position) and not @clear.has(position) and @clear.is_near(position, reach)
-}
-
-// Whether the strip at one edge is deeper than it was, and a position is beyond the clear part
-// there.
-pub fn Parts.has_grown_over(self, position: Int, edge: Edge, before: Int) -> Bool {
-  @strips.at(edge) > before
-    and if edge is :start { position < @clear.start } else { position >= @clear.end }
-}
+data Parts { frame: Span, clear: Span }
 
 // The parts of some panes. With no bars they're just what's visible, so none are worked out.
 pub type Clearing { visible: [Rect], axis: Axis, parts: List<Parts?>? }
 
 // Only the wanted panes can be asked about. Each is checked against all the bars of its parent, so
 // doing that for every pane could take time by the square of their number.
-pub fn Clearing.new(layout: Layout, visible: [Rect], axis: Axis, wanted: [Size]) -> Clearing {
-  proved require layout.shows_all(visible)
+pub fn Clearing.new(
+  layout: Layout,
+  visible: [Rect],
+  axis: Axis,
+  depths: [Int],
+  wanted: [Size],
+) -> Clearing {
+  proved require layout.shows_all(visible) and are_depths(depths, layout, axis)
 
   claim result.fits(layout, axis)
 
@@ -53,28 +32,30 @@ pub fn Clearing.new(layout: Layout, visible: [Rect], axis: Axis, wanted: [Size])
   Clearing {
     visible,
     axis,
-    parts: if layout.has_bars { parts_of(layout, visible, axis, wanted) } else { none },
+    parts: if layout.has_bars { parts_of(layout, visible, axis, depths, wanted) } else { none },
   }
 }
 
-pub fn Clearing.of(self, pane: Size) -> Parts {
-  if @parts is some(parts) {
-    return parts[pane] else panic("only a wanted pane is asked about")
-  }
-
-  span = @visible[pane].along(@axis)
-  Parts { frame: span, strips: Strips {}, clear: span }
+// Returns a pane's clear part.
+pub fn Clearing.of(self, pane: Size) -> Span {
+  parts = @parts else return @visible[pane].along(@axis)
+  parts[pane]?.clear else panic("only a wanted pane is asked about")
 }
 
-fn parts_of(layout: Layout, visible: [Rect], axis: Axis, wanted: [Size]) -> List<Parts?> {
-  proved require layout.shows_all(visible)
+fn parts_of(
+  layout: Layout,
+  visible: [Rect],
+  axis: Axis,
+  depths: [Int],
+  wanted: [Size],
+) -> List<Parts?> {
+  proved require layout.shows_all(visible) and are_depths(depths, layout, axis)
 
   claim result.size == layout.panes.size
   claim every index, found in result {
     if found is some(parts) { parts.fit(layout, index, axis) }
   }
 
-  depths = strip_depths(layout, visible, axis)
   bars = bars_of_each(layout, depths)
   var found = List<Parts?>()
   for index, is_wanted in layout.marks_outward(wanted) {
@@ -87,26 +68,29 @@ fn parts_of(layout: Layout, visible: [Rect], axis: Axis, wanted: [Size]) -> List
       continue
     }
 
-    whole = layout.panes[index].rect.along(axis)
-    var frame = whole
+    var frame = layout.panes[index].rect.along(axis)
     if layout.parents[index] is some(parent) {
       outer = found[parent] else panic("the panes around a wanted one are marked")
       lost = bars[parent].filter(bar => gives_way(layout, visible, index, bar, axis))
-      left = deepest(layout, depths, lost).leave(layout.panes[parent].rect.along(axis))
-      frame = whole.overlap(outer.frame).overlap(left)
+      frame = frame.overlap(outer.frame).overlap(left_by(layout, parent, lost, axis, depths))
     }
 
-    strips = deepest(layout, depths, bars[index])
-    found.push(Parts { frame, strips, clear: frame.overlap(strips.leave(whole)) })
+    clear = frame.overlap(left_by(layout, index, bars[index], axis, depths))
+    found.push(Parts { frame, clear })
   }
 
   found
 }
 
-// Returns how deep a strip each pane covers. That's 0 unless it's a bar of this axis and is
-// visible.
-fn strip_depths(layout: Layout, visible: [Rect], axis: Axis) -> List<Int> {
+// Returns how deep a strip each pane covers, from its parent's edge. That's 0 unless it's a bar of
+// this axis and is visible.
+pub fn strip_depths(layout: Layout, visible: [Rect], axis: Axis) -> List<Int> {
+  proved require layout.shows_all(visible)
+
+  claim are_depths(result, layout, axis)
+
   var depths = List.filled(layout.panes.size, 0)
+  if not layout.has_bars { return depths }
   for bar, pane in layout.panes {
     side = pane.bar else continue
     if side.axis() != axis or visible[bar].is_empty() { continue }
@@ -132,6 +116,46 @@ fn bars_of_each(layout: Layout, depths: [Int]) -> List<List<Size>> {
   bars
 }
 
+// Returns what some of a pane's bars leave of its rectangle.
+fn left_by(layout: Layout, pane: Size, bars: [Size], axis: Axis, depths: [Int]) -> Span {
+  whole = layout.panes[pane].rect.along(axis)
+  var left = whole
+  for bar in bars {
+    match edge_of(layout, bar) {
+      :start => left.start = max(left.start, whole.start + depths[bar])
+      :end => left.end = min(left.end, whole.end - depths[bar])
+    }
+  }
+
+  left
+}
+
+fn edge_of(layout: Layout, bar: Size) -> Edge {
+  side = layout.panes[bar].bar else panic("only a bar covers a strip")
+  side.edge()
+}
+
+// Whether a point is on a bar's strip at one edge, and a pane loses that strip.
+pub fn covers(
+  layout: Layout,
+  visible: [Rect],
+  bar: Size,
+  pane: Size,
+  axis: Axis,
+  edge: Edge,
+  point: Point,
+) -> Bool {
+  position = point.along(axis)
+  shown = visible[bar].along(axis)
+  parent = layout.parents[bar]
+  edge_of(layout, bar) == edge
+    and (if edge is :start { position < shown.end } else { position >= shown.start })
+    and (parent == pane
+      or layout.outward_from(pane).any(
+        outer => layout.parents[outer] == parent and gives_way(layout, visible, outer, bar, axis)
+      ))
+}
+
 // Whether a pane loses the strip of a bar of its parent. One that isn't pinned can slide behind
 // any.
 fn gives_way(layout: Layout, visible: [Rect], pane: Size, bar: Size, axis: Axis) -> Bool {
@@ -139,17 +163,55 @@ fn gives_way(layout: Layout, visible: [Rect], pane: Size, bar: Size, axis: Axis)
     or (bar > pane and not visible[bar].overlap(visible[pane]).is_empty())
 }
 
-fn deepest(layout: Layout, depths: [Int], bars: [Size]) -> Strips {
-  var strips = Strips {}
-  for bar in bars {
-    side = layout.panes[bar].bar else panic("only a bar covers a strip")
-    match side.edge() {
-      :start => strips.start = max(strips.start, depths[bar])
-      :end => strips.end = max(strips.end, depths[bar])
-    }
-  }
+// How deep a bar's strip is, or 0 if it covers none on this axis.
+pub spec fn depth_of(layout: Layout, bar: Int, axis: Axis) -> Int {
+  parent = layout.parents.get(bar) else return 0
+  pane = parent else return 0
+  shown = layout.visible(bar, axis)
+  whole = layout.whole(pane, axis)
+  if is_bar_of(layout, bar, pane, axis, :start) { return shown.end - whole.start }
+  if is_bar_of(layout, bar, pane, axis, :end) { whole.end - shown.start } else { 0 }
+}
 
-  strips
+pub spec fn are_depths(depths: [Int], layout: Layout, axis: Axis) -> Bool {
+  depths.size == layout.panes.size
+    and every bar, depth in depths { depth == depth_of(layout, bar, axis) }
+}
+
+// How deep a bar's strip was in an earlier layout, or 0 if it wasn't a bar of that edge and parent.
+pub spec fn depth_before(before: Layout, after: Layout, bar: Int, axis: Axis) -> Int {
+  pane = after.panes.get(bar) else return 0
+  at = before.find(pane.id) else return 0
+  was = before.panes[at]
+  if was.bar == pane.bar and was.parent == pane.parent { depth_of(before, at, axis) } else { 0 }
+}
+
+// Whether a pane loses a bar's strip at one edge.
+spec fn loses(layout: Layout, pane: Int, bar: Int, axis: Axis, edge: Edge) -> Bool {
+  is_bar_of(layout, bar, pane, axis, edge) or any outer in 0..layout.panes.size {
+    layout.encloses(outer, pane)
+      and layout.parents[outer] is some(parent)
+      and is_bar_of(layout, bar, parent, axis, edge)
+      and takes_from(layout, bar, outer, axis)
+  }
+}
+
+// The same, with a point on that strip.
+pub spec fn is_on_lost_strip(
+  layout: Layout,
+  pane: Int,
+  bar: Int,
+  point: Point,
+  axis: Axis,
+  edge: Edge,
+) -> Bool {
+  shown = layout.visible(bar, axis)
+  loses(layout, pane, bar, axis, edge)
+    and if edge is :start {
+      point.along(axis) < shown.end
+    } else {
+      point.along(axis) >= shown.start
+    }
 }
 
 // How deep a pane's strip is at one edge, going by the bars among the first `count` panes. With a
@@ -169,13 +231,7 @@ spec fn strip_among(
   earlier = strip_among(layout, pane, child, axis, edge, count - 1)
   if not is_bar_of(layout, count - 1, pane, axis, edge) { return earlier }
   if child is some(inner) and not takes_from(layout, count - 1, inner, axis) { return earlier }
-  shown = layout.visible(count - 1, axis)
-  whole = layout.whole(pane, axis)
-  max(earlier, if edge is :start { shown.end - whole.start } else { whole.end - shown.start })
-}
-
-pub spec fn strip(layout: Layout, pane: Int, axis: Axis, edge: Edge) -> Int {
-  strip_among(layout, pane, none, axis, edge, layout.panes.size)
+  max(earlier, depth_of(layout, count - 1, axis))
 }
 
 // Whether a pane that has the same parent as a bar loses its strip.
@@ -187,7 +243,7 @@ spec fn takes_from(layout: Layout, bar: Int, pane: Int, axis: Axis) -> Bool {
 }
 
 // Whether one pane is a bar of another's edge, and has something visible.
-pub spec fn is_bar_of(layout: Layout, bar: Int, pane: Int, axis: Axis, edge: Edge) -> Bool {
+spec fn is_bar_of(layout: Layout, bar: Int, pane: Int, axis: Axis, edge: Edge) -> Bool {
   side = layout.panes.get(bar)?.bar else return false
   x = layout.visible(bar, :x)
   y = layout.visible(bar, :y)
@@ -208,7 +264,7 @@ spec fn uncovered_part(layout: Layout, pane: Int, child: Size?, axis: Axis) -> E
   }
 }
 
-pub spec fn frame_of(layout: Layout, index: Int, axis: Axis) -> Extent {
+spec fn frame_of(layout: Layout, index: Int, axis: Axis) -> Extent {
   decreases max(index, 0)
 
   if not (0 <= index < layout.panes.size) { return Extent { start: 0, end: 0 } }
@@ -223,15 +279,8 @@ pub spec fn clear_part(layout: Layout, pane: Int, axis: Axis) -> Extent {
   frame_of(layout, pane, axis).meet(uncovered_part(layout, pane, none, axis))
 }
 
-spec fn Strips.fit(self, layout: Layout, pane: Int, axis: Axis, count: Int) -> Bool {
-  @start == strip_among(layout, pane, none, axis, :start, count)
-    and @end == strip_among(layout, pane, none, axis, :end, count)
-}
-
-pub spec fn Parts.fit(self, layout: Layout, pane: Int, axis: Axis) -> Bool {
-  @strips.fit(layout, pane, axis, layout.panes.size)
-    and frame_of(layout, pane, axis).is_span(@frame)
-    and clear_part(layout, pane, axis).is_span(@clear)
+spec fn Parts.fit(self, layout: Layout, pane: Int, axis: Axis) -> Bool {
+  frame_of(layout, pane, axis).is_span(@frame) and clear_part(layout, pane, axis).is_span(@clear)
 }
 
 pub spec fn Clearing.fits(self, layout: Layout, axis: Axis) -> Bool {
@@ -246,11 +295,9 @@ pub spec fn Clearing.fits(self, layout: Layout, axis: Axis) -> Bool {
     }
 }
 
-// Whether a pane has no strips, and all that's visible of it is clear.
+// Whether a pane loses nothing of what's visible of it.
 spec fn is_all_clear(layout: Layout, pane: Int, axis: Axis) -> Bool {
-  strip(layout, pane, axis, :start) == 0
-    and strip(layout, pane, axis, :end) == 0
-    and frame_of(layout, pane, axis) == layout.visible(pane, axis)
+  frame_of(layout, pane, axis) == layout.visible(pane, axis)
     and clear_part(layout, pane, axis) == layout.visible(pane, axis)
 }
 

@@ -9,8 +9,9 @@ fn band(id: Str, parent: Str?, top: Int, height: Int, bar: Side? = none) -> Pane
 fn clear_parts(panes: [Pane], axis: Axis = :y) -> List<(Int, Int)> {
   layout = Layout(panes)
   visible = layout.visible_rects()
+  depths = strip_depths(layout, visible, axis)
   List.filled_by(panes.size, pane => {
-    clear = Clearing(layout, visible, axis, [pane]).of(pane).clear
+    clear = Clearing(layout, visible, axis, depths, [pane]).of(pane)
     (clear.start, clear.end)
   })
 }

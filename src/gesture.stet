@@ -1,5 +1,4 @@
 // What the person is doing on one axis. It has at most one press, so at most one pane scrolls.
-import ./bars { strip }
 import ./geometry { Axis, Edge, Point }
 import ./heading { Heading }
 import ./hover { Candidate }
@@ -160,7 +159,6 @@ pub spec fn Gesture.is_scrolling(self) -> Bool { @press?.stage is some(:scrollin
 pub spec fn Gesture.fits(self, scene: Scene) -> Bool {
   if @press?.target is some(target) {
     scene.can_scroll(target.pane, target.edge)
-      and target.strip == strip(scene.layout, target.pane, scene.axis, target.edge)
       and (@is_scrolling() or @waits_for_first_choice(scene))
   } else {
     not (@heading.toward is some(edge) and scene.can_scroll_any(edge))

@@ -1,8 +1,11 @@
 // Which panes the pointer is in a position to scroll on one axis.
-import ./bars { Clearing, Parts, clear_part, frame_of, strip }
-import ./geometry { Axis, Edge, Point }
+import ./bars {
+  Clearing, are_depths, clear_part, covers, depth_before, depth_of, is_on_lost_strip, strip_depths,
+}
+import ./geometry { Axis, Edge, Point, Span }
 import ./hit_test { HitTest, is_beside }
 import ./layout { Layout, runs_outward }
+import ./pane { Pane }
 import ./scene { Scene, lists }
 import ./settings { Pixels }
 import ./zone { Depth, depth_in_zone }
@@ -15,22 +18,23 @@ pub type Hover {
   // The panes whose clear part the pointer has moved out of, and has been just outside ever since,
   // along with those that are excused.
   pub readonly overshot: List<Size>,
-  // The panes that count as overshot because a bar of their own came under the pointer as they
-  // scrolled. The pointer never moved out of them, so that only lasts while it's on their strips.
+  // The panes that count as overshot because a bar came over them, under the pointer, as they
+  // scrolled. The pointer never moved out of them, so that only lasts while it's within them.
   pub readonly excused: List<Size>,
+  // How deep a strip each pane covers, to tell later whether a bar has grown.
+  depths: List<Int>,
   // The panes that the pointer is over and then those that are overshot, each from the inside out.
   views: List<View>,
 }
 
-type View { pane: Size, parts: Parts }
+type View { pane: Size, clear: Span }
 
-// What one Hover leaves to the next: the panes that may be overshot, and those that may stay
-// excused.
-pub data Trail { came_from: List<Size> = [], excused: List<Size> = [] }
+// What one Hover leaves to the next: the panes that may be overshot, those that may stay excused,
+// and how deep each pane's strip was.
+pub data Trail { came_from: List<Size> = [], excused: List<Size> = [], depths: List<Int> = [] }
 
-// An edge zone that the pointer is in. The room is how far its pane can still scroll that way,
-// and the strip is how deep the pane's own bars cover it there.
-pub data Candidate { pane: Size, edge: Edge, depth: Depth, room: Int, strip: Int }
+// An edge zone that the pointer is in. The room is how far its pane can still scroll that way.
+pub data Candidate { pane: Size, edge: Edge, depth: Depth, room: Int }
 
 // `scrolling` is the zone of any pane that was scrolling, as it was before this change.
 pub fn Hover.new(
@@ -48,21 +52,24 @@ pub fn Hover.new(
 
   HitTest { pointer, visible, front, .. } = hit
   position = pointer.along(axis)
-  var wanted = hit.under + trail.came_from
-  if scrolling is some(target) { wanted.push(target.pane) }
-  clearing = Clearing(layout, visible, axis, wanted)
-  over = hit.under.filter(pane => clearing.of(pane).clear.has(position))
+  depths = strip_depths(layout, visible, axis)
 
   var excused = copy trail.excused
-  if scrolling is some(target)
-      and not trail.came_from.has(target.pane)
-      and clearing.of(target.pane).has_grown_over(position, target.edge, target.strip) {
-    excused.push_unique(target.pane)
+  if scrolling is some(target) and not trail.came_from.has(target.pane) {
+    for bar, depth in depths {
+      if depth > trail.depths[bar]
+          and covers(layout, visible, bar, target.pane, axis, target.edge, pointer) {
+        excused.push_unique(target.pane)
+        break
+      }
+    }
   }
 
-  excused.retain(pane => hit.is_under[pane] and clearing.of(pane).is_on_strip(position, reach))
+  excused.retain(pane => visible[pane].has(pointer))
 
   came_from = trail.came_from + excused
+  clearing = Clearing(layout, visible, axis, depths, hit.under + came_from)
+  over = hit.under.filter(pane => clearing.of(pane).has(position))
   was_in = layout.marks(came_from)
   var overshot = List<Size>()
   for pane in reverse 0..visible.size {
@@ -73,22 +80,23 @@ pub fn Hover.new(
     }
 
     if not was_in[pane] { continue }
-    clear = clearing.of(pane).clear
+    clear = clearing.of(pane)
     is_outside = if hit.is_under[pane] { not clear.has(position) } else { hit.is_beside[pane] }
     if is_outside and visible[pane].is_near(pointer, reach) and clear.is_near(position, reach) {
       overshot.push(pane)
     }
   }
 
-  views = (over + overshot).map(pane => View { pane, parts: clearing.of(pane) })
-  Hover { front, over, overshot, excused, views }
+  excused.retain(pane => overshot.has(pane))
+  views = (over + overshot).map(pane => View { pane, clear: clearing.of(pane) })
+  Hover { front, over, overshot, excused, depths, views }
 }
 
 // A move may overshoot any pane that the pointer was over.
 pub fn Hover.trail_of_move(self) -> Trail {
   claim every pane: Size { result.came_from.has(pane) == @reaches(pane) }
 
-  Trail { came_from: @over + @overshot, excused: @excused }
+  Trail { came_from: @over + @overshot, excused: @excused, depths: @depths }
 }
 
 // A pane that slides or shrinks from under a resting pointer hasn't been overshot.
@@ -97,7 +105,11 @@ pub fn Hover.trail_at_rest(self) -> Trail {
     result.came_from.has(pane) == (@overshot.has(pane) and not @excused.has(pane))
   }
 
-  Trail { came_from: @overshot.filter(pane => not @excused.has(pane)), excused: @excused }
+  Trail {
+    came_from: @overshot.filter(pane => not @excused.has(pane)),
+    excused: @excused,
+    depths: @depths,
+  }
 }
 
 // Follows the panes to their places in a new list, and drops those that are gone.
@@ -105,7 +117,16 @@ pub fn Trail.renumbered(self, before: Layout, after: Layout) -> Trail {
   Trail {
     came_from: renumber(@came_from, before, after),
     excused: renumber(@excused, before, after),
+    depths: after.panes.map(pane => @depth_by_id(pane, before)),
   }
+}
+
+// A bar that had another parent or another edge is a new one.
+fn Trail.depth_by_id(self, pane: Pane, before: Layout) -> Int {
+  if pane.bar is none { return 0 }
+  at = before.find(pane.id) else return 0
+  was = before.panes[at]
+  if was.bar == pane.bar and was.parent == pane.parent { @depths[at] } else { 0 }
 }
 
 fn renumber(panes: [Size], before: Layout, after: Layout) -> List<Size> {
@@ -129,7 +150,7 @@ pub fn Hover.candidates(
   claim if @has_views_of(layout, axis) { scene.has_zones(result) }
 
   var found = List<Candidate>()
-  for at, View { pane, parts } in @views {
+  for at, View { pane, clear } in @views {
     invariant if @has_views_of(layout, axis) {
       scene.has_some_zones(found)
         and every done in 0..at {
@@ -143,9 +164,9 @@ pub fn Hover.candidates(
     }
 
     for edge in Edge.all {
-      depth = depth_in_zone(parts.clear, edge, pointer.along(axis), zone) else continue
+      depth = depth_in_zone(clear, edge, pointer.along(axis), zone) else continue
       room = layout.panes[pane].range(axis).room(edge)
-      found.push(Candidate { pane, edge, depth, room, strip: parts.strips.at(edge) })
+      found.push(Candidate { pane, edge, depth, room })
     }
   }
 
@@ -154,10 +175,11 @@ pub fn Hover.candidates(
 
 // Whether this is the trail that a resting pointer leaves, as the panes of one layout become those
 // of another that have the same ids.
-pub spec fn Trail.rests(self, hover: Hover, before: Layout, after: Layout) -> Bool {
+pub spec fn Trail.rests(self, hover: Hover, before: Layout, after: Layout, axis: Axis) -> Bool {
   every index, pane in after.panes {
     earlier = before.find(pane.id)
-    @excused.has(index) == (earlier is some(at) and hover.excused.has(at))
+    @depths.get(index) == depth_before(before, after, index, axis)
+      and @excused.has(index) == (earlier is some(at) and hover.excused.has(at))
       and @came_from.has(index)
         == (earlier is some(at) and hover.overshot.has(at) and not hover.excused.has(at))
   }
@@ -179,10 +201,10 @@ pub spec fn Hover.overshoots_from(
     is_new = not trail.came_from.has(pane)
       and scrolling is some(target)
       and target.pane == pane
-      and has_bar_come(layout, pane, pointer, axis, target.edge, target.strip)
+      and has_bar_come(layout, pane, pointer, axis, target.edge, trail.depths)
     @excused.has(pane)
       == ((trail.excused.has(pane) or is_new)
-        and is_on_own_strip(layout, @front, pane, pointer, axis, reach))
+        and is_on_strip(layout, @front, pane, pointer, axis, reach))
   }
     and every pane: Size {
       @overshot.has(pane)
@@ -192,27 +214,24 @@ pub spec fn Hover.overshoots_from(
     }
 }
 
-// Whether a pane's strip at one edge is deeper than it was, and the pointer is short of its far
-// side.
-pub spec fn has_bar_come(
+// Whether the pointer is on a strip that a pane loses at one edge, and that's deeper than it was.
+spec fn has_bar_come(
   layout: Layout,
   pane: Int,
   pointer: Point,
   axis: Axis,
   edge: Edge,
-  before: Int,
+  before: [Int],
 ) -> Bool {
-  clear = clear_part(layout, pane, axis)
-  strip(layout, pane, axis, edge) > before
-    and if edge is :start {
-      pointer.along(axis) < clear.start
-    } else {
-      pointer.along(axis) >= clear.end
-    }
+  any bar in 0..layout.panes.size {
+    before.get(bar) is some(depth)
+      and depth_of(layout, bar, axis) > depth
+      and is_on_lost_strip(layout, pane, bar, pointer, axis, edge)
+  }
 }
 
-// Whether the pointer is over a pane, and only that pane's own bars keep it just outside.
-pub spec fn is_on_own_strip(
+// Whether the pointer is within what's visible of a pane, and only bars keep it just outside.
+pub spec fn is_on_strip(
   layout: Layout,
   front: Size?,
   pane: Int,
@@ -220,9 +239,7 @@ pub spec fn is_on_own_strip(
   axis: Axis,
   reach: Int,
 ) -> Bool {
-  layout.surrounds(pane, front)
-    and frame_of(layout, pane, axis).is_near(pointer.along(axis), 0)
-    and is_just_outside(layout, front, pane, pointer, axis, reach)
+  layout.is_near(pane, pointer, 0) and is_just_outside(layout, front, pane, pointer, axis, reach)
 }
 
 // Whether the pointer is within reach of a pane and of its clear part, and is either beside the
@@ -268,13 +285,14 @@ pub spec fn Hover.rank(self, layout: Layout, pane: Int) -> Int {
 pub spec fn Hover.fits(self, layout: Layout, pointer: Point, axis: Axis, reach: Int) -> Bool {
   layout.is_in_front(@front, pointer)
     and @has_views_of(layout, axis)
+    and are_depths(@depths, layout, axis)
     and every pane: Size {
       @over.has(pane)
         == (layout.surrounds(pane, @front)
           and clear_part(layout, pane, axis).is_near(pointer.along(axis), 0))
     }
     and every pane in @excused {
-      @overshot.has(pane) and is_on_own_strip(layout, @front, pane, pointer, axis, reach)
+      @overshot.has(pane) and is_on_strip(layout, @front, pane, pointer, axis, reach)
     }
     and every pane in @overshot { is_just_outside(layout, @front, pane, pointer, axis, reach) }
     and every pane: Size {
@@ -287,7 +305,7 @@ pub spec fn Hover.has_views_of(self, layout: Layout, axis: Axis) -> Bool {
   every view in @views {
     view.pane < layout.panes.size
       and @reaches(view.pane)
-      and view.parts.fit(layout, view.pane, axis)
+      and clear_part(layout, view.pane, axis).is_span(view.clear)
   }
     and every pane: Size {
       if @reaches(pane) {

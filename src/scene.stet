@@ -1,5 +1,5 @@
 // The terms in which claims say which edge zones the pointer is in. None of this runs.
-import ./bars { clear_part, strip }
+import ./bars { clear_part }
 import ./geometry { Axis, Edge, Point }
 import ./hover { Candidate, Hover }
 import ./layout { Layout }
@@ -58,7 +58,6 @@ pub spec fn Scene.has_some_zones(self, zones: [Candidate]) -> Bool {
   every at, zone in zones {
     @is_in_zone(zone.pane, zone.edge)
       and zone.room == @room(zone.pane, zone.edge)
-      and zone.strip == strip(@layout, zone.pane, @axis, zone.edge)
       and every later in at + 1..zones.size {
         @hover.rank(@layout, zones[later].pane) <= @hover.rank(@layout, zone.pane)
       }

@@ -119,3 +119,12 @@ test "a bar that grows short of the pointer doesn't excuse one that slides under
   // The pointer is still in the page's own zone.
   expect column.tick() == [990, 990, 0, 0]
 }
+
+test "a list only goes on along the header's axis" {
+  var drag = Drag([app(), Pane { ..list("app"), x: Range { max: 900 } }], at(400, 300), steady)
+  drag.move_to(at(790, 30))
+  expect drag.tick(100ms).x?.by == 10
+  drag.set_panes(drag.panes() + [Pane { ..header(), parent: "app" }])
+  step = drag.tick(100ms)
+  expect step.x is none and step.y?.by == -10
+}
