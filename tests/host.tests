@@ -149,6 +149,20 @@ fn Screen.is_in_front_of(self, front: Int, back: Int) -> Bool {
   })
 }
 
+// Whether all that's visible of a pane is behind a single one that isn't inside it.
+fn Screen.is_hidden(self, index: Int) -> Bool {
+  for other in index + 1..@nodes.size {
+    is_as_large = Axis.all.all(axis => {
+      @visible(other, axis).0 <= @visible(index, axis).0
+        and @visible(index, axis).1 <= @visible(other, axis).1
+    })
+
+    if is_as_large and not @chain(other).has(index) { return true }
+  }
+
+  false
+}
+
 // Returns the bars whose strips a pane loses at one edge.
 fn Screen.lost_bars(self, index: Int, axis: Axis, direction: Int) -> List<Int> {
   @bars(@movers(index, axis), axis, direction) + @chain(index).flat_map(outer => {
@@ -239,6 +253,9 @@ fn Screen.tick(edit self, edit drag: Drag, pointer: Point, elapsed: Duration) ->
     scroll = reported else continue
     index = scroll.pane.to_int() else panic("every id is a number")
     expect before.is_at_edge(index, pointer, axis, scroll.by, settings)
+
+    // A hidden pane only scrolls if the pointer is on something of it that's in front.
+    expect not before.is_hidden(index) or before.over(pointer, axis).has(index)
     most_saved = @largest_row - 1
     expect scroll.by.abs()
       <= most_saved + (settings.max_speed * min(elapsed, settings.max_tick).ms()).ceil_div(1000)
@@ -486,6 +503,7 @@ fn Referee.is_just_outside(self, screen: Screen, index: Int, axis: Axis) -> Bool
     and screen.is_near_clear(index, @pointer, axis, @settings.reach)
     and not screen.over(@pointer, axis).has(index)
     and not screen.is_over_neighbor(index, @pointer)
+    and not screen.is_hidden(index)
 }
 
 fn Referee.at_edge(self, screen: Screen, axis: Axis, direction: Int) -> List<Int> {
@@ -644,6 +662,22 @@ fn Screen.add_bar(edit self, edit rng: random.Rng, referee: Referee) {
   @nodes.push(Node { parent, tracks, bar: Bar { axis, direction: push.direction } })
 }
 
+// Puts a dialog in front of a pane, with any parent or none. It may miss by a pixel on any side.
+fn Screen.add_dialog(edit self, edit rng: random.Rng, referee: Referee) {
+  index = referee.hands[rng.below(2)].push?.index else rng.below(@nodes.size)
+  parent: Int? = if rng.below(2) == 0 { none } else { rng.below(@nodes.size) }
+  blank = Track { place: 0, size: 0, range: Range {} }
+  @nodes.push(Node { parent, tracks: [blank, blank] })
+  dialog = @nodes.size - 1
+  for axis in Axis.all {
+    margins = [-1, 0, 0, 0, 0, 0, 1, 30]
+    first = @visible(index, axis).0 - margins[rng.below(8)]
+    last = @visible(index, axis).1 + margins[rng.below(8)]
+    place = first - @start(dialog, axis)
+    @nodes[dialog].tracks[Int(axis)] = Track { ..blank, place, size: max(last - first + 1, 0) }
+  }
+}
+
 // Returns a point in or near an edge or a corner of a pane, or of its clear part.
 fn Screen.any_edge(self, edit rng: random.Rng) -> Point {
   index = rng.below(@nodes.size)
@@ -668,8 +702,8 @@ test "each tick scrolls what the README says, whatever happens" (seed: u64) {
     seen: screen,
   }
 
-  for _ in 0..60 {
-    match rng.below(7) {
+  for _ in 0..70 {
+    match rng.below(8) {
       0 | 1 => {
         screen.alter(edit rng)
         drag.set_panes(screen.panes())
@@ -683,6 +717,16 @@ test "each tick scrolls what the README says, whatever happens" (seed: u64) {
       }
       3 => {
         screen.add_bar(edit rng, referee)
+        drag.set_panes(screen.panes())
+      }
+      4 => {
+        screen.add_dialog(edit rng, referee)
+        drag.set_panes(screen.panes())
+        referee.look_at(screen)
+        for _ in 0..rng.below(3) { referee.tick(edit screen, edit drag, rng.below(130) * 1ms) }
+
+        // Most are closed again, or there would soon be little left to scroll.
+        if rng.below(4) > 0 { screen.nodes.truncate(screen.nodes.size - 1) }
         drag.set_panes(screen.panes())
       }
       else => {
