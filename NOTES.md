@@ -23,16 +23,17 @@
 - When a pane reaches its end partway through a tick, the rest of that tick is dropped.
 - A pane with fewer than three pixels clear on an axis has no edge zones on that axis.
 - If a pane has stopped at its end and its range then grows, it goes on after another `dwell`, provided that the pointer's last move was toward that edge.
-- A pane stays overshot if `set_panes` removes or reparents others, or gives it another parent. A new pane that's put around it isn't overshot.
+- A pane stays overshot if `set_panes` removes or reparents others, or gives it another parent, so long as that doesn't hide it or leave the pointer over a neighbor. A new pane that's put around it isn't overshot.
 - At an outer pane's end, an inner one that has slid under the pointer can take over too.
 - A `zone` or a `max_tick` of 0 turns scrolling off.
 - An offset outside its range, as during a rubber-band bounce, is refused and not clamped.
 - A scrolling pane stops if its edge, or a bar that hasn't grown, moves past the pointer, even by a few pixels.
 - The last move counts as a press however long ago it was, so a list scrolls if the wheel brings its zone under a resting pointer.
 - Moving out of a pane's clear part counts as moving out of the pane, even onto its own bar.
-- A pane that the pointer has left, by any side, stays overshot when a bar comes under the pointer.
+- A pane that the pointer has left, by any side, stays overshot when a bar comes under the pointer, unless that bar hides all of it.
 - A bar moves the zones of its parent's content even if the parent has no range.
 - A bar appears or grows when its strip gets deeper, measured from its parent's edge, whether by `set_panes` or by scrolling into view. Each bar is judged alone, by its id, and one with a new parent or edge is a new bar.
 - A list in a bar is let go when the pointer moves into a pane beside that bar, as any list is.
-- A pane that a bar hides still scrolls on the other axis while the pointer is within `reach` of it, counting the hidden part.
+- A pane that a bar partly hides still scrolls on the other axis while the pointer is within `reach` of it, counting the hidden part.
+- A hidden pane still scrolls while the pointer is over a child of it that's listed after what hides it.
 - A row size is checked even on an axis that has no range.

@@ -41,7 +41,7 @@ List the panes from back to front, so that each comes after its parent. A `rect`
 
 A `Range` has an `offset`, a `min` and a `max`, which are 0 unless you give them. `min` can be negative, as for right-to-left text.
 
-List a dialog as a pane with no range, and it shields what's behind it, apart from its own parents.
+List a dialog as a pane with no range, and it shields what's behind it, apart from its own parents. If the pointer is outside a pane, only a dialog that hides all of it stops it, as "Hidden panes" says below.
 
 Every position that you give is a whole number of pixels, within 10^12 of 0. A pane that makes no sense fails with a `BadPane` that names it, and the drag stays as it was. A pointer beyond 10^12, or a setting outside its range, is a bug in the caller, and panics.
 
@@ -136,6 +136,7 @@ Each axis is judged separately.
 - **A shaky hand.** Once a move toward an edge has begun a wait, a move back doesn't call it off, unless it begins a wait at the opposite edge. Time goes on counting, up to `dwell`, while that pane is still the choice and the pointer is within `wander` of where the wait began. The pane only starts on a tick when the last move was toward the edge, and earns nothing for time before that tick.
 - **Which pane.** It's the innermost one under the pointer that has the pointer in a zone and has room to scroll. Failing that, it's one that the pointer has overshot. Zones lie along the edges of a pane's clear part.
 - **Overshooting.** A pane is overshot when the pointer moves out of it, but not when it slides or shrinks from under the pointer. That lasts while the pointer is within `reach` and isn't over a neighbor, which is any pane but those around it, their other bars and what's in those bars.
+- **Hidden panes.** A pane stops being overshot, on both axes, once all that's visible of it is behind a single pane that's listed after it and isn't inside it. Uncovering it doesn't make it overshot again. Covering a part of it, or covering it with several panes, doesn't count.
 - **Going onto a bar.** Beyond its clear part on an axis, a pane only scrolls on that axis as an overshot one, at full depth. The pointer has to have moved out of the clear part, and stayed within `reach` of it. A bar's parent scrolls on the other axis as usual.
 - **A bar that comes under the pointer** doesn't overshoot anything. But if a pane is scrolling toward an edge, and a bar whose strip it loses appears or grows under the pointer there, it goes on as overshot. Being on that bar counts as being over the pane. Until the pointer moves out of the pane, this lasts while the pointer is within its visible part, counting what bars hide, and is within `reach` of its clear part and over no neighbor. Only the pane that was scrolling is kept going, so an outer one that the bar covers doesn't take over.
 - **Keeping on.** A pane keeps scrolling while the pointer is in its zone or has overshot it, even if an inner one slides underneath. Easing off only slows it.

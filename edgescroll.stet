@@ -10,7 +10,7 @@ import ./src/geometry
 import ./src/gesture { Gesture, content_shift, edge_of, is_reported }
 import ./src/heading { Heading }
 import ./src/hit_test { HitTest }
-import ./src/hover { Candidate, Hover, Trail, is_just_outside, is_near_clear_part, is_on_strip }
+import ./src/hover { Candidate, Hover, Trail, can_be_overshot, is_near_clear_part, is_on_strip }
 import ./src/layout { Layout, make_sense }
 import ./src/pane as description
 import ./src/scene { Scene }
@@ -72,8 +72,9 @@ pub type Drag {
   claim every pub method except [tick] {
     if (old self).is_settled() { @gains_at_most(0s, old self) }
   }
-  // Only a move of the pointer overshoots a pane, which stays so while the pointer is just outside.
-  // The one exception is a pane that a bar comes over, under the pointer, as it scrolls.
+  // Only a move of the pointer overshoots a pane, which stays so while the pointer is just outside
+  // and nothing hides it. The one exception is a pane that a bar comes over, under the pointer, as
+  // it scrolls.
   claim every pub method except [move_to, tick] {
     if (old self).is_settled() {
       @keeps_overshoots(:x, old self, (old @x).is_scrolling())
@@ -110,7 +111,8 @@ pub fn Drag.move_to(edit self, pointer: Pointer) {
   claim identical(@layout, old @layout) and @pointer == pointer
   claim @follows(old self)
 
-  // It overshoots each pane whose clear part it was in, or had overshot, and is now just outside.
+  // It overshoots each pane whose clear part it was in, or had overshot, and is now just outside,
+  // unless that pane is hidden.
   claim if (old self).is_settled() {
     @overshoots_by_move(:x, old self) and @overshoots_by_move(:y, old self)
   }
@@ -430,7 +432,7 @@ spec fn Drag.overshoots_by_move(self, axis: Axis, before: Drag) -> Bool {
   opaque
 
   every pane in 0..@layout.panes.size {
-    @has_overshot(axis, pane) == (before.hover(axis).reaches(pane) and @is_just_outside(axis, pane))
+    @has_overshot(axis, pane) == (before.hover(axis).reaches(pane) and @can_be_overshot(axis, pane))
       and @excuses(axis, pane) == (before.excuses(axis, pane) and @is_on_strip(axis, pane))
   }
 }
@@ -448,7 +450,7 @@ proof fn moves(before: Drag, midway: Drag, after: Drag, axis: Axis, trail: Trail
 }
 
 // Whether the overshot panes are those that were before, by id, and that the pointer is still just
-// outside. One that it never moved out of needs an excuse.
+// outside, if they aren't hidden. One that it never moved out of needs an excuse.
 spec fn Drag.keeps_overshoots(self, axis: Axis, before: Drag, was_scrolling: Bool) -> Bool {
   opaque
 
@@ -460,7 +462,7 @@ spec fn Drag.keeps_overshoots(self, axis: Axis, before: Drag, was_scrolling: Boo
       and (before.excuses(axis, at) or (was_scrolling and @has_met_bar(axis, index, before, at)))
     @excuses(axis, index) == (has_excuse and not was_left and @is_on_strip(axis, index))
       and @has_overshot(axis, index)
-        == (@excuses(axis, index) or (was_left and @is_just_outside(axis, index)))
+        == (@excuses(axis, index) or (was_left and @can_be_overshot(axis, index)))
   }
 }
 
@@ -505,8 +507,8 @@ internal spec fn Drag.has_overshot(self, axis: Axis, pane: Int) -> Bool {
   @hover(axis).overshot.has(pane)
 }
 
-spec fn Drag.is_just_outside(self, axis: Axis, pane: Int) -> Bool {
-  is_just_outside(@layout, @hover(axis).front, pane, @pointer, axis, @settings.reach)
+spec fn Drag.can_be_overshot(self, axis: Axis, pane: Int) -> Bool {
+  can_be_overshot(@layout, @hover(axis).front, pane, @pointer, axis, @settings.reach)
 }
 
 spec fn Drag.hover(self, axis: Axis) -> Hover {

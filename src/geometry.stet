@@ -69,6 +69,8 @@ pub fn Rect.has(self, point: Point) -> Bool { @along(:x).has(point.x) and @along
 
 internal fn Rect.is_empty(self) -> Bool { @width == 0 or @height == 0 }
 
+internal fn Rect.contains(self, other: Rect) -> Bool { @overlap(other) == other }
+
 // Nothing is near a rectangle that has no pixels.
 internal fn Rect.is_near(self, point: Point, distance: Int) -> Bool {
   @along(:x).is_near(point.x, distance) and @along(:y).is_near(point.y, distance)

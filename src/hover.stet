@@ -3,6 +3,7 @@ import ./bars {
   Clearing, are_depths, clear_part, covers, depth_before, depth_of, is_on_lost_strip, strip_depths,
 }
 import ./geometry { Axis, Edge, Point, Span }
+import ./hiding { is_hidden, without_hidden }
 import ./hit_test { HitTest, is_beside }
 import ./layout { Layout, runs_outward }
 import ./pane { Pane }
@@ -16,7 +17,7 @@ pub type Hover {
   // The panes that the pointer is over, and in the clear part of.
   pub readonly over: List<Size>,
   // The panes whose clear part the pointer has moved out of, and has been just outside ever since,
-  // along with those that are excused.
+  // along with those that are excused. One that's hidden is dropped.
   pub readonly overshot: List<Size>,
   // The panes that count as overshot because a bar came over them, under the pointer, as they
   // scrolled. The pointer never moved out of them, so that only lasts while it's within them.
@@ -87,6 +88,7 @@ pub fn Hover.new(
     }
   }
 
+  overshot = without_hidden(layout, visible, overshot)
   excused.retain(pane => overshot.has(pane))
   views = (over + overshot).map(pane => View { pane, clear: clearing.of(pane) })
   Hover { front, over, overshot, excused, depths, views }
@@ -210,7 +212,7 @@ pub spec fn Hover.overshoots_from(
       @overshot.has(pane)
         == (@excused.has(pane)
           or (trail.came_from.has(pane)
-            and is_just_outside(layout, @front, pane, pointer, axis, reach)))
+            and can_be_overshot(layout, @front, pane, pointer, axis, reach)))
     }
 }
 
@@ -239,12 +241,23 @@ pub spec fn is_on_strip(
   axis: Axis,
   reach: Int,
 ) -> Bool {
-  layout.is_near(pane, pointer, 0) and is_just_outside(layout, front, pane, pointer, axis, reach)
+  layout.is_near(pane, pointer, 0) and can_be_overshot(layout, front, pane, pointer, axis, reach)
+}
+
+pub spec fn can_be_overshot(
+  layout: Layout,
+  front: Size?,
+  pane: Int,
+  pointer: Point,
+  axis: Axis,
+  reach: Int,
+) -> Bool {
+  is_just_outside(layout, front, pane, pointer, axis, reach) and not is_hidden(layout, pane)
 }
 
 // Whether the pointer is within reach of a pane and of its clear part, and is either beside the
 // pane or on a strip that covers it.
-pub spec fn is_just_outside(
+spec fn is_just_outside(
   layout: Layout,
   front: Size?,
   pane: Int,
@@ -294,7 +307,7 @@ pub spec fn Hover.fits(self, layout: Layout, pointer: Point, axis: Axis, reach: 
     and every pane in @excused {
       @overshot.has(pane) and is_on_strip(layout, @front, pane, pointer, axis, reach)
     }
-    and every pane in @overshot { is_just_outside(layout, @front, pane, pointer, axis, reach) }
+    and every pane in @overshot { can_be_overshot(layout, @front, pane, pointer, axis, reach) }
     and every pane: Size {
       if @reaches(pane) { is_near_clear_part(layout, pane, pointer, axis, reach) }
     }

@@ -268,6 +268,10 @@ pub spec fn Extent.meet(self, other: Extent) -> Extent {
   Extent { start: max(@start, other.start), end: min(@end, other.end) }
 }
 
+pub spec fn Extent.contains(self, other: Extent) -> Bool {
+  @start <= other.start and other.end <= @end
+}
+
 pub spec fn Extent.is_near(self, position: Int, distance: Int) -> Bool {
   @start < @end and @start - distance <= position < @end + distance
 }

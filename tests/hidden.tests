@@ -70,7 +70,7 @@ test "tabs that are wholly behind a header stay still" {
   drag.set_offset("page", :y, wheeled)
   drag.move_to(at(790, 55))
   _ = drag.tick(100ms)
-  expect drag.panes()[1].x.offset == offset and y_offsets(drag)[0] == wheeled - 10
+  expect drag.panes()[1].x.offset == offset and y_offsets(drag)[0] == wheeled
 }
 
 test "a list that a header came over stops when a side bar hides all of it" {
