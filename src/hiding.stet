@@ -12,17 +12,22 @@ pub fn without_hidden(layout: Layout, visible: [Rect], panes: [Size]) -> List<Si
     result.has(pane) == (panes.has(pane) and not is_hidden(layout, pane))
   }
 
-  // A pane shows nothing beyond its parent, so only the outermost of the later panes matter. That
-  // leaves out all that's inside the pane, and keeps deep nesting cheap.
-  var in_front = List<Size>(), looked_from = visible.size, shown = List<Size>()
-  for pane in panes {
-    for later in pane + 1..looked_from { in_front.push(later) }
-    looked_from = pane + 1
-    in_front.retain(later => (layout.parents[later] else -1) < pane)
-    if not in_front.any(later => visible[later].contains(visible[pane])) { shown.push(pane) }
+  // What can't hide a pane can't hide an earlier one that's as large. So for panes that are inside
+  // each other the search goes on where it left off, and all of them together take one pass.
+  var suspect = visible.size - 1, shown = List<Size>()
+  for at, pane in panes {
+    if at > 0 and not visible[pane].contains(visible[panes[at - 1]]) { suspect = visible.size - 1 }
+    while suspect > pane and not hides(layout, visible, suspect, pane) { suspect -= 1 }
+    if suspect <= pane { shown.push(pane) }
   }
 
   shown
+}
+
+// A pane shows nothing beyond its parent, so one whose parent is also listed later needn't count.
+// That leaves out all that's inside the earlier pane.
+fn hides(layout: Layout, visible: [Rect], later: Size, pane: Size) -> Bool {
+  (layout.parents[later] else -1) < pane and visible[later].contains(visible[pane])
 }
 
 // Whether all that's visible of a pane is behind one that's listed after it and isn't inside it.

@@ -1,7 +1,7 @@
 // Overshot panes that something comes to cover.
 import edgescroll { Drag, Pane, Range, Rect }
 import ./cases { header, page, pick_up, rect, steady }
-import ./helpers { at, hold, y_offsets }
+import ./helpers { at, hold, on, y_offsets }
 
 fn dialog(place: Rect = page().rect) -> Pane { Pane { id: "dialog", rect: place } }
 
@@ -87,4 +87,17 @@ test "a list that a header came over stops when a side bar hides all of it" {
   column.add(header())
   column.add(Pane { id: "side", parent: "page", rect: rect(0, 0, width, 600), bar: :left })
   expect column.tick() == [1000, offset, 0, 0]
+}
+
+test "of two overshot panes that aren't inside each other, only the hidden one stops" {
+  y = Range { max: 500 }
+  left = Pane { id: "left", rect: rect(0, 0, 400, 600), y }
+  right = Pane { id: "right", parent: "left", rect: rect(300, 0, 500, 600), y }
+  var column = pick_up([left, right], 390, 300)
+  column.drag.move_to(on(column.axis, 610, 390))
+  (covered, offsets) = each((left.rect, [0, 10]), (right.rect, [10, 0]))
+  column.set_panes([left, Pane { ..right, parent: none }, dialog(covered)])
+  expect column.tick()[..2] == offsets
+  column.set_panes([left, Pane { ..right, parent: none, y: Range {} }])
+  expect column.tick()[0] == offsets[0]
 }
