@@ -10,7 +10,9 @@ import ./src/geometry
 import ./src/gesture { Gesture, content_shift, edge_of, is_reported }
 import ./src/heading { Heading }
 import ./src/hit_test { HitTest }
-import ./src/hover { Candidate, Hover, Trail, can_be_overshot, is_near_clear_part, is_on_strip }
+import ./src/hover {
+  Candidate, Hover, Trail, depths_stay, can_be_overshot, is_near_clear_part, is_on_strip,
+}
 import ./src/layout { Layout, make_sense }
 import ./src/pane as description
 import ./src/scene { Scene }
@@ -228,6 +230,8 @@ pub fn Drag.tick(edit self, elapsed: Duration) -> Step {
   if x is not none or y is not none {
     x_trail = @x_hover.trail_at_rest()
     y_trail = @y_hover.trail_at_rest()
+    proof depths_stay(x_trail, old @layout, @layout, :x)
+    proof depths_stay(y_trail, old @layout, @layout, :y)
     spec midway = self
     @reconsider(x_trail, y_trail)
     proof rests(old self, midway, self, :x, x_trail, (old @x).scrolls_after(time, @settings.dwell))
@@ -279,6 +283,8 @@ pub fn Drag.set_offset(edit self, id: Str, axis: Axis, offset: Int) fails BadPan
   spec midway = self
   x_trail = @x_hover.trail_at_rest()
   y_trail = @y_hover.trail_at_rest()
+  proof depths_stay(x_trail, old @layout, @layout, :x)
+  proof depths_stay(y_trail, old @layout, @layout, :y)
   @reconsider(x_trail, y_trail)
   proof rests(old self, midway, self, :x, x_trail, (old @x).is_scrolling())
   proof rests(old self, midway, self, :y, y_trail, (old @y).is_scrolling())
@@ -388,7 +394,7 @@ internal spec fn Drag.presses_on(self, axis: Axis, time: Duration, before: Drag)
   is_due = earlier.is_due(edge, time, @settings.dwell)
   if not scene.is_in_zone(pane, edge) { return true }
   if scene.room(pane, edge) == 0 { return gesture.has_handed_over(scene, edge) }
-  if not is_due and not scene.is_first_choice(pane, edge) { return true }
+  if not is_due and not earlier.waits_for_first_choice(scene) { return true }
   moved = before.scene(axis).room(pane, edge) - scene.room(pane, edge)
   gesture.presses(pane, edge)
     and gesture.is_scrolling() == is_due
@@ -479,7 +485,8 @@ proof fn rests(
   spec pressed = before.gesture(axis).by_id(before.layout, after.layout).press?.target
 
   require after.overshoots_from(axis, trail, midway)
-  require trail.rests(before.hover(axis), before.layout, after.layout, axis)
+  require trail.rests(before.hover(axis), before.layout, after.layout)
+  require if before.is_settled() { trail.has_depths(before.layout, after.layout, axis) }
   require if before.is_settled() {
     midway.gesture(axis).scrolling_zone() == if was_scrolling { pressed } else { none }
   }

@@ -374,7 +374,8 @@ fn keeps_pace(
   spec settings = old drag.settings
   spec is_pressed = (old drag).is_settled()
     and (old drag).gesture(axis).presses(pane, edge)
-    and (delay == settings.dwell or (old drag).gesture(axis).is_scrolling())
+    and ((old drag).gesture(axis).is_scrolling()
+      or (delay == settings.dwell and (old drag).gesture(axis).heading.toward == edge))
 
   claim if is_pressed { result }
 
@@ -390,7 +391,8 @@ fn keeps_pace(
         and (room - drag.scene(axis).room(pane, edge)) * 1_000_000 + gesture.credit(settings)
           >= settings.min_speed * micros
         and if gesture.wait() is some(wait) {
-          micros <= wait.so_far.micros() - settings.dwell.micros()
+          gesture.heading.toward == edge
+            and micros <= wait.so_far.micros() - settings.dwell.micros()
         }
     }
 

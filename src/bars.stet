@@ -16,7 +16,7 @@ pub fn Clearing.new(
   layout: Layout,
   visible: [Rect],
   axis: Axis,
-  depths: [Int],
+  depths: [Size],
   wanted: [Size],
 ) -> Clearing {
   proved require layout.shows_all(visible) and are_depths(depths, layout, axis)
@@ -46,7 +46,7 @@ fn parts_of(
   layout: Layout,
   visible: [Rect],
   axis: Axis,
-  depths: [Int],
+  depths: [Size],
   wanted: [Size],
 ) -> List<Parts?> {
   proved require layout.shows_all(visible) and are_depths(depths, layout, axis)
@@ -57,6 +57,15 @@ fn parts_of(
   }
 
   bars = bars_of_each(layout, depths)
+  prove every pane in 0..layout.panes.size { are_bars(bars[pane], layout, pane, none, axis) } by {
+    prove every bar: Size {
+      bars[pane].has(bar)
+        == (is_bar_of(layout, bar, pane, axis, :start) or is_bar_of(layout, bar, pane, axis, :end))
+    } by {
+      bars_have_depth(layout, bar, pane, axis)
+    }
+  }
+
   var found = List<Parts?>()
   for index, is_wanted in layout.marks_outward(wanted) {
     invariant found.size == index and every done, known in found {
@@ -72,10 +81,21 @@ fn parts_of(
     if layout.parents[index] is some(parent) {
       outer = found[parent] else panic("the panes around a wanted one are marked")
       lost = bars[parent].filter(bar => gives_way(layout, visible, index, bar, axis))
-      frame = frame.overlap(outer.frame).overlap(left_by(layout, parent, lost, axis, depths))
+      prove are_bars(bars[parent], layout, parent, none, axis)
+      prove every bar: Size {
+        lost.has(bar) == (bars[parent].has(bar) and takes_from(layout, bar, index, axis))
+      }
+
+      prove are_bars(lost, layout, parent, index, axis)
+      left = left_by(layout, parent, lost, axis, depths)
+      prove uncovered_part(layout, parent, index, axis).has_ends(left)
+      frame = frame.overlap(outer.frame).overlap(left)
     }
 
+    prove frame_of(layout, index, axis).is_span(frame)
+    prove are_bars(bars[index], layout, index, none, axis)
     clear = frame.overlap(left_by(layout, index, bars[index], axis, depths))
+    prove clear_part(layout, index, axis).is_span(clear)
     found.push(Parts { frame, clear })
   }
 
@@ -84,12 +104,12 @@ fn parts_of(
 
 // Returns how deep a strip each pane covers, from its parent's edge. That's 0 unless it's a bar of
 // this axis and is visible.
-pub fn strip_depths(layout: Layout, visible: [Rect], axis: Axis) -> List<Int> {
+pub fn strip_depths(layout: Layout, visible: [Rect], axis: Axis) -> List<Size> {
   proved require layout.shows_all(visible)
 
   claim are_depths(result, layout, axis)
 
-  var depths = List.filled(layout.panes.size, 0)
+  var depths = List<Size>.filled(layout.panes.size, 0)
   if not layout.has_bars { return depths }
   for bar, pane in layout.panes {
     side = pane.bar else continue
@@ -107,9 +127,24 @@ pub fn strip_depths(layout: Layout, visible: [Rect], axis: Axis) -> List<Int> {
 }
 
 // Returns the bars that cover a strip of each pane.
-fn bars_of_each(layout: Layout, depths: [Int]) -> List<List<Size>> {
+fn bars_of_each(layout: Layout, depths: [Size]) -> List<List<Size>> {
+  claim result.size == layout.panes.size
+  claim every pane, bars in result {
+    every bar: Size {
+      bars.has(bar)
+        == (bar < depths.size and depths[bar] > 0 and layout.parents.get(bar) == some(pane))
+    }
+  }
+
   var bars = List.filled(layout.panes.size, List<Size>())
   for bar, depth in depths {
+    invariant bars.size == layout.panes.size and every pane, found in bars {
+      every done: Size {
+        found.has(done)
+          == (done < bar and depths[done] > 0 and layout.parents.get(done) == some(pane))
+      }
+    }
+
     if depth > 0 and layout.parents[bar] is some(parent) { bars[parent].push(bar) }
   }
 
@@ -117,14 +152,34 @@ fn bars_of_each(layout: Layout, depths: [Int]) -> List<List<Size>> {
 }
 
 // Returns what some of a pane's bars leave of its rectangle.
-fn left_by(layout: Layout, pane: Size, bars: [Size], axis: Axis, depths: [Int]) -> Span {
+fn left_by(layout: Layout, pane: Size, bars: [Size], axis: Axis, depths: [Size]) -> Span {
+  proved require are_depths(depths, layout, axis)
+
+  claim every child: Size? {
+    if are_bars(bars, layout, pane, child, axis) {
+      uncovered_part(layout, pane, child, axis).has_ends(result)
+    }
+  }
+
   whole = layout.panes[pane].rect.along(axis)
   var left = whole
-  for bar in bars {
+  for at, bar in bars {
+    invariant is_deepest(left.start - whole.start, bars[..at], layout, axis, :start)
+    invariant is_deepest(whole.end - left.end, bars[..at], layout, axis, :end)
+
     match edge_of(layout, bar) {
       :start => left.start = max(left.start, whole.start + depths[bar])
       :end => left.end = min(left.end, whole.end - depths[bar])
     }
+  }
+
+  prove every child: Size? {
+    if are_bars(bars, layout, pane, child, axis) {
+      uncovered_part(layout, pane, child, axis).has_ends(left)
+    }
+  } by {
+    strip_is_deepest(layout, pane, child, axis, :start, bars, left.start - whole.start)
+    strip_is_deepest(layout, pane, child, axis, :end, bars, whole.end - left.end)
   }
 
   left
@@ -145,6 +200,10 @@ pub fn covers(
   edge: Edge,
   point: Point,
 ) -> Bool {
+  proved require layout.shows_all(visible) and depth_of(layout, bar, axis) > 0
+
+  claim result == is_on_lost_strip(layout, pane, bar, point, axis, edge)
+
   position = point.along(axis)
   shown = visible[bar].along(axis)
   parent = layout.parents[bar]
@@ -159,12 +218,18 @@ pub fn covers(
 // Whether a pane loses the strip of a bar of its parent. One that isn't pinned can slide behind
 // any.
 fn gives_way(layout: Layout, visible: [Rect], pane: Size, bar: Size, axis: Axis) -> Bool {
+  claim if layout.shows_all(visible) { result == takes_from(layout, bar, pane, axis) }
+
   not holds(layout.pins[pane], axis)
     or (bar > pane and not visible[bar].overlap(visible[pane]).is_empty())
 }
 
 // How deep a bar's strip is, or 0 if it covers none on this axis.
 pub spec fn depth_of(layout: Layout, bar: Int, axis: Axis) -> Int {
+  opaque
+
+  claim result >= 0
+
   parent = layout.parents.get(bar) else return 0
   pane = parent else return 0
   shown = layout.visible(bar, axis)
@@ -173,7 +238,7 @@ pub spec fn depth_of(layout: Layout, bar: Int, axis: Axis) -> Int {
   if is_bar_of(layout, bar, pane, axis, :end) { whole.end - shown.start } else { 0 }
 }
 
-pub spec fn are_depths(depths: [Int], layout: Layout, axis: Axis) -> Bool {
+pub spec fn are_depths(depths: [Size], layout: Layout, axis: Axis) -> Bool {
   depths.size == layout.panes.size
     and every bar, depth in depths { depth == depth_of(layout, bar, axis) }
 }
@@ -205,6 +270,8 @@ pub spec fn is_on_lost_strip(
   axis: Axis,
   edge: Edge,
 ) -> Bool {
+  opaque
+
   shown = layout.visible(bar, axis)
   loses(layout, pane, bar, axis, edge)
     and if edge is :start {
@@ -234,12 +301,97 @@ spec fn strip_among(
   max(earlier, depth_of(layout, count - 1, axis))
 }
 
+// Whether these are just the bars of a pane that cover a strip, or that take it from a child.
+spec fn are_bars(bars: [Size], layout: Layout, pane: Int, child: Size?, axis: Axis) -> Bool {
+  opaque
+
+  every bar: Size {
+    bars.has(bar)
+      == ((is_bar_of(layout, bar, pane, axis, :start) or is_bar_of(layout, bar, pane, axis, :end))
+        and if child is some(inner) { takes_from(layout, bar, inner, axis) })
+  }
+}
+
+// Whether a depth is that of the deepest of some bars at one edge, or is 0 if none is there.
+spec fn is_deepest(depth: Int, bars: [Size], layout: Layout, axis: Axis, edge: Edge) -> Bool {
+  every bar in bars {
+    if is_at(layout, bar, edge) { depth_of(layout, bar, axis) <= depth }
+  }
+    and depth >= 0
+    and (depth == 0 or any bar in bars {
+      is_at(layout, bar, edge) and depth_of(layout, bar, axis) == depth
+    })
+}
+
+spec fn is_at(layout: Layout, bar: Int, edge: Edge) -> Bool {
+  layout.panes.get(bar)?.bar is some(side) and (edge is :start) == (side is :left | :top)
+}
+
+proof fn strip_is_deepest(
+  layout: Layout,
+  pane: Int,
+  child: Size?,
+  axis: Axis,
+  edge: Edge,
+  bars: [Size],
+  depth: Int,
+) {
+  require are_bars(bars, layout, pane, child, axis) and is_deepest(depth, bars, layout, axis, edge)
+
+  claim strip_among(layout, pane, child, axis, edge, layout.panes.size) == depth
+
+  strip_is_no_deeper(layout, pane, child, axis, edge, layout.panes.size, depth)
+  prove every bar in bars {
+    if is_at(layout, bar, edge) {
+      depth_of(layout, bar, axis) <= strip_among(layout, pane, child, axis, edge, layout.panes.size)
+    }
+  } by {
+    strip_covers_bar(layout, bar, pane, child, axis, edge, layout.panes.size)
+  }
+}
+
+proof fn strip_is_no_deeper(
+  layout: Layout,
+  pane: Int,
+  child: Size?,
+  axis: Axis,
+  edge: Edge,
+  count: Int,
+  depth: Int,
+) {
+  require depth >= 0 and every bar in 0..layout.panes.size {
+    if is_bar_of(layout, bar, pane, axis, edge)
+        and (if child is some(inner) { takes_from(layout, bar, inner, axis) }) {
+      depth_of(layout, bar, axis) <= depth
+    }
+  }
+
+  claim strip_among(layout, pane, child, axis, edge, count) <= depth
+  decreases max(count, 0)
+
+  if count > 0 {
+    strip_is_no_deeper(layout, pane, child, axis, edge, count - 1, depth)
+  }
+}
+
+// A bar that can be seen is within its parent, so its strip has some depth.
+proof fn bars_have_depth(layout: Layout, bar: Int, pane: Int, axis: Axis) {
+  claim (depth_of(layout, bar, axis) > 0
+      and layout.parents.get(bar) is some(some(parent))
+      and parent == pane)
+    == (is_bar_of(layout, bar, pane, axis, :start) or is_bar_of(layout, bar, pane, axis, :end))
+}
+
 // Whether a pane that has the same parent as a bar loses its strip.
 spec fn takes_from(layout: Layout, bar: Int, pane: Int, axis: Axis) -> Bool {
+  layout.panes.get(pane) is some(found)
+    and if is_pinned(found, axis) { pane < bar and overlaps(layout, bar, pane) }
+}
+
+spec fn overlaps(layout: Layout, bar: Int, pane: Int) -> Bool {
   x = layout.visible(bar, :x).meet(layout.visible(pane, :x))
   y = layout.visible(bar, :y).meet(layout.visible(pane, :y))
-  layout.panes.get(pane) is some(found)
-    and if is_pinned(found, axis) { pane < bar and x.start < x.end and y.start < y.end }
+  x.start < x.end and y.start < y.end
 }
 
 // Whether one pane is a bar of another's edge, and has something visible.
@@ -307,16 +459,28 @@ proof fn clear_without_bars(layout: Layout, pane: Int, axis: Axis) {
   claim if not layout.has_bars { is_all_clear(layout, pane, axis) }
   decreases pane
 
-  no_strip_without_bars(layout, pane, axis, :start, layout.panes.size)
-  no_strip_without_bars(layout, pane, axis, :end, layout.panes.size)  // Both edges are alike.
-  if layout.parents[pane] is some(parent) { clear_without_bars(layout, parent, axis) }
+  no_strip_without_bars(layout, pane, none, axis, :start, layout.panes.size)
+  no_strip_without_bars(layout, pane, none, axis, :end, layout.panes.size)  // Both edges are alike.
+  if layout.parents[pane] is some(parent) {
+    no_strip_without_bars(layout, parent, pane, axis, :start, layout.panes.size)
+    no_strip_without_bars(layout, parent, pane, axis, :end, layout.panes.size)
+    clear_without_bars(layout, parent, axis)
+  }
 }
 
-proof fn no_strip_without_bars(layout: Layout, pane: Int, axis: Axis, edge: Edge, count: Int) {
-  claim if not layout.has_bars { strip_among(layout, pane, none, axis, edge, count) == 0 }
+proof fn no_strip_without_bars(
+  layout: Layout,
+  pane: Int,
+  child: Size?,
+  axis: Axis,
+  edge: Edge,
+  count: Int,
+) {
+  claim if not layout.has_bars { strip_among(layout, pane, child, axis, edge, count) == 0 }
 }
 
-// Whether a point is on a bar of this axis that belongs to a pane, or to one that slides it.
+// Whether a point is on a bar of this axis that belongs to a pane or to one that slides it, or
+// that's in front of it or of a pane around it that has the same parent.
 pub spec fn is_on_bar_over(layout: Layout, pane: Int, point: Point, axis: Axis) -> Bool {
   any bar in 0..layout.panes.size {
     is_bar_over(layout, bar, pane, axis) and layout.is_near(bar, point, 0)
@@ -327,7 +491,11 @@ spec fn is_bar_over(layout: Layout, bar: Int, pane: Int, axis: Axis) -> Bool {
   layout.panes.get(bar)?.bar is some(side)
     and (axis is :x) == (side is :left | :right)
     and layout.parents[bar] is some(parent)
-    and layout.carries(parent, pane, axis)
+    and (layout.carries(parent, pane, axis) or any outer in 0..bar {
+      layout.parents[outer] == parent
+        and layout.encloses(outer, pane)
+        and overlaps(layout, bar, outer)
+    })
 }
 
 // No point of a bar is in the clear part of what it covers.
@@ -342,32 +510,83 @@ pub proof fn bars_are_not_clear(layout: Layout, pane: Int, point: Point, axis: A
     }
   } by {
     if layout.parents[bar] is some(parent) {
-      strip_covers_bar(layout, bar, parent, axis, :start, layout.panes.size)
-      strip_covers_bar(layout, bar, parent, axis, :end, layout.panes.size)
-      strips_reach_inward(layout, parent, pane, axis)
+      edge: Edge = if is_at(layout, bar, :start) { :start } else { :end }
+      prove is_bar_of(layout, bar, parent, axis, edge)
+      slid_panes_lose(layout, bar, parent, pane, axis, edge)
+      prove loses(layout, pane, bar, axis, edge)
+      lost_strips_are_not_clear(layout, pane, bar, point, axis, edge)
     }
   }
 }
 
-proof fn strip_covers_bar(layout: Layout, bar: Int, pane: Int, axis: Axis, edge: Edge, count: Int) {
-  spec shown = layout.visible(bar, axis)
-  spec whole = layout.whole(pane, axis)
-
-  claim if bar < count and is_bar_of(layout, bar, pane, axis, edge) {
-    strip_among(layout, pane, none, axis, edge, count)
-      >= if edge is :start { shown.end - whole.start } else { whole.end - shown.start }
-  }
-}
-
-proof fn strips_reach_inward(layout: Layout, outer: Int, inner: Int, axis: Axis) {
+proof fn slid_panes_lose(layout: Layout, bar: Int, outer: Int, inner: Int, axis: Axis, edge: Edge) {
   claim if layout.slides(outer, inner, axis) {
-    uncovered_part(layout, outer, none, axis).start <= frame_of(layout, inner, axis).start
-      and frame_of(layout, inner, axis).end <= uncovered_part(layout, outer, none, axis).end
+    any child in 0..layout.panes.size {
+      layout.encloses(child, inner)
+        and layout.parents[child] == outer
+        and takes_from(layout, bar, child, axis)
+    }
   }
 
   decreases max(inner, 0)
 
   if 0 <= inner < layout.panes.size and layout.parents[inner] is some(parent) {
-    strips_reach_inward(layout, outer, parent, axis)
+    slid_panes_lose(layout, bar, outer, parent, axis, edge)
+  }
+}
+
+proof fn lost_strips_are_not_clear(
+  layout: Layout,
+  pane: Int,
+  bar: Int,
+  point: Point,
+  axis: Axis,
+  edge: Edge,
+) {
+  require loses(layout, pane, bar, axis, edge) and layout.is_near(bar, point, 0)
+
+  claim not clear_part(layout, pane, axis).is_near(point.along(axis), 0)
+
+  strip_covers_bar(layout, bar, pane, none, axis, edge, layout.panes.size)
+  prove every outer in 0..layout.panes.size {
+    if layout.encloses(outer, pane)
+        and layout.parents[outer] is some(parent)
+        and is_bar_of(layout, bar, parent, axis, edge)
+        and takes_from(layout, bar, outer, axis) {
+      not frame_of(layout, pane, axis).is_near(point.along(axis), 0)
+    }
+  } by {
+    frames_nest(layout, outer, pane, axis)
+    if layout.parents[outer] is some(parent) {
+      strip_covers_bar(layout, bar, parent, outer, axis, edge, layout.panes.size)
+    }
+  }
+}
+
+proof fn strip_covers_bar(
+  layout: Layout,
+  bar: Int,
+  pane: Int,
+  child: Size?,
+  axis: Axis,
+  edge: Edge,
+  count: Int,
+) {
+  claim if bar < count
+      and is_bar_of(layout, bar, pane, axis, edge)
+      and (if child is some(inner) { takes_from(layout, bar, inner, axis) }) {
+    strip_among(layout, pane, child, axis, edge, count) >= depth_of(layout, bar, axis)
+  }
+}
+
+proof fn frames_nest(layout: Layout, outer: Int, inner: Int, axis: Axis) {
+  claim if layout.encloses(outer, inner) {
+    frame_of(layout, outer, axis).contains(frame_of(layout, inner, axis))
+  }
+
+  decreases max(inner, 0)
+
+  if 0 <= inner < layout.panes.size and layout.parents[inner] is some(parent) {
+    frames_nest(layout, outer, parent, axis)
   }
 }

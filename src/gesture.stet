@@ -78,6 +78,7 @@ pub fn Gesture.advance(
   }
 
   claim layout.has_same_tree(old layout) and layout.keeps_places(old layout)
+  claim layout.has_same_bars(old layout)
   claim @press?.target == old @press?.target and if (old self).is_scrolling() { @is_scrolling() }
   claim if result is some(scroll) {
     layout.find(scroll.pane) is some(pane) and @presses(pane, edge_of(scroll)) and @is_scrolling()
@@ -256,7 +257,7 @@ pub spec fn Gesture.by_id(self, before: Layout, after: Layout) -> Gesture {
 }
 
 // Whether the pressed pane is the first choice, and no move back leads to one at the other edge.
-spec fn Gesture.waits_for_first_choice(self, scene: Scene) -> Bool {
+pub spec fn Gesture.waits_for_first_choice(self, scene: Scene) -> Bool {
   @press?.target is some(target)
     and scene.is_first_choice(target.pane, target.edge)
     and @heading.toward is some(edge)

@@ -16,8 +16,31 @@ pub fn without_hidden(layout: Layout, visible: [Rect], panes: [Size]) -> List<Si
   // each other the search goes on where it left off, and all of them together take one pass.
   var suspect = visible.size - 1, shown = List<Size>()
   for at, pane in panes {
+    invariant suspect < visible.size and runs_outward(shown)
+    invariant every done: Size {
+      shown.has(done) == (panes[..at].has(done) and not is_hidden(layout, done))
+    }
+
+    invariant if at > 0 {
+      every done in shown { done >= panes[at - 1] }
+    }
+
+    invariant every later in suspect + 1..visible.size {
+      at > 0 and later > panes[at - 1] and not is_outermost_over(layout, later, panes[at - 1])
+    }
+
     if at > 0 and not visible[pane].contains(visible[panes[at - 1]]) { suspect = visible.size - 1 }
-    while suspect > pane and not hides(layout, visible, suspect, pane) { suspect -= 1 }
+    while suspect > pane and not hides(layout, visible, suspect, pane) {
+      invariant suspect < visible.size and every later in suspect + 1..visible.size {
+        later > pane and not is_outermost_over(layout, later, pane)
+      }
+
+      suspect -= 1
+    }
+
+    proof outermost_suffices(layout, pane)
+    prove if suspect > pane { is_outermost_over(layout, suspect, pane) }
+    prove is_hidden(layout, pane) == (suspect > pane)
     if suspect <= pane { shown.push(pane) }
   }
 
@@ -42,4 +65,37 @@ pub spec fn is_hidden(layout: Layout, pane: Int) -> Bool {
 spec fn is_as_large(layout: Layout, other: Int, pane: Int) -> Bool {
   layout.visible(other, :x).contains(layout.visible(pane, :x))
     and layout.visible(other, :y).contains(layout.visible(pane, :y))
+}
+
+spec fn is_outermost_over(layout: Layout, later: Int, pane: Int) -> Bool {
+  0 <= pane < later < layout.panes.size
+    and (layout.parents[later] else -1) < pane
+    and is_as_large(layout, later, pane)
+}
+
+proof fn outermost_suffices(layout: Layout, pane: Size) {
+  claim is_hidden(layout, pane)
+    == any later in pane + 1..layout.panes.size { is_outermost_over(layout, later, pane) }
+
+  prove every other in pane + 1..layout.panes.size {
+    if not layout.encloses(pane, other) and is_as_large(layout, other, pane) {
+      any later in pane + 1..layout.panes.size { is_outermost_over(layout, later, pane) }
+    }
+  } by {
+    goes_outward(layout, pane, other)
+  }
+}
+
+proof fn goes_outward(layout: Layout, pane: Size, other: Int) {
+  require pane < other < layout.panes.size
+  require not layout.encloses(pane, other) and is_as_large(layout, other, pane)
+
+  claim any later in pane + 1..layout.panes.size { is_outermost_over(layout, later, pane) }
+  decreases other
+
+  if layout.parents[other] is some(parent) and parent > pane {
+    goes_outward(layout, pane, parent)
+  } else {
+    prove is_outermost_over(layout, other, pane)
+  }
 }

@@ -23,7 +23,7 @@ pub type Hover {
   // scrolled. The pointer never moved out of them, so that only lasts while it's within them.
   pub readonly excused: List<Size>,
   // How deep a strip each pane covers, to tell later whether a bar has grown.
-  depths: List<Int>,
+  depths: List<Size>,
   // The panes that the pointer is over and then those that are overshot, each from the inside out.
   views: List<View>,
 }
@@ -32,7 +32,7 @@ type View { pane: Size, clear: Span }
 
 // What one Hover leaves to the next: the panes that may be overshot, those that may stay excused,
 // and how deep each pane's strip was.
-pub data Trail { came_from: List<Size> = [], excused: List<Size> = [], depths: List<Int> = [] }
+pub data Trail { came_from: List<Size> = [], excused: List<Size> = [], depths: List<Size> = [] }
 
 // An edge zone that the pointer is in. The room is how far its pane can still scroll that way.
 pub data Candidate { pane: Size, edge: Edge, depth: Depth, room: Int }
@@ -56,14 +56,10 @@ pub fn Hover.new(
   depths = strip_depths(layout, visible, axis)
 
   var excused = copy trail.excused
-  if scrolling is some(target) and not trail.came_from.has(target.pane) {
-    for bar, depth in depths {
-      if depth > trail.depths[bar]
-          and covers(layout, visible, bar, target.pane, axis, target.edge, pointer) {
-        excused.push_unique(target.pane)
-        break
-      }
-    }
+  if scrolling is some(target)
+      and not trail.came_from.has(target.pane)
+      and meets_bar(layout, hit, axis, target, trail.depths, depths) {
+    excused.push_unique(target.pane)
   }
 
   excused.retain(pane => visible[pane].has(pointer))
@@ -94,6 +90,30 @@ pub fn Hover.new(
   Hover { front, over, overshot, excused, depths, views }
 }
 
+// Whether a bar has appeared or grown under the pointer, at the edge of a zone whose pane it
+// covers.
+fn meets_bar(
+  layout: Layout,
+  hit: HitTest,
+  axis: Axis,
+  zone: Candidate,
+  before: [Size],
+  depths: [Size],
+) -> Bool {
+  proved require layout.shows_all(hit.visible) and are_depths(depths, layout, axis)
+
+  claim result == has_bar_come(layout, zone.pane, hit.pointer, axis, zone.edge, before)
+
+  for bar, depth in depths {
+    if depth > before[bar]
+        and covers(layout, hit.visible, bar, zone.pane, axis, zone.edge, hit.pointer) {
+      return true
+    }
+  }
+
+  false
+}
+
 // A move may overshoot any pane that the pointer was over.
 pub fn Hover.trail_of_move(self) -> Trail {
   claim every pane: Size { result.came_from.has(pane) == @reaches(pane) }
@@ -116,6 +136,10 @@ pub fn Hover.trail_at_rest(self) -> Trail {
 
 // Follows the panes to their places in a new list, and drops those that are gone.
 pub fn Trail.renumbered(self, before: Layout, after: Layout) -> Trail {
+  claim every axis: Axis {
+    if are_depths(@depths, before, axis) { result.has_depths(before, after, axis) }
+  }
+
   Trail {
     came_from: renumber(@came_from, before, after),
     excused: renumber(@excused, before, after),
@@ -124,7 +148,7 @@ pub fn Trail.renumbered(self, before: Layout, after: Layout) -> Trail {
 }
 
 // A bar that had another parent or another edge is a new one.
-fn Trail.depth_by_id(self, pane: Pane, before: Layout) -> Int {
+fn Trail.depth_by_id(self, pane: Pane, before: Layout) -> Size {
   if pane.bar is none { return 0 }
   at = before.find(pane.id) else return 0
   was = before.panes[at]
@@ -177,14 +201,28 @@ pub fn Hover.candidates(
 
 // Whether this is the trail that a resting pointer leaves, as the panes of one layout become those
 // of another that have the same ids.
-pub spec fn Trail.rests(self, hover: Hover, before: Layout, after: Layout, axis: Axis) -> Bool {
+pub spec fn Trail.rests(self, hover: Hover, before: Layout, after: Layout) -> Bool {
   every index, pane in after.panes {
     earlier = before.find(pane.id)
-    @depths.get(index) == depth_before(before, after, index, axis)
-      and @excused.has(index) == (earlier is some(at) and hover.excused.has(at))
+    @excused.has(index) == (earlier is some(at) and hover.excused.has(at))
       and @came_from.has(index)
         == (earlier is some(at) and hover.overshot.has(at) and not hover.excused.has(at))
   }
+}
+
+// Whether this says how deep each pane's strip was before.
+pub spec fn Trail.has_depths(self, before: Layout, after: Layout, axis: Axis) -> Bool {
+  opaque
+
+  @depths.size == after.panes.size
+    and every bar, depth in @depths { depth == depth_before(before, after, bar, axis) }
+}
+
+// Scrolling changes no bar's place in the list, so the depths need no renumbering.
+pub proof fn depths_stay(trail: Trail, before: Layout, after: Layout, axis: Axis) {
+  require after.has_same_bars(before)
+
+  claim if are_depths(trail.depths, before, axis) { trail.has_depths(before, after, axis) }
 }
 
 // Whether the excused and the overshot panes are just those that a trail leads to.
@@ -217,14 +255,16 @@ pub spec fn Hover.overshoots_from(
 }
 
 // Whether the pointer is on a strip that a pane loses at one edge, and that's deeper than it was.
-spec fn has_bar_come(
+pub spec fn has_bar_come(
   layout: Layout,
   pane: Int,
   pointer: Point,
   axis: Axis,
   edge: Edge,
-  before: [Int],
+  before: [Size],
 ) -> Bool {
+  opaque
+
   any bar in 0..layout.panes.size {
     before.get(bar) is some(depth)
       and depth_of(layout, bar, axis) > depth

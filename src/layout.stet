@@ -179,7 +179,7 @@ pub fn Layout.scroll(edit self, scrolled: Size, axis: Axis, by: Int) {
   require scrolled < @panes.size
   require @panes[scrolled].range(axis).allows(@panes[scrolled].range(axis).offset + by)
 
-  claim @has_same_tree(old self) and @keeps_places(old self)
+  claim @has_same_tree(old self) and @has_same_bars(old self) and @keeps_places(old self)
   claim every index, before in old @panes {
     is_changed_by(
       before,
@@ -276,6 +276,8 @@ pub spec fn Extent.is_near(self, position: Int, distance: Int) -> Bool {
   @start < @end and @start - distance <= position < @end + distance
 }
 
+pub spec fn Extent.has_ends(self, span: Span) -> Bool { span.start == @start and span.end == @end }
+
 pub spec fn Extent.is_span(self, span: Span) -> Bool {
   span.start == @start and span.end == max(@start, @end)
 }
@@ -340,6 +342,15 @@ pub spec fn Layout.has_same_tree(self, other: Layout) -> Bool {
   identical(@parents, other.parents)
     and identical(@pins, other.pins)
     and identical(@indexes, other.indexes)
+}
+
+pub spec fn Layout.has_same_bars(self, other: Layout) -> Bool {
+  opaque
+
+  @panes.size == other.panes.size and every index, pane in @panes {
+    was = other.panes[index]
+    was.id == pane.id and was.parent == pane.parent and was.bar == pane.bar
+  }
 }
 
 // Where a pane is in its parent's viewport if it's pinned, and otherwise in its parent's content.
