@@ -119,6 +119,12 @@ pub fn Drag.move_to(edit self, pointer: Pointer) {
     @overshoots_by_move(:x, old self) and @overshoots_by_move(:y, old self)
   }
 
+  // A wait goes on, even after a move back, unless the pointer has wandered or the choice changed.
+  claim every axis: Axis {
+    turned = Gesture { ..(old self).gesture(axis), heading: @gesture(axis).heading }
+    @gesture(axis).keeps_wait(turned, @scene(axis), @settings.wander)
+  }
+
   // A clear move toward an edge always counts.
   claim every axis: Axis {
     every edge: geometry.Edge {

@@ -3,6 +3,7 @@ import ./edgescroll { Axis, Drag, Pane, Period, Pointer, Scroll, Settings }
 import ./src/bars { bars_are_not_clear, is_on_bar_over }
 import ./src/geometry { Edge, Point }
 import ./src/gesture { Gesture, content_shift, is_close }
+import ./src/hiding { is_hidden }
 import ./src/layout { Layout }
 import ./src/settings { counted_time, is_within_top_speed }
 
@@ -201,6 +202,30 @@ spec fn is_shielded(drag: Drag, axis: Axis, id: Str) -> Bool {
     and not drag.has_overshot(axis, pane)
 }
 
+// No tick scrolls a pane that's wholly behind another, unless the pointer is on something inside it
+// that's further in front.
+pub fn a_hidden_pane_stays_still(
+  take drag: Drag,
+  axis: Axis,
+  elapsed: Duration,
+) -> ProofOnly<Bool> {
+  proved require drag.is_settled()
+
+  claim result
+
+  spec layout = drag.tree()
+  spec pointer = drag.position()
+  scroll = drag.tick(elapsed).along(axis) else return proof_only(true)
+  proof_only(
+    layout.find(scroll.pane) is some(pane)
+      and if is_hidden(layout, pane) {
+        any inner: Size {
+          layout.is_in_front(inner, pointer) and layout.encloses(pane, inner)
+        }
+      }
+  )
+}
+
 // Nothing scrolls toward an edge unless the pointer has lingered since it was last outside the
 // zones of all the panes that could scroll that way.
 pub fn passing_scrolls_nothing(
@@ -330,6 +355,68 @@ pub fn a_press_gets_to_the_end(
   dwell = drag.settings.dwell
   has_kept_pace = keeps_pace(drag, axis, edge, pane, dwell, frames)
   proof_only(if is_chosen { has_kept_pace })
+}
+
+// Once a wait has begun, make any moves, each followed by a tick. While the pointer lingers, the
+// pane starts on the first tick that ends the dwell or comes after it, and follows a move toward
+// the edge.
+pub fn a_wait_outlasts_a_shaky_hand(
+  take drag: Drag,
+  axis: Axis,
+  edge: Edge,
+  pane: Size,
+  frames: [(Pointer, Duration)],
+) -> ProofOnly<Bool> {
+  proved require drag.is_settled() and drag.gesture(axis).presses(pane, edge)
+  proved require drag.gesture(axis).wait() is not none
+
+  claim result
+
+  spec settings = drag.settings
+  spec near = drag.gesture(axis).wait()?.near else drag.position()
+  spec var micros = drag.gesture(axis).waited().micros(), is_asked = true, is_on_time = true
+  for (pointer, elapsed) in frames {
+    invariant drag.is_settled() and drag.settings == settings and is_on_time
+    invariant if is_asked {
+      drag.gesture(axis).presses(pane, edge)
+        and drag.gesture(axis).wait() is some(wait)
+        and wait.near == near
+        and wait.so_far.micros() == min(micros, settings.dwell.micros())
+    }
+
+    drag.move_to(pointer)
+    spec is_asked = is_asked and is_lingering(drag, axis, edge, pane, near)
+    spec before = drag
+    prove if is_asked {
+      before.gesture(axis).presses(pane, edge)
+        and before.gesture(axis).wait() is some(wait)
+        and wait.near == near
+        and wait.so_far.micros() == min(micros, settings.dwell.micros())
+    }
+
+    _ = drag.tick(elapsed)
+    prove drag.presses_on(axis, counted_time(elapsed, settings), before)
+    spec micros += counted_time(elapsed, settings).micros()
+    spec is_due = micros >= settings.dwell.micros() and before.gesture(axis).heading.toward == edge
+    spec is_asked = is_asked and is_lingering(drag, axis, edge, pane, near)
+    spec is_on_time = is_on_time
+      and if is_asked {
+        drag.gesture(axis).presses(pane, edge) and drag.gesture(axis).is_scrolling() == is_due
+      }
+
+    spec is_asked = is_asked and not is_due
+  }
+
+  proof_only(is_on_time)
+}
+
+// Whether the pointer is near where a wait began and its pane is still the choice, and the last
+// move wasn't toward a pane that could scroll the other way.
+spec fn is_lingering(drag: Drag, axis: Axis, edge: Edge, pane: Int, near: Point) -> Bool {
+  is_close(drag.position(), near, drag.settings.wander)
+    and drag.scene(axis).is_first_choice(pane, edge)
+    and drag.gesture(axis).heading.toward is some(toward)
+    and (toward == edge or not drag.scene(axis).can_scroll_any(toward))
 }
 
 // When a tick takes a pane to its end with the pointer still in its zone, the next choice of pane
