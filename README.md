@@ -161,16 +161,19 @@ These hold on both axes, for any settings and for every call that returns. The l
 **When nothing scrolls**
 - Nothing scrolls toward an edge until the pointer has moved that way by more than `jitter`, wherever the drag began and however the panes change.
 - Nothing scrolls toward an edge until the pointer has lingered in a zone at that edge, of a pane with room to scroll. Once it's outside all such zones, it has to linger again. That a wait in one pane's zone doesn't count toward another's is only tested.
+- A pane that's waiting doesn't scroll on a tick unless the last move was toward the edge. That it earns nothing at all for time before that tick is only tested.
 - A pane only scrolls while the pointer is in its zone, or has overshot it by no more than `reach`. A tick never covers more than `max_speed` would, rounded up to a pixel, plus what the pane had saved. A pane that has had no row size saves nothing.
-- The overshot panes are just those that "Overshooting" and the two rules about bars describe, however the panes change.
-- While the pointer stays on a bar, no tick scrolls the bar's parent on the bar's axis, or a pane that slides with the parent's content, unless that pane has been overshot the whole time. So a drag that begins on a header can't scroll the page up from there.
+- The overshot panes are just those that "Overshooting", "Hidden panes" and the two rules about bars describe, however the panes change.
+- No tick scrolls a pane that's wholly behind a single other one, as "Hidden panes" means it, unless the pointer is on something inside it that's further in front.
+- While the pointer stays on a bar, no tick scrolls the bar's parent on the bar's axis, or a pane that slides with the parent's content, or a pinned one that loses the bar's strip, or what's in that, unless that pane has been overshot the whole time. So a drag that begins on a header can't scroll the page, or a sidebar behind the header, up from there.
 
 **When something does**
 - A press scrolls the pane that "Which pane" names. From the end of `dwell` until that pane is at its end, it's never a whole row (or pixel) behind `min_speed`.
+- Once a wait has begun, moves back and forth don't delay it. If the pointer lingers as "A shaky hand" says, the pane starts on the first tick by whose end `dwell` has passed and whose last move was toward the edge. This is proved for moves and ticks, and is only tested with other calls among them.
 - When a tick takes a pane to its end, the next choice takes over with no wait, and keeps up with `min_speed` in the same way.
 - A scrolling pane keeps the time that it has built up, and the distance that it has saved, through `move_to`, `set_offset` and `set_panes`, or hands over if that call leaves it at its end.
 
-All three are proved only while the pointer is in the pane's zone, which can slide away when the other axis scrolls. The first is proved for a plain press: nothing is scrolling on that axis, the pointer makes one move of more than twice `jitter` toward the edge and holds still in the zone, and no better choice slides under it during the wait. Presses made of smaller moves, or with other calls during the wait, are only tested.
+All four are proved only while the pointer is in the pane's zone, which can slide away when the other axis scrolls. The first is proved for a plain press: nothing is scrolling on that axis, the pointer makes one move of more than twice `jitter` toward the edge and holds still in the zone, and no better choice slides under it during the wait. That smaller moves begin a wait, and the pace of a press with other calls during its wait, are only tested.
 
 **Rows**
 - A tick takes the pane that's scrolling to the furthest boundary or end that it has earned. What's left is saved while that pane goes on scrolling, and dropped when it doesn't.
@@ -186,6 +189,6 @@ Of how much a pane earns, all that's proved is that its speed stays between `min
 - A `spot` has that same position, in the frontmost pane that's visible at the pointer. It's none only if no pane is visible there.
 - A call is refused just when its panes make no sense, or its id or offset is wrong, and then it changes nothing. Which pane and fault it names is only tested.
 
-In the tests, generated drags, with generated settings, pins, bars and row sizes, are compared with a model of the screen, with a model of "How it decides", and with their own mirror images. Generated presses on a grid are compared with the same ones on a pane with no row size.
+In the tests, generated drags, with generated settings, pins, bars, dialogs and row sizes, are compared with a model of the screen, with a model of "How it decides", and with their own mirror images. Generated presses on a grid are compared with the same ones on a pane with no row size.
 
 No proof rules out a panic. Indexes and overflow are checked at run time, and a test tries the largest numbers that are allowed.
