@@ -236,8 +236,10 @@ pub fn Drag.tick(edit self, elapsed: Duration) -> Step {
   if x is not none or y is not none {
     x_trail = @x_hover.trail_at_rest()
     y_trail = @y_hover.trail_at_rest()
+
+    // No bar has changed its place in the list.
     proof depths_stay(x_trail, old @layout, @layout, :x)
-    proof depths_stay(y_trail, old @layout, @layout, :y)
+    proof depths_stay(y_trail, old @layout, @layout, :y)  // The same holds on both axes.
     spec midway = self
     @reconsider(x_trail, y_trail)
     proof rests(old self, midway, self, :x, x_trail, (old @x).scrolls_after(time, @settings.dwell))
@@ -289,8 +291,8 @@ pub fn Drag.set_offset(edit self, id: Str, axis: Axis, offset: Int) fails BadPan
   spec midway = self
   x_trail = @x_hover.trail_at_rest()
   y_trail = @y_hover.trail_at_rest()
-  proof depths_stay(x_trail, old @layout, @layout, :x)
-  proof depths_stay(y_trail, old @layout, @layout, :y)
+  proof depths_stay(x_trail, old @layout, @layout, :x)  // No bar has changed its place in the list.
+  proof depths_stay(y_trail, old @layout, @layout, :y)  // The same holds on both axes.
   @reconsider(x_trail, y_trail)
   proof rests(old self, midway, self, :x, x_trail, (old @x).is_scrolling())
   proof rests(old self, midway, self, :y, y_trail, (old @y).is_scrolling())

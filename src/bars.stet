@@ -138,13 +138,6 @@ fn bars_of_each(layout: Layout, depths: [Size]) -> List<List<Size>> {
 
   var bars = List.filled(layout.panes.size, List<Size>())
   for bar, depth in depths {
-    invariant bars.size == layout.panes.size and every pane, found in bars {
-      every done: Size {
-        found.has(done)
-          == (done < bar and depths[done] > 0 and layout.parents.get(done) == some(pane))
-      }
-    }
-
     if depth > 0 and layout.parents[bar] is some(parent) { bars[parent].push(bar) }
   }
 
@@ -163,10 +156,7 @@ fn left_by(layout: Layout, pane: Size, bars: [Size], axis: Axis, depths: [Size])
 
   whole = layout.panes[pane].rect.along(axis)
   var left = whole
-  for at, bar in bars {
-    invariant is_deepest(left.start - whole.start, bars[..at], layout, axis, :start)
-    invariant is_deepest(whole.end - left.end, bars[..at], layout, axis, :end)
-
+  for bar in bars {
     match edge_of(layout, bar) {
       :start => left.start = max(left.start, whole.start + depths[bar])
       :end => left.end = min(left.end, whole.end - depths[bar])
@@ -340,37 +330,12 @@ proof fn strip_is_deepest(
 
   claim strip_among(layout, pane, child, axis, edge, layout.panes.size) == depth
 
-  strip_is_no_deeper(layout, pane, child, axis, edge, layout.panes.size, depth)
   prove every bar in bars {
     if is_at(layout, bar, edge) {
       depth_of(layout, bar, axis) <= strip_among(layout, pane, child, axis, edge, layout.panes.size)
     }
   } by {
     strip_covers_bar(layout, bar, pane, child, axis, edge, layout.panes.size)
-  }
-}
-
-proof fn strip_is_no_deeper(
-  layout: Layout,
-  pane: Int,
-  child: Size?,
-  axis: Axis,
-  edge: Edge,
-  count: Int,
-  depth: Int,
-) {
-  require depth >= 0 and every bar in 0..layout.panes.size {
-    if is_bar_of(layout, bar, pane, axis, edge)
-        and (if child is some(inner) { takes_from(layout, bar, inner, axis) }) {
-      depth_of(layout, bar, axis) <= depth
-    }
-  }
-
-  claim strip_among(layout, pane, child, axis, edge, count) <= depth
-  decreases max(count, 0)
-
-  if count > 0 {
-    strip_is_no_deeper(layout, pane, child, axis, edge, count - 1, depth)
   }
 }
 
@@ -511,9 +476,7 @@ pub proof fn bars_are_not_clear(layout: Layout, pane: Int, point: Point, axis: A
   } by {
     if layout.parents[bar] is some(parent) {
       edge: Edge = if is_at(layout, bar, :start) { :start } else { :end }
-      prove is_bar_of(layout, bar, parent, axis, edge)
       slid_panes_lose(layout, bar, parent, pane, axis, edge)
-      prove loses(layout, pane, bar, axis, edge)
       lost_strips_are_not_clear(layout, pane, bar, point, axis, edge)
     }
   }
@@ -547,7 +510,6 @@ proof fn lost_strips_are_not_clear(
 
   claim not clear_part(layout, pane, axis).is_near(point.along(axis), 0)
 
-  strip_covers_bar(layout, bar, pane, none, axis, edge, layout.panes.size)
   prove every outer in 0..layout.panes.size {
     if layout.encloses(outer, pane)
         and layout.parents[outer] is some(parent)

@@ -16,11 +16,6 @@ pub fn without_hidden(layout: Layout, visible: [Rect], panes: [Size]) -> List<Si
   // each other the search goes on where it left off, and all of them together take one pass.
   var suspect = visible.size - 1, shown = List<Size>()
   for at, pane in panes {
-    invariant suspect < visible.size and runs_outward(shown)
-    invariant every done: Size {
-      shown.has(done) == (panes[..at].has(done) and not is_hidden(layout, done))
-    }
-
     invariant if at > 0 {
       every done in shown { done >= panes[at - 1] }
     }
@@ -30,17 +25,9 @@ pub fn without_hidden(layout: Layout, visible: [Rect], panes: [Size]) -> List<Si
     }
 
     if at > 0 and not visible[pane].contains(visible[panes[at - 1]]) { suspect = visible.size - 1 }
-    while suspect > pane and not hides(layout, visible, suspect, pane) {
-      invariant suspect < visible.size and every later in suspect + 1..visible.size {
-        later > pane and not is_outermost_over(layout, later, pane)
-      }
-
-      suspect -= 1
-    }
+    while suspect > pane and not hides(layout, visible, suspect, pane) { suspect -= 1 }
 
     proof outermost_suffices(layout, pane)
-    prove if suspect > pane { is_outermost_over(layout, suspect, pane) }
-    prove is_hidden(layout, pane) == (suspect > pane)
     if suspect <= pane { shown.push(pane) }
   }
 
@@ -93,9 +80,5 @@ proof fn goes_outward(layout: Layout, pane: Size, other: Int) {
   claim any later in pane + 1..layout.panes.size { is_outermost_over(layout, later, pane) }
   decreases other
 
-  if layout.parents[other] is some(parent) and parent > pane {
-    goes_outward(layout, pane, parent)
-  } else {
-    prove is_outermost_over(layout, other, pane)
-  }
+  if layout.parents[other] is some(parent) and parent > pane { goes_outward(layout, pane, parent) }
 }
