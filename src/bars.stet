@@ -1,4 +1,6 @@
 // What the bars leave clear of each pane, on one axis.
+part proofs/bars
+
 import ./geometry { Axis, Edge, Point, Rect, Span }
 import ./layout { Extent, Layout, is_pinned }
 import ./pane { holds }
@@ -291,62 +293,6 @@ spec fn strip_among(
   max(earlier, depth_of(layout, count - 1, axis))
 }
 
-// Whether these are just the bars of a pane that cover a strip, or that take it from a child.
-spec fn are_bars(bars: [Size], layout: Layout, pane: Int, child: Size?, axis: Axis) -> Bool {
-  opaque
-
-  every bar: Size {
-    bars.has(bar)
-      == ((is_bar_of(layout, bar, pane, axis, :start) or is_bar_of(layout, bar, pane, axis, :end))
-        and if child is some(inner) { takes_from(layout, bar, inner, axis) })
-  }
-}
-
-// Whether a depth is that of the deepest of some bars at one edge, or is 0 if none is there.
-spec fn is_deepest(depth: Int, bars: [Size], layout: Layout, axis: Axis, edge: Edge) -> Bool {
-  every bar in bars {
-    if is_at(layout, bar, edge) { depth_of(layout, bar, axis) <= depth }
-  }
-    and depth >= 0
-    and (depth == 0 or any bar in bars {
-      is_at(layout, bar, edge) and depth_of(layout, bar, axis) == depth
-    })
-}
-
-spec fn is_at(layout: Layout, bar: Int, edge: Edge) -> Bool {
-  layout.panes.get(bar)?.bar is some(side) and (edge is :start) == (side is :left | :top)
-}
-
-proof fn strip_is_deepest(
-  layout: Layout,
-  pane: Int,
-  child: Size?,
-  axis: Axis,
-  edge: Edge,
-  bars: [Size],
-  depth: Int,
-) {
-  require are_bars(bars, layout, pane, child, axis) and is_deepest(depth, bars, layout, axis, edge)
-
-  claim strip_among(layout, pane, child, axis, edge, layout.panes.size) == depth
-
-  prove every bar in bars {
-    if is_at(layout, bar, edge) {
-      depth_of(layout, bar, axis) <= strip_among(layout, pane, child, axis, edge, layout.panes.size)
-    }
-  } by {
-    strip_covers_bar(layout, bar, pane, child, axis, edge, layout.panes.size)
-  }
-}
-
-// A bar that can be seen is within its parent, so its strip has some depth.
-proof fn bars_have_depth(layout: Layout, bar: Int, pane: Int, axis: Axis) {
-  claim (depth_of(layout, bar, axis) > 0
-      and layout.parents.get(bar) is some(some(parent))
-      and parent == pane)
-    == (is_bar_of(layout, bar, pane, axis, :start) or is_bar_of(layout, bar, pane, axis, :end))
-}
-
 // Whether a pane that has the same parent as a bar loses its strip.
 spec fn takes_from(layout: Layout, bar: Int, pane: Int, axis: Axis) -> Bool {
   layout.panes.get(pane) is some(found)
@@ -418,32 +364,6 @@ spec fn is_all_clear(layout: Layout, pane: Int, axis: Axis) -> Bool {
     and clear_part(layout, pane, axis) == layout.visible(pane, axis)
 }
 
-proof fn clear_without_bars(layout: Layout, pane: Int, axis: Axis) {
-  require 0 <= pane < layout.panes.size
-
-  claim if not layout.has_bars { is_all_clear(layout, pane, axis) }
-  decreases pane
-
-  no_strip_without_bars(layout, pane, none, axis, :start, layout.panes.size)
-  no_strip_without_bars(layout, pane, none, axis, :end, layout.panes.size)  // Both edges are alike.
-  if layout.parents[pane] is some(parent) {
-    no_strip_without_bars(layout, parent, pane, axis, :start, layout.panes.size)
-    no_strip_without_bars(layout, parent, pane, axis, :end, layout.panes.size)
-    clear_without_bars(layout, parent, axis)
-  }
-}
-
-proof fn no_strip_without_bars(
-  layout: Layout,
-  pane: Int,
-  child: Size?,
-  axis: Axis,
-  edge: Edge,
-  count: Int,
-) {
-  claim if not layout.has_bars { strip_among(layout, pane, child, axis, edge, count) == 0 }
-}
-
 // Whether a point is on a bar of this axis that belongs to a pane or to one that slides it, or
 // that's in front of it or of a pane around it that has the same parent.
 pub spec fn is_on_bar_over(layout: Layout, pane: Int, point: Point, axis: Axis) -> Bool {
@@ -476,79 +396,8 @@ pub proof fn bars_are_not_clear(layout: Layout, pane: Int, point: Point, axis: A
   } by {
     if layout.parents[bar] is some(parent) {
       edge: Edge = if is_at(layout, bar, :start) { :start } else { :end }
-      slid_panes_lose(layout, bar, parent, pane, axis, edge)
+      slid_panes_lose(layout, bar, parent, pane, axis)
       lost_strips_are_not_clear(layout, pane, bar, point, axis, edge)
     }
-  }
-}
-
-proof fn slid_panes_lose(layout: Layout, bar: Int, outer: Int, inner: Int, axis: Axis, edge: Edge) {
-  claim if layout.slides(outer, inner, axis) {
-    any child in 0..layout.panes.size {
-      layout.encloses(child, inner)
-        and layout.parents[child] == outer
-        and takes_from(layout, bar, child, axis)
-    }
-  }
-
-  decreases max(inner, 0)
-
-  if 0 <= inner < layout.panes.size and layout.parents[inner] is some(parent) {
-    slid_panes_lose(layout, bar, outer, parent, axis, edge)
-  }
-}
-
-proof fn lost_strips_are_not_clear(
-  layout: Layout,
-  pane: Int,
-  bar: Int,
-  point: Point,
-  axis: Axis,
-  edge: Edge,
-) {
-  require loses(layout, pane, bar, axis, edge) and layout.is_near(bar, point, 0)
-
-  claim not clear_part(layout, pane, axis).is_near(point.along(axis), 0)
-
-  prove every outer in 0..layout.panes.size {
-    if layout.encloses(outer, pane)
-        and layout.parents[outer] is some(parent)
-        and is_bar_of(layout, bar, parent, axis, edge)
-        and takes_from(layout, bar, outer, axis) {
-      not frame_of(layout, pane, axis).is_near(point.along(axis), 0)
-    }
-  } by {
-    frames_nest(layout, outer, pane, axis)
-    if layout.parents[outer] is some(parent) {
-      strip_covers_bar(layout, bar, parent, outer, axis, edge, layout.panes.size)
-    }
-  }
-}
-
-proof fn strip_covers_bar(
-  layout: Layout,
-  bar: Int,
-  pane: Int,
-  child: Size?,
-  axis: Axis,
-  edge: Edge,
-  count: Int,
-) {
-  claim if bar < count
-      and is_bar_of(layout, bar, pane, axis, edge)
-      and (if child is some(inner) { takes_from(layout, bar, inner, axis) }) {
-    strip_among(layout, pane, child, axis, edge, count) >= depth_of(layout, bar, axis)
-  }
-}
-
-proof fn frames_nest(layout: Layout, outer: Int, inner: Int, axis: Axis) {
-  claim if layout.encloses(outer, inner) {
-    frame_of(layout, outer, axis).contains(frame_of(layout, inner, axis))
-  }
-
-  decreases max(inner, 0)
-
-  if 0 <= inner < layout.panes.size and layout.parents[inner] is some(parent) {
-    frames_nest(layout, outer, parent, axis)
   }
 }
