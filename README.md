@@ -41,7 +41,7 @@ List the panes from back to front, so that each comes after its parent. A `rect`
 
 A `Range` has an `offset`, a `min` and a `max`, which are 0 unless you give them. `min` can be negative, as for right-to-left text.
 
-List a dialog as a pane with no range, and it shields what's behind it, apart from its own parents. If the pointer is outside a pane, only a dialog that hides all of it stops it, as "Hidden panes" says below.
+List a dialog as a pane with no range, and it shields what's behind it, apart from its own parents. A pane that the pointer has overshot stops if the dialog is under the pointer, or hides all of that pane, as "Hidden panes" says below.
 
 Every position that you give is a whole number of pixels, within 10^12 of 0. A pane that makes no sense fails with a `BadPane` that names it, and the drag stays as it was. A pointer beyond 10^12, or a setting outside its range, is a bug in the caller, and panics.
 
