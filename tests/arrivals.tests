@@ -1,5 +1,5 @@
 // A bar of an outer pane that comes under the pointer while an inner one scrolls.
-import edgescroll { Drag, Pane, Range, Settings }
+import edgescroll { Drag, Pane, Range, Settings, Spot }
 import ./cases { Column, bar, header, page, pick_up, rect, sidebar, steady }
 import ./helpers { at, y_offsets }
 
@@ -127,4 +127,49 @@ test "a list only goes on along the header's axis" {
   drag.set_panes(drag.panes() + [Pane { ..header(), parent: "app" }])
   step = drag.tick(100ms)
   expect step.x is none and step.y?.by == -10
+}
+
+test "a bar with a new parent is a new bar" {
+  other = Pane { id: "other", rect: rect(900, 0, 800, 600) }
+  elsewhere = Pane { ..header(), parent: "other", rect: rect(900, 0, 800, 56) }
+  var column = pick_up([page(), other, elsewhere], 400, 300)
+  expect column.go(30) == [990, 0, 0]
+  column.set_panes(column.panes()[..2] + [header()])
+  expect column.tick() == [980, 0, 0]
+  expect column.drops_in("header", 400, 30)
+}
+
+// The banner is just beyond the page's right edge, and slides with it.
+fn page_and_banner() -> List<Pane> {
+  banner = Pane { id: "banner", parent: "page", rect: rect(800, 0, 200, 56), bar: :top }
+  [Pane { ..page(), x: Range { max: 900 } }, banner]
+}
+
+test "a bar can appear by scrolling into view" {
+  var drag = Drag(page_and_banner(), at(400, 300), steady)
+  drag.move_to(at(400, 30))
+  expect drag.tick(100ms).y?.offset == 990
+  drag.set_offset("page", :x, 1)
+  expect drag.tick(100ms).y?.offset == 980
+  expect drag.spot() == Spot { pane: "page", point: at(401, 1010) }
+}
+
+test "a bar that scrolls into view stops a page that's still waiting" {
+  var drag = Drag(page_and_banner(), at(400, 300), Settings { ..steady, dwell: 150ms })
+  drag.move_to(at(400, 30))
+  expect drag.tick(100ms).y is none
+  drag.set_offset("page", :x, 1)
+  for _ in 0..5 {
+    step = drag.tick(100ms)
+    expect step.x is none and step.y is none
+  }
+}
+
+test "a pane that was left by its side stays overshot when a bar comes" {
+  narrow = Pane { ..list("app"), rect: rect(100, 0, 300, 400), y: Range { offset: 100, max: 500 } }
+  var column = pick_up([app(), narrow], 390, 200)
+  column.x = 410
+  expect column.go(30) == [0, 90]
+  column.add(Pane { ..header(), parent: "app" })
+  for offset in [80, 70] { expect column.tick() == [0, offset, 0] }
 }

@@ -101,3 +101,12 @@ test "of two overshot panes that aren't inside each other, only the hidden one s
   column.set_panes([left, Pane { ..right, parent: none, y: Range {} }])
   expect column.tick()[0] == offsets[0]
 }
+
+test "a hidden pane scrolls from a child that's in front" {
+  tray = Pane { id: "tray", parent: "page", rect: rect(0, 500, 800, 100) }
+  var column = pick_up([page(), dialog(), tray], 400, 300)
+  expect column.go(585) == [1010, 0, 0]
+  expect column.tick() == [1020, 0, 0]
+  expect column.drops_in("dialog", 400, 585)
+  expect column.tick() == [1020, 0, 0]
+}

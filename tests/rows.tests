@@ -254,3 +254,28 @@ test "an offset that the caller gives or records is never rounded" {
   drag.set_offset("grid", :y, 2010)
   expect drag.tick(100ms).y is none and drag.panes() == [grid(Range { ..range, offset: 2010 })]
 }
+
+test "a grid saves nothing while it waits" {
+  axis = each(Axis.all)
+  var drag = pressed(axis, [grid()], 590, Settings { ..steady, dwell: 150ms })
+  expect ticks(axis, edit drag, 1) == [none]
+  drag.move_to(on(axis, 585, 400))
+  expect ticks(axis, edit drag, 21).all(offset => offset is none)
+  drag.move_to(on(axis, 590, 400))
+  expect ticks(axis, edit drag, 3) == [none, none, 1025]
+}
+
+test "a grid that's hidden drops what it saved" {
+  axis = each(Axis.all)
+  (has_dialog, offsets) = each<(Bool, List<Int?>)>((true, [none, none, 1025]), (false, [1025]))
+  var drag = pressed(axis, [grid()], 610)
+  expect ticks(axis, edit drag, 2) == [none, none]
+  if has_dialog {
+    drag.set_panes(turned(axis, [grid(), Pane { id: "dialog", rect: grid().rect }]))
+    drag.set_panes(turned(axis, [grid()]))
+  }
+
+  drag.move_to(on(axis, 590, 400))
+  drag.move_to(on(axis, 610, 400))
+  expect ticks(axis, edit drag, offsets.size) == offsets
+}

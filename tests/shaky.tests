@@ -108,3 +108,12 @@ test "whoever lingers in a zone scrolls at the next move toward its edge, howeve
     }
   }
 }
+
+test "a shake on one axis doesn't delay the other" {
+  var drag = Drag([Pane { ..page(), x: Range { max: 900 } }], at(400, 300), patient)
+  for (y, offsets) in [(590, (0, 1000)), (585, (5, 1000)), (590, (15, 1010))] {
+    drag.move_to(at(790, y))
+    _ = drag.tick(100ms)
+    expect (drag.panes()[0].x.offset, drag.panes()[0].y.offset) == offsets
+  }
+}
