@@ -5,6 +5,8 @@
 
 pub module
 
+part src/proofs/edgescroll
+
 import ./src/bars { depth_before, depth_of, is_on_lost_strip }
 import ./src/geometry
 import ./src/gesture { Gesture, content_shift, edge_of, is_reported }
@@ -376,169 +378,4 @@ fn Drag.reconsider(edit self, x_trail: Trail, y_trail: Trail) {
     @pointer,
     @settings.wander,
   )
-}
-
-// Whether all that a drag has worked out is up to date with its pointer and its panes. That's so of
-// every drag that a caller can have, since `new` claims it and every public method keeps it.
-internal spec fn Drag.is_settled(self) -> Bool {
-  every axis: Axis {
-    @hover(axis).fits(@layout, @pointer, axis, @settings.reach)
-      and @gesture(axis).fits(@scene(axis))
-      and @gesture(axis).is_at(@pointer, @settings)
-  }
-}
-
-spec fn Drag.follows(self, before: Drag) -> Bool {
-  @x.follows(before.x, @scene(:x)) and @y.follows(before.y, @scene(:y))
-}
-
-// Whether a press has gone on through a tick. Its pane keeps at least the lowest speed, unless the
-// pointer is no longer in its zone or another has come before it during the wait.
-internal spec fn Drag.presses_on(self, axis: Axis, time: Duration, before: Drag) -> Bool {
-  gesture = @gesture(axis)
-  scene = @scene(axis)
-  earlier = before.gesture(axis)
-  Candidate { pane, edge, .. } = earlier.press?.target else return true
-  is_due = earlier.is_due(edge, time, @settings.dwell)
-  if not scene.is_in_zone(pane, edge) { return true }
-  if scene.room(pane, edge) == 0 { return gesture.has_handed_over(scene, edge) }
-  if not is_due and not earlier.waits_for_first_choice(scene) { return true }
-  moved = before.scene(axis).room(pane, edge) - scene.room(pane, edge)
-  gesture.presses(pane, edge)
-    and gesture.is_scrolling() == is_due
-    and gesture.has_spent(time, earlier, @settings.dwell)
-    and gesture.keeps_pace(moved, time, earlier, @settings)
-    and gesture.saved() < scene.row_size(pane)
-}
-
-// Whether a tick has spent all that it could on whole rows. The rest is saved if that pane is still
-// scrolling, and is dropped if not.
-internal spec fn Drag.steps_by_rows(
-  self,
-  axis: Axis,
-  scroll: Scroll?,
-  time: Period,
-  before: Drag,
-) -> Bool {
-  gesture = @gesture(axis)
-  earlier = before.gesture(axis)
-  Candidate { pane, edge, .. } = earlier.press?.target else return gesture.saved() == 0
-  range = before.layout.panes.get(pane)?.range(axis) else return false
-  available = earlier.saved() + earlier.earns(time, @settings)
-  moved = edge.sign * (scroll?.by else 0)
-  description.is_furthest_stop(range, edge, available, moved)
-    and moved <= available
-    and (available - moved < range.row_size or moved == before.scene(axis).room(pane, edge))
-    and gesture.saved() == if gesture.goes_on_from(earlier) { available - moved } else { 0 }
-}
-
-spec fn Drag.gains_at_most(self, time: Duration, before: Drag) -> Bool {
-  @x.gains_at_most(time, before.x, @pointer, @settings)
-    and @y.gains_at_most(time, before.y, @pointer, @settings)
-}
-
-spec fn Drag.overshoots_from(self, axis: Axis, trail: Trail, before: Drag) -> Bool {
-  scrolling = before.gesture(axis).scrolling_zone()
-  @hover(axis).overshoots_from(trail, scrolling, @layout, @pointer, axis, @settings.reach)
-}
-
-spec fn Drag.overshoots_by_move(self, axis: Axis, before: Drag) -> Bool {
-  opaque
-
-  every pane in 0..@layout.panes.size {
-    @has_overshot(axis, pane) == (before.hover(axis).reaches(pane) and @can_be_overshot(axis, pane))
-      and @excuses(axis, pane) == (before.excuses(axis, pane) and @is_on_strip(axis, pane))
-  }
-}
-
-// A move excuses no new pane, since one that's scrolling is on its trail already.
-proof fn moves(before: Drag, midway: Drag, after: Drag, axis: Axis, trail: Trail) {
-  require after.overshoots_from(axis, trail, midway)
-  require identical(midway.gesture(axis).press, before.gesture(axis).press)
-  require trail.excused == before.hover(axis).excused
-  require every pane: Size {
-    trail.came_from.has(pane) == before.hover(axis).reaches(pane)
-  }
-
-  claim if before.is_settled() { after.overshoots_by_move(axis, before) }
-}
-
-// Whether the overshot panes are those that were before, by id, and that the pointer is still just
-// outside, if they aren't hidden. One that it never moved out of needs an excuse.
-spec fn Drag.keeps_overshoots(self, axis: Axis, before: Drag, was_scrolling: Bool) -> Bool {
-  opaque
-
-  every index, pane in @layout.panes {
-    earlier = before.layout.find(pane.id)
-    was_left =
-      earlier is some(at) and before.has_overshot(axis, at) and not before.excuses(axis, at)
-    has_excuse = earlier is some(at)
-      and (before.excuses(axis, at) or (was_scrolling and @has_met_bar(axis, index, before, at)))
-    @excuses(axis, index) == (has_excuse and not was_left and @is_on_strip(axis, index))
-      and @has_overshot(axis, index)
-        == (@excuses(axis, index) or (was_left and @can_be_overshot(axis, index)))
-  }
-}
-
-// A call that doesn't move the pointer keeps its overshoots. `midway` is the drag when the panes
-// have changed and nothing has been reconsidered.
-proof fn rests(
-  before: Drag,
-  midway: Drag,
-  after: Drag,
-  axis: Axis,
-  trail: Trail,
-  was_scrolling: Bool,
-) {
-  spec pressed = before.gesture(axis).by_id(before.layout, after.layout).press?.target
-
-  require after.overshoots_from(axis, trail, midway)
-  require trail.rests(before.hover(axis), before.layout, after.layout)
-  require if before.is_settled() { trail.has_depths(before.layout, after.layout, axis) }
-  require if before.is_settled() {
-    midway.gesture(axis).scrolling_zone() == if was_scrolling { pressed } else { none }
-  }
-
-  claim if before.is_settled() { after.keeps_overshoots(axis, before, was_scrolling) }
-}
-
-// Whether a pane was pressed toward an edge where a strip that it loses has now grown over the
-// pointer.
-spec fn Drag.has_met_bar(self, axis: Axis, pane: Int, before: Drag, earlier: Int) -> Bool {
-  target = before.gesture(axis).press?.target else return false
-  target.pane == earlier and any bar in 0..@layout.panes.size {
-    depth_of(@layout, bar, axis) > depth_before(before.layout, @layout, bar, axis)
-      and is_on_lost_strip(@layout, pane, bar, @pointer, axis, target.edge)
-  }
-}
-
-spec fn Drag.excuses(self, axis: Axis, pane: Int) -> Bool { @hover(axis).excused.has(pane) }
-
-spec fn Drag.is_on_strip(self, axis: Axis, pane: Int) -> Bool {
-  is_on_strip(@layout, @hover(axis).front, pane, @pointer, axis, @settings.reach)
-}
-
-internal spec fn Drag.has_overshot(self, axis: Axis, pane: Int) -> Bool {
-  @hover(axis).overshot.has(pane)
-}
-
-spec fn Drag.can_be_overshot(self, axis: Axis, pane: Int) -> Bool {
-  can_be_overshot(@layout, @hover(axis).front, pane, @pointer, axis, @settings.reach)
-}
-
-spec fn Drag.hover(self, axis: Axis) -> Hover {
-  if axis is :x { @x_hover } else { @y_hover }
-}
-
-// These let proved.stet say what stays true from one call to the next.
-internal spec fn Drag.gesture(self, axis: Axis) -> Gesture {
-  if axis is :x { @x } else { @y }
-}
-
-internal spec fn Drag.tree(self) -> Layout { @layout }
-
-internal spec fn Drag.position(self) -> Point { @pointer }
-
-internal spec fn Drag.scene(self, axis: Axis) -> Scene {
-  Scene { layout: @layout, hover: @hover(axis), pointer: @pointer, axis, zone: @settings.zone }
 }

@@ -83,6 +83,25 @@ proof fn no_strip_without_bars(
   claim if not layout.has_bars { strip_among(layout, pane, child, axis, edge, count) == 0 }
 }
 
+// No point of a bar is in the clear part of what it covers.
+pub proof fn bars_are_not_clear(layout: Layout, pane: Int, point: Point, axis: Axis) {
+  claim if is_on_bar_over(layout, pane, point, axis) {
+    not clear_part(layout, pane, axis).is_near(point.along(axis), 0)
+  }
+
+  prove every bar in 0..layout.panes.size {
+    if is_bar_over(layout, bar, pane, axis) and layout.is_near(bar, point, 0) {
+      not clear_part(layout, pane, axis).is_near(point.along(axis), 0)
+    }
+  } by {
+    if layout.parents[bar] is some(parent) {
+      edge: Edge = if is_at(layout, bar, :start) { :start } else { :end }
+      slid_panes_lose(layout, bar, parent, pane, axis)
+      lost_strips_are_not_clear(layout, pane, bar, point, axis, edge)
+    }
+  }
+}
+
 proof fn slid_panes_lose(layout: Layout, bar: Int, outer: Int, inner: Int, axis: Axis) {
   claim if layout.slides(outer, inner, axis) {
     any child in 0..layout.panes.size {
