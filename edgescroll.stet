@@ -236,16 +236,9 @@ pub fn Drag.tick(edit self, elapsed: Duration) -> Step {
   prove @steps_by_rows(:x, x, time, old self) and @steps_by_rows(:y, y, time, old self)
   prove every index, pane in @layout.panes { (old @layout).find(pane.id) == index }
   if x is not none or y is not none {
-    x_trail = @x_hover.trail_at_rest()
-    y_trail = @y_hover.trail_at_rest()
-
-    // No bar has changed its place in the list.
-    proof depths_stay(x_trail, old @layout, @layout, :x)
-    proof depths_stay(y_trail, old @layout, @layout, :y)  // The same holds on both axes.
-    spec midway = self
-    @reconsider(x_trail, y_trail)
-    proof rests(old self, midway, self, :x, x_trail, (old @x).scrolls_after(time, @settings.dwell))
-    proof rests(old self, midway, self, :y, y_trail, (old @y).scrolls_after(time, @settings.dwell))
+    prove if (old self).is_settled() { @is_midway_from(old self, none, :x) }
+    prove if (old self).is_settled() { @is_midway_from(old self, none, :y) }
+    @reconsider_at_rest()
     prove @steps_by_rows(:x, x, time, old self) and @steps_by_rows(:y, y, time, old self)
     prove if (old self).is_settled() { @presses_on(:x, time, old self) }
     prove if (old self).is_settled() { @presses_on(:y, time, old self) }
@@ -290,14 +283,9 @@ pub fn Drag.set_offset(edit self, id: Str, axis: Axis, offset: Int) fails BadPan
   range = @layout.panes[index].range(axis)
   if not range.allows(offset) { fail BadPane { id, fault: :outside_range } }
   @layout.scroll(index, axis, offset - range.offset)
-  spec midway = self
-  x_trail = @x_hover.trail_at_rest()
-  y_trail = @y_hover.trail_at_rest()
-  proof depths_stay(x_trail, old @layout, @layout, :x)  // No bar has changed its place in the list.
-  proof depths_stay(y_trail, old @layout, @layout, :y)  // The same holds on both axes.
-  @reconsider(x_trail, y_trail)
-  proof rests(old self, midway, self, :x, x_trail, (old @x).is_scrolling())
-  proof rests(old self, midway, self, :y, y_trail, (old @y).is_scrolling())
+  prove if (old self).is_settled() { @is_midway_from(old self, none, :x) }
+  prove if (old self).is_settled() { @is_midway_from(old self, none, :y) }
+  @reconsider_at_rest()
 }
 
 // Replaces the panes, after some have moved, grown, come or gone. One that keeps its id keeps its
@@ -317,12 +305,9 @@ pub fn Drag.set_panes(edit self, panes: [Pane]) fails BadPane {
   new_indexes = before.panes.map(pane => @layout.find(pane.id))
   @x.renumber(new_indexes)
   @y.renumber(new_indexes)
-  x_trail = @x_hover.trail_at_rest().renumbered(before, @layout)
-  y_trail = @y_hover.trail_at_rest().renumbered(before, @layout)
-  spec midway = self
-  @reconsider(x_trail, y_trail)
-  proof rests(old self, midway, self, :x, x_trail, (old @x).is_scrolling())
-  proof rests(old self, midway, self, :y, y_trail, (old @y).is_scrolling())
+  prove if (old self).is_settled() { @is_midway_from(old self, before, :x) }
+  prove if (old self).is_settled() { @is_midway_from(old self, before, :y) }
+  @reconsider_at_rest(replaced: before)
 }
 
 // Returns where a drop would land, or none if the pointer is over no pane.
@@ -332,6 +317,7 @@ pub fn Drag.spot(self) -> Spot? {
     @layout.is_in_front(if result is some(spot) { @layout.find(spot.pane) } else { none }, @pointer)
   }
 
+  // The pane in front is the same on both axes, so either hover would do.
   pane = @layout.panes[try @x_hover.front]
   Spot { pane: pane.id, point: pane.content_at(@pointer) }
 }
@@ -353,6 +339,28 @@ pub fn Drag.content_point(self, id: Str) -> Point? {
 
 // Returns the panes with the offsets and rectangles that they have now.
 pub fn Drag.panes(self) -> [Pane] { @layout.panes }
+
+// Every change that leaves the pointer where it is ends with this. If the panes are new, `replaced`
+// is the layout that they took the place of, whose indexes the hovers still use.
+fn Drag.reconsider_at_rest(edit self, replaced: read Layout? = none) {
+  claim every before: Drag {
+    every axis: Axis {
+      if (old self).is_midway_from(before, replaced, axis) {
+        @keeps_overshoots(axis, before, (old self).gesture(axis).is_scrolling())
+      }
+    }
+  }
+
+  var x_trail = @x_hover.trail_at_rest(), y_trail = @y_hover.trail_at_rest()
+  if replaced is some(layout) {
+    x_trail = x_trail.renumbered(layout, @layout)
+    y_trail = y_trail.renumbered(layout, @layout)
+  }
+
+  @reconsider(x_trail, y_trail)
+  proof rests(old self, self, replaced, :x, x_trail)
+  proof rests(old self, self, replaced, :y, y_trail)  // The same reasoning holds on both axes.
+}
 
 // Every change to the pointer or the panes ends with this.
 fn Drag.reconsider(edit self, x_trail: Trail, y_trail: Trail) {

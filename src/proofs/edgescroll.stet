@@ -103,26 +103,41 @@ spec fn Drag.keeps_overshoots(self, axis: Axis, before: Drag, was_scrolling: Boo
   }
 }
 
-// A call that doesn't move the pointer keeps its overshoots. `midway` is the drag when the panes
-// have changed and nothing has been reconsidered.
-proof fn rests(
-  before: Drag,
-  midway: Drag,
-  after: Drag,
-  axis: Axis,
-  trail: Trail,
-  was_scrolling: Bool,
-) {
-  spec pressed = before.gesture(axis).by_id(before.layout, after.layout).press?.target
+// Whether this is a settled drag whose panes have since been scrolled or replaced, with nothing
+// reconsidered yet.
+spec fn Drag.is_midway_from(self, before: Drag, replaced: Layout?, axis: Axis) -> Bool {
+  opaque
 
-  require after.overshoots_from(axis, trail, midway)
-  require trail.rests(before.hover(axis), before.layout, after.layout)
-  require if before.is_settled() { trail.has_depths(before.layout, after.layout, axis) }
-  require if before.is_settled() {
-    midway.gesture(axis).scrolling_zone() == if was_scrolling { pressed } else { none }
+  pressed = before.gesture(axis).by_id(before.layout, @layout).press?.target
+  before.is_settled()
+    and identical(@hover(axis), before.hover(axis))
+    and (if @gesture(axis).is_scrolling() { @gesture(axis).scrolling_zone() == pressed })
+    and if replaced is some(layout) {
+      identical(layout, before.layout)
+    } else {
+      @layout.has_same_tree(before.layout) and @layout.has_same_bars(before.layout)
+    }
+}
+
+// A call that doesn't move the pointer keeps its overshoots.
+proof fn rests(midway: Drag, after: Drag, replaced: Layout?, axis: Axis, trail: Trail) {
+  spec unchanged = midway.hover(axis).trail_at_rest()
+
+  require after.overshoots_from(axis, trail, midway) and identical(after.layout, midway.layout)
+  require identical(
+    trail,
+    if replaced is some(layout) { unchanged.renumbered(layout, after.layout) } else { unchanged },
+  )
+
+  claim every before: Drag {
+    if midway.is_midway_from(before, replaced, axis) {
+      after.keeps_overshoots(axis, before, midway.gesture(axis).is_scrolling())
+    }
+  } by {
+    if replaced is none { depths_stay(trail, before.layout, after.layout, axis) }
+    prove trail.rests(before.hover(axis), before.layout, after.layout)
+    prove trail.has_depths(before.layout, after.layout, axis)
   }
-
-  claim if before.is_settled() { after.keeps_overshoots(axis, before, was_scrolling) }
 }
 
 // Whether a pane was pressed toward an edge where a strip that it loses has now grown over the
