@@ -1,7 +1,17 @@
 // Scrolls nested panes while something is dragged near their edges.
 //
-// Make a Drag when the item is picked up, call move_to for each pointer event and tick for each
-// frame, and apply the scrolls that tick returns. To end the drag, stop calling it.
+// These are the calls, in the order of this file:
+//
+//   Drag(panes, pointer, settings)  begins a drag, when the item is picked up
+//   move_to(pointer)                takes each pointer event
+//   tick(elapsed)                   takes each frame, and returns the scrolls for you to apply
+//   set_offset(id, axis, offset)    records that something else has scrolled a pane
+//   set_panes(panes)                replaces the panes
+//   spot()                          returns where a drop would land
+//   content_point(id)               returns the pointer's place in any pane's content
+//   panes()                         returns the panes as they are now
+//
+// To end the drag, stop calling it. The claims' terms are defined in src/proofs/edgescroll.stet.
 
 pub module
 
@@ -122,19 +132,10 @@ pub fn Drag.move_to(edit self, pointer: Pointer) {
   }
 
   // A wait goes on, even after a move back, unless the pointer has wandered or the choice changed.
-  claim every axis: Axis {
-    turned = Gesture { ..(old self).gesture(axis), heading: @gesture(axis).heading }
-    @gesture(axis).keeps_wait(turned, @scene(axis), @settings.wander)
-  }
+  claim @keeps_waits(old self)
 
   // A clear move toward an edge always counts.
-  claim every axis: Axis {
-    every edge: geometry.Edge {
-      if edge.sign * (pointer.along(axis) - (old @pointer).along(axis)) > 2 * @settings.jitter {
-        @gesture(axis).heading.toward == edge
-      }
-    }
-  }
+  claim @heeds_clear_move(old self)
 
   // The pointer moves through each pane's content just as it does across the screen.
   claim every pane in @panes() {
@@ -161,34 +162,12 @@ pub fn Drag.tick(edit self, elapsed: Duration) -> Step {
   spec time = tuning.counted_time(elapsed, old @settings)
 
   // Each offset changes by just what the step says, so at most one does on each axis.
-  claim @panes().size == (old self).panes().size
-  claim every index, before in (old self).panes() {
-    is_reported(result.x, before.id, before.x, @panes()[index].x)
-      and is_reported(result.y, before.id, before.y, @panes()[index].y)
-  }
-
-  claim every axis: Axis {
-    if result.along(axis) is some(scroll) {
-      any pane in @panes() { pane.id == scroll.pane }
-    }
-  }
+  claim @reports_offsets(result, old self)
+  claim @has_panes_of(result)
 
   // A pane only scrolls toward an edge whose zone the pointer is in, or is within reach of, once
   // the wait is over, and by no more than the top speed adds to what it had saved.
-  claim every axis: Axis {
-    if (old self).is_settled() and result.along(axis) is some(scroll) {
-      @layout.find(scroll.pane) is some(pane)
-        and (old self).scene(axis).is_in_zone(pane, edge_of(scroll))
-        and is_near_clear_part(old @layout, pane, @pointer, axis, @settings.reach)
-        and (old self).gesture(axis).presses(pane, edge_of(scroll))
-        and (old self).gesture(axis).is_due(edge_of(scroll), time, @settings.dwell)
-        and tuning.is_within_top_speed(
-          scroll.by.abs() - (old self).gesture(axis).saved(),
-          time,
-          @settings,
-        )
-    }
-  }
+  claim if (old self).is_settled() { (old self).allows(result, time) }
 
   // A pressed pane goes to the furthest row boundary that it has earned, and saves what's left.
   claim every axis: Axis {
@@ -204,12 +183,7 @@ pub fn Drag.tick(edit self, elapsed: Duration) -> Step {
   }
 
   // Its content slides as far the other way across the screen.
-  claim every index, pane in (old self).panes() {
-    every axis: Axis {
-      @panes()[index].origin(axis)
-        == pane.origin(axis) - content_shift(old @layout, index, axis, result.along(axis))
-    }
-  }
+  claim @shifts_origins(result, old self)
 
   claim result.spot == @spot()
   claim if result.spot is some(spot) { @content_point(spot.pane) == spot.point }
@@ -257,15 +231,7 @@ pub fn Drag.set_offset(edit self, id: Str, axis: Axis, offset: Int) fails BadPan
   claim if succeeds { @follows(old self) }
 
   // That offset changes, and no other.
-  claim if succeeds {
-    every index, pane in (old self).panes() {
-      every along: Axis {
-        range = pane.range(along)
-        @panes()[index].range(along)
-          == if pane.id == id and along == axis { Range { ..range, offset } } else { range }
-      }
-    }
-  }
+  claim if succeeds { @has_recorded(id, axis, offset, old self) }
 
   // The pointer moves by as much through the content of that pane, and of those that it slides.
   claim if succeeds and (old @layout).find(id) is some(scrolled) {

@@ -11,6 +11,78 @@ internal spec fn Drag.is_settled(self) -> Bool {
   }
 }
 
+// Whether each wait has gone on through a move, if the new heading allows it.
+spec fn Drag.keeps_waits(self, before: Drag) -> Bool {
+  every axis: Axis {
+    turned = Gesture { ..before.gesture(axis), heading: @gesture(axis).heading }
+    @gesture(axis).keeps_wait(turned, @scene(axis), @settings.wander)
+  }
+}
+
+// Whether a move of more than twice the jitter has turned the heading that way.
+spec fn Drag.heeds_clear_move(self, before: Drag) -> Bool {
+  every axis: Axis {
+    every edge: geometry.Edge {
+      if edge.sign * (@pointer.along(axis) - before.pointer.along(axis)) > 2 * @settings.jitter {
+        @gesture(axis).heading.toward == edge
+      }
+    }
+  }
+}
+
+// Whether each offset has changed by just what a step says.
+spec fn Drag.reports_offsets(self, step: Step, before: Drag) -> Bool {
+  @panes().size == before.panes().size and every index, was in before.panes() {
+    is_reported(step.x, was.id, was.x, @panes()[index].x)
+      and is_reported(step.y, was.id, was.y, @panes()[index].y)
+  }
+}
+
+// Whether each pane that a step names is one of this drag's.
+spec fn Drag.has_panes_of(self, step: Step) -> Bool {
+  every axis: Axis {
+    if step.along(axis) is some(scroll) {
+      any pane in @panes() { pane.id == scroll.pane }
+    }
+  }
+}
+
+// Whether each scroll of a step is toward a zone that the pointer is in or near, with a press there
+// that's due, and is within the top speed.
+spec fn Drag.allows(self, step: Step, time: Duration) -> Bool {
+  every axis: Axis {
+    if step.along(axis) is some(scroll) {
+      @layout.find(scroll.pane) is some(pane)
+        and @scene(axis).is_in_zone(pane, edge_of(scroll))
+        and is_near_clear_part(@layout, pane, @pointer, axis, @settings.reach)
+        and @gesture(axis).presses(pane, edge_of(scroll))
+        and @gesture(axis).is_due(edge_of(scroll), time, @settings.dwell)
+        and tuning.is_within_top_speed(scroll.by.abs() - @gesture(axis).saved(), time, @settings)
+    }
+  }
+}
+
+// Whether each pane's content has slid back across the screen by the scrolls that move it.
+spec fn Drag.shifts_origins(self, step: Step, before: Drag) -> Bool {
+  every index, pane in before.panes() {
+    every axis: Axis {
+      @panes()[index].origin(axis)
+        == pane.origin(axis) - content_shift(before.layout, index, axis, step.along(axis))
+    }
+  }
+}
+
+// Whether one pane has this offset on one axis, and every range is otherwise as it was.
+spec fn Drag.has_recorded(self, id: Str, axis: Axis, offset: Int, before: Drag) -> Bool {
+  every index, pane in before.panes() {
+    every along: Axis {
+      range = pane.range(along)
+      @panes()[index].range(along)
+        == if pane.id == id and along == axis { Range { ..range, offset } } else { range }
+    }
+  }
+}
+
 spec fn Drag.follows(self, before: Drag) -> Bool {
   @x.follows(before.x, @scene(:x)) and @y.follows(before.y, @scene(:y))
 }
