@@ -17,13 +17,14 @@ pub module
 
 part src/proofs/edgescroll
 
-import ./src/bars { depth_before, depth_of, is_on_lost_strip }
+import ./src/bars { strip_depth_before, strip_depth, is_on_lost_strip }
 import ./src/geometry
 import ./src/gesture { Gesture, content_shift, edge_of, is_reported }
 import ./src/heading { Heading }
 import ./src/hit_test { HitTest }
 import ./src/hover {
-  Candidate, Hover, Trail, depths_stay, can_be_overshot, is_near_clear_part, is_on_strip,
+  Candidate, Hover, Trail, strip_depths_stay, can_be_overshot, is_near_clear_part,
+  can_be_kept_going,
 }
 import ./src/layout { Layout, make_sense }
 import ./src/pane as description

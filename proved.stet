@@ -177,7 +177,7 @@ fn call_on_bar(edit drag: Drag, axis: Axis, id: Str, call: Call) -> Scroll? {
   spec pane = drag.tree().find(id) else 0
   proof bars_are_not_clear(drag.tree(), pane, drag.position(), axis)
   prove if was_shielded { not drag.scene(axis).hover.reaches(pane) }
-  prove if was_shielded { not drag.scene(axis).hover.excused.has(pane) }
+  prove if was_shielded { not drag.scene(axis).hover.kept_going.has(pane) }
   prove if was_shielded and drag.gesture(axis).press is some(press) { press.target.pane != pane }
 
   var scroll: Scroll? = none

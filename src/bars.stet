@@ -18,10 +18,10 @@ pub fn Clearing.new(
   layout: Layout,
   visible: [Rect],
   axis: Axis,
-  depths: [Size],
+  strip_depths: [Size],
   wanted: [Size],
 ) -> Clearing {
-  proved require layout.shows_all(visible) and are_depths(depths, layout, axis)
+  proved require layout.shows_all(visible) and are_strip_depths(strip_depths, layout, axis)
 
   claim result.fits(layout, axis)
 
@@ -34,7 +34,11 @@ pub fn Clearing.new(
   Clearing {
     visible,
     axis,
-    parts: if layout.has_bars { parts_of(layout, visible, axis, depths, wanted) } else { none },
+    parts: if layout.has_bars {
+      parts_of(layout, visible, axis, strip_depths, wanted)
+    } else {
+      none
+    },
   }
 }
 
@@ -48,17 +52,17 @@ fn parts_of(
   layout: Layout,
   visible: [Rect],
   axis: Axis,
-  depths: [Size],
+  strip_depths: [Size],
   wanted: [Size],
 ) -> List<Parts?> {
-  proved require layout.shows_all(visible) and are_depths(depths, layout, axis)
+  proved require layout.shows_all(visible) and are_strip_depths(strip_depths, layout, axis)
 
   claim result.size == layout.panes.size
   claim every index, found in result {
     if found is some(parts) { parts.fit(layout, index, axis) }
   }
 
-  bars = bars_of_each(layout, depths)
+  bars = bars_of_each(layout, strip_depths)
   prove every pane in 0..layout.panes.size { are_bars(bars[pane], layout, pane, none, axis) } by {
     prove every bar: Size {
       bars[pane].has(bar)
@@ -89,14 +93,14 @@ fn parts_of(
       }
 
       prove are_bars(lost, layout, parent, index, axis)
-      left = left_by(layout, parent, lost, axis, depths)
+      left = left_by(layout, parent, lost, axis, strip_depths)
       prove uncovered_part(layout, parent, index, axis).has_ends(left)
       frame = frame.overlap(outer.frame).overlap(left)
     }
 
     prove frame_of(layout, index, axis).is_span(frame)
     prove are_bars(bars[index], layout, index, none, axis)
-    clear = frame.overlap(left_by(layout, index, bars[index], axis, depths))
+    clear = frame.overlap(left_by(layout, index, bars[index], axis, strip_depths))
     prove clear_part(layout, index, axis).is_span(clear)
     found.push(Parts { frame, clear })
   }
@@ -106,40 +110,42 @@ fn parts_of(
 
 // Returns how deep a strip each pane covers, from its parent's edge. That's 0 unless it's a bar of
 // this axis and is visible.
-pub fn strip_depths(layout: Layout, visible: [Rect], axis: Axis) -> List<Size> {
+pub fn measure_strips(layout: Layout, visible: [Rect], axis: Axis) -> List<Size> {
   proved require layout.shows_all(visible)
 
-  claim are_depths(result, layout, axis)
+  claim are_strip_depths(result, layout, axis)
 
-  var depths = List<Size>.filled(layout.panes.size, 0)
-  if not layout.has_bars { return depths }
+  var strip_depths = List<Size>.filled(layout.panes.size, 0)
+  if not layout.has_bars { return strip_depths }
   for bar, pane in layout.panes {
     side = pane.bar else continue
     if side.axis() != axis or visible[bar].is_empty() { continue }
     parent = layout.parents[bar] else panic("a bar has a parent")
     whole = layout.panes[parent].rect.along(axis)
     shown = visible[bar].along(axis)
-    depths[bar] = match side.edge() {
+    strip_depths[bar] = match side.edge() {
       :start => shown.end - whole.start
       :end => whole.end - shown.start
     }
   }
 
-  depths
+  strip_depths
 }
 
 // Returns the bars that cover a strip of each pane.
-fn bars_of_each(layout: Layout, depths: [Size]) -> List<List<Size>> {
+fn bars_of_each(layout: Layout, strip_depths: [Size]) -> List<List<Size>> {
   claim result.size == layout.panes.size
   claim every pane, bars in result {
     every bar: Size {
       bars.has(bar)
-        == (bar < depths.size and depths[bar] > 0 and layout.parents.get(bar) == some(pane))
+        == (bar < strip_depths.size
+          and strip_depths[bar] > 0
+          and layout.parents.get(bar) == some(pane))
     }
   }
 
   var bars = List.filled(layout.panes.size, List<Size>())
-  for bar, depth in depths {
+  for bar, depth in strip_depths {
     if depth > 0 and layout.parents[bar] is some(parent) { bars[parent].push(bar) }
   }
 
@@ -147,8 +153,8 @@ fn bars_of_each(layout: Layout, depths: [Size]) -> List<List<Size>> {
 }
 
 // Returns what some of a pane's bars leave of its rectangle.
-fn left_by(layout: Layout, pane: Size, bars: [Size], axis: Axis, depths: [Size]) -> Span {
-  proved require are_depths(depths, layout, axis)
+fn left_by(layout: Layout, pane: Size, bars: [Size], axis: Axis, strip_depths: [Size]) -> Span {
+  proved require are_strip_depths(strip_depths, layout, axis)
 
   claim every child: Size? {
     if are_bars(bars, layout, pane, child, axis) {
@@ -160,8 +166,8 @@ fn left_by(layout: Layout, pane: Size, bars: [Size], axis: Axis, depths: [Size])
   var left = whole
   for bar in bars {
     match edge_of(layout, bar) {
-      :start => left.start = max(left.start, whole.start + depths[bar])
-      :end => left.end = min(left.end, whole.end - depths[bar])
+      :start => left.start = max(left.start, whole.start + strip_depths[bar])
+      :end => left.end = min(left.end, whole.end - strip_depths[bar])
     }
   }
 
@@ -192,7 +198,7 @@ pub fn covers(
   edge: Edge,
   point: Point,
 ) -> Bool {
-  proved require layout.shows_all(visible) and depth_of(layout, bar, axis) > 0
+  proved require layout.shows_all(visible) and strip_depth(layout, bar, axis) > 0
 
   claim result == is_on_lost_strip(layout, pane, bar, point, axis, edge)
 
@@ -217,7 +223,7 @@ fn gives_way(layout: Layout, visible: [Rect], pane: Size, bar: Size, axis: Axis)
 }
 
 // How deep a bar's strip is, or 0 if it covers none on this axis.
-pub spec fn depth_of(layout: Layout, bar: Int, axis: Axis) -> Int {
+pub spec fn strip_depth(layout: Layout, bar: Int, axis: Axis) -> Int {
   opaque
 
   claim result >= 0
@@ -230,17 +236,17 @@ pub spec fn depth_of(layout: Layout, bar: Int, axis: Axis) -> Int {
   if is_bar_of(layout, bar, pane, axis, :end) { whole.end - shown.start } else { 0 }
 }
 
-pub spec fn are_depths(depths: [Size], layout: Layout, axis: Axis) -> Bool {
-  depths.size == layout.panes.size
-    and every bar, depth in depths { depth == depth_of(layout, bar, axis) }
+pub spec fn are_strip_depths(strip_depths: [Size], layout: Layout, axis: Axis) -> Bool {
+  strip_depths.size == layout.panes.size
+    and every bar, depth in strip_depths { depth == strip_depth(layout, bar, axis) }
 }
 
 // How deep a bar's strip was in an earlier layout, or 0 if it wasn't a bar of that edge and parent.
-pub spec fn depth_before(before: Layout, after: Layout, bar: Int, axis: Axis) -> Int {
+pub spec fn strip_depth_before(before: Layout, after: Layout, bar: Int, axis: Axis) -> Int {
   pane = after.panes.get(bar) else return 0
   at = before.find(pane.id) else return 0
   was = before.panes[at]
-  if was.bar == pane.bar and was.parent == pane.parent { depth_of(before, at, axis) } else { 0 }
+  if was.bar == pane.bar and was.parent == pane.parent { strip_depth(before, at, axis) } else { 0 }
 }
 
 // Whether a pane loses a bar's strip at one edge.
@@ -290,7 +296,7 @@ spec fn strip_among(
   earlier = strip_among(layout, pane, child, axis, edge, count - 1)
   if not is_bar_of(layout, count - 1, pane, axis, edge) { return earlier }
   if child is some(inner) and not takes_from(layout, count - 1, inner, axis) { return earlier }
-  max(earlier, depth_of(layout, count - 1, axis))
+  max(earlier, strip_depth(layout, count - 1, axis))
 }
 
 // Whether a pane that has the same parent as a bar loses its strip.

@@ -9,9 +9,9 @@ fn band(id: Str, parent: Str?, top: Int, height: Int, bar: Side? = none) -> Pane
 fn clear_parts(panes: [Pane], axis: Axis = :y) -> List<(Int, Int)> {
   layout = Layout(panes)
   visible = layout.visible_rects()
-  depths = strip_depths(layout, visible, axis)
+  strip_depths = measure_strips(layout, visible, axis)
   List.filled_by(panes.size, pane => {
-    clear = Clearing(layout, visible, axis, depths, [pane]).of(pane)
+    clear = Clearing(layout, visible, axis, strip_depths, [pane]).of(pane)
     (clear.start, clear.end)
   })
 }

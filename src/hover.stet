@@ -1,6 +1,7 @@
 // Which panes the pointer is in a position to scroll on one axis.
 import ./bars {
-  Clearing, are_depths, clear_part, covers, depth_before, depth_of, is_on_lost_strip, strip_depths,
+  Clearing, are_strip_depths, clear_part, covers, strip_depth_before, strip_depth, is_on_lost_strip,
+  measure_strips,
 }
 import ./geometry { Axis, Edge, Point, Span }
 import ./hiding { is_hidden, without_hidden }
@@ -9,7 +10,7 @@ import ./layout { Layout, runs_outward }
 import ./pane { Pane }
 import ./scene { Scene, lists }
 import ./settings { Pixels }
-import ./zone { Depth, depth_in_zone }
+import ./zone { ZoneDepth, depth_in_zone }
 
 pub type Hover {
   // The pane in front at the pointer.
@@ -17,25 +18,29 @@ pub type Hover {
   // The panes that the pointer is over, and in the clear part of.
   pub readonly over: List<Size>,
   // The panes whose clear part the pointer has moved out of, and has been just outside ever since,
-  // along with those that are excused. One that's hidden is dropped.
+  // along with those that are kept going. One that's hidden is dropped.
   pub readonly overshot: List<Size>,
   // The panes that count as overshot because a bar came over them, under the pointer, as they
   // scrolled. The pointer never moved out of them, so that only lasts while it's within them.
-  pub readonly excused: List<Size>,
+  pub readonly kept_going: List<Size>,
   // How deep a strip each pane covers, to tell later whether a bar has grown.
-  depths: List<Size>,
+  strip_depths: List<Size>,
   // The panes that the pointer is over and then those that are overshot, each from the inside out.
   views: List<View>,
 }
 
 type View { pane: Size, clear: Span }
 
-// What one Hover leaves to the next: the panes that may be overshot, those that may stay excused,
-// and how deep each pane's strip was.
-pub data Trail { came_from: List<Size> = [], excused: List<Size> = [], depths: List<Size> = [] }
+// What one Hover leaves to the next: the panes that may be overshot, those that may stay kept
+// going, and how deep each pane's strip was.
+pub data Trail {
+  came_from: List<Size> = [],
+  kept_going: List<Size> = [],
+  strip_depths: List<Size> = [],
+}
 
 // An edge zone that the pointer is in. The room is how far its pane can still scroll that way.
-pub data Candidate { pane: Size, edge: Edge, depth: Depth, room: Int }
+pub data Candidate { pane: Size, edge: Edge, depth: ZoneDepth, room: Int }
 
 // `scrolling` is the zone of any pane that was scrolling, as it was before this change.
 pub fn Hover.new(
@@ -53,19 +58,19 @@ pub fn Hover.new(
 
   HitTest { pointer, visible, front, .. } = hit
   position = pointer.along(axis)
-  depths = strip_depths(layout, visible, axis)
+  strip_depths = measure_strips(layout, visible, axis)
 
-  var excused = copy trail.excused
+  var kept_going = copy trail.kept_going
   if scrolling is some(target)
       and not trail.came_from.has(target.pane)
-      and meets_bar(layout, hit, axis, target, trail.depths, depths) {
-    excused.push_unique(target.pane)
+      and meets_bar(layout, hit, axis, target, trail.strip_depths, strip_depths) {
+    kept_going.push_unique(target.pane)
   }
 
-  excused.retain(pane => visible[pane].has(pointer))
+  kept_going.retain(pane => visible[pane].has(pointer))
 
-  came_from = trail.came_from + excused
-  clearing = Clearing(layout, visible, axis, depths, hit.under + came_from)
+  came_from = trail.came_from + kept_going
+  clearing = Clearing(layout, visible, axis, strip_depths, hit.under + came_from)
   over = hit.under.filter(pane => clearing.of(pane).has(position))
   was_in = layout.marks(came_from)
   var overshot = List<Size>()
@@ -85,9 +90,9 @@ pub fn Hover.new(
   }
 
   overshot = without_hidden(layout, visible, overshot)
-  excused.retain(pane => overshot.has(pane))
+  kept_going.retain(pane => overshot.has(pane))
   views = (over + overshot).map(pane => View { pane, clear: clearing.of(pane) })
-  Hover { front, over, overshot, excused, depths, views }
+  Hover { front, over, overshot, kept_going, strip_depths, views }
 }
 
 // Whether a bar has appeared or grown under the pointer, at the edge of a zone whose pane it
@@ -98,13 +103,13 @@ fn meets_bar(
   axis: Axis,
   zone: Candidate,
   before: [Size],
-  depths: [Size],
+  strip_depths: [Size],
 ) -> Bool {
-  proved require layout.shows_all(hit.visible) and are_depths(depths, layout, axis)
+  proved require layout.shows_all(hit.visible) and are_strip_depths(strip_depths, layout, axis)
 
   claim result == has_bar_come(layout, zone.pane, hit.pointer, axis, zone.edge, before)
 
-  for bar, depth in depths {
+  for bar, depth in strip_depths {
     if depth > before[bar]
         and covers(layout, hit.visible, bar, zone.pane, axis, zone.edge, hit.pointer) {
       return true
@@ -118,41 +123,43 @@ fn meets_bar(
 pub fn Hover.trail_of_move(self) -> Trail {
   claim every pane: Size { result.came_from.has(pane) == @reaches(pane) }
 
-  Trail { came_from: @over + @overshot, excused: @excused, depths: @depths }
+  Trail { came_from: @over + @overshot, kept_going: @kept_going, strip_depths: @strip_depths }
 }
 
 // A pane that slides or shrinks from under a resting pointer hasn't been overshot.
 pub fn Hover.trail_at_rest(self) -> Trail {
   claim every pane: Size {
-    result.came_from.has(pane) == (@overshot.has(pane) and not @excused.has(pane))
+    result.came_from.has(pane) == (@overshot.has(pane) and not @kept_going.has(pane))
   }
 
   Trail {
-    came_from: @overshot.filter(pane => not @excused.has(pane)),
-    excused: @excused,
-    depths: @depths,
+    came_from: @overshot.filter(pane => not @kept_going.has(pane)),
+    kept_going: @kept_going,
+    strip_depths: @strip_depths,
   }
 }
 
 // Follows the panes to their places in a new list, and drops those that are gone.
 pub fn Trail.renumbered(self, before: Layout, after: Layout) -> Trail {
   claim every axis: Axis {
-    if are_depths(@depths, before, axis) { result.has_depths(before, after, axis) }
+    if are_strip_depths(@strip_depths, before, axis) {
+      result.has_strip_depths(before, after, axis)
+    }
   }
 
   Trail {
     came_from: renumber(@came_from, before, after),
-    excused: renumber(@excused, before, after),
-    depths: after.panes.map(pane => @depth_by_id(pane, before)),
+    kept_going: renumber(@kept_going, before, after),
+    strip_depths: after.panes.map(pane => @strip_depth_by_id(pane, before)),
   }
 }
 
 // A bar that had another parent or another edge is a new one.
-fn Trail.depth_by_id(self, pane: Pane, before: Layout) -> Size {
+fn Trail.strip_depth_by_id(self, pane: Pane, before: Layout) -> Size {
   if pane.bar is none { return 0 }
   at = before.find(pane.id) else return 0
   was = before.panes[at]
-  if was.bar == pane.bar and was.parent == pane.parent { @depths[at] } else { 0 }
+  if was.bar == pane.bar and was.parent == pane.parent { @strip_depths[at] } else { 0 }
 }
 
 fn renumber(panes: [Size], before: Layout, after: Layout) -> List<Size> {
@@ -204,28 +211,30 @@ pub fn Hover.candidates(
 pub spec fn Trail.rests(self, hover: Hover, before: Layout, after: Layout) -> Bool {
   every index, pane in after.panes {
     earlier = before.find(pane.id)
-    @excused.has(index) == (earlier is some(at) and hover.excused.has(at))
+    @kept_going.has(index) == (earlier is some(at) and hover.kept_going.has(at))
       and @came_from.has(index)
-        == (earlier is some(at) and hover.overshot.has(at) and not hover.excused.has(at))
+        == (earlier is some(at) and hover.overshot.has(at) and not hover.kept_going.has(at))
   }
 }
 
 // Whether this says how deep each pane's strip was before.
-pub spec fn Trail.has_depths(self, before: Layout, after: Layout, axis: Axis) -> Bool {
+pub spec fn Trail.has_strip_depths(self, before: Layout, after: Layout, axis: Axis) -> Bool {
   opaque
 
-  @depths.size == after.panes.size
-    and every bar, depth in @depths { depth == depth_before(before, after, bar, axis) }
+  @strip_depths.size == after.panes.size
+    and every bar, depth in @strip_depths { depth == strip_depth_before(before, after, bar, axis) }
 }
 
 // Scrolling changes no bar's place in the list, so the depths need no renumbering.
-pub proof fn depths_stay(trail: Trail, before: Layout, after: Layout, axis: Axis) {
+pub proof fn strip_depths_stay(trail: Trail, before: Layout, after: Layout, axis: Axis) {
   require after.has_same_bars(before)
 
-  claim if are_depths(trail.depths, before, axis) { trail.has_depths(before, after, axis) }
+  claim if are_strip_depths(trail.strip_depths, before, axis) {
+    trail.has_strip_depths(before, after, axis)
+  }
 }
 
-// Whether the excused and the overshot panes are just those that a trail leads to.
+// Whether the kept going and the overshot panes are just those that a trail leads to.
 pub spec fn Hover.overshoots_from(
   self,
   trail: Trail,
@@ -241,14 +250,14 @@ pub spec fn Hover.overshoots_from(
     is_new = not trail.came_from.has(pane)
       and scrolling is some(target)
       and target.pane == pane
-      and has_bar_come(layout, pane, pointer, axis, target.edge, trail.depths)
-    @excused.has(pane)
-      == ((trail.excused.has(pane) or is_new)
-        and is_on_strip(layout, @front, pane, pointer, axis, reach))
+      and has_bar_come(layout, pane, pointer, axis, target.edge, trail.strip_depths)
+    @kept_going.has(pane)
+      == ((trail.kept_going.has(pane) or is_new)
+        and can_be_kept_going(layout, @front, pane, pointer, axis, reach))
   }
     and every pane: Size {
       @overshot.has(pane)
-        == (@excused.has(pane)
+        == (@kept_going.has(pane)
           or (trail.came_from.has(pane)
             and can_be_overshot(layout, @front, pane, pointer, axis, reach)))
     }
@@ -267,13 +276,13 @@ pub spec fn has_bar_come(
 
   any bar in 0..layout.panes.size {
     before.get(bar) is some(depth)
-      and depth_of(layout, bar, axis) > depth
+      and strip_depth(layout, bar, axis) > depth
       and is_on_lost_strip(layout, pane, bar, pointer, axis, edge)
   }
 }
 
 // Whether the pointer is within what's visible of a pane, and only bars keep it just outside.
-pub spec fn is_on_strip(
+pub spec fn can_be_kept_going(
   layout: Layout,
   front: Size?,
   pane: Int,
@@ -338,14 +347,14 @@ pub spec fn Hover.rank(self, layout: Layout, pane: Int) -> Int {
 pub spec fn Hover.fits(self, layout: Layout, pointer: Point, axis: Axis, reach: Int) -> Bool {
   layout.is_in_front(@front, pointer)
     and @has_views_of(layout, axis)
-    and are_depths(@depths, layout, axis)
+    and are_strip_depths(@strip_depths, layout, axis)
     and every pane: Size {
       @over.has(pane)
         == (layout.surrounds(pane, @front)
           and clear_part(layout, pane, axis).is_near(pointer.along(axis), 0))
     }
-    and every pane in @excused {
-      @overshot.has(pane) and is_on_strip(layout, @front, pane, pointer, axis, reach)
+    and every pane in @kept_going {
+      @overshot.has(pane) and can_be_kept_going(layout, @front, pane, pointer, axis, reach)
     }
     and every pane in @overshot { can_be_overshot(layout, @front, pane, pointer, axis, reach) }
     and every pane: Size {

@@ -6,7 +6,7 @@
 import ./geometry { Edge }
 import ./pane { Range }
 import ./settings { Period, Settings }
-import ./zone { Depth }
+import ./zone { ZoneDepth }
 
 // A speed in pixels per second, times microseconds, is in millionths of a pixel.
 const micropixels_per_pixel = 1_000_000
@@ -24,7 +24,7 @@ pub type Motion {
 pub fn Motion.new() -> Motion { Motion { age: 0s, leftover: 0, saved: 0 } }
 
 // Returns the whole pixels earned in this time, and keeps the fraction for the next call.
-pub fn Motion.advance(edit self, elapsed: Period, depth: Depth, settings: Settings) -> Size {
+pub fn Motion.advance(edit self, elapsed: Period, depth: ZoneDepth, settings: Settings) -> Size {
   // The speed stays between its limits, and no fraction of a pixel is lost.
   claim settings.min_speed * elapsed.micros()
     <= result * 1_000_000 + @leftover - old @leftover
@@ -50,7 +50,7 @@ pub fn Motion.spend(edit self, earned: Size, range: Range, edge: Edge) -> Int {
 
 // Returns the speed that this depth adds by the end of the ramp. Squaring the depth leaves most of
 // the zone for fine control.
-fn boost(depth: Depth, settings: Settings) -> Int {
+fn boost(depth: ZoneDepth, settings: Settings) -> Int {
   claim 0 <= result <= settings.max_speed - settings.min_speed
 
   linear = (settings.max_speed - settings.min_speed) * depth.pixels / depth.zone_width

@@ -1,4 +1,4 @@
-fn depth(pixels: Int) -> Depth { Depth { pixels, zone_width: 48 } }
+fn depth(pixels: Int) -> ZoneDepth { ZoneDepth { pixels, zone_width: 48 } }
 
 test "speed builds with time, up to the top speed" {
   var motion = Motion()
@@ -25,7 +25,7 @@ test "the distance doesn't depend on how the time is cut up" (
   earlier: Period,
   a: Period,
   b: Period,
-  at: Depth,
+  at: ZoneDepth,
   settings: Settings,
 ) {
   var whole = Motion()
@@ -36,7 +36,7 @@ test "the distance doesn't depend on how the time is cut up" (
   expect cut == whole
 }
 
-test "the speed stays between its limits" (ticks: List<(Period, Depth)>, settings: Settings) {
+test "the speed stays between its limits" (ticks: List<(Period, ZoneDepth)>, settings: Settings) {
   var motion = Motion()
   for (elapsed, at) in ticks {
     pixels = motion.advance(elapsed, at, settings)
@@ -47,7 +47,7 @@ test "the speed stays between its limits" (ticks: List<(Period, Depth)>, setting
 
 test "the largest settings don't overflow" {
   settings = Settings { min_speed: 2, max_speed: 1_000_000_000, ramp: 10m }
-  deepest = Depth { pixels: 1_000_000_000, zone_width: 1_000_000_000 }
+  deepest = ZoneDepth { pixels: 1_000_000_000, zone_width: 1_000_000_000 }
   var motion = Motion()
   expect motion.advance(10m, deepest, settings) == 300_000_000_600
   expect motion.advance(10m, deepest, settings) == 600_000_000_000

@@ -108,7 +108,7 @@ test "it stops under one that only comes in front of it, and is no deeper" {
   expect column.tick() == [990, 90, 0]
 }
 
-test "a bar that grows short of the pointer doesn't excuse one that slides under it" {
+test "a bar that grows short of the pointer doesn't keep a list going under one that slides there" {
   title = Pane { id: "title", parent: "list", rect: rect(0, 0, 800, 25), bar: :top }
   var column = pick_up([page(), list("page"), title], 400, 300)
   expect column.go(30) == [1000, 990, 0]

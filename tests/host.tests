@@ -406,13 +406,14 @@ data Push {
   slack: F64 = 0.0,
 }
 
-// The spared panes are those that a bar came over, under the pointer, as they scrolled.
+// The panes that are kept going are those that a bar came over, under the pointer, as they
+// scrolled.
 data Hand {
   direction: Int = 0,
   furthest: Int,
   push: Push? = none,
   overshot: List<Int> = [],
-  spared: List<Int> = [],
+  kept_going: List<Int> = [],
 }
 
 // `seen` is the screen as it was when it was last looked at.
@@ -421,7 +422,7 @@ data Referee { settings: Settings, pointer: Point, hands: [Hand; 2], seen: Scree
 // Returns the panes that the pointer could scroll, in order of preference.
 fn Referee.choices(self, screen: Screen, axis: Axis) -> List<Int> {
   hand = @hands[Int(axis)]
-  screen.over(@pointer, axis) + (hand.overshot + hand.spared).sorted().reversed()
+  screen.over(@pointer, axis) + (hand.overshot + hand.kept_going).sorted().reversed()
 }
 
 fn Referee.move_to(edit self, screen: Screen, pointer: Point) {
@@ -441,10 +442,10 @@ fn Referee.move_to(edit self, screen: Screen, pointer: Point) {
 
 fn Referee.look_at(edit self, screen: Screen) {
   for axis in Axis.all {
-    spared = @spared(screen, axis)
-    @hands[Int(axis)].spared = spared
+    kept_going = @kept_going(screen, axis)
+    @hands[Int(axis)].kept_going = kept_going
     @hands[Int(axis)].overshot = @hands[Int(axis)].overshot.filter(
-      index => @is_just_outside(screen, index, axis) and not spared.has(index)
+      index => @is_just_outside(screen, index, axis) and not kept_going.has(index)
     )
     @hands[Int(axis)].push = @next_push(screen, axis)
   }
@@ -452,9 +453,9 @@ fn Referee.look_at(edit self, screen: Screen) {
   @seen = screen
 }
 
-fn Referee.spared(self, screen: Screen, axis: Axis) -> List<Int> {
+fn Referee.kept_going(self, screen: Screen, axis: Axis) -> List<Int> {
   hand = @hands[Int(axis)]
-  var spared = copy hand.spared
+  var kept_going = copy hand.kept_going
   if hand.push is some(push)
       and push.age is not none
       and push.index < screen.nodes.size
@@ -462,16 +463,16 @@ fn Referee.spared(self, screen: Screen, axis: Axis) -> List<Int> {
       and screen.lost_bars(push.index, axis, push.direction).any(bar => {
         screen.has_grown(bar, @seen) and screen.is_on_strip(bar, @pointer)
       }) {
-    spared.push_unique(push.index)
+    kept_going.push_unique(push.index)
   }
 
-  spared.filter(
+  kept_going.filter(
     index => @is_just_outside(screen, index, axis) and screen.is_near(index, @pointer, 0)
   )
 }
 
 // Returns how far in from its parent's edge a bar goes, or 0 if it can't be seen.
-fn Screen.depth(self, index: Int) -> Int {
+fn Screen.strip_depth(self, index: Int) -> Int {
   Bar { axis, direction } = @nodes[index].bar else panic("it's a bar")
   parent = @nodes[index].parent else panic("a bar has a parent")
   if not @bars([parent], axis, direction).has(index) { return 0 }
@@ -488,7 +489,7 @@ fn Screen.has_grown(self, index: Int, before: Screen) -> Bool {
   earlier = before.nodes.get(index) else return true
   earlier.bar != @nodes[index].bar
     or earlier.parent != @nodes[index].parent
-    or before.depth(index) < @depth(index)
+    or before.strip_depth(index) < @strip_depth(index)
 }
 
 fn Screen.is_on_strip(self, index: Int, pointer: Point) -> Bool {

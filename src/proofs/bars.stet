@@ -15,11 +15,11 @@ spec fn are_bars(bars: [Size], layout: Layout, pane: Int, child: Size?, axis: Ax
 // Whether a depth is that of the deepest of some bars at one edge, or is 0 if none is there.
 spec fn is_deepest(depth: Int, bars: [Size], layout: Layout, axis: Axis, edge: Edge) -> Bool {
   every bar in bars {
-    if is_at(layout, bar, edge) { depth_of(layout, bar, axis) <= depth }
+    if is_at(layout, bar, edge) { strip_depth(layout, bar, axis) <= depth }
   }
     and depth >= 0
     and (depth == 0 or any bar in bars {
-      is_at(layout, bar, edge) and depth_of(layout, bar, axis) == depth
+      is_at(layout, bar, edge) and strip_depth(layout, bar, axis) == depth
     })
 }
 
@@ -42,7 +42,8 @@ proof fn strip_is_deepest(
 
   prove every bar in bars {
     if is_at(layout, bar, edge) {
-      depth_of(layout, bar, axis) <= strip_among(layout, pane, child, axis, edge, layout.panes.size)
+      strip_depth(layout, bar, axis)
+        <= strip_among(layout, pane, child, axis, edge, layout.panes.size)
     }
   } by {
     strip_covers_bar(layout, bar, pane, child, axis, edge, layout.panes.size)
@@ -51,7 +52,7 @@ proof fn strip_is_deepest(
 
 // A bar that can be seen is within its parent, so its strip has some depth.
 proof fn bars_have_depth(layout: Layout, bar: Int, pane: Int, axis: Axis) {
-  claim (depth_of(layout, bar, axis) > 0
+  claim (strip_depth(layout, bar, axis) > 0
       and layout.parents.get(bar) is some(some(parent))
       and parent == pane)
     == (is_bar_of(layout, bar, pane, axis, :start) or is_bar_of(layout, bar, pane, axis, :end))
@@ -157,7 +158,7 @@ proof fn strip_covers_bar(
   claim if bar < count
       and is_bar_of(layout, bar, pane, axis, edge)
       and (if child is some(inner) { takes_from(layout, bar, inner, axis) }) {
-    strip_among(layout, pane, child, axis, edge, count) >= depth_of(layout, bar, axis)
+    strip_among(layout, pane, child, axis, edge, count) >= strip_depth(layout, bar, axis)
   }
 }
 

@@ -142,15 +142,16 @@ spec fn Drag.overshoots_by_move(self, axis: Axis, before: Drag) -> Bool {
 
   every pane in 0..@layout.panes.size {
     @has_overshot(axis, pane) == (before.hover(axis).reaches(pane) and @can_be_overshot(axis, pane))
-      and @excuses(axis, pane) == (before.excuses(axis, pane) and @is_on_strip(axis, pane))
+      and @keeps_going(axis, pane)
+        == (before.keeps_going(axis, pane) and @can_be_kept_going(axis, pane))
   }
 }
 
-// A move excuses no new pane, since one that's scrolling is on its trail already.
+// A move keeps no new pane going, since one that's scrolling is on its trail already.
 proof fn moves(before: Drag, midway: Drag, after: Drag, axis: Axis, trail: Trail) {
   require after.overshoots_from(axis, trail, midway)
   require identical(midway.gesture(axis).press, before.gesture(axis).press)
-  require trail.excused == before.hover(axis).excused
+  require trail.kept_going == before.hover(axis).kept_going
   require every pane: Size {
     trail.came_from.has(pane) == before.hover(axis).reaches(pane)
   }
@@ -159,19 +160,20 @@ proof fn moves(before: Drag, midway: Drag, after: Drag, axis: Axis, trail: Trail
 }
 
 // Whether the overshot panes are those that were before, by id, and that the pointer is still just
-// outside, if they aren't hidden. One that it never moved out of needs an excuse.
+// outside, if they aren't hidden. One that it never moved out of has to be kept going.
 spec fn Drag.keeps_overshoots(self, axis: Axis, before: Drag, was_scrolling: Bool) -> Bool {
   opaque
 
   every index, pane in @layout.panes {
     earlier = before.layout.find(pane.id)
     was_left =
-      earlier is some(at) and before.has_overshot(axis, at) and not before.excuses(axis, at)
-    has_excuse = earlier is some(at)
-      and (before.excuses(axis, at) or (was_scrolling and @has_met_bar(axis, index, before, at)))
-    @excuses(axis, index) == (has_excuse and not was_left and @is_on_strip(axis, index))
+      earlier is some(at) and before.has_overshot(axis, at) and not before.keeps_going(axis, at)
+    may_go_on = earlier is some(at)
+      and (before.keeps_going(axis, at)
+        or (was_scrolling and @has_met_bar(axis, index, before, at)))
+    @keeps_going(axis, index) == (may_go_on and not was_left and @can_be_kept_going(axis, index))
       and @has_overshot(axis, index)
-        == (@excuses(axis, index) or (was_left and @can_be_overshot(axis, index)))
+        == (@keeps_going(axis, index) or (was_left and @can_be_overshot(axis, index)))
   }
 }
 
@@ -206,9 +208,9 @@ proof fn rests(midway: Drag, after: Drag, replaced: Layout?, axis: Axis, trail: 
       after.keeps_overshoots(axis, before, midway.gesture(axis).is_scrolling())
     }
   } by {
-    if replaced is none { depths_stay(trail, before.layout, after.layout, axis) }
+    if replaced is none { strip_depths_stay(trail, before.layout, after.layout, axis) }
     prove trail.rests(before.hover(axis), before.layout, after.layout)
-    prove trail.has_depths(before.layout, after.layout, axis)
+    prove trail.has_strip_depths(before.layout, after.layout, axis)
   }
 }
 
@@ -217,15 +219,15 @@ proof fn rests(midway: Drag, after: Drag, replaced: Layout?, axis: Axis, trail: 
 spec fn Drag.has_met_bar(self, axis: Axis, pane: Int, before: Drag, earlier: Int) -> Bool {
   target = before.gesture(axis).press?.target else return false
   target.pane == earlier and any bar in 0..@layout.panes.size {
-    depth_of(@layout, bar, axis) > depth_before(before.layout, @layout, bar, axis)
+    strip_depth(@layout, bar, axis) > strip_depth_before(before.layout, @layout, bar, axis)
       and is_on_lost_strip(@layout, pane, bar, @pointer, axis, target.edge)
   }
 }
 
-spec fn Drag.excuses(self, axis: Axis, pane: Int) -> Bool { @hover(axis).excused.has(pane) }
+spec fn Drag.keeps_going(self, axis: Axis, pane: Int) -> Bool { @hover(axis).kept_going.has(pane) }
 
-spec fn Drag.is_on_strip(self, axis: Axis, pane: Int) -> Bool {
-  is_on_strip(@layout, @hover(axis).front, pane, @pointer, axis, @settings.reach)
+spec fn Drag.can_be_kept_going(self, axis: Axis, pane: Int) -> Bool {
+  can_be_kept_going(@layout, @hover(axis).front, pane, @pointer, axis, @settings.reach)
 }
 
 internal spec fn Drag.has_overshot(self, axis: Axis, pane: Int) -> Bool {
