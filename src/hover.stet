@@ -17,11 +17,11 @@ pub type Hover {
   pub readonly front: Size?,
   // The panes that the pointer is over, and in the clear part of.
   pub readonly over: List<Size>,
-  // The panes whose clear part the pointer has moved out of, and has been just outside ever since,
-  // along with those that are kept going. One that's hidden is dropped.
-  pub readonly overshot: List<Size>,
-  // The panes that count as overshot because a bar came over them, under the pointer, as they
-  // scrolled. The pointer never moved out of them, so that only lasts while it's within them.
+  // A pane is overshot in one of two ways, and never while it's hidden. For these, the pointer has
+  // moved out of the clear part, and has been just outside ever since.
+  pub readonly moved_out_of: List<Size>,
+  // For these, a bar came under the pointer as they scrolled. The pointer never moved out of them,
+  // so that only lasts while it's within them.
   pub readonly kept_going: List<Size>,
   // How deep a strip each pane covers, to tell later whether a bar has grown.
   strip_depths: List<Size>,
@@ -56,43 +56,91 @@ pub fn Hover.new(
   claim result.fits(layout, hit.pointer, axis, reach)
   claim result.overshoots_from(trail, scrolling, layout, hit.pointer, axis, reach)
 
-  HitTest { pointer, visible, front, .. } = hit
-  position = pointer.along(axis)
-  strip_depths = measure_strips(layout, visible, axis)
+  strip_depths = measure_strips(layout, hit.visible, axis)
+  may_go_on = panes_to_keep_going(layout, hit, axis, trail, scrolling, strip_depths)
+  came_from = trail.came_from + may_go_on
+  clearing = Clearing(layout, hit.visible, axis, strip_depths, hit.under + came_from)
+  position = hit.pointer.along(axis)
+  over = hit.under.filter(pane => clearing.of(pane).has(position))
+  overshot = overshot_among(came_from, layout, hit, axis, clearing, reach)
+  views = (over + overshot).map(pane => View { pane, clear: clearing.of(pane) })
 
-  var kept_going = copy trail.kept_going
+  // Each overshot pane is of one kind, and one that's kept going stays so through a move.
+  kept_going = may_go_on.filter(pane => overshot.has(pane))
+  var moved_out_of = take overshot
+  moved_out_of.retain(pane => not kept_going.has(pane))
+  Hover { front: hit.front, over, moved_out_of, kept_going, strip_depths, views }
+}
+
+// Returns the panes that a bar has come over as they scrolled, now or earlier, and that the pointer
+// is still within. Like any other pane, they only go on if they can be overshot from there.
+fn panes_to_keep_going(
+  layout: Layout,
+  hit: HitTest,
+  axis: Axis,
+  trail: Trail,
+  scrolling: Candidate?,
+  strip_depths: [Size],
+) -> List<Size> {
+  proved require layout.shows_all(hit.visible) and are_strip_depths(strip_depths, layout, axis)
+
+  claim every pane: Size {
+    result.has(pane)
+      == (trail.has_bar_over(pane, scrolling, layout, hit.pointer, axis)
+        and layout.is_near(pane, hit.pointer, 0))
+  }
+
+  var panes = copy trail.kept_going
   if scrolling is some(target)
       and not trail.came_from.has(target.pane)
       and meets_bar(layout, hit, axis, target, trail.strip_depths, strip_depths) {
-    kept_going.push_unique(target.pane)
+    panes.push_unique(target.pane)
   }
 
-  kept_going.retain(pane => visible[pane].has(pointer))
+  panes.retain(pane => hit.visible[pane].has(hit.pointer))
+  panes
+}
 
-  came_from = trail.came_from + kept_going
-  clearing = Clearing(layout, visible, axis, strip_depths, hit.under + came_from)
-  over = hit.under.filter(pane => clearing.of(pane).has(position))
-  was_in = layout.marks(came_from)
-  var overshot = List<Size>()
+// Returns those of some panes that the pointer is just outside and that aren't hidden, from the
+// inside out.
+fn overshot_among(
+  panes: [Size],
+  layout: Layout,
+  hit: HitTest,
+  axis: Axis,
+  clearing: Clearing,
+  reach: Pixels,
+) -> List<Size> {
+  proved require hit.fits(layout) and clearing.fits(layout, axis)
+
+  claim runs_outward(result)
+  claim every pane: Size {
+    result.has(pane)
+      == (panes.has(pane) and can_be_overshot(layout, hit.front, pane, hit.pointer, axis, reach))
+  }
+
+  // There are usually none, and the search below visits every pane.
+  if panes.is_empty() { return [] }
+  HitTest { pointer, visible, front, .. } = hit
+  position = pointer.along(axis)
+  is_listed = layout.marks(panes)
+  var outside = List<Size>()
   for pane in reverse 0..visible.size {
-    invariant runs_outward(overshot) and every done in overshot { pane <= done < visible.size }
+    invariant runs_outward(outside) and every done in outside { pane <= done < visible.size }
     invariant every done in pane..visible.size {
-      overshot.has(done)
-        == (came_from.has(done) and is_just_outside(layout, front, done, pointer, axis, reach))
+      outside.has(done)
+        == (panes.has(done) and is_just_outside(layout, front, done, pointer, axis, reach))
     }
 
-    if not was_in[pane] { continue }
+    if not is_listed[pane] { continue }
     clear = clearing.of(pane)
     is_outside = if hit.is_under[pane] { not clear.has(position) } else { hit.is_beside[pane] }
     if is_outside and visible[pane].is_near(pointer, reach) and clear.is_near(position, reach) {
-      overshot.push(pane)
+      outside.push(pane)
     }
   }
 
-  overshot = without_hidden(layout, visible, overshot)
-  kept_going.retain(pane => overshot.has(pane))
-  views = (over + overshot).map(pane => View { pane, clear: clearing.of(pane) })
-  Hover { front, over, overshot, kept_going, strip_depths, views }
+  without_hidden(layout, visible, outside)
 }
 
 // Whether a bar has appeared or grown under the pointer, at the edge of a zone whose pane it
@@ -123,20 +171,17 @@ fn meets_bar(
 pub fn Hover.trail_of_move(self) -> Trail {
   claim every pane: Size { result.came_from.has(pane) == @reaches(pane) }
 
-  Trail { came_from: @over + @overshot, kept_going: @kept_going, strip_depths: @strip_depths }
+  var came_from = List<Size>()
+  came_from.reserve(@views.size)
+  came_from.extend(@over)
+  came_from.extend(@moved_out_of)
+  came_from.extend(@kept_going)
+  Trail { came_from, kept_going: @kept_going, strip_depths: @strip_depths }
 }
 
 // A pane that slides or shrinks from under a resting pointer hasn't been overshot.
 pub fn Hover.trail_at_rest(self) -> Trail {
-  claim every pane: Size {
-    result.came_from.has(pane) == (@overshot.has(pane) and not @kept_going.has(pane))
-  }
-
-  Trail {
-    came_from: @overshot.filter(pane => not @kept_going.has(pane)),
-    kept_going: @kept_going,
-    strip_depths: @strip_depths,
-  }
+  Trail { came_from: @moved_out_of, kept_going: @kept_going, strip_depths: @strip_depths }
 }
 
 // Follows the panes to their places in a new list, and drops those that are gone.
@@ -212,8 +257,7 @@ pub spec fn Trail.rests(self, hover: Hover, before: Layout, after: Layout) -> Bo
   every index, pane in after.panes {
     earlier = before.find(pane.id)
     @kept_going.has(index) == (earlier is some(at) and hover.kept_going.has(at))
-      and @came_from.has(index)
-        == (earlier is some(at) and hover.overshot.has(at) and not hover.kept_going.has(at))
+      and @came_from.has(index) == (earlier is some(at) and hover.moved_out_of.has(at))
   }
 }
 
@@ -234,7 +278,7 @@ pub proof fn strip_depths_stay(trail: Trail, before: Layout, after: Layout, axis
   }
 }
 
-// Whether the kept going and the overshot panes are just those that a trail leads to.
+// Whether the overshot panes of each kind are just those that a trail leads to.
 pub spec fn Hover.overshoots_from(
   self,
   trail: Trail,
@@ -247,20 +291,32 @@ pub spec fn Hover.overshoots_from(
   opaque
 
   every pane: Size {
-    is_new = not trail.came_from.has(pane)
-      and scrolling is some(target)
-      and target.pane == pane
-      and has_bar_come(layout, pane, pointer, axis, target.edge, trail.strip_depths)
     @kept_going.has(pane)
-      == ((trail.kept_going.has(pane) or is_new)
+      == (trail.has_bar_over(pane, scrolling, layout, pointer, axis)
         and can_be_kept_going(layout, @front, pane, pointer, axis, reach))
   }
     and every pane: Size {
-      @overshot.has(pane)
-        == (@kept_going.has(pane)
-          or (trail.came_from.has(pane)
-            and can_be_overshot(layout, @front, pane, pointer, axis, reach)))
+      @moved_out_of.has(pane)
+        == (trail.came_from.has(pane)
+          and not @kept_going.has(pane)
+          and can_be_overshot(layout, @front, pane, pointer, axis, reach))
     }
+}
+
+// Whether a bar came over a pane earlier, or has just done so as it scrolled.
+spec fn Trail.has_bar_over(
+  self,
+  pane: Int,
+  scrolling: Candidate?,
+  layout: Layout,
+  pointer: Point,
+  axis: Axis,
+) -> Bool {
+  @kept_going.has(pane)
+    or (not @came_from.has(pane)
+      and scrolling is some(target)
+      and target.pane == pane
+      and has_bar_come(layout, pane, pointer, axis, target.edge, @strip_depths))
 }
 
 // Whether the pointer is on a strip that a pane loses at one edge, and that's deeper than it was.
@@ -281,7 +337,7 @@ pub spec fn has_bar_come(
   }
 }
 
-// Whether the pointer is within what's visible of a pane, and only bars keep it just outside.
+// Whether the pointer is within what's visible of a pane, at a point where it can be overshot.
 pub spec fn can_be_kept_going(
   layout: Layout,
   front: Size?,
@@ -334,8 +390,12 @@ pub spec fn is_near_clear_part(
     and clear_part(layout, pane, axis).is_near(pointer.along(axis), reach)
 }
 
+pub spec fn Hover.has_overshot(self, pane: Int) -> Bool {
+  @moved_out_of.has(pane) or @kept_going.has(pane)
+}
+
 // Whether a pane has the pointer in its clear part or is overshot.
-pub spec fn Hover.reaches(self, pane: Int) -> Bool { @over.has(pane) or @overshot.has(pane) }
+pub spec fn Hover.reaches(self, pane: Int) -> Bool { @over.has(pane) or @has_overshot(pane) }
 
 // The higher rank is preferred: a pane that the pointer is over, and then the one that's further
 // in.
@@ -354,9 +414,9 @@ pub spec fn Hover.fits(self, layout: Layout, pointer: Point, axis: Axis, reach: 
           and clear_part(layout, pane, axis).is_near(pointer.along(axis), 0))
     }
     and every pane in @kept_going {
-      @overshot.has(pane) and can_be_kept_going(layout, @front, pane, pointer, axis, reach)
+      not @moved_out_of.has(pane) and can_be_kept_going(layout, @front, pane, pointer, axis, reach)
     }
-    and every pane in @overshot { can_be_overshot(layout, @front, pane, pointer, axis, reach) }
+    and every pane in @moved_out_of { can_be_overshot(layout, @front, pane, pointer, axis, reach) }
     and every pane: Size {
       if @reaches(pane) { is_near_clear_part(layout, pane, pointer, axis, reach) }
     }

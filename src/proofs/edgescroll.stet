@@ -231,7 +231,7 @@ spec fn Drag.can_be_kept_going(self, axis: Axis, pane: Int) -> Bool {
 }
 
 internal spec fn Drag.has_overshot(self, axis: Axis, pane: Int) -> Bool {
-  @hover(axis).overshot.has(pane)
+  @hover(axis).has_overshot(pane)
 }
 
 spec fn Drag.can_be_overshot(self, axis: Axis, pane: Int) -> Bool {
