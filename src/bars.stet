@@ -1,7 +1,7 @@
 // What the bars leave clear of each pane, on one axis.
 part proofs/bars
 
-import ./geometry { Axis, Edge, Point, Rect, Span }
+import ./geometry { Axis, Edge, Point, Rect, Side, Span }
 import ./layout { Extent, Layout, is_pinned }
 import ./pane { holds }
 
@@ -9,8 +9,12 @@ import ./pane { holds }
 // Taking away its own strips too leaves the clear part.
 data Parts { frame: Span, clear: Span }
 
-// The parts of some panes. With no bars they're just what's visible, so none are worked out.
-pub type Clearing { visible: [Rect], axis: Axis, parts: List<Parts?>? }
+// The clear parts of some panes.
+pub type Clearing { pub readonly wanted: ProofOnly<List<Size>>, source: Source }
+
+// With no bars, a pane's clear part is just what's visible of it. Most layouts have none, so that
+// case skips working out the parts, which visits every pane.
+type Source = without_bars([Rect], Axis) | with_bars(List<Parts>)
 
 // Only the wanted panes can be asked about. Each is checked against all the bars of its parent, so
 // doing that for every pane could take time by the square of their number.
@@ -23,44 +27,45 @@ pub fn Clearing.new(
 ) -> Clearing {
   proved require layout.shows_all(visible) and are_strip_depths(strip_depths, layout, axis)
 
-  claim result.fits(layout, axis)
+  claim result.fits(layout, axis) and result.wanted == wanted
 
   prove every pane in 0..layout.panes.size {
-    if not layout.has_bars { is_all_clear(layout, pane, axis) }
+    if layout.bars.is_empty() { is_all_clear(layout, pane, axis) }
   } by {
     clear_without_bars(layout, pane, axis)
   }
 
-  Clearing {
-    visible,
-    axis,
-    parts: if layout.has_bars {
-      parts_of(layout, visible, axis, strip_depths, wanted)
-    } else {
-      none
-    },
+  source: Source = if layout.bars.is_empty() {
+    :without_bars(visible, axis)
+  } else {
+    :with_bars(parts_of(layout, visible, axis, strip_depths, wanted))
   }
+
+  Clearing { wanted: proof_only(wanted), source }
 }
 
 // Returns a pane's clear part.
 pub fn Clearing.of(self, pane: Size) -> Span {
-  parts = @parts else return @visible[pane].along(@axis)
-  parts[pane]?.clear else panic("only a wanted pane is asked about")
+  proved require @wanted.has(pane)
+
+  match @source {
+    :without_bars(visible, axis) => visible[pane].along(axis)
+    :with_bars(parts) => parts[pane].clear
+  }
 }
 
+// Works out the parts of the wanted panes and of those around them, and leaves the rest empty.
 fn parts_of(
   layout: Layout,
   visible: [Rect],
   axis: Axis,
   strip_depths: [Size],
   wanted: [Size],
-) -> List<Parts?> {
+) -> List<Parts> {
   proved require layout.shows_all(visible) and are_strip_depths(strip_depths, layout, axis)
 
   claim result.size == layout.panes.size
-  claim every index, found in result {
-    if found is some(parts) { parts.fit(layout, index, axis) }
-  }
+  claim every pane in wanted { pane < result.size and result[pane].fit(layout, pane, axis) }
 
   bars = bars_of_each(layout, strip_depths)
   prove every pane in 0..layout.panes.size { are_bars(bars[pane], layout, pane, none, axis) } by {
@@ -72,20 +77,17 @@ fn parts_of(
     }
   }
 
-  var found = List<Parts?>()
-  for index, is_wanted in layout.marks_outward(wanted) {
-    invariant found.size == index and every done, known in found {
-      if known is some(parts) { parts.fit(layout, done, axis) }
+  is_needed = layout.marks_outward(wanted)
+  empty = Span { start: 0, end: 0 }
+  var found = List.filled(layout.panes.size, Parts { frame: empty, clear: empty })
+  for index in 0..layout.panes.size {
+    invariant found.size == layout.panes.size and every done in 0..index {
+      if is_needed[done] { found[done].fit(layout, done, axis) }
     }
 
-    if not is_wanted {
-      found.push(none)
-      continue
-    }
-
+    if not is_needed[index] { continue }
     var frame = layout.panes[index].rect.along(axis)
     if layout.parents[index] is some(parent) {
-      outer = found[parent] else panic("the panes around a wanted one are marked")
       lost = bars[parent].filter(bar => gives_way(layout, visible, index, bar, axis))
       prove are_bars(bars[parent], layout, parent, none, axis)
       prove every bar: Size {
@@ -95,14 +97,14 @@ fn parts_of(
       prove are_bars(lost, layout, parent, index, axis)
       left = left_by(layout, parent, lost, axis, strip_depths)
       prove uncovered_part(layout, parent, index, axis).has_ends(left)
-      frame = frame.overlap(outer.frame).overlap(left)
+      frame = frame.overlap(found[parent].frame).overlap(left)
     }
 
     prove frame_of(layout, index, axis).is_span(frame)
     prove are_bars(bars[index], layout, index, none, axis)
     clear = frame.overlap(left_by(layout, index, bars[index], axis, strip_depths))
     prove clear_part(layout, index, axis).is_span(clear)
-    found.push(Parts { frame, clear })
+    found[index] = Parts { frame, clear }
   }
 
   found
@@ -116,9 +118,12 @@ pub fn measure_strips(layout: Layout, visible: [Rect], axis: Axis) -> List<Size>
   claim are_strip_depths(result, layout, axis)
 
   var strip_depths = List<Size>.filled(layout.panes.size, 0)
-  if not layout.has_bars { return strip_depths }
-  for bar, pane in layout.panes {
-    side = pane.bar else continue
+  for at, bar in layout.bars {
+    invariant strip_depths.size == layout.panes.size and every pane, depth in strip_depths {
+      depth == if layout.bars[..at].has(pane) { strip_depth(layout, pane, axis) } else { 0 }
+    }
+
+    side = side_of(layout, bar)
     if side.axis() != axis or visible[bar].is_empty() { continue }
     parent = layout.parents[bar] else panic("a bar has a parent")
     whole = layout.panes[parent].rect.along(axis)
@@ -165,7 +170,7 @@ fn left_by(layout: Layout, pane: Size, bars: [Size], axis: Axis, strip_depths: [
   whole = layout.panes[pane].rect.along(axis)
   var left = whole
   for bar in bars {
-    match edge_of(layout, bar) {
+    match side_of(layout, bar).edge() {
       :start => left.start = max(left.start, whole.start + strip_depths[bar])
       :end => left.end = min(left.end, whole.end - strip_depths[bar])
     }
@@ -183,9 +188,8 @@ fn left_by(layout: Layout, pane: Size, bars: [Size], axis: Axis, strip_depths: [
   left
 }
 
-fn edge_of(layout: Layout, bar: Size) -> Edge {
-  side = layout.panes[bar].bar else panic("only a bar covers a strip")
-  side.edge()
+fn side_of(layout: Layout, bar: Size) -> Side {
+  layout.panes[bar].bar else panic("only a bar has a side")
 }
 
 // Whether a point is on a bar's strip at one edge, and a pane loses that strip.
@@ -205,7 +209,7 @@ pub fn covers(
   position = point.along(axis)
   shown = visible[bar].along(axis)
   parent = layout.parents[bar]
-  edge_of(layout, bar) == edge
+  side_of(layout, bar).edge() == edge
     and (if edge is :start { position < shown.end } else { position >= shown.start })
     and (parent == pane
       or layout.outward_from(pane).any(
@@ -353,15 +357,15 @@ spec fn Parts.fit(self, layout: Layout, pane: Int, axis: Axis) -> Bool {
 }
 
 pub spec fn Clearing.fits(self, layout: Layout, axis: Axis) -> Bool {
-  @axis == axis
-    and layout.shows_all(@visible)
-    and if @parts is some(found) {
-      found.size == layout.panes.size and every pane, known in found {
-        if known is some(parts) { parts.fit(layout, pane, axis) }
-      }
-    } else {
-      every pane in 0..layout.panes.size { is_all_clear(layout, pane, axis) }
-    }
+  opaque
+
+  match @source {
+    :without_bars(visible, along) => along == axis
+      and layout.shows_all(visible)
+      and every pane in 0..layout.panes.size { is_all_clear(layout, pane, axis) }
+    :with_bars(parts) => parts.size == layout.panes.size
+      and every pane in @wanted { pane < parts.size and parts[pane].fit(layout, pane, axis) }
+  }
 }
 
 // Whether a pane loses nothing of what's visible of it.

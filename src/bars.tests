@@ -1,4 +1,3 @@
-import ./geometry { Side }
 import ./pane { Pane }
 
 // A pane that's 100 wide.

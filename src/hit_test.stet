@@ -25,13 +25,11 @@ pub fn HitTest.new(layout: Layout, pointer: Point) -> HitTest {
 
   under = layout.outward_from(front)
   is_under = layout.marks(under)
-  is_on_its_bar = layout.marks(
-    under.filter_map(pane => if layout.has_bars and layout.panes[pane].bar is not none {
-      layout.parents[pane]
-    } else {
-      none
-    })
-  )
+  is_on_its_bar = layout.marks(under.filter_map(pane => if layout.panes[pane].bar is none {
+    none
+  } else {
+    layout.parents[pane]
+  }))
 
   // A pointer that went on into a neighbor was meant to, so it's only beside the panes inside the
   // front one, and those that share a parent with a bar that it's on.

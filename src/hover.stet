@@ -60,10 +60,9 @@ pub fn Hover.new(
   may_go_on = panes_to_keep_going(layout, hit, axis, trail, scrolling, strip_depths)
   came_from = trail.came_from + may_go_on
   clearing = Clearing(layout, hit.visible, axis, strip_depths, hit.under + came_from)
-  position = hit.pointer.along(axis)
-  over = hit.under.filter(pane => clearing.of(pane).has(position))
+  over = panes_over(layout, hit, axis, clearing)
   overshot = overshot_among(came_from, layout, hit, axis, clearing, reach)
-  views = (over + overshot).map(pane => View { pane, clear: clearing.of(pane) })
+  views = views_of(over + overshot, clearing)
 
   // Each overshot pane is of one kind, and one that's kept going stays so through a move.
   kept_going = may_go_on.filter(pane => overshot.has(pane))
@@ -101,6 +100,30 @@ fn panes_to_keep_going(
   panes
 }
 
+// Returns the panes that the pointer is over and in the clear part of, from the inside out.
+fn panes_over(layout: Layout, hit: HitTest, axis: Axis, clearing: Clearing) -> List<Size> {
+  proved require hit.fits(layout) and clearing.fits(layout, axis)
+  proved require every pane in hit.under { clearing.wanted.has(pane) }
+
+  claim runs_outward(result)
+  claim every pane: Size {
+    result.has(pane) == is_over(layout, hit.front, pane, hit.pointer, axis)
+  }
+
+  position = hit.pointer.along(axis)
+  var over = List<Size>()
+  for at, pane in hit.under {
+    invariant runs_outward(over) and every done: Size {
+      over.has(done)
+        == (hit.under[..at].has(done) and is_over(layout, hit.front, done, hit.pointer, axis))
+    }
+
+    if clearing.of(pane).has(position) { over.push(pane) }
+  }
+
+  over
+}
+
 // Returns those of some panes that the pointer is just outside and that aren't hidden, from the
 // inside out.
 fn overshot_among(
@@ -112,6 +135,7 @@ fn overshot_among(
   reach: Pixels,
 ) -> List<Size> {
   proved require hit.fits(layout) and clearing.fits(layout, axis)
+  proved require every pane in panes { clearing.wanted.has(pane) }
 
   claim runs_outward(result)
   claim every pane: Size {
@@ -141,6 +165,21 @@ fn overshot_among(
   }
 
   without_hidden(layout, visible, outside)
+}
+
+fn views_of(panes: [Size], clearing: Clearing) -> List<View> {
+  proved require every pane in panes { clearing.wanted.has(pane) }
+
+  claim result.size == panes.size and every at, view in result { view.pane == panes[at] }
+  claim every layout: Layout {
+    every axis: Axis {
+      if clearing.fits(layout, axis) {
+        every view in result { clear_part(layout, view.pane, axis).is_span(view.clear) }
+      }
+    }
+  }
+
+  panes.map(pane => View { pane, clear: clearing.of(pane) })
 }
 
 // Whether a bar has appeared or grown under the pointer, at the edge of a zone whose pane it
@@ -337,6 +376,10 @@ pub spec fn has_bar_come(
   }
 }
 
+spec fn is_over(layout: Layout, front: Size?, pane: Int, pointer: Point, axis: Axis) -> Bool {
+  layout.surrounds(pane, front) and clear_part(layout, pane, axis).is_near(pointer.along(axis), 0)
+}
+
 // Whether the pointer is within what's visible of a pane, at a point where it can be overshot.
 pub spec fn can_be_kept_going(
   layout: Layout,
@@ -409,9 +452,7 @@ pub spec fn Hover.fits(self, layout: Layout, pointer: Point, axis: Axis, reach: 
     and @has_views_of(layout, axis)
     and are_strip_depths(@strip_depths, layout, axis)
     and every pane: Size {
-      @over.has(pane)
-        == (layout.surrounds(pane, @front)
-          and clear_part(layout, pane, axis).is_near(pointer.along(axis), 0))
+      @over.has(pane) == is_over(layout, @front, pane, pointer, axis)
     }
     and every pane in @kept_going {
       not @moved_out_of.has(pane) and can_be_kept_going(layout, @front, pane, pointer, axis, reach)

@@ -6,7 +6,8 @@ pub type Layout {
   pub readonly panes: List<Pane>,
   pub readonly parents: List<Size?>,
   pub readonly pins: List<Pin?>,
-  pub readonly has_bars: Bool,
+  // The panes that are bars, so that nothing has to search for them on each call.
+  pub readonly bars: List<Size>,
   indexes: Map<Text, Size>,
 }
   claim @parents.size == @panes.size and @pins.size == @panes.size
@@ -23,7 +24,8 @@ pub type Layout {
   claim every index, pane in @panes {
     every axis: Axis { holds(@pins[index], axis) == is_pinned(pane, axis) }
   }
-  claim @has_bars or every pane in @panes { pane.bar is none }
+  claim every bar in @bars { bar < @panes.size }
+  claim every index, pane in @panes { @bars.has(index) == (pane.bar is not none) }
 
 pub spec fn is_pinned(pane: Pane, axis: Axis) -> Bool {
   match axis {
@@ -73,7 +75,7 @@ pub fn Layout.new(panes: [Pane]) -> Layout fails BadPane {
   claim succeeds == make_sense(panes)
   claim if succeeds { result.panes == panes }
 
-  var parents = List<Size?>(), indexes = Map<Text, Size>()
+  var parents = List<Size?>(), bars = List<Size>(), indexes = Map<Text, Size>()
   for index, pane in panes {
     // A pane is then only refused for what the caller listed before it.
     invariant every known, at in indexes { at < index and panes[at].id == known }
@@ -87,11 +89,12 @@ pub fn Layout.new(panes: [Pane]) -> Layout fails BadPane {
       parents.push(none)
     }
 
+    if pane.bar is not none { bars.push(index) }
     indexes[id] = index
   }
 
   pins = panes.map(pane => pane.full_pin())
-  Layout { panes, parents, pins, has_bars: panes.any(pane => pane.bar is not none), indexes }
+  Layout { panes, parents, pins, bars, indexes }
 }
 
 pub fn Layout.find(self, id: Str) -> Size? { @indexes.get(id) }
@@ -132,9 +135,19 @@ pub fn Layout.marks(self, chosen: [Size]) -> List<Bool> {
 // Returns whether each pane is one of these, or is around one.
 pub fn Layout.marks_outward(self, chosen: [Size]) -> List<Bool> {
   claim result.size == @panes.size
+  claim every pane in chosen { pane < result.size and result[pane] }
+  claim every pane, parent in @parents {
+    if result[pane] and parent is some(outer) { result[outer] }
+  }
 
   var marked = @marks(chosen)
   for pane, parent in reverse @parents {
+    invariant marked.size == @panes.size
+      and every one in chosen { one < marked.size and marked[one] }
+    invariant every done in pane..@panes.size {
+      if marked[done] and @parents[done] is some(outer) { marked[outer] }
+    }
+
     if marked[pane] and parent is some(outer) { marked[outer] = true }
   }
 

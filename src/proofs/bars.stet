@@ -61,7 +61,7 @@ proof fn bars_have_depth(layout: Layout, bar: Int, pane: Int, axis: Axis) {
 proof fn clear_without_bars(layout: Layout, pane: Int, axis: Axis) {
   require 0 <= pane < layout.panes.size
 
-  claim if not layout.has_bars { is_all_clear(layout, pane, axis) }
+  claim if layout.bars.is_empty() { is_all_clear(layout, pane, axis) }
   decreases pane
 
   no_strip_without_bars(layout, pane, none, axis, :start, layout.panes.size)
@@ -81,7 +81,7 @@ proof fn no_strip_without_bars(
   edge: Edge,
   count: Int,
 ) {
-  claim if not layout.has_bars { strip_among(layout, pane, child, axis, edge, count) == 0 }
+  claim if layout.bars.is_empty() { strip_among(layout, pane, child, axis, edge, count) == 0 }
 }
 
 // No point of a bar is in the clear part of what it covers.
