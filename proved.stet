@@ -1,5 +1,5 @@
 // Laws about whole drags. This file is only here for its proofs, and users can't import it.
-import ./edgescroll { Axis, Drag, Pane, Period, Pointer, Scroll, Settings }
+import ./edgescroll { Axis, BadPane, Drag, Pane, Period, Pointer, Scroll, Settings }
 import ./src/bars { bars_are_not_clear, is_on_bar_over }
 import ./src/geometry { Edge, Point }
 import ./src/gesture { Gesture, content_shift, is_close }
@@ -12,6 +12,19 @@ pub type Call =
   | tick(Duration)
   | set_offset(Text, Axis, Int)
   | set_panes(List<Pane>)
+
+// Makes one call, and returns what it scrolled on an axis. Every law about a series of calls makes
+// them through this.
+fn make_call(edit drag: Drag, axis: Axis, call: Call) -> Scroll? fails BadPane {
+  match call {
+    :move_to(pointer) => drag.move_to(pointer)
+    :tick(elapsed) => return drag.tick(elapsed).along(axis)
+    :set_offset(id, along, offset) => drag.set_offset(id, along, offset)
+    :set_panes(panes) => drag.set_panes(panes)
+  }
+
+  none
+}
 
 // Wherever a drag begins, and whatever the panes do, nothing scrolls toward an edge until the
 // pointer has moved that way by more than the jitter.
@@ -30,21 +43,14 @@ pub fn scrolls_before_moving_toward(
   for call in calls {
     invariant drag.settings == settings and is_held_back(drag.gesture(axis), edge, rearmost)
 
-    match call {
-      :move_to(pointer) => {
-        progress = edge.sign * (pointer.along(axis) - rearmost)
-        if progress > settings.jitter { return false }
-        if progress < 0 { rearmost = pointer.along(axis) }
-        drag.move_to(pointer)
-      }
-      :tick(elapsed) => {
-        step = drag.tick(elapsed)
-        scroll = if axis is :x { step.x } else { step.y }
-        if scroll is some(scrolled) and edge.sign * scrolled.by > 0 { return true }
-      }
-      :set_offset(id, along, offset) => drag.set_offset(id, along, offset) catch _ {}
-      :set_panes(others) => drag.set_panes(others) catch _ {}
+    if call is :move_to(pointer) {
+      progress = edge.sign * (pointer.along(axis) - rearmost)
+      if progress > settings.jitter { return false }
+      if progress < 0 { rearmost = pointer.along(axis) }
     }
+
+    scroll = make_call(edit drag, axis, call) catch _ { none }
+    if scroll is some(made) and edge.sign * made.by > 0 { return true }
   }
 
   false
@@ -79,44 +85,38 @@ pub fn content_positions_add_up(
       drag.panes()[index].origin(axis) == given.panes[index].origin(axis) - scrolled
     }
 
-    match call {
-      :move_to(next) => {
-        drag.move_to(next)
-        pointer = next
-      }
-      :tick(elapsed) => {
-        spec before = drag.tree()
-        step = drag.tick(elapsed)
-        prove if given.find(id) is some(index) {
-          drag.panes()[index].origin(axis)
-            == before.panes[index].origin(axis)
-              - content_shift(before, index, axis, step.along(axis))
-        }
+    spec before = drag.tree()
+    scroll = make_call(edit drag, axis, call) catch _ { continue }
+    if call is :move_to(next) { pointer = next }
+    if call is :set_panes(others) {
+      given = Layout(others)
+      spec scrolled = 0
+      continue
+    }
 
-        spec scrolled += if step.along(axis) is some(scroll)
-            and carries(given, scroll.pane, id, axis) {
-          scroll.by
-        } else {
-          0
-        }
-      }
-      :set_offset(other, along, offset) => {
-        spec by = offset - offset_of(drag.tree(), other, along)
-        spec before = drag.tree()
-        drag.set_offset(other, along, offset) catch _ { continue }
-        prove if given.find(id) is some(index) and before.find(other) is some(outer) {
-          drag.panes()[index].origin(axis)
-            == before.panes[index].origin(axis)
-              - if along == axis and before.carries(outer, index, axis) { by } else { 0 }
-        }
+    prove drag.tree().has_same_tree(given) and drag.panes().size == given.panes.size
+    prove if given.find(id) is some(index) and call is :tick(_) {
+      drag.panes()[index].origin(axis)
+        == before.panes[index].origin(axis) - content_shift(before, index, axis, scroll)
+    }
 
-        spec scrolled += if along == axis and carries(given, other, id, axis) { by } else { 0 }
-      }
-      :set_panes(others) => {
-        drag.set_panes(others) catch _ { continue }
-        given = Layout(others)
-        spec scrolled = 0
-      }
+    prove if given.find(id) is some(index)
+        and call is :set_offset(other, along, offset)
+        and before.find(other) is some(outer) {
+      by = offset - offset_of(before, other, along)
+      drag.panes()[index].origin(axis)
+        == before.panes[index].origin(axis)
+          - if along == axis and before.carries(outer, index, axis) { by } else { 0 }
+    }
+
+    spec scrolled += if scroll is some(made) and carries(given, made.pane, id, axis) {
+      made.by
+    } else if call is :set_offset(other, along, offset)
+        and along == axis
+        and carries(given, other, id, axis) {
+      offset - offset_of(before, other, along)
+    } else {
+      0
     }
   }
 
@@ -164,7 +164,7 @@ pub fn a_bar_shields_what_it_covers(
   proof_only(not has_scrolled)
 }
 
-// Makes one call, and returns what it scrolled on an axis.
+// One call doesn't scroll a shielded pane, or leave it overshot.
 fn call_on_bar(edit drag: Drag, axis: Axis, id: Str, call: Call) -> Scroll? {
   proved require drag.is_settled()
 
@@ -180,15 +180,14 @@ fn call_on_bar(edit drag: Drag, axis: Axis, id: Str, call: Call) -> Scroll? {
   prove if was_shielded { not drag.scene(axis).hover.kept_going.has(pane) }
   prove if was_shielded and drag.gesture(axis).press is some(press) { press.target.pane != pane }
 
-  var scroll: Scroll? = none
-  match call {
-    :move_to(pointer) => drag.move_to(pointer)
-    :tick(elapsed) => scroll = drag.tick(elapsed).along(axis)
-    :set_offset(other, along, offset) => drag.set_offset(other, along, offset) catch _ {}
-    :set_panes(others) => drag.set_panes(others) catch _ {}
+  scroll = make_call(edit drag, axis, call) catch _ { none }
+  prove if drag.tree().find(id) is some(now) { drag.tree().panes[now].id == id }
+  prove if was_shielded and drag.tree().find(id) is some(now) {
+    not drag.scene(axis).hover.kept_going.has(now)
+  } by {
+    cases call
   }
 
-  prove if drag.tree().find(id) is some(now) { drag.tree().panes[now].id == id }
   scroll
 }
 
@@ -246,18 +245,9 @@ pub fn passing_scrolls_nothing(
     invariant is_earned(drag.gesture(axis), edge, visit, now, settings)
 
     spec before = drag.gesture(axis)
-    var scroll: Scroll? = none
-    match call {
-      :move_to(next) => {
-        drag.move_to(next)
-        pointer = next
-      }
-      :tick(elapsed) => scroll = drag.tick(elapsed).along(axis)
-      :set_offset(id, along, offset) => drag.set_offset(id, along, offset) catch _ {}
-      :set_panes(others) => drag.set_panes(others) catch _ {}
-    }
-
-    spec time = if call is :tick(elapsed) { counted_time(elapsed, settings) } else { 0s }
+    scroll = make_call(edit drag, axis, call) catch _ { none }
+    if call is :move_to(next) { pointer = next }
+    spec time = time_of(call, settings)
     proof stays_earned(before, drag.gesture(axis), edge, visit, now, time, pointer, settings)
     spec now += time.micros()
     spec visit = visit + [Sighting { pointer, micros: now }]
@@ -538,7 +528,7 @@ pub fn a_grid_keeps_up_with_smooth_scrolling(
   proof_only(has_kept_up)
 }
 
-// Makes one call, and returns what it scrolled on an axis.
+// One call keeps a pane's lag, which is what it has saved, under a row.
 fn call_on_grid(edit drag: Drag, axis: Axis, id: Str, call: Call) -> Scroll? {
   proved require drag.is_settled()
 
@@ -561,15 +551,7 @@ fn call_on_grid(edit drag: Drag, axis: Axis, id: Str, call: Call) -> Scroll? {
       and saved_by(drag, axis, id) == if is_scrolling(drag, axis, id) { lag } else { 0 }
   }
 
-  var scroll: Scroll? = none
-  match call {
-    :move_to(pointer) => drag.move_to(pointer)
-    :tick(elapsed) => scroll = drag.tick(elapsed).along(axis)
-    :set_offset(other, along, offset) => drag.set_offset(other, along, offset) catch _ {}
-    :set_panes(others) => drag.set_panes(others) catch _ {}
-  }
-
-  scroll
+  make_call(edit drag, axis, call) catch _ { none }
 }
 
 spec fn is_target(drag: Drag, axis: Axis, id: Str) -> Bool {
