@@ -5,7 +5,7 @@ import ./src/geometry { Edge, Point }
 import ./src/gesture { Gesture, content_shift, is_close }
 import ./src/hiding { is_hidden }
 import ./src/layout { Layout }
-import ./src/settings { counted_time, is_within_top_speed }
+import ./src/settings { counted_time, is_within_top_speed, micropixels }
 
 pub type Call =
   | move_to(Pointer)
@@ -465,7 +465,7 @@ fn keeps_pace(
     invariant if is_pressed and is_asked {
       gesture = drag.gesture(axis)
       gesture.presses(pane, edge)
-        and (room - drag.scene(axis).room(pane, edge)) * 1_000_000 + gesture.credit(settings)
+        and micropixels(room - drag.scene(axis).room(pane, edge)) + gesture.credit(settings)
           >= settings.min_speed * micros
         and if gesture.wait() is some(wait) {
           gesture.heading.toward == edge
@@ -485,7 +485,7 @@ fn keeps_pace(
       and if micros < 0 { scene.is_first_choice(pane, edge) } else { scene.can_scroll(pane, edge) }
     spec covered = room - scene.room(pane, edge)
     spec has_lagged =
-      has_lagged or (is_asked and (covered + row_size) * 1_000_000 <= settings.min_speed * micros)
+      has_lagged or (is_asked and micropixels(covered + row_size) <= settings.min_speed * micros)
   }
 
   proof_only(not has_lagged)

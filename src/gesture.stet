@@ -7,7 +7,7 @@ import ./motion { Motion }
 import ./pane { Pane, Range, is_furthest_stop }
 import ./press { Press, Wait, judge }
 import ./scene { Scene }
-import ./settings { Period, Pixels, Settings, is_within_top_speed }
+import ./settings { Period, Pixels, Settings, is_within_top_speed, micropixels }
 
 pub data Gesture { heading: Heading, press: Press? = none }
 
@@ -298,7 +298,7 @@ pub spec fn Gesture.keeps_pace(
   settings: Settings,
 ) -> Bool {
   if not @is_scrolling() and @heading.toward != @press?.target.edge { return true }
-  moved * 1_000_000 + @credit(settings) - before.credit(settings)
+  micropixels(moved) + @credit(settings) - before.credit(settings)
     >= settings.min_speed * time.micros()
 }
 

@@ -5,7 +5,7 @@
 // A tick earns the area under that curve, so the distance doesn't depend on the frame rate.
 import ./geometry { Edge }
 import ./pane { Range }
-import ./settings { Period, Settings }
+import ./settings { Period, Settings, micropixels }
 import ./zone { ZoneDepth }
 
 // A speed in pixels per second, times microseconds, is in millionths of a pixel.
@@ -27,7 +27,7 @@ pub fn Motion.new() -> Motion { Motion { age: 0s, leftover: 0, saved: 0 } }
 pub fn Motion.advance(edit self, elapsed: Period, depth: ZoneDepth, settings: Settings) -> Size {
   // The speed stays between its limits, and no fraction of a pixel is lost.
   claim settings.min_speed * elapsed.micros()
-    <= result * 1_000_000 + @leftover - old @leftover
+    <= micropixels(result) + @leftover - old @leftover
     <= settings.max_speed * elapsed.micros()
 
   age = @age + elapsed

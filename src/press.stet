@@ -2,7 +2,7 @@
 import ./geometry { Edge, Point }
 import ./hover { Candidate }
 import ./motion { Motion }
-import ./settings { Period, Pixels, Settings, is_within_top_speed }
+import ./settings { Period, Pixels, Settings, is_within_top_speed, micropixels }
 
 pub data Press { target: Candidate, stage: Stage }
 
@@ -63,7 +63,7 @@ fn Press.is_in(self, zone: Candidate) -> Bool {
 // wait only ends if the pointer last moved toward the edge.
 pub fn Press.advance(edit self, elapsed: Period, heading: Edge?, settings: Settings) -> Size {
   claim if @stage is :scrolling(_) or heading == @target.edge {
-    result * 1_000_000 + @credit(settings)
+    micropixels(result) + @credit(settings)
       >= (old self).credit(settings) + settings.min_speed * elapsed.micros()
   }
 
@@ -98,7 +98,7 @@ pub spec fn Press.saved(self) -> Int {
 // debt, of what the lowest speed would cover in the time that's left.
 pub spec fn Press.credit(self, settings: Settings) -> Int {
   match @stage {
-    :scrolling(motion) => motion.saved * 1_000_000 + motion.leftover
+    :scrolling(motion) => micropixels(motion.saved) + motion.leftover
     :waiting(wait) => -settings.min_speed * max(settings.dwell.micros() - wait.so_far.micros(), 0)
   }
 }

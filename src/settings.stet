@@ -27,7 +27,11 @@ pub spec fn counted_time(elapsed: Duration, settings: Settings) -> Duration {
   max(0s, min(elapsed, settings.max_tick))
 }
 
+// A speed in pixels per second, times microseconds, is in millionths of a pixel. Claims convert
+// with this, and not with the code's constant, so that one slip can't change both.
+pub spec fn micropixels(pixels: Int) -> Int { pixels * 1_000_000 }
+
 // Whether the top speed covers this many pixels in this time, counting a part of one as a whole.
 pub spec fn is_within_top_speed(pixels: Int, time: Duration, settings: Settings) -> Bool {
-  (pixels - 1) * 1_000_000 < settings.max_speed * time.micros()
+  micropixels(pixels - 1) < settings.max_speed * time.micros()
 }
