@@ -1,8 +1,10 @@
 import edgescroll { Axis, BadPane, Fault, Pane, Range, Scroll }
-import ./helpers { at, dragged_on, dragged_to, hold, list, offsets_on, page, tick_on, turned }
+import ./helpers {
+  at, dragged_on, dragged_to, hold, offsets_on, small_list, small_page, tick_on, turned,
+}
 
 test "content positions count what the wheel scrolled" {
-  var drag = dragged_to([page(), list(300)], 200, 200)
+  var drag = dragged_to([small_page(), small_list(300)], 200, 200)
   drag.set_offset("page", :y, 150)
   drag.set_offset("page", :x, -20)
   drag.set_offset("list", :y, 7)
@@ -10,7 +12,7 @@ test "content positions count what the wheel scrolled" {
 }
 
 test "measuring the panes again before every tick changes nothing" {
-  var plain = dragged_on(each(Axis.all), [page(), list(200)], each(390, 420))
+  var plain = dragged_on(each(Axis.all), [small_page(), small_list(200)], each(390, 420))
   var measured = copy plain
   for _ in 0..300 {
     measured.set_panes(plain.panes())
@@ -21,7 +23,7 @@ test "measuring the panes again before every tick changes nothing" {
 // A toolkit's scroll event doesn't say who scrolled, so a caller may well do this.
 test "echoing each scroll back as an offset changes nothing" {
   axis = each(Axis.all)
-  var plain = dragged_on(axis, [page(), list(200)], each(390, 420))
+  var plain = dragged_on(axis, [small_page(), small_list(200)], each(390, 420))
   var echoed = copy plain
   for _ in 0..300 {
     reported = tick_on(axis, edit plain, 7ms)
@@ -35,7 +37,7 @@ test "echoing each scroll back as an offset changes nothing" {
 test "an overshot list keeps scrolling until the wheel takes it out of reach" {
   axis = each(Axis.all)
   (wheeled, offset) = each((53, 100), (54, 0))
-  var drag = dragged_on(axis, [page(), list(100)], 310)
+  var drag = dragged_on(axis, [small_page(), small_list(100)], 310)
   drag.set_offset("page", axis, wheeled)
   hold(edit drag, 1s)
   expect offsets_on(axis, drag) == [wheeled, offset]
@@ -43,11 +45,11 @@ test "an overshot list keeps scrolling until the wheel takes it out of reach" {
 
 test "a list that's moved out from under the pointer isn't overshot" {
   axis = each(Axis.all)
-  var drag = dragged_on(axis, [page(), list(100)], 290)
+  var drag = dragged_on(axis, [small_page(), small_list(100)], 290)
   if each(true, false) {
     drag.set_offset("page", axis, 20)
   } else {
-    drag.set_panes(turned(axis, [page(), list(80)]))
+    drag.set_panes(turned(axis, [small_page(), small_list(80)]))
   }
 
   hold(edit drag, 1s)
@@ -56,7 +58,7 @@ test "a list that's moved out from under the pointer isn't overshot" {
 
 test "a list that the wheel takes to its end hands over at once" {
   axis = each(Axis.all)
-  var drag = dragged_on(axis, [page(), list(200)], each(399, 420))
+  var drag = dragged_on(axis, [small_page(), small_list(200)], each(399, 420))
   hold(edit drag, 200ms)
   drag.set_offset("list", axis, 100)
   expect tick_on(axis, edit drag, 100ms) == Scroll { pane: "page", by: 13, offset: 13 }
@@ -64,27 +66,30 @@ test "a list that the wheel takes to its end hands over at once" {
 
 test "a pane keeps its speed when its place in the list changes" {
   axis = each(Axis.all)
-  var drag = dragged_on(axis, [Pane { ..page(), y: Range { max: 9000 } }], each(399, 420))
+  var drag = dragged_on(axis, [Pane { ..small_page(), y: Range { max: 9000 } }], each(399, 420))
   hold(edit drag, 2s)
-  drag.set_panes([Pane { ..page(), id: "behind" }, drag.panes()[0]])
+  drag.set_panes([Pane { ..small_page(), id: "behind" }, drag.panes()[0]])
   scroll = tick_on(axis, edit drag, 100ms)
   expect scroll?.pane == "page" and scroll?.by == 150
 }
 
 test "when the scrolling pane goes, the one that takes its place has to be pressed anew" {
   axis = each(Axis.all)
-  var drag = dragged_on(axis, [page(), list(200)], 399)
+  var drag = dragged_on(axis, [small_page(), small_list(200)], 399)
   hold(edit drag, 200ms)
-  drag.set_panes(turned(axis, [page(), Pane { ..list(200), id: "other" }]))
+  drag.set_panes(turned(axis, [small_page(), Pane { ..small_list(200), id: "other" }]))
   expect tick_on(axis, edit drag, 100ms) is none
   expect tick_on(axis, edit drag, 100ms)?.pane == "other"
 }
 
 test "a list that loads more rows goes on without another move" {
   axis = each(Axis.all)
-  var drag = dragged_on(axis, [page(), list(100)], 295)
+  var drag = dragged_on(axis, [small_page(), small_list(100)], 295)
   hold(edit drag, 2s)
-  drag.set_panes(turned(axis, [page(), Pane { ..list(100), y: Range { offset: 100, max: 300 } }]))
+  drag.set_panes(turned(axis, [
+    small_page(),
+    Pane { ..small_list(100), y: Range { offset: 100, max: 300 } },
+  ]))
   hold(edit drag, 150ms)
   expect offsets_on(axis, drag) == [0, 100]
   hold(edit drag, 1850ms)
@@ -92,7 +97,7 @@ test "a list that loads more rows goes on without another move" {
 }
 
 test "a change that's refused leaves the drag as it was" {
-  var drag = dragged_to([page()], 200, 399)
+  var drag = dragged_to([small_page()], 200, 399)
   hold(edit drag, 300ms)
   var untouched = copy drag
   expect drag.set_offset("other", :y, 0) fails BadPane { id: "other", fault: :unknown_id }
@@ -101,7 +106,7 @@ test "a change that's refused leaves the drag as it was" {
     ..,
   }
 
-  expect drag.set_panes([list(0)]) fails BadPane { id: "list", fault: :unknown_parent }
+  expect drag.set_panes([small_list(0)]) fails BadPane { id: "list", fault: :unknown_parent }
   expect drag.tick(50ms) == untouched.tick(50ms)
 }
 

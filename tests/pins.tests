@@ -1,5 +1,5 @@
 import edgescroll { Axis, BadPane, Drag, Pane, Pin, Rect, Side, Spot }
-import ./helpers { at, dragged_on, dragged_to, hold, list, offsets_on, on, page, turned }
+import ./helpers { at, dragged_on, dragged_to, hold, offsets_on, on, small_list, small_page }
 
 fn card() -> Pane {
   Pane { id: "card", parent: "list", rect: Rect { left: 120, top: 120, width: 50, height: 50 } }
@@ -11,7 +11,7 @@ fn corners(drag: Drag) -> List<(Int, Int)> {
 
 test "a pane and what's in it stay put on just the axes that are pinned" {
   (pin, x, y) = each((Pin.x, 0, 1000), (Pin.y, 1000, 0), (Pin.both, 0, 0))
-  var drag = dragged_to([page(), Pane { ..list(100), pin }, card()], 399, 399)
+  var drag = dragged_to([small_page(), Pane { ..small_list(100), pin }, card()], 399, 399)
   if each(true, false) {
     hold(edit drag, 3s)
   } else {
@@ -32,13 +32,13 @@ test "a bar is pinned on its edge's axis, as well as on any that the caller name
     (:right, :both, (100, 100)),
   )
 
-  var drag = dragged_to([page(), Pane { ..list(100), pin, bar }], 200, 200)
+  var drag = dragged_to([small_page(), Pane { ..small_list(100), pin, bar }], 200, 200)
   for axis in Axis.all { drag.set_offset("page", axis, 30) }
   expect corners(drag)[1] == corner
 }
 
 test "a pinned pane goes wherever its parent's viewport does" {
-  var drag = dragged_to([page(), list(100), Pane { ..card(), pin: :both }], 130, 130)
+  var drag = dragged_to([small_page(), small_list(100), Pane { ..card(), pin: :both }], 130, 130)
   drag.set_offset("list", :y, 70)
   drag.set_offset("page", :y, 5)
   expect corners(drag) == [(0, 0), (100, 95), (120, 115)]
@@ -47,20 +47,20 @@ test "a pinned pane goes wherever its parent's viewport does" {
 
 test "a pinned list still scrolls its own content, and stays as the page takes over" {
   axis = each(Axis.all)
-  var drag = dragged_on(axis, [page(), Pane { ..list(200), pin: :y }], 399)
+  var drag = dragged_on(axis, [small_page(), Pane { ..small_list(200), pin: :y }], 399)
   hold(edit drag, 3s)
   expect offsets_on(axis, drag) == [1000, 100]
   expect drag.spot() == Spot { pane: "list", point: on(axis, 299, 100) }
 }
 
 test "a pinned pane or a bar with no parent is refused" {
-  orphan = Pane { ..list(100), parent: none }
+  orphan = Pane { ..small_list(100), parent: none }
   panes = [
-    page(),
+    small_page(),
     each(Pane { ..orphan, pin: each(Pin.all) }, Pane { ..orphan, bar: each(Side.all) }),
   ]
   expect Drag(panes, at(0, 0)) fails BadPane { id: "list", fault: :pinned_without_parent }
-  var drag = dragged_to([page()], 200, 399)
+  var drag = dragged_to([small_page()], 200, 399)
   hold(edit drag, 300ms)
   var untouched = copy drag
   expect drag.set_panes(panes) fails BadPane { id: "list", fault: :pinned_without_parent }

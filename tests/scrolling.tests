@@ -1,10 +1,10 @@
 import edgescroll { Drag, Pane, Point, Range, Rect, Scroll, Settings, Spot, Step }
-import ./helpers { at, dragged_to, hold, list, page, y_offsets }
+import ./helpers { at, dragged_to, hold, small_list, small_page, y_offsets }
 
 test "each edge and corner scrolls its own way, to the end of the range" {
   x = each(-1, 0, 1)
   y = each(-1, 0, 1)
-  var drag = dragged_to([page()], 200 + 195 * x, 200 + 195 * y)
+  var drag = dragged_to([small_page()], 200 + 195 * x, 200 + 195 * y)
   hold(edit drag, 3s)
   expect drag.panes()[0].x.offset == 1000 * x and drag.panes()[0].y.offset == 1000 * y
   spot = Spot { pane: "page", point: at(200 + 1195 * x, 200 + 1195 * y) }
@@ -12,11 +12,11 @@ test "each edge and corner scrolls its own way, to the end of the range" {
 }
 
 test "a drag that begins in a zone waits for a move toward that edge" {
-  var drag = Drag([page()], at(200, 385))
+  var drag = Drag([small_page()], at(200, 385))
   for pointer in [at(200, 385), at(200, 389), at(260, 385), at(260, 370), at(260, 374)] {
     drag.move_to(pointer)
     hold(edit drag, 1s)
-    expect drag.panes() == [page()]
+    expect drag.panes() == [small_page()]
   }
 
   drag.move_to(at(260, 375))
@@ -25,15 +25,20 @@ test "a drag that begins in a zone waits for a move toward that edge" {
 }
 
 test "a drag that begins in a corner scrolls only the way that it moves" {
-  var drag = Drag([page()], at(385, 385))
+  var drag = Drag([small_page()], at(385, 385))
   drag.move_to(at(399, 385))
   hold(edit drag, 3s)
   expect drag.content_point("page") == at(1399, 385)
 }
 
 test "the innermost pane goes first, and each axis has its own pane" {
-  wide = Pane { ..list(200), rect: Rect { ..page().rect, width: 1400 }, y: Range { max: 5000 } }
-  var drag = dragged_to([page(), wide], 399, 399)
+  wide = Pane {
+    ..small_list(200),
+    rect: Rect { ..small_page().rect, width: 1400 },
+    y: Range { max: 5000 },
+  }
+
+  var drag = dragged_to([small_page(), wide], 399, 399)
   hold(edit drag, 500ms)
   step = drag.tick(10ms)
   expect step.x?.pane == "page" and step.y?.pane == "list"
@@ -41,13 +46,13 @@ test "the innermost pane goes first, and each axis has its own pane" {
 }
 
 test "a pane in front shields those behind it" {
-  var drag = dragged_to([page(), Pane { ..list(200), parent: none }], 200, 395)
+  var drag = dragged_to([small_page(), Pane { ..small_list(200), parent: none }], 200, 395)
   hold(edit drag, 3s)
   expect y_offsets(drag) == [0, 100]
 }
 
 test "a pane that slides under the pointer doesn't trap the drag" {
-  var drag = dragged_to([page(), list(500)], 200, 390)
+  var drag = dragged_to([small_page(), small_list(500)], 200, 390)
   hold(edit drag, 3s)
   expect y_offsets(drag) == [1000, 0]
   expect drag.content_point("list") == at(100, 890)
@@ -55,7 +60,7 @@ test "a pane that slides under the pointer doesn't trap the drag" {
 }
 
 test "easing off slows a pane, and leaving the zone stops it" {
-  var drag = dragged_to([Pane { ..page(), y: Range { max: 9000 } }], 200, 399)
+  var drag = dragged_to([Pane { ..small_page(), y: Range { max: 9000 } }], 200, 399)
   hold(edit drag, 2s)
   expect drag.tick(100ms).y?.by == 150
   drag.move_to(at(200, 375))
@@ -65,7 +70,7 @@ test "easing off slows a pane, and leaving the zone stops it" {
 }
 
 test "a stalled or backward clock doesn't throw the view" {
-  var drag = dragged_to([Pane { ..page(), y: Range { min: -9000 } }], 200, 0)
+  var drag = dragged_to([Pane { ..small_page(), y: Range { min: -9000 } }], 200, 0)
   hold(edit drag, 2s)
   before = y_offsets(drag)[0]
   expect drag.tick(each(0s, -1h)).y is none

@@ -1,55 +1,54 @@
 // Pinned panes with a bar in front of them.
-import edgescroll { Drag, Pane, Pin, Range }
-import ./cases { bar, header, page, pick_up, rect, sidebar, steady }
-import ./helpers { at, hold, y_offsets }
+import edgescroll { Pane, Pin, Range, Settings }
+import ./helpers { bar, header, page, pick_up, rect, sidebar }
 
 test "a sidebar can be scrolled up from its visible top" {
-  var drag = Drag([page(), sidebar(1000), header()], at(100, 300))
-  drag.move_to(at(100, 60))
-  hold(edit drag, 1s)
-  expect y_offsets(drag)[0] == 1000 and y_offsets(drag)[1] < 1000
+  var drag = pick_up([page(), sidebar(1000), header()], 100, 300, Settings {})
+  drag.move_to(100, 60)
+  drag.hold(1s)
+  expect drag.offsets()[0] == 1000 and drag.offsets()[1] < 1000
 }
 
 test "a sidebar's zone begins under the header, and the page takes over at its end" {
   side = each(sidebar(), Pane { ..sidebar(), bar: none })
-  var column = pick_up([page(), side, header()], 100, 300)
-  expect column.go(104) == [1000, 15, 0]
-  expect column.go(103) == [1000, 5, 0]
-  expect column.go(5) == [1000, 0, 0]
-  expect column.tick() == [990, 0, 0]
+  var drag = pick_up([page(), side, header()], 100, 300)
+  expect drag.go(104) == [1000, 15, 0]
+  expect drag.go(103) == [1000, 5, 0]
+  expect drag.go(5) == [1000, 0, 0]
+  expect drag.stay() == [990, 0, 0]
 }
 
 test "a drag that begins on the header doesn't scroll the sidebar behind it" {
-  var column = pick_up([page(), sidebar(), header()], 100, 45)
-  expect column.go(20) == [1000, 15, 0]
-  expect column.go(-5) == [1000, 15, 0]
+  var drag = pick_up([page(), sidebar(), header()], 100, 45)
+  expect drag.go(20) == [1000, 15, 0]
+  expect drag.go(-5) == [1000, 15, 0]
 }
 
 test "a header that's behind a sidebar takes nothing from it" {
-  var column = pick_up([page(), header(), sidebar()], 100, 45)
-  expect column.go(20) == [1000, 0, 5]
-  expect column.drops_in("side", 100, 25)
+  var drag = pick_up([page(), header(), sidebar()], 100, 45)
+  expect drag.go(20) == [1000, 0, 5]
+  expect drag.drops_in("side", 100, 25)
 }
 
 test "nor does one that's beside it, unless they overlap by a pixel" {
   (left, offset) = each((200, 5), (199, 15))
   beside = Pane { ..header(), rect: rect(left, 0, 800 - left, 56) }
-  var column = pick_up([page(), sidebar(), beside], 100, 45)
-  expect column.go(20) == [1000, offset, 0]
-  expect column.drops_in("side", 100, 20 + offset)
+  var drag = pick_up([page(), sidebar(), beside], 100, 45)
+  expect drag.go(20) == [1000, offset, 0]
+  expect drag.drops_in("side", 100, 20 + offset)
 }
 
 test "a sidebar only loses the strips of the bars that are in front of it" {
   tabs = Pane { ..bar("tabs", :top, 56, 44), rect: rect(200, 56, 600, 44) }
   (y, offsets) = each((104, [990, 15]), (103, [1000, 5]))
-  var column = pick_up([page(), sidebar(), header(), tabs], 100, 300)
-  expect column.go(y)[..2] == offsets
+  var drag = pick_up([page(), sidebar(), header(), tabs], 100, 300)
+  expect drag.go(y)[..2] == offsets
 }
 
 test "a footer moves a sidebar's other zone" {
-  var column = pick_up([page(), sidebar(), bar("footer", :bottom, 550, 50)], 100, 300)
-  expect column.go(501) == [1000, 15, 0]
-  expect column.go(502) == [1000, 25, 0]
+  var drag = pick_up([page(), sidebar(), bar("footer", :bottom, 550, 50)], 100, 300)
+  expect drag.go(501) == [1000, 15, 0]
+  expect drag.go(502) == [1000, 25, 0]
 }
 
 test "what's in a sidebar loses the strip too, even where the header is beside it or behind it" {
@@ -62,14 +61,14 @@ test "what's in a sidebar loses the strip too, even where the header is beside i
     pin: each<Pin?>(none, :both),
   }
 
-  var column = pick_up([page(), sidebar(), narrow, tree], 100, 300)
-  expect column.go(104) == [1000, 15, 0, 50]
-  expect column.go(103) == [1000, 15, 0, 40]
+  var drag = pick_up([page(), sidebar(), narrow, tree], 100, 300)
+  expect drag.go(104) == [1000, 15, 0, 50]
+  expect drag.go(103) == [1000, 15, 0, 40]
 }
 
 test "a sidebar loses nothing on the axis that the header isn't a bar of" {
   wide = Pane { ..sidebar(), x: Range { max: 100 } }
-  var drag = Drag([page(), wide, header()], at(100, 300), steady)
-  drag.move_to(at(199, 300))
-  expect drag.tick(100ms).x?.pane == "side"
+  var drag = pick_up([page(), wide, header()], 100, 300)
+  drag.move_to(199, 300)
+  expect drag.tick().x?.pane == "side"
 }
