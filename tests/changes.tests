@@ -1,7 +1,5 @@
-import edgescroll { Axis, BadPane, Fault, Pane, Range, Scroll }
-import ./helpers {
-  at, dragged_on, dragged_to, hold, offsets_on, small_list, small_page, tick_on, turned,
-}
+import edgescroll { BadPane, Fault, Pane, Range, Scroll }
+import ./helpers { at, dragged_to, small_list, small_page }
 
 test "content positions count what the wheel scrolled" {
   var drag = dragged_to([small_page(), small_list(300)], 200, 200)
@@ -12,7 +10,7 @@ test "content positions count what the wheel scrolled" {
 }
 
 test "measuring the panes again before every tick changes nothing" {
-  var plain = dragged_on(each(Axis.all), [small_page(), small_list(200)], each(390, 420))
+  var plain = dragged_to([small_page(), small_list(200)], 200, each(390, 420))
   var measured = copy plain
   for _ in 0..300 {
     measured.set_panes(plain.panes())
@@ -22,83 +20,73 @@ test "measuring the panes again before every tick changes nothing" {
 
 // A toolkit's scroll event doesn't say who scrolled, so a caller may well do this.
 test "echoing each scroll back as an offset changes nothing" {
-  axis = each(Axis.all)
-  var plain = dragged_on(axis, [small_page(), small_list(200)], each(390, 420))
+  var plain = dragged_to([small_page(), small_list(200)], 200, each(390, 420))
   var echoed = copy plain
   for _ in 0..300 {
-    reported = tick_on(axis, edit plain, 7ms)
-    expect tick_on(axis, edit echoed, 7ms) == reported
-    if reported is some(scroll) { echoed.set_offset(scroll.pane, axis, scroll.offset) }
+    reported = plain.tick(7ms).y
+    expect echoed.tick(7ms).y == reported
+    if reported is some(scroll) { echoed.set_offset(scroll.pane, :y, scroll.offset) }
   }
 
-  expect offsets_on(axis, echoed) == [1000, 100]
+  expect echoed.offsets() == [1000, 100]
 }
 
 test "an overshot list keeps scrolling until the wheel takes it out of reach" {
-  axis = each(Axis.all)
   (wheeled, offset) = each((53, 100), (54, 0))
-  var drag = dragged_on(axis, [small_page(), small_list(100)], 310)
-  drag.set_offset("page", axis, wheeled)
-  hold(edit drag, 1s)
-  expect offsets_on(axis, drag) == [wheeled, offset]
+  var drag = dragged_to([small_page(), small_list(100)], 200, 310)
+  drag.set_offset("page", :y, wheeled)
+  drag.hold(1s)
+  expect drag.offsets() == [wheeled, offset]
 }
 
 test "a list that's moved out from under the pointer isn't overshot" {
-  axis = each(Axis.all)
-  var drag = dragged_on(axis, [small_page(), small_list(100)], 290)
+  var drag = dragged_to([small_page(), small_list(100)], 200, 290)
   if each(true, false) {
-    drag.set_offset("page", axis, 20)
+    drag.set_offset("page", :y, 20)
   } else {
-    drag.set_panes(turned(axis, [small_page(), small_list(80)]))
+    drag.set_panes([small_page(), small_list(80)])
   }
 
-  hold(edit drag, 1s)
-  expect offsets_on(axis, drag)[1] == 0
+  drag.hold(1s)
+  expect drag.offsets()[1] == 0
 }
 
 test "a list that the wheel takes to its end hands over at once" {
-  axis = each(Axis.all)
-  var drag = dragged_on(axis, [small_page(), small_list(200)], each(399, 420))
-  hold(edit drag, 200ms)
-  drag.set_offset("list", axis, 100)
-  expect tick_on(axis, edit drag, 100ms) == Scroll { pane: "page", by: 13, offset: 13 }
+  var drag = dragged_to([small_page(), small_list(200)], 200, each(399, 420))
+  drag.hold(200ms)
+  drag.set_offset("list", :y, 100)
+  expect drag.tick().y == Scroll { pane: "page", by: 13, offset: 13 }
 }
 
 test "a pane keeps its speed when its place in the list changes" {
-  axis = each(Axis.all)
-  var drag = dragged_on(axis, [Pane { ..small_page(), y: Range { max: 9000 } }], each(399, 420))
-  hold(edit drag, 2s)
+  var drag = dragged_to([Pane { ..small_page(), y: Range { max: 9000 } }], 200, each(399, 420))
+  drag.hold(2s)
   drag.set_panes([Pane { ..small_page(), id: "behind" }, drag.panes()[0]])
-  scroll = tick_on(axis, edit drag, 100ms)
+  scroll = drag.tick().y
   expect scroll?.pane == "page" and scroll?.by == 150
 }
 
 test "when the scrolling pane goes, the one that takes its place has to be pressed anew" {
-  axis = each(Axis.all)
-  var drag = dragged_on(axis, [small_page(), small_list(200)], 399)
-  hold(edit drag, 200ms)
-  drag.set_panes(turned(axis, [small_page(), Pane { ..small_list(200), id: "other" }]))
-  expect tick_on(axis, edit drag, 100ms) is none
-  expect tick_on(axis, edit drag, 100ms)?.pane == "other"
+  var drag = dragged_to([small_page(), small_list(200)], 200, 399)
+  drag.hold(200ms)
+  drag.set_panes([small_page(), Pane { ..small_list(200), id: "other" }])
+  expect drag.tick().y is none
+  expect drag.tick().y?.pane == "other"
 }
 
 test "a list that loads more rows goes on without another move" {
-  axis = each(Axis.all)
-  var drag = dragged_on(axis, [small_page(), small_list(100)], 295)
-  hold(edit drag, 2s)
-  drag.set_panes(turned(axis, [
-    small_page(),
-    Pane { ..small_list(100), y: Range { offset: 100, max: 300 } },
-  ]))
-  hold(edit drag, 150ms)
-  expect offsets_on(axis, drag) == [0, 100]
-  hold(edit drag, 1850ms)
-  expect offsets_on(axis, drag) == [0, 300]
+  var drag = dragged_to([small_page(), small_list(100)], 200, 295)
+  drag.hold(2s)
+  drag.set_panes([small_page(), Pane { ..small_list(100), y: Range { offset: 100, max: 300 } }])
+  drag.hold(150ms)
+  expect drag.offsets() == [0, 100]
+  drag.hold(1850ms)
+  expect drag.offsets() == [0, 300]
 }
 
 test "a change that's refused leaves the drag as it was" {
   var drag = dragged_to([small_page()], 200, 399)
-  hold(edit drag, 300ms)
+  drag.hold(300ms)
   var untouched = copy drag
   expect drag.set_offset("other", :y, 0) fails BadPane { id: "other", fault: :unknown_id }
   expect drag.set_offset("page", :y, each(1001, -1001, Int.min_value())) fails BadPane {

@@ -1,7 +1,5 @@
 // The panes that the tests share, and the driver of their drags.
-import edgescroll {
-  Axis, Drag, Pane, Pin, Point, Pointer, Range, Rect, Scroll, Settings, Side, Spot, Step,
-}
+import edgescroll { Axis, Drag, Pane, Pin, Point, Pointer, Range, Rect, Settings, Side, Spot, Step }
 
 // A pane that scrolls goes 10 pixels in a tick of 100 ms.
 pub const steady = Settings { dwell: 0s, min_speed: 100, max_speed: 100 }
@@ -60,6 +58,13 @@ pub fn pick_up(panes: [Pane], x: Int, y: Int, settings: Settings = steady) -> Dr
   axis = each(Axis.all)
   pointer = at(x, y)
   Driver { drag: Drag(turned(axis, panes), turned_point(axis, pointer), settings), axis, pointer }
+}
+
+// Picks up in the middle of the small page, with the default settings, and makes one move.
+pub fn dragged_to(panes: [Pane], x: Int, y: Int, settings: Settings = Settings {}) -> Driver {
+  var drag = pick_up(panes, 200, 200, settings)
+  drag.move_to(x, y)
+  drag
 }
 
 fn turned_point(axis: Axis, point: Point) -> Point {
@@ -129,40 +134,4 @@ pub fn Driver.add(edit self, pane: Pane) { @set_panes(@panes() + [pane]) }
 
 pub fn Driver.drops_in(self, pane: Str, x: Int, y: Int) -> Bool {
   @spot() == Spot { pane, point: at(x, y) }
-}
-
-// A drag that began in the middle of the page.
-pub fn dragged_to(panes: [Pane], x: Int, y: Int) -> Drag {
-  var drag = Drag(panes, at(200, 200))
-  drag.move_to(at(x, y))
-  drag
-}
-
-// Keeps the pointer still, with a tick every 10 ms.
-pub fn hold(edit drag: Drag, time: Duration) {
-  for _ in 0..time / 10ms { _ = drag.tick(10ms) }
-}
-
-pub fn y_offsets(drag: Drag) -> List<Int> { drag.panes().map(pane => pane.y.offset) }
-
-// The rest let a test that's written for the y axis run on either one.
-
-pub fn on(axis: Axis, along: Int, across: Int = 200) -> Pointer {
-  if axis is :x { at(along, across) } else { at(across, along) }
-}
-
-// A drag that began in the middle of the page, and has moved along one axis.
-pub fn dragged_on(axis: Axis, panes: [Pane], to: Int, settings: Settings = Settings {}) -> Drag {
-  var drag = Drag(turned(axis, panes), at(200, 200), settings)
-  drag.move_to(on(axis, to))
-  drag
-}
-
-pub fn tick_on(axis: Axis, edit drag: Drag, elapsed: Duration) -> Scroll? {
-  step = drag.tick(elapsed)
-  if axis is :x { step.x } else { step.y }
-}
-
-pub fn offsets_on(axis: Axis, drag: Drag) -> List<Int> {
-  drag.panes().map(pane => pane.range(axis).offset)
 }

@@ -1,11 +1,11 @@
-import edgescroll { Axis, BadPane, Drag, Pane, Pin, Rect, Side, Spot }
-import ./helpers { at, dragged_on, dragged_to, hold, offsets_on, on, small_list, small_page }
+import edgescroll { Axis, BadPane, Pane, Pin, Rect, Side, Spot }
+import ./helpers { Driver, at, dragged_to, pick_up, small_list, small_page }
 
 fn card() -> Pane {
   Pane { id: "card", parent: "list", rect: Rect { left: 120, top: 120, width: 50, height: 50 } }
 }
 
-fn corners(drag: Drag) -> List<(Int, Int)> {
+fn corners(drag: Driver) -> List<(Int, Int)> {
   drag.panes().map(pane => (pane.rect.left, pane.rect.top))
 }
 
@@ -13,7 +13,7 @@ test "a pane and what's in it stay put on just the axes that are pinned" {
   (pin, x, y) = each((Pin.x, 0, 1000), (Pin.y, 1000, 0), (Pin.both, 0, 0))
   var drag = dragged_to([small_page(), Pane { ..small_list(100), pin }, card()], 399, 399)
   if each(true, false) {
-    hold(edit drag, 3s)
+    drag.hold(3s)
   } else {
     for axis in Axis.all { drag.set_offset("page", axis, 1000) }
   }
@@ -46,11 +46,10 @@ test "a pinned pane goes wherever its parent's viewport does" {
 }
 
 test "a pinned list still scrolls its own content, and stays as the page takes over" {
-  axis = each(Axis.all)
-  var drag = dragged_on(axis, [small_page(), Pane { ..small_list(200), pin: :y }], 399)
-  hold(edit drag, 3s)
-  expect offsets_on(axis, drag) == [1000, 100]
-  expect drag.spot() == Spot { pane: "list", point: on(axis, 299, 100) }
+  var drag = dragged_to([small_page(), Pane { ..small_list(200), pin: :y }], 200, 399)
+  drag.hold(3s)
+  expect drag.offsets() == [1000, 100]
+  expect drag.spot() == Spot { pane: "list", point: at(100, 299) }
 }
 
 test "a pinned pane or a bar with no parent is refused" {
@@ -59,9 +58,9 @@ test "a pinned pane or a bar with no parent is refused" {
     small_page(),
     each(Pane { ..orphan, pin: each(Pin.all) }, Pane { ..orphan, bar: each(Side.all) }),
   ]
-  expect Drag(panes, at(0, 0)) fails BadPane { id: "list", fault: :pinned_without_parent }
+  expect pick_up(panes, 0, 0) fails BadPane { id: "list", fault: :pinned_without_parent }
   var drag = dragged_to([small_page()], 200, 399)
-  hold(edit drag, 300ms)
+  drag.hold(300ms)
   var untouched = copy drag
   expect drag.set_panes(panes) fails BadPane { id: "list", fault: :pinned_without_parent }
   expect drag.tick(50ms) == untouched.tick(50ms)

@@ -1,33 +1,33 @@
-import edgescroll { Drag, Pane, Point, Range, Rect, Scroll, Settings, Spot, Step }
-import ./helpers { at, dragged_to, hold, small_list, small_page, y_offsets }
+import edgescroll { Pane, Point, Range, Rect, Scroll, Settings, Spot, Step }
+import ./helpers { at, dragged_to, pick_up, small_list, small_page }
 
 test "each edge and corner scrolls its own way, to the end of the range" {
   x = each(-1, 0, 1)
   y = each(-1, 0, 1)
   var drag = dragged_to([small_page()], 200 + 195 * x, 200 + 195 * y)
-  hold(edit drag, 3s)
+  drag.hold(3s)
   expect drag.panes()[0].x.offset == 1000 * x and drag.panes()[0].y.offset == 1000 * y
   spot = Spot { pane: "page", point: at(200 + 1195 * x, 200 + 1195 * y) }
   expect drag.tick(10ms) == Step { x: none, y: none, spot }
 }
 
 test "a drag that begins in a zone waits for a move toward that edge" {
-  var drag = Drag([small_page()], at(200, 385))
-  for pointer in [at(200, 385), at(200, 389), at(260, 385), at(260, 370), at(260, 374)] {
-    drag.move_to(pointer)
-    hold(edit drag, 1s)
+  var drag = pick_up([small_page()], 200, 385, Settings {})
+  for (x, y) in [(200, 385), (200, 389), (260, 385), (260, 370), (260, 374)] {
+    drag.move_to(x, y)
+    drag.hold(1s)
     expect drag.panes() == [small_page()]
   }
 
-  drag.move_to(at(260, 375))
-  hold(edit drag, 1s)
-  expect y_offsets(drag)[0] > 0
+  drag.move_to(260, 375)
+  drag.hold(1s)
+  expect drag.offsets()[0] > 0
 }
 
 test "a drag that begins in a corner scrolls only the way that it moves" {
-  var drag = Drag([small_page()], at(385, 385))
-  drag.move_to(at(399, 385))
-  hold(edit drag, 3s)
+  var drag = pick_up([small_page()], 385, 385, Settings {})
+  drag.move_to(399, 385)
+  drag.hold(3s)
   expect drag.content_point("page") == at(1399, 385)
 }
 
@@ -39,40 +39,40 @@ test "the innermost pane goes first, and each axis has its own pane" {
   }
 
   var drag = dragged_to([small_page(), wide], 399, 399)
-  hold(edit drag, 500ms)
+  drag.hold(500ms)
   step = drag.tick(10ms)
   expect step.x?.pane == "page" and step.y?.pane == "list"
-  expect y_offsets(drag)[0] == 0
+  expect drag.offsets()[0] == 0
 }
 
 test "a pane in front shields those behind it" {
   var drag = dragged_to([small_page(), Pane { ..small_list(200), parent: none }], 200, 395)
-  hold(edit drag, 3s)
-  expect y_offsets(drag) == [0, 100]
+  drag.hold(3s)
+  expect drag.offsets() == [0, 100]
 }
 
 test "a pane that slides under the pointer doesn't trap the drag" {
   var drag = dragged_to([small_page(), small_list(500)], 200, 390)
-  hold(edit drag, 3s)
-  expect y_offsets(drag) == [1000, 0]
+  drag.hold(3s)
+  expect drag.offsets() == [1000, 0]
   expect drag.content_point("list") == at(100, 890)
   expect drag.content_point("other") is none
 }
 
 test "easing off slows a pane, and leaving the zone stops it" {
   var drag = dragged_to([Pane { ..small_page(), y: Range { max: 9000 } }], 200, 399)
-  hold(edit drag, 2s)
-  expect drag.tick(100ms).y?.by == 150
-  drag.move_to(at(200, 375))
-  expect drag.tick(100ms).y?.by == 42
-  drag.move_to(at(200, 351))
-  expect drag.tick(100ms).y is none
+  drag.hold(2s)
+  expect drag.tick().y?.by == 150
+  drag.move_to(200, 375)
+  expect drag.tick().y?.by == 42
+  drag.move_to(200, 351)
+  expect drag.tick().y is none
 }
 
 test "a stalled or backward clock doesn't throw the view" {
   var drag = dragged_to([Pane { ..small_page(), y: Range { min: -9000 } }], 200, 0)
-  hold(edit drag, 2s)
-  before = y_offsets(drag)[0]
+  drag.hold(2s)
+  before = drag.offsets()[0]
   expect drag.tick(each(0s, -1h)).y is none
   expect drag.tick(24h).y == Scroll { pane: "page", by: -150, offset: before - 150 }
 }
@@ -102,10 +102,10 @@ test "the largest numbers that are allowed don't overflow" {
     max_tick: 10m,
   }
 
-  var drag = Drag([outer, Pane { ..outer, id: "inner", parent: "outer" }], at(-to, -to), settings)
-  drag.move_to(at(to, to))
+  var drag = pick_up([outer, Pane { ..outer, id: "inner", parent: "outer" }], -to, -to, settings)
+  drag.move_to(to, to)
   for _ in 0..10 { _ = drag.tick(Duration.from_seconds(Int.max_value())) }
   place = to - corner + 3 * sign * far
-  expect y_offsets(drag) == [sign * far, sign * far]
+  expect drag.offsets() == [sign * far, sign * far]
   expect drag.content_point("inner") == Point { x: place, y: place }
 }
