@@ -28,6 +28,24 @@ pub fn sidebar(offset: Int = 15) -> Pane {
   Pane { id: "side", parent: "page", rect: rect(0, 0, 200, 600), y, pin: :both, bar: :left }
 }
 
+// A list in the page, whose top has slid up out of sight.
+pub fn tucked_list(offset: Int = 15) -> Pane {
+  Pane {
+    id: "list",
+    parent: "page",
+    rect: rect(100, -100, 300, 400),
+    y: Range { offset, max: 500 },
+  }
+}
+
+// A window with no range.
+pub fn app() -> Pane { Pane { id: "app", rect: page().rect } }
+
+// A list that fills the window.
+pub fn full_list(parent: Str, offset: Int = 1000) -> Pane {
+  Pane { id: "list", parent, rect: page().rect, y: Range { offset, max: 5000 } }
+}
+
 // A window of 400 by 400, which can scroll 1000 pixels each way.
 pub fn small_page() -> Pane {
   range = Range { min: -1000, max: 1000 }

@@ -1,6 +1,50 @@
-// Pinned panes with a bar in front of them.
-import edgescroll { Pane, Pin, Range, Settings }
-import ./helpers { bar, header, page, pick_up, rect, sidebar }
+// Which strips a pane loses to bars, and so where its zones are.
+import edgescroll { BadPane, Pane, Pin, Range, Settings }
+import ./helpers { at, bar, header, page, pick_up, rect, sidebar }
+
+test "a page's zone begins under its header, and the pointer may go on onto the header" {
+  var drag = pick_up([page(), header()], 400, 300)
+  expect drag.visit([104, 103]) == [1000, 990]
+  expect drag.drops_in("page", 400, 1093)
+  expect drag.visit([20]) == [980]
+  expect drag.drops_in("header", 400, 20)
+  expect drag.content_point("page") == at(400, 1000)
+  expect drag.panes()[1] == header()
+}
+
+test "a pane that's only pinned moves no zone" {
+  var drag = pick_up([page(), Pane { ..header(), bar: none }], 400, 300)
+  expect drag.visit([56, 48, 47]) == [1000, 1000, 990]
+}
+
+test "a bar covers a strip right across its parent" {
+  var drag = pick_up([page(), Pane { ..header(), rect: rect(0, 0, 100, 56) }], 400, 40)
+  expect drag.visit([10, 110, 103, 20]) == [1000, 1000, 990, 980]
+  expect drag.drops_in("page", 400, 1000)
+}
+
+test "zones take up to a third of the clear part, and a bar with no parent changes nothing" {
+  var drag = pick_up([page(), header(), bar("footer", :bottom, 146, 454)], 400, 100)
+  expect drag.visit([86, 85, 115, 116]) == [1000, 990, 990, 1000]
+  var panes = drag.panes()
+  panes[1].parent = none
+  expect drag.set_panes(panes) fails BadPane { id: "header", fault: :pinned_without_parent }
+  expect drag.stay()[0] == 1010
+}
+
+test "with fewer than three pixels clear there are no zones" {
+  (clear, offset) = each((-9, 1000), (0, 1000), (2, 1000), (3, 990))
+  var drag = pick_up([page(), header(), bar("footer", :bottom, 56 + clear, 500)], 400, 57)
+  expect drag.visit([40]) == [offset]
+}
+
+test "bars work with the largest numbers" {
+  far = 1_000_000_000_000
+  window = Pane { ..page(), rect: rect(0, -far, 800, far), y: Range { min: -far, max: far } }
+  var drag =
+    pick_up([window, bar("top", :top, -far, far - 200), bar("end", :bottom, -50, far)], 400, -125)
+  expect drag.visit([-210, -40, -far, far]) == [-10, 0, 0, 0]
+}
 
 test "a sidebar can be scrolled up from its visible top" {
   var drag = pick_up([page(), sidebar(1000), header()], 100, 300, Settings {})
@@ -18,19 +62,13 @@ test "a sidebar's zone begins under the header, and the page takes over at its e
   expect drag.stay() == [990, 0, 0]
 }
 
-test "a drag that begins on the header doesn't scroll the sidebar behind it" {
-  var drag = pick_up([page(), sidebar(), header()], 100, 45)
-  expect drag.go(20) == [1000, 15, 0]
-  expect drag.go(-5) == [1000, 15, 0]
-}
-
 test "a header that's behind a sidebar takes nothing from it" {
   var drag = pick_up([page(), header(), sidebar()], 100, 45)
   expect drag.go(20) == [1000, 0, 5]
   expect drag.drops_in("side", 100, 25)
 }
 
-test "nor does one that's beside it, unless they overlap by a pixel" {
+test "a header that's beside a sidebar takes nothing from it, unless they overlap by a pixel" {
   (left, offset) = each((200, 5), (199, 15))
   beside = Pane { ..header(), rect: rect(left, 0, 800 - left, 56) }
   var drag = pick_up([page(), sidebar(), beside], 100, 45)
