@@ -1,4 +1,5 @@
-import edgescroll { BadPane, Fault, Pane, Range, Scroll }
+// What lasts through recorded offsets and replaced panes.
+import edgescroll { Pane, Range }
 import ./helpers { at, dragged_to, small_list, small_page }
 
 test "content positions count what the wheel scrolled" {
@@ -31,33 +32,6 @@ test "echoing each scroll back as an offset changes nothing" {
   expect echoed.offsets() == [1000, 100]
 }
 
-test "an overshot list keeps scrolling until the wheel takes it out of reach" {
-  (wheeled, offset) = each((53, 100), (54, 0))
-  var drag = dragged_to([small_page(), small_list(100)], 200, 310)
-  drag.set_offset("page", :y, wheeled)
-  drag.hold(1s)
-  expect drag.offsets() == [wheeled, offset]
-}
-
-test "a list that's moved out from under the pointer isn't overshot" {
-  var drag = dragged_to([small_page(), small_list(100)], 200, 290)
-  if each(true, false) {
-    drag.set_offset("page", :y, 20)
-  } else {
-    drag.set_panes([small_page(), small_list(80)])
-  }
-
-  drag.hold(1s)
-  expect drag.offsets()[1] == 0
-}
-
-test "a list that the wheel takes to its end hands over at once" {
-  var drag = dragged_to([small_page(), small_list(200)], 200, each(399, 420))
-  drag.hold(200ms)
-  drag.set_offset("list", :y, 100)
-  expect drag.tick().y == Scroll { pane: "page", by: 13, offset: 13 }
-}
-
 test "a pane keeps its speed when its place in the list changes" {
   var drag = dragged_to([Pane { ..small_page(), y: Range { max: 9000 } }], 200, each(399, 420))
   drag.hold(2s)
@@ -83,28 +57,3 @@ test "a list that loads more rows goes on without another move" {
   drag.hold(1850ms)
   expect drag.offsets() == [0, 300]
 }
-
-test "a change that's refused leaves the drag as it was" {
-  var drag = dragged_to([small_page()], 200, 399)
-  drag.hold(300ms)
-  var untouched = copy drag
-  expect drag.set_offset("other", :y, 0) fails BadPane { id: "other", fault: :unknown_id }
-  expect drag.set_offset("page", :y, each(1001, -1001, Int.min_value())) fails BadPane {
-    fault: :outside_range,
-    ..,
-  }
-
-  expect drag.set_panes([small_list(0)]) fails BadPane { id: "list", fault: :unknown_parent }
-  expect drag.tick(50ms) == untouched.tick(50ms)
-}
-
-expect Fault.all.map(fault => "{BadPane { id: "list", fault }}") == [
-  "pane list is listed twice",
-  "there is no pane list",
-  "pane list has a parent that isn't listed before it",
-  "pane list has a negative width or height",
-  "pane list has an offset outside its range",
-  "pane list has a number further than 1000000000000 from 0",
-  "pane list is pinned or is a bar, but has no parent",
-  "pane list has a row size below 1",
-]

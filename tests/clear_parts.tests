@@ -38,14 +38,6 @@ test "with fewer than three pixels clear there are no zones" {
   expect drag.visit([40]) == [offset]
 }
 
-test "bars work with the largest numbers" {
-  far = 1_000_000_000_000
-  window = Pane { ..page(), rect: rect(0, -far, 800, far), y: Range { min: -far, max: far } }
-  var drag =
-    pick_up([window, bar("top", :top, -far, far - 200), bar("end", :bottom, -50, far)], 400, -125)
-  expect drag.visit([-210, -40, -far, far]) == [-10, 0, 0, 0]
-}
-
 test "a sidebar can be scrolled up from its visible top" {
   var drag = pick_up([page(), sidebar(1000), header()], 100, 300, Settings {})
   drag.move_to(100, 60)

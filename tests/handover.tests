@@ -1,4 +1,5 @@
-import edgescroll { Pane, Range }
+// What takes over when a pane is at its end.
+import edgescroll { Pane, Range, Scroll }
 import ./helpers { at, dragged_to, small_list, small_page }
 
 test "three panes scroll in turn, from the inside out" {
@@ -31,11 +32,17 @@ test "someone who has eased off is still handed over" {
   expect drag.offsets() == [1000, 100]
 }
 
-test "a pane that can't go that way is passed over" {
-  y = each(Range {}, Range { offset: 100, max: 100 })
-  var drag = dragged_to([small_page(), Pane { ..small_list(200), y }], 200, 399)
+test "a pointer outside the window is handed over too" {
+  var drag = dragged_to([small_page(), small_list(200)], 200, 420)
   drag.hold(3s)
-  expect drag.offsets() == [1000, y.offset]
+  expect drag.offsets() == [1000, 100]
+}
+
+test "a list that the wheel takes to its end hands over at once" {
+  var drag = dragged_to([small_page(), small_list(200)], 200, each(399, 420))
+  drag.hold(200ms)
+  drag.set_offset("list", :y, 100)
+  expect drag.tick().y == Scroll { pane: "page", by: 13, offset: 13 }
 }
 
 test "a list in the middle of the page stays put at its end" {

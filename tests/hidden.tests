@@ -14,7 +14,7 @@ test "a page stops behind a dialog, and doesn't go on when that's gone" {
   expect drag.visit([620, 590, 610]) == [1010, 1010, 1020]
 }
 
-test "it stops on both axes" {
+test "a page stops behind a dialog on both axes" {
   var drag = pick_up([Pane { ..page(), x: Range { max: 900 } }], 400, 300, Settings {})
   drag.move_to(810, 610)
   drag.hold(300ms)
@@ -25,7 +25,7 @@ test "it stops on both axes" {
   expect drag.panes() == panes
 }
 
-test "it goes on if a part is left, if the dialog is in it, or if it takes several panes" {
+test "a page goes on if a part shows, if the dialog is in it, or if several panes cover it" {
   top = dialog(rect(0, 0, 800, 300))
   others = each<List<Pane>>(
     [
@@ -48,7 +48,7 @@ test "it goes on if a part is left, if the dialog is in it, or if it takes sever
   expect drag.stay() == [1030]
 }
 
-test "it goes on in front of a pane that's as large" {
+test "a page goes on in front of a pane that's as large" {
   var drag = pick_up([dialog(), page()], 400, 300)
   expect drag.go(610) == [0, 1010]
 }

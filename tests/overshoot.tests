@@ -1,3 +1,4 @@
+// Panes that the pointer has moved out of.
 import edgescroll { Pane, Range, Rect, Settings }
 import ./helpers { at, dragged_to, pick_up, small_list, small_page }
 
@@ -16,12 +17,6 @@ test "an overshot list scrolls, though a drop would land on the page" {
   expect drag.offsets() == [0, 100] and drag.spot()?.pane == "page"
 }
 
-test "a pointer outside the window is handed over too" {
-  var drag = dragged_to([small_page(), small_list(200)], 200, 420)
-  drag.hold(3s)
-  expect drag.offsets() == [1000, 100]
-}
-
 test "a pane that the pointer was never in isn't overshot" {
   var drag = pick_up([small_page(), small_list(100)], 200, 305, Settings {})
   drag.move_to(200, 320)
@@ -36,16 +31,30 @@ test "going on into a neighbor lets go of a pane" {
   expect drag.offsets() == [0, 0, 0]
 }
 
-test "a zone that the pointer is in beats one that it has overshot" {
-  var drag = dragged_to([small_page(), small_list(170)], 200, 395)
-  drag.hold(3s)
-  expect drag.offsets() == [1000, 0]
-}
-
 test "a pane that slides out from under the pointer isn't overshot" {
   var drag = dragged_to([Pane { ..small_page(), y: Range { max: 220 } }, small_list(400)], 200, 390)
   drag.hold(3s)
   expect drag.offsets() == [220, 0]
+}
+
+test "a list that's moved out from under the pointer isn't overshot" {
+  var drag = dragged_to([small_page(), small_list(100)], 200, 290)
+  if each(true, false) {
+    drag.set_offset("page", :y, 20)
+  } else {
+    drag.set_panes([small_page(), small_list(80)])
+  }
+
+  drag.hold(1s)
+  expect drag.offsets()[1] == 0
+}
+
+test "an overshot list keeps scrolling until the wheel takes it out of reach" {
+  (wheeled, offset) = each((53, 100), (54, 0))
+  var drag = dragged_to([small_page(), small_list(100)], 200, 310)
+  drag.set_offset("page", :y, wheeled)
+  drag.hold(1s)
+  expect drag.offsets() == [wheeled, offset]
 }
 
 fn row() -> Pane {

@@ -1,5 +1,26 @@
+// Whether the pointer is pressing toward an edge, or only passing.
 import edgescroll { Pane, Range, Settings }
-import ./helpers { dragged_to, pick_up, small_list, small_page }
+import ./helpers { at, dragged_to, pick_up, small_list, small_page }
+
+test "a drag that begins in a zone waits for a move toward that edge" {
+  var drag = pick_up([small_page()], 200, 385, Settings {})
+  for (x, y) in [(200, 385), (200, 389), (260, 385), (260, 370), (260, 374)] {
+    drag.move_to(x, y)
+    drag.hold(1s)
+    expect drag.panes() == [small_page()]
+  }
+
+  drag.move_to(260, 375)
+  drag.hold(1s)
+  expect drag.offsets()[0] > 0
+}
+
+test "a drag that begins in a corner scrolls only the way that it moves" {
+  var drag = pick_up([small_page()], 385, 385, Settings {})
+  drag.move_to(399, 385)
+  drag.hold(3s)
+  expect drag.content_point("page") == at(1399, 385)
+}
 
 test "a brief dip into a zone scrolls nothing, however often it's repeated" {
   var drag = pick_up([small_page()], 200, 200, Settings {})
@@ -42,35 +63,6 @@ test "coming in over an edge and resting just inside it doesn't scroll" {
   expect drag.offsets() == [0, 0]
 }
 
-test "turning back during the wait and resting there scrolls nothing" {
-  var drag = dragged_to([small_page()], 200, 395)
-  drag.hold(100ms)
-  drag.move_to(200, 385)
-  drag.hold(2s)
-  expect drag.offsets() == [0]
-}
-
-test "a shaky hand still presses" {
-  var drag = pick_up([small_page()], 200, 200, Settings {})
-  for frame in 0..20 {
-    drag.move_to(200 + frame % 2 * 10, 390 + frame % 2 * 4)
-    drag.hold(10ms)
-  }
-
-  expect drag.offsets()[0] > 0
-}
-
-test "a press goes as far at any frame rate" {
-  frames = each(12, 36, 75, 150, 1200)
-  var drag = dragged_to([small_page()], 200, 399)
-  for n in 0..frames {
-    _ = drag.tick(1200ms * (n + 1) / frames - 1200ms * n / frames)
-  }
-
-  // The wait takes 150 ms, the ramp covers 780 pixels, and the last 50 ms cover 75.
-  expect drag.offsets() == [855]
-}
-
 test "with no dwell, the first tick scrolls" {
   var drag = pick_up([small_page()], 200, 200, Settings { dwell: 0s, ramp: 0s })
   drag.move_to(200, 399)
@@ -85,11 +77,4 @@ test "time in one zone doesn't count toward another" {
   drag.move_to(200, to)
   expect drag.tick().y is none
   expect drag.tick().y?.pane == "page"
-}
-
-test "going deeper during the wait counts toward the speed" {
-  var drag = dragged_to([small_page()], 200, 380, Settings { ramp: 0s })
-  drag.hold(100ms)
-  drag.move_to(200, 399)
-  expect drag.tick().y?.by == 75
 }

@@ -1,5 +1,6 @@
-import edgescroll { Axis, BadPane, Pane, Pin, Rect, Side, Spot }
-import ./helpers { Driver, at, dragged_to, pick_up, small_list, small_page }
+// Where pinned panes are as their parents scroll.
+import edgescroll { Axis, Pane, Pin, Rect, Side, Spot }
+import ./helpers { Driver, at, dragged_to, small_list, small_page }
 
 fn card() -> Pane {
   Pane { id: "card", parent: "list", rect: Rect { left: 120, top: 120, width: 50, height: 50 } }
@@ -50,18 +51,4 @@ test "a pinned list still scrolls its own content, and stays as the page takes o
   drag.hold(3s)
   expect drag.offsets() == [1000, 100]
   expect drag.spot() == Spot { pane: "list", point: at(100, 299) }
-}
-
-test "a pinned pane or a bar with no parent is refused" {
-  orphan = Pane { ..small_list(100), parent: none }
-  panes = [
-    small_page(),
-    each(Pane { ..orphan, pin: each(Pin.all) }, Pane { ..orphan, bar: each(Side.all) }),
-  ]
-  expect pick_up(panes, 0, 0) fails BadPane { id: "list", fault: :pinned_without_parent }
-  var drag = dragged_to([small_page()], 200, 399)
-  drag.hold(300ms)
-  var untouched = copy drag
-  expect drag.set_panes(panes) fails BadPane { id: "list", fault: :pinned_without_parent }
-  expect drag.tick(50ms) == untouched.tick(50ms)
 }

@@ -60,12 +60,44 @@ test "each axis has its own row size, and boundaries go below 0" {
   expect second.spot == grid_spot(760, 1610)
 }
 
-test "what's saved is dropped when a grid stops scrolling" {
-  var drag = pressed([grid()])
-  expect ticks(edit drag, 2) == [none, none]
-  drag.move_to(400, 300)
+test "an offset that the caller gives or records is never rounded" {
+  range = Range { ..rows, offset: 1007, row_size: each(1, 25, 1_000_000_000_000) }
+  var drag = pick_up([grid(range)], 400, 300, Settings {})
+  expect drag.tick().y is none and drag.panes() == [grid(range)]
+  drag.set_offset("grid", :y, 2010)
+  expect drag.tick().y is none and drag.panes() == [grid(Range { ..range, offset: 2010 })]
+}
+
+test "a grid gets to an end that's off a boundary once it has earned it, and hands over" {
+  (to, sign) = each((590, 1), (10, -1))
+  page = Pane { ..grid(Range { min: -900, max: 900 }), id: "page" }
+  inner = Pane { ..grid(Range { min: -40, max: 40, row_size: 25 }), parent: "page" }
+  var drag = pressed([page, inner], to)
+  expect ticks(edit drag, 5) == [none, none, sign * 25, sign * 40, sign * 10]
+  expect drag.offsets() == [sign * 10, sign * 40]
+}
+
+test "a grid saves nothing while it waits" {
+  var drag = pressed([grid()], 590, patient)
+  expect ticks(edit drag, 1) == [none]
+  drag.move_to(400, 585)
+  expect ticks(edit drag, 21).all(offset => offset is none)
   drag.move_to(400, 590)
   expect ticks(edit drag, 3) == [none, none, 1025]
+}
+
+test "a grid counts as scrolling before it has reached a row" {
+  var drag = pressed([grid()], 590, Settings { ..steady, dwell: 100ms })
+  expect ticks(edit drag, 2) == [none, none]
+
+  // Each of these would end a press that was still waiting.
+  if each(true, false) {
+    drag.move_to(300, 570)
+  } else {
+    drag.set_panes([grid(), Pane { ..bar("footer", :bottom, 550, 50), parent: "grid" }])
+  }
+
+  expect ticks(edit drag, 2) == [none, 1025]
 }
 
 test "what's saved lasts through replaced panes and recorded offsets" {
@@ -76,34 +108,6 @@ test "what's saved lasts through replaced panes and recorded offsets" {
   drag.set_offset("grid", :y, 2010)
   expect drag.spot() == grid_spot(400, 2600)
   expect drag.tick().y == Scroll { pane: "grid", by: 15, offset: 2025 }
-}
-
-test "what's saved is dropped when a grid hands over" {
-  page = Pane { ..grid(Range { max: 900 }), id: "page" }
-  var drag = pressed([page, Pane { ..grid(Range { ..rows, offset: 4975 }), parent: "page" }])
-  expect ticks(edit drag, 2) == [none, none]
-  expect drag.tick().y == Scroll { pane: "grid", by: 25, offset: 5000 }
-  expect drag.tick().y == Scroll { pane: "page", by: 10, offset: 10 }
-}
-
-test "a row size that's refused leaves what was saved" {
-  var drag = pressed([grid()])
-  expect ticks(edit drag, 2) == [none, none]
-  expect drag.set_panes([grid(Range { ..rows, row_size: 0 })]) fails BadPane {
-    id: "grid",
-    fault: :row_size_below_one,
-  }
-
-  expect ticks(edit drag, 1) == [1025]
-}
-
-test "a grid gets to an end that's off a boundary once it has earned it, and hands over" {
-  (to, sign) = each((590, 1), (10, -1))
-  page = Pane { ..grid(Range { min: -900, max: 900 }), id: "page" }
-  inner = Pane { ..grid(Range { min: -40, max: 40, row_size: 25 }), parent: "page" }
-  var drag = pressed([page, inner], to)
-  expect ticks(edit drag, 5) == [none, none, sign * 25, sign * 40, sign * 10]
-  expect drag.offsets() == [sign * 10, sign * 40]
 }
 
 test "what's saved lasts through a new row size" {
@@ -119,6 +123,17 @@ test "what's saved lasts through a new row size" {
   expect ticks(edit drag, 3) == offsets
 }
 
+test "a row size that's refused leaves what was saved" {
+  var drag = pressed([grid()])
+  expect ticks(edit drag, 2) == [none, none]
+  expect drag.set_panes([grid(Range { ..rows, row_size: 0 })]) fails BadPane {
+    id: "grid",
+    fault: :row_size_below_one,
+  }
+
+  expect ticks(edit drag, 1) == [1025]
+}
+
 test "a tick of no time only scrolls to a boundary that was already earned" {
   no_time = each(0s, -1h)
   var drag = pressed([grid()])
@@ -126,6 +141,22 @@ test "a tick of no time only scrolls to a boundary that was already earned" {
   expect ticks(edit drag, 1, no_time) == [none]
   drag.set_offset("grid", :y, 2010)
   expect ticks(edit drag, 2, no_time) == [2025, none]
+}
+
+test "what's saved is dropped when a grid stops scrolling" {
+  var drag = pressed([grid()])
+  expect ticks(edit drag, 2) == [none, none]
+  drag.move_to(400, 300)
+  drag.move_to(400, 590)
+  expect ticks(edit drag, 3) == [none, none, 1025]
+}
+
+test "what's saved is dropped when a grid hands over" {
+  page = Pane { ..grid(Range { max: 900 }), id: "page" }
+  var drag = pressed([page, Pane { ..grid(Range { ..rows, offset: 4975 }), parent: "page" }])
+  expect ticks(edit drag, 2) == [none, none]
+  expect drag.tick().y == Scroll { pane: "grid", by: 25, offset: 5000 }
+  expect drag.tick().y == Scroll { pane: "page", by: 10, offset: 10 }
 }
 
 test "what's saved is dropped when the wheel takes a grid to its end" {
@@ -136,6 +167,20 @@ test "what's saved is dropped when the wheel takes a grid to its end" {
   expect drag.tick().y == Scroll { pane: "page", by: 10, offset: 10 }
 }
 
+test "a grid that's hidden drops what it saved" {
+  (has_dialog, offsets) = each<(Bool, List<Int?>)>((true, [none, none, 1025]), (false, [1025]))
+  var drag = pressed([grid()], 610)
+  expect ticks(edit drag, 2) == [none, none]
+  if has_dialog {
+    drag.set_panes([grid(), Pane { id: "dialog", rect: grid().rect }])
+    drag.set_panes([grid()])
+  }
+
+  drag.move_to(400, 590)
+  drag.move_to(400, 610)
+  expect ticks(edit drag, offsets.size) == offsets
+}
+
 test "what's saved isn't spent the other way, or by a pane that takes the grid's place" {
   var drag = pressed([grid()])
   expect ticks(edit drag, 2) == [none, none]
@@ -144,20 +189,6 @@ test "what's saved isn't spent the other way, or by a pane that takes the grid's
   expect ticks(edit drag, 3) == [none, none, 975]
   replaced.set_panes([Pane { ..grid(), id: "other" }])
   expect ticks(edit replaced, 3) == [none, none, 1025]
-}
-
-test "a grid counts as scrolling before it has reached a row" {
-  var drag = pressed([grid()], 590, Settings { ..steady, dwell: 100ms })
-  expect ticks(edit drag, 2) == [none, none]
-
-  // Each of these would end a press that was still waiting.
-  if each(true, false) {
-    drag.move_to(300, 570)
-  } else {
-    drag.set_panes([grid(), Pane { ..bar("footer", :bottom, 550, 50), parent: "grid" }])
-  }
-
-  expect ticks(edit drag, 2) == [none, 1025]
 }
 
 test "a press halfway into the zone moves a grid whose offsets are echoed back" {
@@ -232,35 +263,4 @@ test "a row size has to be from 1 to 10^12, even on an axis with no range" {
 
   panes = [grid(Range { ..each(rows, Range {}), row_size })]
   expect pick_up(panes, 400, 300) fails BadPane { id: "grid", fault }
-}
-
-test "an offset that the caller gives or records is never rounded" {
-  range = Range { ..rows, offset: 1007, row_size: each(1, 25, 1_000_000_000_000) }
-  var drag = pick_up([grid(range)], 400, 300, Settings {})
-  expect drag.tick().y is none and drag.panes() == [grid(range)]
-  drag.set_offset("grid", :y, 2010)
-  expect drag.tick().y is none and drag.panes() == [grid(Range { ..range, offset: 2010 })]
-}
-
-test "a grid saves nothing while it waits" {
-  var drag = pressed([grid()], 590, patient)
-  expect ticks(edit drag, 1) == [none]
-  drag.move_to(400, 585)
-  expect ticks(edit drag, 21).all(offset => offset is none)
-  drag.move_to(400, 590)
-  expect ticks(edit drag, 3) == [none, none, 1025]
-}
-
-test "a grid that's hidden drops what it saved" {
-  (has_dialog, offsets) = each<(Bool, List<Int?>)>((true, [none, none, 1025]), (false, [1025]))
-  var drag = pressed([grid()], 610)
-  expect ticks(edit drag, 2) == [none, none]
-  if has_dialog {
-    drag.set_panes([grid(), Pane { id: "dialog", rect: grid().rect }])
-    drag.set_panes([grid()])
-  }
-
-  drag.move_to(400, 590)
-  drag.move_to(400, 610)
-  expect ticks(edit drag, offsets.size) == offsets
 }

@@ -1,7 +1,17 @@
 // A pointer that goes back and forth during the wait.
 import edgescroll { Pane, Range, Settings }
 import random
-import ./helpers { page, patient, pick_up, rect }
+import ./helpers { dragged_to, page, patient, pick_up, rect, small_page }
+
+test "a shaky hand still presses" {
+  var drag = pick_up([small_page()], 200, 200, Settings {})
+  for frame in 0..20 {
+    drag.move_to(200 + frame % 2 * 10, 390 + frame % 2 * 4)
+    drag.hold(10ms)
+  }
+
+  expect drag.offsets()[0] > 0
+}
 
 test "a hand that shakes by more than the jitter scrolls" {
   var drag = pick_up([page()], 400, 300, Settings {})
@@ -16,6 +26,14 @@ test "a hand that shakes by more than the jitter scrolls" {
 test "time goes on counting after a move back" {
   var drag = pick_up([page()], 400, 300, patient)
   expect drag.visit([590, 585, 590, 585]) == [1000, 1000, 1010, 1020]
+}
+
+test "turning back during the wait and resting there scrolls nothing" {
+  var drag = dragged_to([small_page()], 200, 395)
+  drag.hold(100ms)
+  drag.move_to(200, 385)
+  drag.hold(2s)
+  expect drag.offsets() == [0]
 }
 
 test "a pane only starts after a move toward the edge, and earns nothing for the time before" {
@@ -33,7 +51,7 @@ test "going back beyond the wander calls the wait off" {
   expect drag.visit([back, 590, 590]) == offsets
 }
 
-test "so does going back out of the zone" {
+test "going back out of the zone calls the wait off" {
   var drag = pick_up([page()], 400, 300, patient)
   expect drag.visit([556, 551, 556, 551, 556, 556]) == [1000, 1000, 1000, 1000, 1000, 1005]
 }
@@ -52,7 +70,7 @@ test "a move back that begins a wait at the opposite edge calls off the first" {
   expect drag.visit([585, 585]) == [1000, 1005]
 }
 
-test "one into the zone of a pane that has no room doesn't" {
+test "a move back into the zone of a pane that has no room doesn't call the wait off" {
   var drag = pick_up([page(), drawer(Range {})], 400, 300, patient)
   expect drag.visit([585, 575, 585]) == [1000, 1000, 1010]
 }
@@ -64,6 +82,15 @@ test "time doesn't go on counting for a pane that's no longer the choice" {
   expect drag.stay() == [1000, 0]
   if each(true, false) { drag.set_panes([page(), drawer(Range {})]) }
   expect drag.go(597) == [1000, 0]
+}
+
+test "a shake on one axis doesn't delay the other" {
+  var drag = pick_up([Pane { ..page(), x: Range { max: 900 } }], 400, 300, patient)
+  for (y, offsets) in [(590, (0, 1000)), (585, (5, 1000)), (590, (15, 1010))] {
+    drag.move_to(790, y)
+    _ = drag.tick()
+    expect (drag.panes()[0].x.offset, drag.panes()[0].y.offset) == offsets
+  }
 }
 
 test "whoever lingers in a zone scrolls at the next move toward its edge, however they shake" (
@@ -102,14 +129,5 @@ test "whoever lingers in a zone scrolls at the next move toward its edge, howeve
       is_toward = sign * (next - along) > 0
       along = next
     }
-  }
-}
-
-test "a shake on one axis doesn't delay the other" {
-  var drag = pick_up([Pane { ..page(), x: Range { max: 900 } }], 400, 300, patient)
-  for (y, offsets) in [(590, (0, 1000)), (585, (5, 1000)), (590, (15, 1010))] {
-    drag.move_to(790, y)
-    _ = drag.tick()
-    expect (drag.panes()[0].x.offset, drag.panes()[0].y.offset) == offsets
   }
 }
