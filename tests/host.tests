@@ -64,6 +64,21 @@ fn any_screen(edit rng: random.Rng, largest_row: Int) -> Screen {
   screen
 }
 
+// Returns a pane's index, an axis, and an offset that the wheel might give it there.
+fn any_offset(panes: [Pane], edit rng: random.Rng) -> (Int, Axis, Int) {
+  index = rng.below(panes.size)
+  axis = Axis.all[rng.below(2)]
+  range = panes[index].range(axis)
+  (index, axis, range.min + rng.below(range.max - range.min + 1))
+}
+
+// Scrolls a pane of the screen as the wheel might, and tells the drag.
+fn record_any_offset(edit screen: Screen, edit drag: Drag, edit rng: random.Rng) {
+  (index, axis, offset) = any_offset(screen.panes(), edit rng)
+  screen.nodes[index].tracks[Int(axis)].range.offset = offset
+  drag.set_offset("{index}", axis, offset)
+}
+
 fn any_point(edit rng: random.Rng) -> Point { at(rng.below(300) - 40, rng.below(300) - 40) }
 
 // A test runs with the defaults, and again with settings on either side of them.
@@ -286,13 +301,7 @@ test "the drag and the screen agree, whatever happens" (seed: u64) {
         screen = any_screen(edit rng, screen.largest_row)
         drag.set_panes(screen.panes())
       }
-      1 => {
-        index = rng.below(screen.nodes.size)
-        axis = Axis.all[rng.below(2)]
-        edit range = screen.nodes[index].tracks[Int(axis)].range
-        range.offset = range.min + rng.below(range.max - range.min + 1)
-        drag.set_offset("{index}", axis, range.offset)
-      }
+      1 => record_any_offset(edit screen, edit drag, edit rng)
       else => {
         pointer = any_point(edit rng)
         drag.move_to(pointer)
@@ -365,12 +374,10 @@ test "a drag does the same on the other axis, wherever its panes are in the list
       }
       1 | 2 => twin.set_panes(disguised(drag.panes(), edit rng))
       3 => {
-        pane = drag.panes()[rng.below(drag.panes().size)]
-        (axis, other) = [(Axis.x, Axis.y), (Axis.y, Axis.x)][rng.below(2)]
-        range = pane.range(axis)
-        offset = range.min + rng.below(range.max - range.min + 1)
-        drag.set_offset(pane.id, axis, offset)
-        twin.set_offset(pane.id, other, offset)
+        (index, axis, offset) = any_offset(drag.panes(), edit rng)
+        id = drag.panes()[index].id
+        drag.set_offset(id, axis, offset)
+        twin.set_offset(id, if axis is :x { :y } else { :x }, offset)
       }
       else => {
         furthest = [6, 30, 100][rng.below(3)]
@@ -709,13 +716,7 @@ test "each tick scrolls what the README says, whatever happens" (seed: u64) {
         screen.alter(edit rng)
         drag.set_panes(screen.panes())
       }
-      2 => {
-        index = rng.below(screen.nodes.size)
-        axis = Axis.all[rng.below(2)]
-        edit range = screen.nodes[index].tracks[Int(axis)].range
-        range.offset = range.min + rng.below(range.max - range.min + 1)
-        drag.set_offset("{index}", axis, range.offset)
-      }
+      2 => record_any_offset(edit screen, edit drag, edit rng)
       3 => {
         screen.add_bar(edit rng, referee)
         drag.set_panes(screen.panes())
