@@ -7,7 +7,7 @@
 4. No pane ever scrolls outside its range.
 5. A pinned pane stays where it's pinned, and what I drop lands where I'm pointing, on a pinned pane or any other. Content positions account for every pixel scrolled, in that pane and in those around it that move its content.
 6. If I keep pressing toward an edge, the pane gets to its end, and then an outer pane at that edge takes over. But if a bar came under the pointer as the pane scrolled, only that pane is kept going, and an outer one that the bar covers doesn't take over.
-7. A pane that I'm not over only scrolls if I moved out of it myself, and so does one that a bar covers, on that bar's axis, while I'm on the bar. Moving out of a pane's clear part counts as moving out of the pane, even onto its own bar. Being on a bar that came over the pane as it scrolled counts as being over the pane, on that bar's axis alone.
+7. A pane that I'm not over only scrolls if I moved out of it myself. Likewise, while I'm on a bar, what it covers only scrolls toward it if I moved out of that content, even just out of its clear part and onto its own bar. The exception to both is a bar that came over a pane as it scrolled. Being on that bar counts as being over the pane, on that bar's axis alone.
 8. While I press, a pane with no row size scrolls smoothly, by every whole pixel that it has earned. A grid steps from row to row, or to its end, and is never a whole row behind where smooth scrolling would have it, nor ahead.
 
 ## Other rules
