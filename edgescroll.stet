@@ -153,7 +153,7 @@ pub fn Drag.move_to(edit self, pointer: Pointer) {
   y_trail = @y_hover.trail_of_move()
   spec midway = self
   @reconsider(x_trail, y_trail)
-  proof moves(old self, midway, self, :x, x_trail)
+  proof moves(old self, midway, self, :x, x_trail)  // A move keeps no new pane going.
   proof moves(old self, midway, self, :y, y_trail)  // The same reasoning holds on both axes.
 }
 

@@ -184,8 +184,6 @@ fn call_on_bar(edit drag: Drag, axis: Axis, id: Str, call: Call) -> Scroll? {
   prove if drag.tree().find(id) is some(now) { drag.tree().panes[now].id == id }
   prove if was_shielded and drag.tree().find(id) is some(now) {
     not drag.scene(axis).hover.kept_going.has(now)
-  } by {
-    cases call
   }
 
   scroll

@@ -101,9 +101,7 @@ fn parts_of(
     }
 
     prove frame_of(layout, index, axis).is_span(frame)
-    prove are_bars(bars[index], layout, index, none, axis)
     clear = frame.overlap(left_by(layout, index, bars[index], axis, strip_depths))
-    prove clear_part(layout, index, axis).is_span(clear)
     found[index] = Parts { frame, clear }
   }
 

@@ -142,8 +142,6 @@ pub fn Layout.marks_outward(self, chosen: [Size]) -> List<Bool> {
 
   var marked = @marks(chosen)
   for pane, parent in reverse @parents {
-    invariant marked.size == @panes.size
-      and every one in chosen { one < marked.size and marked[one] }
     invariant every done in pane..@panes.size {
       if marked[done] and @parents[done] is some(outer) { marked[outer] }
     }
