@@ -220,6 +220,8 @@ pub fn Hover.trail_of_move(self) -> Trail {
 
 // A pane that slides or shrinks from under a resting pointer hasn't been overshot.
 pub fn Hover.trail_at_rest(self) -> Trail {
+  claim result.came_from == @moved_out_of
+
   Trail { came_from: @moved_out_of, kept_going: @kept_going, strip_depths: @strip_depths }
 }
 
