@@ -23,8 +23,8 @@ import ./src/gesture { Gesture, content_shift, edge_of, is_reported }
 import ./src/heading { Heading }
 import ./src/hit_test { HitTest }
 import ./src/hover {
-  Candidate, Hover, Trail, strip_depths_stay, can_be_overshot, is_near_clear_part,
-  can_be_kept_going,
+  Candidate, Hover, Trail, can_be_kept_going, can_be_overshot, has_bar_come, is_near_clear_part,
+  strip_depths_stay,
 }
 import ./src/layout { Layout, make_sense }
 import ./src/pane as description

@@ -211,6 +211,18 @@ proof fn rests(midway: Drag, after: Drag, replaced: Layout?, axis: Axis, trail: 
     if replaced is none { strip_depths_stay(trail, before.layout, after.layout, axis) }
     prove trail.rests(before.hover(axis), before.layout, after.layout)
     prove trail.has_strip_depths(before.layout, after.layout, axis)
+
+    // A bar has come over the scrolling pane just when the trail says so.
+    prove if midway.gesture(axis).scrolling_zone() is some(zone) {
+      every index, pane in after.layout.panes {
+        (zone.pane == index
+            and has_bar_come(
+              after.layout, index, after.pointer, axis, zone.edge, trail.strip_depths,
+            ))
+          == (before.layout.find(pane.id) is some(at)
+            and after.has_met_bar(axis, index, before, at))
+      }
+    }
   }
 }
 
