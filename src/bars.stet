@@ -77,15 +77,20 @@ fn parts_of(
     }
   }
 
-  is_needed = layout.marks_outward(wanted)
+  needed = layout.marks_outward(wanted)
   empty = Span { start: 0, end: 0 }
-  var found = List.filled(layout.panes.size, Parts { frame: empty, clear: empty })
-  for index in 0..layout.panes.size {
-    invariant found.size == layout.panes.size and every done in 0..index {
-      if is_needed[done] { found[done].fit(layout, done, axis) }
+  var found = List<Parts>()
+  found.reserve(layout.panes.size)
+  for index, is_needed in needed {
+    invariant found.size == index and every done in 0..index {
+      if needed[done] { found[done].fit(layout, done, axis) }
     }
 
-    if not is_needed[index] { continue }
+    if not is_needed {
+      found.push(Parts { frame: empty, clear: empty })
+      continue
+    }
+
     var frame = layout.panes[index].rect.along(axis)
     if layout.parents[index] is some(parent) {
       lost = bars[parent].filter(bar => gives_way(layout, visible, index, bar, axis))
@@ -102,7 +107,7 @@ fn parts_of(
 
     prove frame_of(layout, index, axis).is_span(frame)
     clear = frame.overlap(left_by(layout, index, bars[index], axis, strip_depths))
-    found[index] = Parts { frame, clear }
+    found.push(Parts { frame, clear })
   }
 
   found
